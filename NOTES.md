@@ -1,0 +1,46 @@
+# Notes
+
+## Open questions
+The brief leaves these open. Each has the answer that the app gives today.
+
+- **Is a cut of exactly the duration past it?** No. It has to be longer.
+- **What if power and darkness are reported for the same minute?** The street is conflicting, even if that minute is the first or last of the darkness. Withholding a verdict is safer than guessing which came first.
+- **What if nobody saw power before the darkness, or after it?** That end stays open, so the cut has no longest length and is never "definitely not". The storm's own start and end don't close it, since they aren't something that anyone saw.
+- **What if a street only reported power?** A cut could still have gone unseen. Its longest length is the longest stretch of the storm with no report, and has no limit until the storm has an end.
+- **What if a street reported nothing?** It's "possibly".
+- **How are reports grouped?** By time. A coordinator gives a storm a start and an end, and it takes every report between them, both included, even one that's sent in later.
+- **Who says where someone lives?** They do, once, and nobody checks it. So anyone who joins can read one street's names and notes. A coordinator can move or disable them, and share/joining.stet can make joining by invitation only.
+
+## Rules that always hold
+Who may see and do what:
+
+| | Sees | Does |
+|-|-|-|
+| A visitor | Nothing | Joins, or signs in |
+| A resident | Every storm's chart and verdicts. Who reported what, and their notes, for their own street and their own reports | Chooses their street once, reports for it, and sets aside or restores their own reports |
+| A coordinator | All that, every report, and everyone's email address | Also keeps the streets and storms, moves residents, sets aside anyone's report, and invites or disables residents |
+| An admin | The same | Also gives out roles |
+
+Reports:
+1. I can only report for the street that I live on, and only in my own name.
+2. Once I've chosen my street, only a coordinator can change it.
+3. Nobody can report a time that hasn't come yet.
+4. Nobody can reword or delete a report. It can only be set aside, and it then says who did that.
+5. Only a coordinator can set aside someone else's report.
+6. If I set my own report aside, only I can restore it. If a coordinator set it aside, only a coordinator can.
+7. People on other streets can't see who made a report, or its note, unless they're coordinators.
+
+Storms and streets:
+
+8. Only a coordinator can add, change or remove a storm or a street.
+9. No report is under two storms.
+10. A street can't be removed while it has residents or reports.
+
+Verdicts, assuming one cut for each street in each storm:
+
+11. The real cut was no shorter than the shortest that's shown, and no longer than the longest.
+12. A street is "definitely" past the duration only if every cut that fits its reports is, and "definitely not" only if none is. Otherwise it's "possibly".
+13. A report of power between two reports of darkness makes the street conflicting, and it gets no verdict and no lengths.
+14. A report that's set aside counts for nothing.
+
+## Other rules
