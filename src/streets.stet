@@ -1,0 +1,50 @@
+// The neighborhood's streets. Coordinators keep the list, so that one street's reports aren't split
+// between two spellings of its name.
+import calls { Edit, Seen }
+import unicode
+import server/backend { Staff, Tx, User }
+import ./access
+import ./state { State }
+
+pub type StreetName = state.StreetName
+
+pub data Street { key id: Text, name: StreetName }
+
+// Gives the streets in the order of their names.
+export query list(_user: User, db: State) -> List<Street> {
+  db.streets.all_by(it => it.name).map(row => Street { id: row.key(), name: row.value().name })
+}
+
+export mutation add(_staff: Staff, edit db: State, edit tx: Tx, name: StreetName) -> Text {
+  id = tx.new_id()
+  db.streets.insert(id, state.Street { name: free_name(db, id, name) })
+  id
+}
+
+export mutation rename(
+  _staff: Staff,
+  edit db: State,
+  id: Text,
+  change: Edit<StreetName>,
+) -> StreetName {
+  name = free_name(db, id, change.over(access.street(db, id).name))
+  db.streets.put(id, state.Street { name })
+  name
+}
+
+export mutation remove(_staff: Staff, edit db: State, seen: Seen<Street>) {
+  id = seen.value.id
+  seen.check_unchanged(Street { id, name: access.street(db, id).name })
+  db.streets.remove(id)
+}
+
+// Trims a name for the street `id`, and refuses it if another street has it.
+fn free_name(db: State, id: Str, typed: StreetName) -> StreetName {
+  name = StreetName.of(unicode.trim(typed)) else fail calls.invalid("Enter the street's name.")
+  if db.streets.find(it => it.name, unicode.name_key(name)) is some((other_id, other))
+      and other_id != id {
+    fail calls.invalid("{other.name} is already on the list.")
+  }
+
+  name
+}

@@ -1,0 +1,45 @@
+import test_tabs { css }
+import server/scenarios { anonymous }
+import ./account { joined, signed_in }
+import ./main { play }
+
+test "a coordinator adds, renames and removes streets" with scenarios, test_tabs {
+  play(() => {
+    tab = signed_in("admin").open_tab("/streets")
+    for name in ["Oak Lane", "elm street", "Ash Road"] {
+      tab.type("New street", name)
+      tab.click("Add street")
+    }
+
+    expect tab.texts(css("li strong")) == ["Ash Road", "elm street", "Oak Lane"]
+    tab.click("Rename elm street")
+    tab.type("Name", "Elm Street")
+    tab.click("Save")
+    tab.click("Remove Ash Road")
+    expect tab.texts(css("li strong")) == ["Elm Street", "Oak Lane"]
+  })
+}
+
+test "a street isn't listed twice, however it's typed" with scenarios {
+  play(() => {
+    admin = signed_in("admin")
+    _ = admin.send(Server.streets.add("Elm Street"))
+    oak = admin.send(Server.streets.add("Oak Lane"))
+    expect admin.send(Server.streets.add(" ELM street ")) fails e
+      and e.message == "Elm Street is already on the list."
+    expect admin.send(Server.streets.rename(oak, Edit.of("Oak Lane", "elm street"))) fails e
+      and e.message == "Elm Street is already on the list."
+  })
+}
+
+test "a resident can't change the streets, and a visitor can't see them" with scenarios {
+  play(() => {
+    (id, ann) = (signed_in("admin").send(Server.streets.add("Elm")), joined("ann"))
+    expect ann.send(Server.streets.add("Oak")) fails e and e.kind is :forbidden
+    expect ann.send(Server.streets.rename(id, Edit.of("Elm", "Oak"))) fails e
+      and e.kind is :forbidden
+    expect ann.send(Server.streets.remove(Seen.of(Street { id, name: "Elm" }))) fails e
+      and e.kind is :forbidden
+    expect anonymous().send(Server.streets.list()) fails e and e.kind is :signed_out
+  })
+}
