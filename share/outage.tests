@@ -1,0 +1,78 @@
+fn hour(n: Int) -> Moment { Moment.epoch() + 1h * n }
+fn lit(n: Int) -> Sighting { Sighting { at: hour(n), power: :on } }
+fn dark(n: Int) -> Sighting { Sighting { at: hour(n), power: :off } }
+
+// The storm lasts from hour 0 to hour 24.
+fn outage_of(sightings: [Sighting]) -> Outage {
+  Outage.from_sightings(sightings, Span { start: hour(0), end: hour(24) })
+}
+
+test "the nearest reports set the lengths, whatever order they came in" {
+  found = outage_of([lit(20), dark(9), lit(1), dark(5), lit(12), dark(7), lit(3)])
+  expect found.length() == Length { shortest: 4h, longest: 9h }
+}
+
+test "a cut has to be longer than the duration to be past it" {
+  found = outage_of([lit(3), dark(5), dark(9), lit(12)])
+  expect found.verdict(4h - 1m) == :definitely
+  expect found.verdict(each(4h, 9h - 1m)) == :possibly
+  expect found.verdict(9h) == :definitely_not
+}
+
+test "an end where nobody saw power stays open, even after the storm" {
+  found = outage_of([dark(5), lit(each(4, 6))])
+  expect found.length() == Length { shortest: 0s, longest: none }
+  expect found.verdict(100h) == :possibly
+}
+
+test "power during the darkness is a conflict, even in its first or last minute" {
+  expect outage_of([dark(5), lit(each(5, 7, 9)), dark(9)]).verdict(1h) is none
+  expect outage_of([dark(5), lit(5)]).verdict(1h) is none
+}
+
+test "a cut that nobody saw is limited by the storm's longest stretch with no report" {
+  expect outage_of([lit(18), lit(4), lit(8)]).length() == Length { shortest: 0s, longest: 10h }
+  expect outage_of([lit(each(5, 19))]).length() == Length { shortest: 0s, longest: 19h }
+}
+
+test "no cut is ruled out with no reports, or with only power before the storm has ended" {
+  expect outage_of([]).verdict(100h) == :possibly
+  going_on = Span { start: hour(0), end: none }
+  expect Outage.from_sightings([lit(1)], going_on).verdict(100h) == :possibly
+}
+
+type Hour = Int where 0 <= it <= 24
+
+test "the lengths are those found by trying every cut" (
+  began: Hour,
+  ended: Hour,
+  first_look: Hour,
+  more_looks: List<Hour>,
+) {
+  var looks = more_looks
+  looks.truncate(6)
+  looks.push(first_look)
+  sightings = looks.map(n => if began <= n <= ended { dark(n) } else { lit(n) })
+
+  // A cut that was seen may reach far outside the storm, which stands for having no limit.
+  var edges: List<Moment> = List.filled_by(25, n => hour(n))
+  if sightings.any(it => it.power == :off) { edges.extend([hour(-1000), hour(1000)]) }
+
+  var lengths = List<Duration>()
+  for from in edges {
+    for to in edges.filter(it => it >= from) {
+      does_fit = sightings.all(it => if it.power == :off {
+        from <= it.at <= to
+      } else {
+        not (from < it.at < to)
+      })
+
+      if does_fit { lengths.push(to - from) }
+    }
+  }
+
+  found = outage_of(sightings).length() else panic("true reports of one cut can't conflict")
+  longest = lengths.max() else panic("the real cut fits")
+  expect lengths.min() == found.shortest
+  expect if longest > 24h { found.longest is none } else { found.longest == longest }
+}

@@ -1,0 +1,79 @@
+// What's proved about outage.stet. These start from the cut that really happened, which nobody
+// knows, and not from how the answers are worked out.
+import ./outage { Outage, Sighting }
+import ./span { Span }
+
+// Whether a cut from `began` to `ended` fits what everyone saw. At the very instant that the power
+// changes, either may be seen. A cut that nobody saw counts only if it's within the storm.
+pub spec fn fits(began: Moment, ended: Moment, sightings: [Sighting], storm: Span) -> Bool {
+  began <= ended
+    and (every seen in sightings {
+      if seen.power == :off {
+        began <= seen.at <= ended
+      } else {
+        seen.at <= began or ended <= seen.at
+      }
+    })
+    and ((any seen in sightings { seen.power == :off }) or (storm.has(began) and storm.has(ended)))
+}
+
+pub proof fn real_cut_is_within_the_lengths(
+  began: Moment,
+  ended: Moment,
+  sightings: [Sighting],
+  storm: Span,
+) {
+  require fits(began, ended, sightings, storm)
+  claim if Outage.from_sightings(sightings, storm).length() is some(length) {
+    length.shortest <= ended - began and ended - began <= (length.longest else (ended - began))
+  }
+}
+
+// Nobody is told to complain about a cut that was short, or not to about one that was long.
+pub proof fn definite_verdicts_are_true(
+  began: Moment,
+  ended: Moment,
+  sightings: [Sighting],
+  storm: Span,
+  limit: Duration,
+) {
+  require fits(began, ended, sightings, storm)
+
+  spec verdict = Outage.from_sightings(sightings, storm).verdict(limit)
+  claim if verdict == some(:definitely) { ended - began > limit }
+  claim if verdict == some(:definitely_not) { ended - began <= limit }
+
+  real_cut_is_within_the_lengths(began, ended, sightings, storm)
+}
+
+// Where darkness was seen, the lengths are as close together as they can be. The solid bar alone is
+// a cut that fits, and so is the bar with any part of its pale ends.
+pub proof fn every_cut_in_the_bar_fits(
+  began: Moment,
+  ended: Moment,
+  sightings: [Sighting],
+  storm: Span,
+) {
+  claim if Outage.from_sightings(sightings, storm) is :seen(dark)
+      and (dark.power_before else began) <= began <= dark.first
+      and dark.last <= ended <= (dark.power_after else ended) {
+    fits(began, ended, sightings, storm)
+  }
+}
+
+pub proof fn only_a_conflict_withholds_the_verdict(
+  sightings: [Sighting],
+  storm: Span,
+  limit: Duration,
+) {
+  spec outage = Outage.from_sightings(sightings, storm)
+  spec has_power_between_darkness = any lit in sightings {
+    lit.power == :on
+      and (any earlier in sightings { earlier.power == :off and earlier.at <= lit.at })
+      and (any later in sightings { later.power == :off and lit.at <= later.at })
+  }
+
+  claim (outage is :conflicting(_)) == has_power_between_darkness
+  claim (outage.verdict(limit) is none) == has_power_between_darkness
+  claim (outage.length() is none) == has_power_between_darkness
+}

@@ -1,0 +1,13 @@
+// A stretch of time, which includes both of its ends. It has no end while it's still going on.
+pub data Span { start: Moment, end: Moment? }
+
+pub fn Span.has(self, at: Moment) -> Bool { @start <= at and at <= (@end else at) }
+
+pub fn Span.length(self) -> Duration? { (try @end) - @start }
+
+pub fn Span.overlaps(self, other: Span) -> Bool {
+  claim result == (any at: Moment { @has(at) and other.has(at) })
+
+  later_start = max(@start, other.start)
+  @has(later_start) and other.has(later_start)
+}
