@@ -14,6 +14,8 @@
 .brand { font-family: var(--font-heading) }
 .brand svg { color: var(--candle) }
 
+.first-step { width: 100%; max-width: 30rem; margin-inline: auto }
+
 .sign-in { width: 100%; max-width: 24rem; margin-inline: auto }
 .signed-out { visibility: hidden }
 .sign-in-again { width: 26rem; border: 0; background: none; box-shadow: none }

@@ -9,7 +9,7 @@ pub State is saved_state.Stored {
   staff_role = Role.coordinator.rank()  // The lowest rank for an export that takes `Staff`.
 
   fn rules(before: State, after: State, edit tx: saved_state.Tx) {
-    State { names, streets } = after
+    State { names, streets, homes } = after
     is_coordinator = tx.role >= Role.coordinator.rank()
 
     only_own_name = names.all_changes(before.names, (id, _, _) => id == tx.user_id)
@@ -18,5 +18,29 @@ pub State is saved_state.Stored {
     streets_allowed = streets.all_changes(before.streets, (_, _, _) => is_coordinator)
     kept_streets = tx.keeps_rule("only a coordinator changes the streets", streets_allowed)
     proved require kept_streets
+
+    moves_allowed = homes.all_changes(before.homes, (id, old_home, _) => {
+      is_coordinator or (id == tx.user_id and old_home is none)
+    })
+
+    kept_moves =
+      tx.keeps_rule("a street is chosen once, unless a coordinator changes it", moves_allowed)
+    proved require kept_moves
+  }
+
+  // These are also tested on the rows that a new release starts with.
+  fn invariants(before: State, after: State, edit checks: saved_state.Checks) {
+    State { streets, homes, .. } = after
+
+    are_listed = homes.all_new_values(before.homes, id => id, id => streets.has(id))
+    kept_listed = checks.keeps_rule("only a listed street is used", are_listed)
+    proved require kept_listed
+
+    used_ones_stay = streets.all_changes(before.streets, (id, _, _) => {
+      streets.has(id) or not after.is_street_used(id)
+    })
+
+    kept_used_ones = checks.keeps_rule("a street that's used isn't removed", used_ones_stay)
+    proved require kept_used_ones
   }
 }

@@ -25,13 +25,24 @@ pub StreetIndexes is store.Indexes<Text, Street> {
   }
 }
 
+pub data HomeIndexes { street: store.Index<Text> }
+
+pub HomeIndexes is store.Indexes<Text, Text> {
+  fn add_keys(edit self, _user_id: Text, street_id: Text) { @street.add(street_id) }
+}
+
 pub type State {
   // By user id. Show these to others, and not email addresses.
   pub names: store.Table<Text, UserName> = store.Table(),
   pub streets: store.Table<Text, Street, store.InMemory, StreetIndexes> = store.Table(),
+
+  // The id of the street that each user lives on, once they've chosen it.
+  pub homes: store.Table<Text, Text, store.InMemory, HomeIndexes> = store.Table(),
 }
 
 pub State is store.Tables
+
+pub fn State.is_street_used(self, id: Str) -> Bool { @homes.count_by(it => it.street, id) > 0 }
 
 pub const database = saved_state.Database<State>.new()
 

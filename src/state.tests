@@ -5,6 +5,7 @@ fn sample_state() -> State {
   var sample = State {}
   sample.streets.insert("elm", Street { name: "Elm Street" })
   sample.streets.insert("oak", Street { name: "Oak Lane" })
+  for id in ["ann", "bo"] { sample.homes.insert(id, "elm") }
   sample
 }
 
@@ -27,4 +28,17 @@ test "only a coordinator changes the streets" {
   (id, street) = (each("elm", "new"), Street { name: "Ash Road" })
   expect is_allowed("cora", db => db.streets.put(id, street))
   expect not is_allowed("ann", db => db.streets.put(id, street))
+}
+
+test "a street is chosen once, unless a coordinator changes it" {
+  expect is_allowed("di", db => db.homes.put("di", "oak"))
+  expect is_allowed("cora", db => db.homes.put("ann", "oak"))
+  expect not is_allowed("ann", db => db.homes.put(each("ann", "di"), "oak"))
+  expect not is_allowed("ann", db => db.homes.remove("ann"))
+}
+
+test "only a listed street is used, and one that's used isn't removed" {
+  expect not is_allowed("di", db => db.homes.put("di", "nowhere"))
+  expect is_allowed("cora", db => db.streets.remove("oak"))
+  expect not is_allowed("cora", db => db.streets.remove("elm"))
 }

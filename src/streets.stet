@@ -15,6 +15,16 @@ export query list(_user: User, db: State) -> List<Street> {
   db.streets.all_by(it => it.name).map(row => Street { id: row.key(), name: row.value().name })
 }
 
+pub data Usage { street: Street, residents: Int, may_remove: Bool }
+
+export query usage(staff: Staff, db: State) -> List<Usage> {
+  list(User.of_staff(staff), db).map(street => Usage {
+    street,
+    residents: db.homes.count_by(it => it.street, street.id),
+    may_remove: not db.is_street_used(street.id),
+  })
+}
+
 export mutation add(_staff: Staff, edit db: State, edit tx: Tx, name: StreetName) -> Text {
   id = tx.new_id()
   db.streets.insert(id, state.Street { name: free_name(db, id, name) })
@@ -34,7 +44,12 @@ export mutation rename(
 
 export mutation remove(_staff: Staff, edit db: State, seen: Seen<Street>) {
   id = seen.value.id
-  seen.check_unchanged(Street { id, name: access.street(db, id).name })
+  name = access.street(db, id).name
+  seen.check_unchanged(Street { id, name })
+  if db.is_street_used(id) {
+    fail calls.invalid("{name} has residents or reports, so it can't be removed.")
+  }
+
   db.streets.remove(id)
 }
 

@@ -1,6 +1,36 @@
-// The first screen.
+// The first screen, which is about the user's own street.
+import ../../src/homes
+import ../../src/streets { Street }
 import ./layout { Shell }
 
 view HomeScreen() at "/" in Shell {
-  <h1>"My street"</h1>
+  live home = await Server.homes.mine()
+  live listed = await Server.streets.list()
+
+  if @home is some(street) { <h1>{street.name}</h1> } else { <ChooseStreet choices={@listed}/> }
+}
+
+view ChooseStreet(choices: [Street]) {
+  <div class="card stack first-step">
+    <h1>"Where do you live?"</h1>
+    if choices.is_empty() {
+      <p>
+        "No streets are listed yet. Once a coordinator has added yours under Streets, you can choose it here."
+      </p>
+    } else {
+      <form on.submit={await Server.homes.choose(form)}>
+        <p class="muted">
+          "You'll report for this street alone, and only a coordinator can change it later. If it isn't listed, ask them to add it."
+        </p>
+        <label>
+          "Your street"
+          <select name="street_id" required>
+            <option value="">"Choose a street"</option>
+            for street in choices { <option value={street.id}>{street.name}</option> }
+          </select>
+        </label>
+        <button class="primary">"This is my street"</button>
+      </form>
+    }
+  </div>
 }

@@ -1,11 +1,11 @@
 // Where a coordinator keeps the list of streets.
 import calls
 import editing { Draft }
-import ../../src/streets { Street }
+import ../../src/streets { Street, Usage }
 import ./layout { Shell }
 
 view StreetsScreen() at "/streets" in Shell {
-  live listed = await Server.streets.list()
+  live listed = await Server.streets.usage()
 
   <title>"Streets"</title>
   <header>
@@ -30,28 +30,33 @@ view StreetsScreen() at "/streets" in Shell {
     <p class="empty">"Nobody can report until their street is listed."</p>
   }
   <ul class="list">
-    for street in @listed { <StreetRow street={street}/> }
+    for usage in @listed key usage.street.id { <StreetRow usage={usage}/> }
   </ul>
 }
 
-view StreetRow(street: Street) {
-  live decision = calls.deciding_on(street)
+view StreetRow(usage: Usage) {
+  live name = usage.street.name
+  live decision = calls.deciding_on(usage.street)
   var is_renaming = false
 
   <li tabindex="-1">
     if @is_renaming {
-      <RenameForm street={street} on.close={@is_renaming = false}/>
+      <RenameForm street={usage.street} on.close={@is_renaming = false}/>
     } else {
-      <div><strong>{street.name}</strong></div>
-      <button class="ghost" aria-label="Rename {street.name}" on.click={@is_renaming = true}>
+      <div>
+        <strong>{@name}</strong><small>{usage.residents.with_noun("resident", "residents")}</small>
+      </div>
+      if usage.may_remove {
+        <button
+          class="ghost"
+          aria-label="Remove {@name}"
+          on.click={await Server.streets.remove(@decision.seen)}
+        >
+          "Remove"
+        </button>
+      }
+      <button class="ghost" aria-label="Rename {@name}" on.click={@is_renaming = true}>
         "Rename"
-      </button>
-      <button
-        class="ghost"
-        aria-label="Remove {street.name}"
-        on.click={await Server.streets.remove(@decision.seen)}
-      >
-        "Remove"
       </button>
     }
   </li>
