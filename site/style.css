@@ -7,12 +7,17 @@
   --font-heading: "Iowan Old Style", "Palatino Linotype", Charter, Georgia, serif;
   --night: #191936;
   --candle: #f6b73c;
+  --lamplight: #ffe7ad;
 }
 
 .shell > header { background: var(--night) }
 .shell > header a { text-decoration: none }
 .brand { font-family: var(--font-heading) }
 .brand svg { color: var(--candle) }
+
+/* A narrow column and then a wide one, which goes below it on a phone. */
+.beside { display: grid; gap: 2rem; align-items: start }
+@media (min-width: 52rem) { .beside { grid-template-columns: 22rem minmax(0, 1fr) } }
 
 .first-step { width: 100%; max-width: 30rem; margin-inline: auto }
 

@@ -2,9 +2,10 @@ import server/access_test { Customer }
 import server/scenarios { anonymous }
 import server/two_worlds
 import ./account { joined, signed_in }
-import ./homes { resident }
+import ./homes { resident, street_named }
 import ./main { play }
 import ./people { invited }
+import ./reports
 
 // This fails if a user can see or change what's another's, or use what's only for coordinators. It
 // finds each export by itself, and what the app is meant to share is listed here.
@@ -32,6 +33,19 @@ test "only a coordinator can tell what a resident's email address is" with scena
   })
 }
 
+test "someone on another street can't tell what a report's note says" with scenarios {
+  set_time_limit(5m)
+  two_worlds.run(play, worlds => {
+    (ann, bo, elm) = (resident("ann", "Elm"), resident("bo", "Oak"), street_named("Elm"))
+    _ = worlds.secretly_either(
+      owner: ann,
+      outsiders: [bo, joined("cy"), anonymous()],
+      () => ann.post_call(Server.reports.add(elm, :off, none, "Staying home")),
+      () => ann.post_call(Server.reports.add(elm, :off, none, "Leaving town")),
+    )
+  })
+}
+
 // List what a lower role may use after `except`, so that a route that's added later is refused too.
 const only_for_admins = """
   /_calls/people/* except /_calls/people/list /_calls/people/invite /_calls/people/withdraw
@@ -46,6 +60,7 @@ fn set_up_users(name: Str) -> Customer {
   expect signed_out.post("/_calls/sign_out", "").status() == 204
   ((clerk, _), (leaver, leaver_id)) =
     (invited("clerk-{name}", :coordinator), invited("left-{name}", :coordinator))
+  leaver.send(Server.homes.choose(street_named("{name} Road")))
   Customer {
     people: [user],
     staff: [copy admin, copy clerk],  // They may see every user's data.

@@ -9,7 +9,7 @@ pub State is saved_state.Stored {
   staff_role = Role.coordinator.rank()  // The lowest rank for an export that takes `Staff`.
 
   fn rules(before: State, after: State, edit tx: saved_state.Tx) {
-    State { names, streets, homes } = after
+    State { names, streets, homes, reports } = after
     is_coordinator = tx.role >= Role.coordinator.rank()
 
     only_own_name = names.all_changes(before.names, (id, _, _) => id == tx.user_id)
@@ -26,13 +26,32 @@ pub State is saved_state.Stored {
     kept_moves =
       tx.keeps_rule("a street is chosen once, unless a coordinator changes it", moves_allowed)
     proved require kept_moves
+
+    are_fixed = reports.all_old_rows(before.reports, _ => false)
+    kept_fixed = tx.keeps_rule("a report is never reworded or deleted", are_fixed)
+    proved require kept_fixed
+
+    are_first_hand = reports.all_changes(before.reports, (_, _, added) => {
+      stored = added else return true
+      report = stored.read(private_rows.read_as(stored.owner)) else return false
+      report.author_id == tx.user_id
+        and before.homes.get(tx.user_id) == stored.owner
+        and report.at <= tx.now
+    })
+
+    kept_first_hand = tx.keeps_rule(
+      "a report is its author's, for their own street and a time that has come",
+      are_first_hand,
+    )
+    proved require kept_first_hand
   }
 
   // These are also tested on the rows that a new release starts with.
   fn invariants(before: State, after: State, edit checks: saved_state.Checks) {
-    State { streets, homes, .. } = after
+    State { streets, homes, reports, .. } = after
 
     are_listed = homes.all_new_values(before.homes, id => id, id => streets.has(id))
+      and reports.all_new_values(before.reports, stored => stored.owner, id => streets.has(id))
     kept_listed = checks.keeps_rule("only a listed street is used", are_listed)
     proved require kept_listed
 

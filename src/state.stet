@@ -4,8 +4,10 @@ part rules
 
 import unicode
 import server/members
+import server/private_rows { Private }
 import server/saved_state
 import server/store
+import ../share/outage { Power }
 import ./roles { Role }
 
 // A form shows the message that follows each `where`.
@@ -14,6 +16,11 @@ pub type UserName = Text
 
 pub type StreetName = Text
   where not it.is_blank() and it.char_count() <= 60, "Enter a name of up to 60 characters."
+
+pub type Note = Text where it.char_count() <= 300, "Keep this to 300 characters."
+
+// Times are shown to the minute, so hidden seconds would make lengths seem not to add up.
+pub type Minute = Moment where it.micros() % 60_000_000 == 0, "Give the time to the minute."
 
 pub data Street { name: StreetName }
 
@@ -31,6 +38,18 @@ pub HomeIndexes is store.Indexes<Text, Text> {
   fn add_keys(edit self, _user_id: Text, street_id: Text) { @street.add(street_id) }
 }
 
+// `at` is when its author noticed the power, and `sent_at` is when they said so.
+pub data Report { author_id: Text, at: Minute, power: Power, note: Note, sent_at: Moment }
+
+pub data ReportIndexes { street: store.Index<Text>, time: store.Index<Moment> }
+
+pub ReportIndexes is store.Indexes<Text, Private<Report>> {
+  fn add_keys(edit self, _id: Text, stored: Private<Report>) {
+    @street.add(stored.owner)
+    @time.add(stored.read_for_index(@time).at)
+  }
+}
+
 pub type State {
   // By user id. Show these to others, and not email addresses.
   pub names: store.Table<Text, UserName> = store.Table(),
@@ -38,11 +57,16 @@ pub type State {
 
   // The id of the street that each user lives on, once they've chosen it.
   pub homes: store.Table<Text, Text, store.InMemory, HomeIndexes> = store.Table(),
+
+  // Reports show when people were at home, so they're private. Each one's owner is its street.
+  pub reports: store.Table<Text, Private<Report>, store.InMemory, ReportIndexes> = store.Table(),
 }
 
 pub State is store.Tables
 
-pub fn State.is_street_used(self, id: Str) -> Bool { @homes.count_by(it => it.street, id) > 0 }
+pub fn State.is_street_used(self, id: Str) -> Bool {
+  @homes.count_by(it => it.street, id) > 0 or @reports.count_by(it => it.street, id) > 0
+}
 
 pub const database = saved_state.Database<State>.new()
 

@@ -1,12 +1,20 @@
 // These tests break each rule in rules.stet on purpose. The mutations never do, so nothing else
 // would notice if a rule were weakened or removed.
 
+// Ann and Bo live on Elm Street, and Ann has made a report.
 fn sample_state() -> State {
   var sample = State {}
   sample.streets.insert("elm", Street { name: "Elm Street" })
   sample.streets.insert("oak", Street { name: "Oak Lane" })
   for id in ["ann", "bo"] { sample.homes.insert(id, "elm") }
+  sample.reports.insert("counted", report_by("ann", "elm"))
   sample
+}
+
+// The rules run at minute 0.
+fn report_by(author_id: Str, street_id: Str, minute: Int = 0) -> Private<Report> {
+  at = Minute.of(Moment.epoch() + 1m * minute) else panic("that's a whole minute")
+  Private(street_id, Report { author_id, at, power: :off, note: "", sent_at: Moment.epoch() })
 }
 
 // Returns whether the rules let `user_id` make this edit. Cora is the only coordinator.
@@ -41,4 +49,28 @@ test "only a listed street is used, and one that's used isn't removed" {
   expect not is_allowed("di", db => db.homes.put("di", "nowhere"))
   expect is_allowed("cora", db => db.streets.remove("oak"))
   expect not is_allowed("cora", db => db.streets.remove("elm"))
+}
+
+test "a street with reports stays, even once its residents have gone" {
+  expect not is_allowed("cora", db => {
+    for id in ["ann", "bo"] { db.homes.remove(id) }
+    db.streets.remove("elm")
+  })
+}
+
+test "a report is its author's, for their own street and a time that has come" {
+  expect is_allowed("ann", db => db.reports.put("new", report_by("ann", "elm")))
+  expect not is_allowed("ann", db => db.reports.put("new", report_by("ann", "oak")))
+  expect not is_allowed("ann", db => db.reports.put("new", report_by("bo", "elm")))
+  expect not is_allowed("ann", db => db.reports.put("new", report_by("ann", "elm", minute: 1)))
+  expect not is_allowed("cora", db => db.reports.put("new", report_by("cora", "elm")))
+}
+
+test "a report is never reworded or deleted" {
+  user_id = each("ann", "bo", "cora")
+  expect not is_allowed(
+    user_id,
+    db => db.reports.put("counted", report_by("ann", "elm", minute: -1)),
+  )
+  expect not is_allowed(user_id, db => db.reports.remove("counted"))
 }

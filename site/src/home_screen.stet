@@ -1,13 +1,34 @@
 // The first screen, which is about the user's own street.
 import ../../src/homes
+import ../../src/reports
 import ../../src/streets { Street }
 import ./layout { Shell }
+import ./report_form { ReportForm }
+import ./report_list { ReportList }
 
 view HomeScreen() at "/" in Shell {
   live home = await Server.homes.mine()
   live listed = await Server.streets.list()
+  live latest = await Server.reports.latest()
 
-  if @home is some(street) { <h1>{street.name}</h1> } else { <ChooseStreet choices={@listed}/> }
+  if @home is some(street) {
+    <title>{street.name}</title>
+    <header>
+      <hgroup>
+        <h1>{street.name}</h1>
+        <p>"You needn't know when the power went or came back. Any moment you're sure of helps."</p>
+      </hgroup>
+    </header>
+    <div class="beside">
+      <ReportForm street={street}/>
+      <section class="stack">
+        <h2>"Latest from your street"</h2>
+        <ReportList listed={@latest}/>
+      </section>
+    </div>
+  } else {
+    <ChooseStreet choices={@listed}/>
+  }
 }
 
 view ChooseStreet(choices: [Street]) {

@@ -1,0 +1,15 @@
+li { flex-wrap: nowrap }
+li > div { min-width: 0; overflow-wrap: anywhere }
+
+.lamp {
+  display: grid;
+  flex: none;
+  place-items: center;
+  width: 2.25rem;
+  height: 2.25rem;
+  border: 1px solid var(--border);
+  border-radius: 50%;
+  print-color-adjust: exact;
+}
+.off { background: var(--night); color: #fff }
+.on { background: var(--lamplight); color: var(--night) }

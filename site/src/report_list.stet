@@ -1,0 +1,27 @@
+// A list of one street's reports.
+import icons { Icon }
+import ../../src/reports { Report }
+import ./words
+
+pub view ReportList(listed: [Report]) {
+  if listed.is_empty() { <p class="empty">"Nobody has reported anything yet."</p> }
+  <ul class="list reports">
+    for report in listed { <ReportRow report={report}/> }
+  </ul>
+}
+
+view ReportRow(report: Report) {
+  <li tabindex="-1">
+    <span class="lamp {report.power.name}">
+      <Icon name={if report.power is :on { icons.lightbulb } else { icons.lightbulb_off }}/>
+    </span>
+    <div>
+      <p class="what"><strong>"Power {report.power.name}"</strong> " · {words.when(report.at)}"</p>
+      <small class="who">
+        {report.author}
+        if report.is_from_memory { ", from memory" }
+        if not report.note.is_blank() { ": “{report.note}”" }
+      </small>
+    </div>
+  </li>
+}

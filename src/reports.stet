@@ -1,0 +1,103 @@
+// Reports that the power was on or off.
+import calls
+import server/backend { Tx, User }
+import server/private_rows { Private }
+import ../share/outage { Power }
+import ./access
+import ./account
+import ./state { State }
+
+pub type Minute = state.Minute
+pub type Note = state.Note
+
+pub data Report {
+  key id: Text,
+  street: Text,
+  author: Text,
+  at: Moment,
+  power: Power,
+  note: Text,
+  is_from_memory: Bool,
+}
+
+const latest_count = 6
+
+// An older time is surely a slip in the year, and would hide the report from its storm.
+const oldest_report = 24h * 300
+
+// A report that's sent longer than this after its time is marked, since memory is less exact.
+const fresh_for = 1h
+
+// Gives the latest reports for the user's street.
+export query latest(user: User, db: State) -> List<Report> {
+  street_id = db.homes.get(user.id) else return []
+  var found = shown(db, user, db.reports.all_with_key(it => it.street, street_id).keys()).reversed()
+  found.truncate(latest_count)
+  found
+}
+
+// Returns those of the reports that the user may read, earliest first.
+pub fn shown(db: State, user: User, ids: [Text]) -> List<Report> {
+  ids.filter_map(id => show(db, user, id)).sorted_by(report => report.at)
+}
+
+fn show(db: State, user: User, id: Str) -> Report? {
+  stored = try db.reports.get(id)
+  saved = try access.read_report(db, user, stored)
+  Report {
+    id,
+    street: db.streets.get(stored.owner)?.name else panic("a street with reports is never removed"),
+    author: account.name_of(db, saved.author_id),
+    at: saved.at,
+    power: saved.power,
+    note: saved.note,
+    is_from_memory: saved.sent_at - saved.at > fresh_for,
+  }
+}
+
+// With no `at`, the report is for this minute by the server's clock, since a phone's may be wrong.
+// The page names the street, so that someone who has just been moved can't report for the new one
+// by mistake.
+export mutation add(
+  user: User,
+  edit db: State,
+  edit tx: Tx,
+  street_id: Text,
+  power: Power,
+  at: Minute?,
+  note: Note,
+) -> Text {
+  _ = access.street(db, street_id)
+  access.check_lives_on(db, tx.user_id, street_id)
+  time = at else minute_of(tx.now)
+  check_time(time, tx.now)
+  report = state.Report { author_id: tx.user_id, at: time, power, note, sent_at: tx.now }
+  if is_repeat(db, user, street_id, report) { fail calls.invalid("You've already reported that.") }
+
+  id = tx.new_id()
+  db.reports.insert(id, Private(street_id, report))
+  id
+}
+
+fn minute_of(now: Moment) -> Minute {
+  Minute.of(now.round_down(1m)) else panic("it has just been rounded")
+}
+
+fn check_time(at: Moment, now: Moment) {
+  if at > now {
+    fail calls.invalid("That time hasn't come yet.", field: "at")
+  }
+
+  if now - at > oldest_report {
+    fail calls.invalid("That's more than 300 days ago. Check the year.", field: "at")
+  }
+}
+
+fn is_repeat(db: State, user: User, street_id: Str, report: state.Report) -> Bool {
+  db.reports.all_with_key(it => it.time, report.at).values().any(stored => {
+    other = access.read_report(db, user, stored) else return false
+    stored.owner == street_id
+      and other.author_id == report.author_id
+      and other.power == report.power
+  })
+}

@@ -1,0 +1,127 @@
+import calls { Edit }
+import tasks
+import test_tabs { BrowserTab, css, open_blank_tab }
+import time
+import server/scenarios { TestClient, kill, start, wait }
+import ./account { joined, sign_in_by_form, signed_in }
+import ./homes { resident, street_named }
+import ./main { play }
+import ./people { invited }
+
+// Reads a time such as "27 18:00" as one in February 2027, just before every scene begins.
+pub fn feb(day_and_time: Str) -> Minute {
+  at = time.parse("2027-02-{day_and_time}:00Z") else panic("that isn't a time")
+  Minute.of(at) else panic("that isn't a whole minute")
+}
+
+// Sends a report for the person's own street, and returns its id.
+pub fn send_report(person: TestClient, power: Power, day_and_time: Str, note: Note = "") -> Text {
+  home = person.send(Server.homes.mine()) else panic("they have no street")
+  person.send(Server.reports.add(home.id, power, feb(day_and_time), note))
+}
+
+pub fn tab_in_zone(name: Str, zone: Str) -> BrowserTab {
+  tab = open_blank_tab()
+  tab.set_time_zone(zone)
+  tab.visit("/")
+  sign_in_by_form(tab, name, "a-password")
+  tab
+}
+
+test "a resident reports for now and for earlier, in their own time zone"
+    with scenarios, test_tabs {
+  play(() => {
+    _ = resident("ann", "Elm")
+    tab = tab_in_zone("ann", "America/New_York")
+    tab.click("Power on")
+    tab.click("Send report")
+    tab.click("Power off")
+    tab.click("Earlier")
+    tab.type("A time you're sure of", "2027-02-28T21:30")
+    tab.type("Note (optional)", "Candles out")
+    tab.click("Send report")
+    expect tab.texts(css(".what"))
+      == ["Power on · Mon, Mar 1, 4:00 AM", "Power off · Sun, Feb 28, 9:30 PM"]
+    expect tab.texts(css(".who")) == ["ann", "ann, from memory: “Candles out”"]
+  })
+}
+
+test "a time that can't be right is explained, and isn't saved" with scenarios, test_tabs {
+  play(() => {
+    ann = resident("ann", "Elm")
+    _ = send_report(ann, :off, "28 21:30")
+    tab = ann.open_tab("/")
+    tab.click("Power off")
+    tab.click("Earlier")
+    mistakes: [(Str, Str)] = [
+      ("2027-03-01T09:30", "That time hasn't come yet."),
+      ("2026-03-02T09:30", "That's more than 300 days ago. Check the year."),
+      ("2027-02-28T21:30", "You've already reported that."),
+    ]
+    for (typed, message) in mistakes {
+      tab.type("A time you're sure of", typed)
+      tab.click("Send report")
+      expect tab.is_visible(message) and tab.count(css(".what")) == 1
+    }
+  })
+}
+
+test "nobody reports for another street, not even an admin" with scenarios {
+  play(() => {
+    adding = Server.reports.add(street_named("Oak"), :off, none, "")
+    for person in [resident("ann", "Elm"), joined("bo"), signed_in("admin")] {
+      expect person.send(adding) fails e
+        and e.message == "You can only report for the street that you live on."
+    }
+  })
+}
+
+test "a report that's overtaken by a move isn't put on the new street" with scenarios, test_tabs {
+  play(() => {
+    ((ann, ann_id), elm, oak) = (invited("ann"), street_named("Elm"), street_named("Oak"))
+    ann.send(Server.homes.choose(elm))
+    (tab, admin) = (ann.open_tab("/"), signed_in("admin"))
+    tab.click("Power off")
+    tab.set_network(:late_request(5s))
+    tab.click("Send report")
+    _ = admin.send(Server.homes.move(ann_id, Edit.of(some(elm), some(oak))))
+    wait(8s)
+    expect tab.has_text(css("body"), "You can only report for the street that you live on.")
+    expect ann.send(Server.reports.latest()).is_empty()
+  })
+}
+
+test "a report is saved once, through a lost reply and a restart" with scenarios, test_tabs {
+  play(() => {
+    ann = resident("ann", "Elm")
+    tab = ann.open_tab("/")
+    tab.click("Power off")
+    tab.set_network(each(:lost_request(1), :lost_reply(1)))
+    tab.click("Send report")
+    wait(45s)
+    expect not tab.has_text(css("body"), "already reported")
+    kill()
+    start([])
+    expect ann.send(Server.reports.latest()).size == 1
+  })
+}
+
+test "neighbors who report at once are all counted, and each only once" with scenarios {
+  play(() => {
+    neighbors = ["ann", "bo", "cy"].map(name => resident(name, "Elm"))
+    adding = Server.reports.add(street_named("Elm"), :off, feb("28 21:30"), "")
+    _ = simulate(only: [], () => tasks.map_index(6, i => neighbors[i % 3].post_call(adding)))
+    expect neighbors[0].send(Server.reports.latest()).map(it => copy it.author).sorted()
+      == ["ann", "bo", "cy"]
+  })
+}
+
+test "the first screen has the street's six latest reports, by when they were seen" with scenarios {
+  play(() => {
+    ann = resident("ann", "Elm")
+    for day in [14, 11, 17, 12, 16, 13, 15] { _ = send_report(ann, :on, "{day} 12:00") }
+    _ = send_report(resident("bo", "Oak"), :on, "20 12:00")
+    expect ann.send(Server.reports.latest()).map(it => Int(time.date(it.at).day))
+      == [17, 16, 15, 14, 13, 12]
+  })
+}
