@@ -46,7 +46,8 @@ Verdicts, assuming one cut for each street in each storm:
 ## Other rules
 - Times are to the minute, and are typed and shown in the device's time zone. "Right now" goes by the server's clock.
 - A report's time can be at most 300 days ago, which catches a wrong year.
-- Nobody can make the same report twice for the same minute.
+- Nobody can make the same report twice for the same minute, unless they set the first one aside themselves.
+- A coordinator has to give a reason to set aside someone else's report, and the street can read it.
 - A report that's sent over an hour after its time is marked "from memory", and counts the same.
 - When someone is moved, their reports stay with the old street.
 - Two streets can't have the same name, whatever its capitals. A name has up to 60 characters, and a note up to 300.

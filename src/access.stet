@@ -1,10 +1,10 @@
 // Who may see and do what. Queries and mutations get their rows from these functions, and don't
 // test the user themselves. An export that takes `Staff` is only for coordinators.
 import calls
-import server/backend { User }
-import server/private_rows { Private }
+import server/backend { Tx, User }
+import server/private_rows
 import ./roles { Role }
-import ./state { Report, State, Street }
+import ./state { Report, SetAside, State, Street }
 
 pub fn is_coordinator(user: User) -> Bool { user.role >= Role.coordinator.rank() }
 
@@ -24,15 +24,60 @@ pub fn may_read_street(db: State, user: User, street_id: Str) -> Bool {
   is_coordinator(user) or db.homes.get(user.id) == street_id
 }
 
+// All that's saved about one report.
+pub data OpenedReport { street_id: Text, report: Report, set_aside: SetAside? }
+
 // Returns none if the user may not see who made this report. Someone who has moved can still see
 // their own.
-pub fn read_report(db: State, user: User, stored: Private<Report>) -> Report? {
-  claim if result is some(report) {
-    report.author_id == user.id
-      or db.homes.row(user.id) == stored.owner
-      or user.role >= Role.coordinator.rank()
+pub fn open_report(db: State, user: User, id: Str) -> OpenedReport? {
+  claim if result is some(opened) {
+    db.reports.row(id)?.owner == opened.street_id
+      and (opened.report.author_id == user.id
+        or db.homes.row(user.id) == opened.street_id
+        or user.role >= Role.coordinator.rank())
   }
 
-  saved = try stored.read(private_rows.read_as(stored.owner))
-  if saved.author_id == user.id or may_read_street(db, user, stored.owner) { saved } else { none }
+  stored = try db.reports.get(id)
+  report = try stored.read(private_rows.read_as(stored.owner))
+  if report.author_id != user.id and not may_read_street(db, user, stored.owner) { return none }
+
+  var opened = OpenedReport { street_id: stored.owner, report, set_aside: none }
+  if db.set_asides.get(id) is some(decision) {
+    opened.set_aside = decision.read(private_rows.read_as(decision.owner))
+  }
+
+  opened
+}
+
+pub type Action = set_aside | restore
+pub type Standing = counted | aside_by_author | aside_by_coordinator
+
+pub fn OpenedReport.standing(self) -> Standing {
+  decision = @set_aside else return :counted
+  if decision.by_id == @report.author_id { :aside_by_author } else { :aside_by_coordinator }
+}
+
+// Returns why someone may not do `action` to this report, or none if they may. Lists ask this too,
+// so the page offers only what the server would allow.
+pub fn OpenedReport.refusal(self, action: Action, user_id: Str, role: Int) -> Text? {
+  is_author = @report.author_id == user_id
+  refusals(action, @standing(), is_author, role >= Role.coordinator.rank())
+}
+
+// The first row that matches wins.
+table refusals(action: Action, standing: Standing, is_author: Bool, coordinates: Bool) -> Str? {
+  :set_aside | :counted              | false | false => "Only a coordinator can set aside someone else's report."
+  :set_aside | :counted              | _     | _     => none
+  :set_aside | _                     | _     | _     => "That report has already been set aside."
+  :restore   | :counted              | _     | _     => "That report has already been restored."
+  :restore   | :aside_by_author      | false | _     => "Its author set it aside, so only they can restore it."
+  :restore   | :aside_by_coordinator | _     | false => "A coordinator set it aside, so only a coordinator can restore it."
+  :restore   | _                     | _     | _     => none
+}
+
+// Returns the report if the caller may do `action` to it, and otherwise tells them why not.
+pub fn report_to_change(db: State, user: User, tx: Tx, id: Str, action: Action) -> OpenedReport {
+  opened = open_report(db, user, id) else fail calls.not_found("That report can't be found.")
+  if opened.refusal(action, tx.user_id, tx.role) is some(reason) { fail calls.forbidden(reason) }
+  opened
 }

@@ -5,7 +5,8 @@ import ./account { joined, signed_in }
 import ./homes { resident, street_named }
 import ./main { play }
 import ./people { invited }
-import ./reports
+import ./reports { send_report }
+import ./set_asides { as_seen_by }
 
 // This fails if a user can see or change what's another's, or use what's only for coordinators. It
 // finds each export by itself, and what the app is meant to share is listed here.
@@ -61,6 +62,9 @@ fn set_up_users(name: Str) -> Customer {
   ((clerk, _), (leaver, leaver_id)) =
     (invited("clerk-{name}", :coordinator), invited("left-{name}", :coordinator))
   leaver.send(Server.homes.choose(street_named("{name} Road")))
+  report_id = send_report(user, :off, "27 18:00")
+  user.send(Server.set_asides.add(report_id, ""))
+  user.send(Server.set_asides.undo(report_id, as_seen_by(user)))
   Customer {
     people: [user],
     staff: [copy admin, copy clerk],  // They may see every user's data.

@@ -10,6 +10,8 @@ import ./state { State }
 pub type Minute = state.Minute
 pub type Note = state.Note
 
+pub data SetAside { by: Text, reason: Text, at: Moment }
+
 pub data Report {
   key id: Text,
   street: Text,
@@ -18,6 +20,10 @@ pub data Report {
   power: Power,
   note: Text,
   is_from_memory: Bool,
+  is_mine: Bool,
+  set_aside: SetAside?,
+  may_set_aside: Bool,
+  may_restore: Bool,
 }
 
 const latest_count = 6
@@ -42,16 +48,25 @@ pub fn shown(db: State, user: User, ids: [Text]) -> List<Report> {
 }
 
 fn show(db: State, user: User, id: Str) -> Report? {
-  stored = try db.reports.get(id)
-  saved = try access.read_report(db, user, stored)
+  opened = try access.open_report(db, user, id)
+  saved = opened.report
   Report {
     id,
-    street: db.streets.get(stored.owner)?.name else panic("a street with reports is never removed"),
+    street: db.streets.get(opened.street_id)?.name
+      else panic("a street with reports is never removed"),
     author: account.name_of(db, saved.author_id),
     at: saved.at,
     power: saved.power,
     note: saved.note,
     is_from_memory: saved.sent_at - saved.at > fresh_for,
+    is_mine: saved.author_id == user.id,
+    set_aside: opened.set_aside.map(it => SetAside {
+      by: account.name_of(db, it.by_id),
+      reason: it.reason,
+      at: it.at,
+    }),
+    may_set_aside: opened.refusal(:set_aside, user.id, user.role) is none,
+    may_restore: opened.refusal(:restore, user.id, user.role) is none,
   }
 }
 
@@ -93,11 +108,13 @@ fn check_time(at: Moment, now: Moment) {
   }
 }
 
+// A report that its author has set aside may be made again, as with a better note.
 fn is_repeat(db: State, user: User, street_id: Str, report: state.Report) -> Bool {
-  db.reports.all_with_key(it => it.time, report.at).values().any(stored => {
-    other = access.read_report(db, user, stored) else return false
-    stored.owner == street_id
-      and other.author_id == report.author_id
-      and other.power == report.power
+  db.reports.all_with_key(it => it.time, report.at).keys().any(id => {
+    other = access.open_report(db, user, id) else return false
+    other.street_id == street_id
+      and other.report.author_id == report.author_id
+      and other.report.power == report.power
+      and other.standing() != :aside_by_author
   })
 }

@@ -7,6 +7,7 @@ import ./homes
 import ./people
 import ./reports
 import ./reset
+import ./set_asides
 import ./state { database }
 import ./streets
 
@@ -24,6 +25,7 @@ pub fn add(edit router: backend.Router) {
   people.add_routes(edit router)
   reports.add_routes(edit router)
   reset.add_routes(edit router)
+  set_asides.add_routes(edit router)
   streets.add_routes(edit router)
   backend.add_sign_out(edit router, database)
   router.background(() => account_mail.send_codes(database))

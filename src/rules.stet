@@ -9,7 +9,7 @@ pub State is saved_state.Stored {
   staff_role = Role.coordinator.rank()  // The lowest rank for an export that takes `Staff`.
 
   fn rules(before: State, after: State, edit tx: saved_state.Tx) {
-    State { names, streets, homes, reports } = after
+    State { names, streets, homes, reports, set_asides } = after
     is_coordinator = tx.role >= Role.coordinator.rank()
 
     only_own_name = names.all_changes(before.names, (id, _, _) => id == tx.user_id)
@@ -44,6 +44,32 @@ pub State is saved_state.Stored {
       are_first_hand,
     )
     proved require kept_first_hand
+
+    set_asides_allowed = set_asides.all_changes(before.set_asides, (id, _, added) => {
+      stored = added else return true
+      report = before.reports.get(id) else return false
+      author_id = report.read(private_rows.read_as(report.owner))?.author_id
+      by_id = stored.read(private_rows.read_as(stored.owner))?.by_id
+      by_id == tx.user_id and (author_id == tx.user_id or is_coordinator)
+    })
+
+    kept_set_asides =
+      tx.keeps_rule("only its author or a coordinator sets a report aside", set_asides_allowed)
+    proved require kept_set_asides
+
+    restores_allowed = set_asides.all_changes(before.set_asides, (id, removed, _) => {
+      stored = removed else return true
+      report = before.reports.get(id) else return false
+      author_id = report.read(private_rows.read_as(report.owner))?.author_id
+      by_id = stored.read(private_rows.read_as(stored.owner))?.by_id
+      if by_id == author_id { author_id == tx.user_id } else { is_coordinator }
+    })
+
+    kept_restores = tx.keeps_rule(
+      "an author restores what they set aside, and a coordinator the rest",
+      restores_allowed,
+    )
+    proved require kept_restores
   }
 
   // These are also tested on the rows that a new release starts with.

@@ -50,6 +50,8 @@ pub ReportIndexes is store.Indexes<Text, Private<Report>> {
   }
 }
 
+pub data SetAside { by_id: Text, reason: Note, at: Moment }
+
 pub type State {
   // By user id. Show these to others, and not email addresses.
   pub names: store.Table<Text, UserName> = store.Table(),
@@ -60,6 +62,9 @@ pub type State {
 
   // Reports show when people were at home, so they're private. Each one's owner is its street.
   pub reports: store.Table<Text, Private<Report>, store.InMemory, ReportIndexes> = store.Table(),
+
+  // The reports that don't count, by their ids. These belong to the report's street too.
+  pub set_asides: store.Table<Text, Private<SetAside>> = store.Table(),
 }
 
 pub State is store.Tables

@@ -1,14 +1,23 @@
 // These tests break each rule in rules.stet on purpose. The mutations never do, so nothing else
 // would notice if a rule were weakened or removed.
 
-// Ann and Bo live on Elm Street, and Ann has made a report.
+// Ann and Bo live on Elm Street, and Ann has made three reports, of which two are set aside.
 fn sample_state() -> State {
   var sample = State {}
   sample.streets.insert("elm", Street { name: "Elm Street" })
   sample.streets.insert("oak", Street { name: "Oak Lane" })
   for id in ["ann", "bo"] { sample.homes.insert(id, "elm") }
-  sample.reports.insert("counted", report_by("ann", "elm"))
+  for id in ["counted", "withdrawn", "doubted"] {
+    sample.reports.insert(id, report_by("ann", "elm"))
+  }
+
+  sample.set_asides.insert("withdrawn", aside_by("ann"))
+  sample.set_asides.insert("doubted", aside_by("cora"))
   sample
+}
+
+fn aside_by(by_id: Str) -> Private<SetAside> {
+  Private("elm", SetAside { by_id, reason: "", at: Moment.epoch() })
 }
 
 // The rules run at minute 0.
@@ -73,4 +82,17 @@ test "a report is never reworded or deleted" {
     db => db.reports.put("counted", report_by("ann", "elm", minute: -1)),
   )
   expect not is_allowed(user_id, db => db.reports.remove("counted"))
+}
+
+test "only its author or a coordinator sets a report aside, and in their own name" {
+  expect is_allowed("ann", db => db.set_asides.put("counted", aside_by("ann")))
+  expect is_allowed("cora", db => db.set_asides.put("counted", aside_by("cora")))
+  expect not is_allowed("bo", db => db.set_asides.put("counted", aside_by("bo")))
+  expect not is_allowed(each("bo", "cora"), db => db.set_asides.put("counted", aside_by("ann")))
+}
+
+test "an author restores what they set aside, and a coordinator the rest" {
+  user_id = each("ann", "bo", "cora")
+  expect is_allowed(user_id, db => db.set_asides.remove("withdrawn")) == (user_id == "ann")
+  expect is_allowed(user_id, db => db.set_asides.remove("doubted")) == (user_id == "cora")
 }

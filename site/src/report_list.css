@@ -13,3 +13,6 @@ li > div { min-width: 0; overflow-wrap: anywhere }
 }
 .off { background: var(--night); color: #fff }
 .on { background: var(--lamplight); color: var(--night) }
+
+.set-aside .lamp { opacity: 0.35 }
+.set-aside .what { color: var(--muted-foreground); text-decoration: line-through }

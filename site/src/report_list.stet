@@ -1,6 +1,7 @@
 // A list of one street's reports.
 import icons { Icon }
 import ../../src/reports { Report }
+import ./set_aside { SetAsideButton, SetAsideNote }
 import ./words
 
 pub view ReportList(listed: [Report]) {
@@ -11,7 +12,7 @@ pub view ReportList(listed: [Report]) {
 }
 
 view ReportRow(report: Report) {
-  <li tabindex="-1">
+  <li tabindex="-1" class.set-aside={report.set_aside is not none}>
     <span class="lamp {report.power.name}">
       <Icon name={if report.power is :on { icons.lightbulb } else { icons.lightbulb_off }}/>
     </span>
@@ -22,6 +23,8 @@ view ReportRow(report: Report) {
         if report.is_from_memory { ", from memory" }
         if not report.note.is_blank() { ": “{report.note}”" }
       </small>
+      if report.set_aside is some(decision) { <SetAsideNote set_aside={decision}/> }
     </div>
+    <SetAsideButton report={report}/>
   </li>
 }

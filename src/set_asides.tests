@@ -1,0 +1,97 @@
+import tasks
+import test_tabs { css }
+import server/scenarios { TestClient, becomes_true, wait }
+import ./account { signed_in }
+import ./homes { resident }
+import ./main { play }
+import ./people { invited }
+import ./reports { send_report }
+
+// What a resident's page would pass to restore their street's latest report.
+pub fn as_seen_by(person: TestClient) -> Seen<Moment?> {
+  Seen.of(person.send(Server.reports.latest())[0].set_aside?.at)
+}
+
+test "a resident sets their own report aside, and restores it" with scenarios, test_tabs {
+  play(() => {
+    ann = resident("ann", "Elm")
+    _ = send_report(ann, :off, "27 18:00")
+    tab = ann.open_tab("/")
+    tab.click("Set aside ann's report for Sat, Feb 27, 6:00 PM")
+    tab.click("Set it aside")
+    expect tab.texts(css(".why")) == ["Set aside by ann"]
+    tab.click("Restore ann's report for Sat, Feb 27, 6:00 PM")
+    expect tab.count(css(".why")) == 0
+  })
+}
+
+test "a resident can't set aside or restore someone else's report" with scenarios, test_tabs {
+  play(() => {
+    (ann, neighbor, stranger) =
+      (resident("ann", "Elm"), resident("bo", "Elm"), resident("cy", "Oak"))
+    id = send_report(ann, :off, "27 18:00")
+    setting_aside = Server.set_asides.add(id, "I doubt it")
+    expect neighbor.open_tab("/").count(css(".reports button")) == 0
+    expect neighbor.send(setting_aside) fails e
+      and e.message == "Only a coordinator can set aside someone else's report."
+    expect stranger.send(setting_aside) fails e and e.kind is :not_found
+
+    ann.send(setting_aside)
+    restoring = Server.set_asides.undo(id, as_seen_by(ann))
+    expect neighbor.send(restoring) fails e and e.kind is :forbidden
+    expect signed_in("admin").send(restoring) fails e
+      and e.message == "Its author set it aside, so only they can restore it."
+  })
+}
+
+test "a coordinator gives a reason, and the author can't get round them" with scenarios, test_tabs {
+  play(() => {
+    (ann, (cora, _)) = (resident("ann", "Elm"), invited("cora", :coordinator))
+    id = send_report(ann, :on, "27 18:00")
+    tab = ann.open_tab("/")
+    expect cora.send(Server.set_asides.add(id, " ")) fails e
+      and e.message == "Tell them why it's being set aside."
+    cora.send(Server.set_asides.add(id, "That was a generator"))
+    expect becomes_true(15s, () => tab.is_visible("Set aside by cora: That was a generator"))
+    expect tab.count(css(".reports button")) == 0
+
+    restoring = Server.set_asides.undo(id, as_seen_by(ann))
+    expect ann.send(restoring) fails e
+      and e.message == "A coordinator set it aside, so only a coordinator can restore it."
+    expect send_report(ann, :on, "27 18:00") fails e
+      and e.message == "You've already reported that."
+    signed_in("admin").send(restoring)
+  })
+}
+
+test "someone who sets their own report aside can send it again with a better note" with scenarios {
+  play(() => {
+    ann = resident("ann", "Elm")
+    ann.send(Server.set_asides.add(send_report(ann, :off, "27 18:00", "Oops"), ""))
+    _ = send_report(ann, :off, "27 18:00", "The kettle stopped")
+  })
+}
+
+test "of two people who set a report aside at once, one is told that it's done" with scenarios {
+  play(() => {
+    both = [resident("ann", "Elm"), signed_in("admin")]
+    setting_aside = Server.set_asides.add(send_report(both[0], :on, "27 18:00"), "Wrong day")
+    simulate(only: [], () => {
+      replies = tasks.map_index(2, i => both[i].post_call(setting_aside))
+      expect replies.count(reply => reply.contains("already been set aside")) == 1
+    })
+  })
+}
+
+test "a Restore from an old screen doesn't undo a newer decision" with scenarios {
+  play(() => {
+    (ann, admin) = (resident("ann", "Elm"), signed_in("admin"))
+    id = send_report(ann, :on, "27 18:00")
+    admin.send(Server.set_asides.add(id, "Wrong day"))
+    restoring = Server.set_asides.undo(id, as_seen_by(ann))
+    admin.send(restoring)
+    wait(1m)
+    admin.send(Server.set_asides.add(id, "A generator"))
+    expect admin.send(restoring) fails e and e.code == "changed_elsewhere"
+  })
+}
