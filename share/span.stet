@@ -1,3 +1,6 @@
+// Times are shown to the minute, so hidden seconds would make lengths seem not to add up.
+pub type Minute = Moment where it.micros() % 60_000_000 == 0, "Give the time to the minute."
+
 // A stretch of time, which includes both of its ends. It has no end while it's still going on.
 pub data Span { start: Moment, end: Moment? }
 

@@ -19,7 +19,7 @@
 .beside { display: grid; gap: 2rem; align-items: start }
 @media (min-width: 52rem) { .beside { grid-template-columns: 22rem minmax(0, 1fr) } }
 
-.first-step { width: 100%; max-width: 30rem; margin-inline: auto }
+.lone-form { width: 100%; max-width: 36rem; margin-inline: auto; --column-width: 12rem }
 
 .sign-in { width: 100%; max-width: 24rem; margin-inline: auto }
 .signed-out { visibility: hidden }

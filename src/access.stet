@@ -3,6 +3,7 @@
 import calls
 import server/backend { Tx, User }
 import server/private_rows
+import ../share/storm { Storm }
 import ./roles { Role }
 import ./state { Report, SetAside, State, Street }
 
@@ -11,6 +12,11 @@ pub fn is_coordinator(user: User) -> Bool { user.role >= Role.coordinator.rank()
 // Everyone who is signed in may see every street.
 pub fn street(db: State, id: Str) -> Street {
   db.streets.get(id) else fail calls.not_found("That street isn't on the list any more.")
+}
+
+// Everyone who is signed in may see every storm.
+pub fn storm_with_id(db: State, id: Str) -> Storm {
+  db.storms.get(id)?.details else fail calls.not_found("That storm has been removed.")
 }
 
 pub fn check_lives_on(db: State, user_id: Str, street_id: Str) {

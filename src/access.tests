@@ -15,6 +15,7 @@ test "each route keeps users apart" with scenarios {
   access_test.run(play, set_up_users, [
     :shared("/_calls/account/join"),
     :shared("/_calls/reset/*"),
+    :shared("/_calls/storms/list"),
     :shared("/_calls/streets/list"),
   ])
 }
@@ -71,6 +72,7 @@ fn set_up_users(name: Str) -> Customer {
     staff_only: [
       "/_calls/people/*",
       "/_calls/homes/move",
+      "/_calls/storms/* except /_calls/storms/list",
       "/_calls/streets/* except /_calls/streets/list",
     ],
     refused: [(signed_out, "/_calls/account/my_name"), (clerk, only_for_admins)],

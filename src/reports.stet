@@ -3,11 +3,11 @@ import calls
 import server/backend { Tx, User }
 import server/private_rows { Private }
 import ../share/outage { Power }
+import ../share/span { Minute }
 import ./access
 import ./account
 import ./state { State }
 
-pub type Minute = state.Minute
 pub type Note = state.Note
 
 pub data SetAside { by: Text, reason: Text, at: Moment }

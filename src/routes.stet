@@ -9,6 +9,7 @@ import ./reports
 import ./reset
 import ./set_asides
 import ./state { database }
+import ./storms
 import ./streets
 
 // To keep one user from filling the server, add `calls_per_tenant` (`stet doc OVERLOAD`).
@@ -26,6 +27,7 @@ pub fn add(edit router: backend.Router) {
   reports.add_routes(edit router)
   reset.add_routes(edit router)
   set_asides.add_routes(edit router)
+  storms.add_routes(edit router)
   streets.add_routes(edit router)
   backend.add_sign_out(edit router, database)
   router.background(() => account_mail.send_codes(database))

@@ -9,7 +9,7 @@ pub State is saved_state.Stored {
   staff_role = Role.coordinator.rank()  // The lowest rank for an export that takes `Staff`.
 
   fn rules(before: State, after: State, edit tx: saved_state.Tx) {
-    State { names, streets, homes, reports, set_asides } = after
+    State { names, streets, storms, homes, reports, set_asides } = after
     is_coordinator = tx.role >= Role.coordinator.rank()
 
     only_own_name = names.all_changes(before.names, (id, _, _) => id == tx.user_id)
@@ -18,6 +18,10 @@ pub State is saved_state.Stored {
     streets_allowed = streets.all_changes(before.streets, (_, _, _) => is_coordinator)
     kept_streets = tx.keeps_rule("only a coordinator changes the streets", streets_allowed)
     proved require kept_streets
+
+    storms_allowed = storms.all_changes(before.storms, (_, _, _) => is_coordinator)
+    kept_storms = tx.keeps_rule("only a coordinator changes the storms", storms_allowed)
+    proved require kept_storms
 
     moves_allowed = homes.all_changes(before.homes, (id, old_home, _) => {
       is_coordinator or (id == tx.user_id and old_home is none)
@@ -74,7 +78,7 @@ pub State is saved_state.Stored {
 
   // These are also tested on the rows that a new release starts with.
   fn invariants(before: State, after: State, edit checks: saved_state.Checks) {
-    State { streets, homes, reports, .. } = after
+    State { streets, storms, homes, reports, .. } = after
 
     are_listed = homes.all_new_values(before.homes, id => id, id => streets.has(id))
       and reports.all_new_values(before.reports, stored => stored.owner, id => streets.has(id))
@@ -87,5 +91,9 @@ pub State is saved_state.Stored {
 
     kept_used_ones = checks.keeps_rule("a street that's used isn't removed", used_ones_stay)
     proved require kept_used_ones
+
+    are_apart = storms.all_changes(before.storms, (id, _, _) => after.storm_overlapping(id) is none)
+    kept_apart = checks.keeps_rule("storms don't overlap", are_apart)
+    proved require kept_apart
   }
 }

@@ -8,6 +8,8 @@ import server/private_rows { Private }
 import server/saved_state
 import server/store
 import ../share/outage { Power }
+import ../share/span { Minute, Span }
+import ../share/storm { Storm }
 import ./roles { Role }
 
 // A form shows the message that follows each `where`.
@@ -19,9 +21,6 @@ pub type StreetName = Text
 
 pub type Note = Text where it.char_count() <= 300, "Keep this to 300 characters."
 
-// Times are shown to the minute, so hidden seconds would make lengths seem not to add up.
-pub type Minute = Moment where it.micros() % 60_000_000 == 0, "Give the time to the minute."
-
 pub data Street { name: StreetName }
 
 pub data StreetIndexes { name: store.Index<Text> }
@@ -31,6 +30,9 @@ pub StreetIndexes is store.Indexes<Text, Street> {
     @name.add_unique(unicode.name_key(street.name))
   }
 }
+
+// The page reads and sets all of `details`, so anything that it mustn't goes beside them.
+pub data SavedStorm { details: Storm }
 
 pub data HomeIndexes { street: store.Index<Text> }
 
@@ -56,6 +58,7 @@ pub type State {
   // By user id. Show these to others, and not email addresses.
   pub names: store.Table<Text, UserName> = store.Table(),
   pub streets: store.Table<Text, Street, store.InMemory, StreetIndexes> = store.Table(),
+  pub storms: store.Table<Text, SavedStorm> = store.Table(),
 
   // The id of the street that each user lives on, once they've chosen it.
   pub homes: store.Table<Text, Text, store.InMemory, HomeIndexes> = store.Table(),
@@ -71,6 +74,32 @@ pub State is store.Tables
 
 pub fn State.is_street_used(self, id: Str) -> Bool {
   @homes.count_by(it => it.street, id) > 0 or @reports.count_by(it => it.street, id) > 0
+}
+
+// Returns them earliest first, including those that are set aside.
+pub fn State.report_ids(self, during: Span) -> List<Text> {
+  since_start = @reports.all_by(it => it.time).from(during.start)
+  if during.end is some(end) { since_start.through(end).keys() } else { since_start.keys() }
+}
+
+// Returns another storm that shares some time with the storm `id`, if there is one.
+pub fn State.storm_overlapping(self, id: Str) -> Storm? {
+  // The rule and the mutations both call this, so only this claim would notice a mistake in it.
+  claim if result is none and @storms.row(id) is some(saved) {
+    every other_id: Text {
+      if other_id != id and @storms.row(other_id) is some(another) {
+        not another.details.span().overlaps(saved.details.span())
+      }
+    }
+  }
+
+  during = (try @storms.get(id)).details.span()
+  for row in @storms.all() {
+    other = row.value().details
+    if row.key() != id and other.span().overlaps(during) { return other }
+  }
+
+  none
 }
 
 pub const database = saved_state.Database<State>.new()

@@ -6,6 +6,7 @@ fn sample_state() -> State {
   var sample = State {}
   sample.streets.insert("elm", Street { name: "Elm Street" })
   sample.streets.insert("oak", Street { name: "Oak Lane" })
+  sample.storms.insert("gale", storm_from(0))
   for id in ["ann", "bo"] { sample.homes.insert(id, "elm") }
   for id in ["counted", "withdrawn", "doubted"] {
     sample.reports.insert(id, report_by("ann", "elm"))
@@ -21,8 +22,12 @@ fn aside_by(by_id: Str) -> Private<SetAside> {
 }
 
 // The rules run at minute 0.
+fn at_minute(minute: Int) -> Minute {
+  Minute.of(Moment.epoch() + 1m * minute) else panic("that's a whole minute")
+}
+
 fn report_by(author_id: Str, street_id: Str, minute: Int = 0) -> Private<Report> {
-  at = Minute.of(Moment.epoch() + 1m * minute) else panic("that's a whole minute")
+  at = at_minute(minute)
   Private(street_id, Report { author_id, at, power: :off, note: "", sent_at: Moment.epoch() })
 }
 
@@ -95,4 +100,19 @@ test "an author restores what they set aside, and a coordinator the rest" {
   user_id = each("ann", "bo", "cora")
   expect is_allowed(user_id, db => db.set_asides.remove("withdrawn")) == (user_id == "ann")
   expect is_allowed(user_id, db => db.set_asides.remove("doubted")) == (user_id == "cora")
+}
+
+fn storm_from(minute: Int) -> SavedStorm {
+  (start, end) = (at_minute(minute), at_minute(minute + 60))
+  SavedStorm { details: Storm { name: "Gale", start, end, hours: 4 } }
+}
+
+test "only a coordinator changes the storms" {
+  (user_id, id) = (each("ann", "cora"), each("gale", "new"))
+  expect is_allowed(user_id, db => db.storms.put(id, storm_from(61))) == (user_id == "cora")
+  expect is_allowed(user_id, db => db.storms.remove("gale")) == (user_id == "cora")
+}
+
+test "storms don't overlap" {
+  expect not is_allowed("cora", db => db.storms.put("new", storm_from(each(-60, 0, 60))))
 }

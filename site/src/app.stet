@@ -5,10 +5,12 @@ import site
 import ./layout { Layout }
 import ./account_screen
 import ./home_screen
-import ./streets_screen
 import ./people_screen
 import ./reset_screens
 import ./sign_in { SignInForm }
+import ./storm_forms
+import ./storms_screen
+import ./streets_screen
 
 // The page's settings, which an ordinary app leaves as they are.
 const config = site.Config {}

@@ -32,7 +32,7 @@ view HomeScreen() at "/" in Shell {
 }
 
 view ChooseStreet(choices: [Street]) {
-  <div class="card stack first-step">
+  <div class="card stack lone-form">
     <h1>"Where do you live?"</h1>
     if choices.is_empty() {
       <p>

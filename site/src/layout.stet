@@ -32,6 +32,9 @@ pub view Shell(children: view()) in Layout {
       <a class="brand" href="/"><Icon name={icons.flame}/>"How Long We Were Dark"</a>
       <nav>
         <NavLink section="" href="/"><Icon name={icons.house}/>"My street"</NavLink>
+        <NavLink section="storms" href="/storms">
+          <Icon name={icons.cloud_lightning}/>"Storms"
+        </NavLink>
         if @is_coordinator {
           <NavLink section="streets" href="/streets">
             <Icon name={icons.signpost}/>"Streets"
