@@ -2,7 +2,8 @@
 // test the user themselves. An export that takes `Staff` is only for coordinators.
 import calls
 import server/backend { Tx, User }
-import server/private_rows
+import server/private_rows { Private }
+import ../share/outage { Sighting }
 import ../share/storm { Storm }
 import ./roles { Role }
 import ./state { Report, SetAside, State, Street }
@@ -28,6 +29,12 @@ pub fn check_lives_on(db: State, user_id: Str, street_id: Str) {
 // Whether the user may see who made each of a street's reports, and their notes.
 pub fn may_read_street(db: State, user: User, street_id: Str) -> Bool {
   is_coordinator(user) or db.homes.get(user.id) == street_id
+}
+
+// Returns the part of a report that everyone who is signed in may see.
+pub fn sighting(stored: Private<Report>) -> Sighting {
+  report = stored.read(private_rows.read_as(stored.owner)) else panic("it's read as its owner")
+  Sighting { at: report.at, power: report.power }
 }
 
 // All that's saved about one report.

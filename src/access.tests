@@ -14,6 +14,8 @@ test "each route keeps users apart" with scenarios {
   set_time_limit(5m)
   access_test.run(play, set_up_users, [
     :shared("/_calls/account/join"),
+    :shared("/_calls/findings/latest"),
+    :shared("/_calls/findings/overview"),
     :shared("/_calls/reset/*"),
     :shared("/_calls/storms/list"),
     :shared("/_calls/streets/list"),

@@ -9,6 +9,7 @@ import ./people_screen
 import ./reset_screens
 import ./sign_in { SignInForm }
 import ./storm_forms
+import ./storm_screen
 import ./storms_screen
 import ./streets_screen
 

@@ -1,7 +1,9 @@
 // The first screen, which is about the user's own street.
+import ../../src/findings
 import ../../src/homes
 import ../../src/reports
 import ../../src/streets { Street }
+import ./chart { Chart }
 import ./layout { Shell }
 import ./report_form { ReportForm }
 import ./report_list { ReportList }
@@ -10,6 +12,7 @@ view HomeScreen() at "/" in Shell {
   live home = await Server.homes.mine()
   live listed = await Server.streets.list()
   live latest = await Server.reports.latest()
+  live last_storm = await Server.findings.latest()
 
   if @home is some(street) {
     <title>{street.name}</title>
@@ -26,6 +29,12 @@ view HomeScreen() at "/" in Shell {
         <ReportList listed={@latest}/>
       </section>
     </div>
+    if @last_storm is some(overview) {
+      <section>
+        <h2>"Latest storm: " <a href="/storms/{overview.storm_id}">{overview.storm.name}</a></h2>
+        <Chart overview={overview}/>
+      </section>
+    }
   } else {
     <ChooseStreet choices={@listed}/>
   }

@@ -16,8 +16,8 @@ view NewStormScreen() at "/storms/new" in Shell {
     edits={edit @draft}
     key={1}
     on.submit={
-      _ = await Server.storms.add(form)
-      router.push("/storms")
+      id = await Server.storms.add(form)
+      router.push("/storms/{id}")
     }
   >
     <h1>"New storm"</h1>
@@ -56,14 +56,14 @@ view EditStormScreen(id: Text) at "/storms/{id}/edit" in Shell {
     key={id}
     on.submit={
       await Server.storms.update(id, form)
-      router.push("/storms")
+      router.push("/storms/{id}")
     }
   >
     <h1>"Edit storm"</h1>
     <StormFields details={edit @draft}/>
     <footer>
       <button type="button" class="ghost danger" on.click={remove()}>"Remove storm"</button>
-      <button type="button" class="end" on.click={router.push("/storms")}>"Cancel"</button>
+      <button type="button" class="end" on.click={router.push("/storms/{id}")}>"Cancel"</button>
       <button class="primary">"Save"</button>
     </footer>
   </form>

@@ -1,5 +1,6 @@
-// How times are written. They're all in the reader's time zone.
+// How times and lengths are written. Times are in the reader's time zone.
 import locale
+import ../../share/outage { Outage }
 import ../../share/span { Span }
 
 // Writes a day as "Mon, Mar 1".
@@ -14,4 +15,25 @@ pub fn days_of(during: Span) -> Text {
   first = locale.moment_date(during.start)
   last = locale.moment_date(during.end else return "Since {first}")
   if first == last { first } else { "{first} to {last}" }
+}
+
+pub fn hours_of(during: Span) -> Text {
+  end = during.end else return "Since {when(during.start)}"
+  "{when(during.start)} to {when(end)}"
+}
+
+// Long lengths stay in hours, as the duration that they're compared with is.
+pub fn length(duration: Duration) -> Text {
+  match (duration / 1h, (duration / 1m) % 60) {
+    (0, minutes) => "{minutes} min"
+    (hours, 0) => "{hours} h"
+    (hours, minutes) => "{hours} h {minutes} min"
+  }
+}
+
+pub fn shortest(found: Outage) -> Text { length(found.length()?.shortest else return "–") }
+
+pub fn longest(found: Outage) -> Text {
+  known = found.length() else return "–"
+  length(known.longest else return "Unknown")
 }

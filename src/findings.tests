@@ -1,0 +1,89 @@
+// The figures that these tests expect were worked out by hand from the reports in `stormy_night`.
+import test_tabs { css }
+import server/scenarios { TestClient, becomes_true, kill, start }
+import ./account { signed_in }
+import ./homes { resident, street_named }
+import ./main { play }
+import ./reports { send_report }
+import ./storms { ice_storm }
+
+fn report_all(person: TestClient, lit: [Str], dark: [Str]) {
+  for at in lit { _ = send_report(person, :on, at) }
+  for at in dark { _ = send_report(person, :off, at) }
+}
+
+// Adds a street of every kind to the ice storm, and returns the storm's id. It lasts from noon on
+// the 26th to 18:00 on the 27th, and 12 hours are worth complaining about.
+pub fn stormy_night() -> Text {
+  report_all(
+    resident("ann", "Mill Road"),
+    ["26 15:00", "27 12:00"],
+    ["27 09:00", "26 18:00", "26 23:30"],
+  )
+  report_all(resident("bo", "Birch Lane"), ["26 21:00", "27 15:00"], ["27 00:00", "27 06:30"])
+  report_all(
+    resident("cy", "Church Street"),
+    ["26 16:30", "26 22:30"],
+    ["26 17:15", "26 21:00", "20 08:00"],
+  )
+  report_all(resident("di", "Dock Row"), ["26 15:00", "27 10:00"], ["26 19:00", "27 08:00"])
+  _ = send_report(resident("dev", "Dock Row"), :on, "26 23:00", "Lights on at number 4")
+  report_all(resident("ed", "Ash Close"), [], ["27 03:00", "27 06:00"])
+  report_all(resident("flo", "Fern Hill"), ["26 18:00", "27 03:00", "27 11:00"], [])
+  _ = street_named("Abbey Way")
+  signed_in("admin").send(Server.storms.add(ice_storm()))
+}
+
+test "each street has its shortest, its longest and its verdict, worst first"
+    with scenarios, test_tabs {
+  play(() => {
+    _ = stormy_night()
+    kill()
+    start([])
+    tab = signed_in("bo").open_tab("/storms")
+    tab.click("Ice storm")
+    expect tab.texts(css(".chart li strong")) == [
+      "Mill Road", "Dock Row", "Birch Lane", "Ash Close", "Abbey Way", "Church Street", "Fern Hill",
+    ]
+    expect tab.texts(css("li .shortest"))
+      == ["15 h", "–", "6 h 30 min", "3 h", "0 min", "3 h 45 min", "0 min"]
+    expect tab.texts(css("li .longest"))
+      == ["21 h", "–", "18 h", "Unknown", "Unknown", "6 h", "9 h"]
+    expect tab.texts(css(".verdict")) == [
+      "Definitely", "Conflicting", "Possibly", "Possibly", "Possibly", "Definitely not",
+      "Definitely not",
+    ]
+    expect tab.texts(css(".stats dt"))
+      == ["Definitely", "Possibly", "Definitely not", "Conflicting"]
+    expect tab.texts(css(".count")) == ["1 street", "3 streets", "2 streets", "1 street"]
+    expect tab.texts(css(".home small")) == ["4 reports · your street"]
+  })
+}
+
+test "a new duration changes the verdicts on a resident's open screen" with scenarios, test_tabs {
+  play(() => {
+    id = stormy_night()
+    (tab, office) = (signed_in("bo").open_tab("/"), signed_in("admin").open_tab("/storms/{id}"))
+    office.click("Edit storm")
+    office.type("Hours", "3")
+    office.type("Minutes", "45")
+    office.click("Save")
+    expect office.texts(css(".count")) == ["2 streets", "4 streets", "0 streets", "1 street"]
+    expect becomes_true(15s, () => tab.is_visible("Past 3 h 45 min?"))
+    expect tab.texts(css(".home .verdict")) == ["Definitely"]
+  })
+}
+
+test "a report that's sent after the storm joins it, and narrows the doubt"
+    with scenarios, test_tabs {
+  play(() => {
+    _ = stormy_night()
+    tab = signed_in("bo").open_tab("/")
+    tab.click("Power on")
+    tab.click("Earlier")
+    tab.type("A time you're sure of", "2027-02-27T09:00")
+    tab.click("Send report")
+    expect tab.texts(css(".home .longest")) == ["12 h"]
+    expect tab.texts(css(".home .verdict")) == ["Definitely not"]
+  })
+}
