@@ -8,12 +8,17 @@
   --night: #191936;
   --candle: #f6b73c;
   --lamplight: #ffe7ad;
+  --certain: light-dark(#26255c, #9b98f5);
+  --doubtful: light-dark(#c9c8ee, #3b3a6b);
 }
 
-.shell > header { background: var(--night) }
+.shell > header, .shell > header nav { background: var(--night) }
+.shell > header nav a:is(:hover, [aria-current]) { background: #ffffff1a }
 .shell > header a { text-decoration: none }
 .brand { font-family: var(--font-heading) }
 .brand svg { color: var(--candle) }
+
+.stats { margin-bottom: 1rem }
 
 /* A narrow column and then a wide one, which goes below it on a phone. */
 .beside { display: grid; gap: 2rem; align-items: start }

@@ -1,4 +1,7 @@
 .chart { display: block; padding: 0; overflow: hidden }
+.chart :global([role=tablist]) { padding: 0.25rem 1rem 0 }
+.chart :global([role=tabpanel]) { display: block; margin: 0; padding: 0 }
+.foot { padding: 0.75rem 1rem; border-top: 1px solid var(--border) }
 ul { margin: 0; padding: 0; list-style: none }
 
 .line {
@@ -16,6 +19,7 @@ li.line { border-top: 1px solid var(--border) }
 .home { box-shadow: inset 3px 0 var(--candle) }
 
 .name { grid-area: name; display: grid; overflow-wrap: anywhere }
+.bar { grid-area: bar }
 .shortest { grid-area: shortest }
 .longest { grid-area: longest }
 .mark { grid-area: mark }

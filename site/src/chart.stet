@@ -1,22 +1,58 @@
 // A storm's chart, which has a row for each street.
+import widgets/tabs
 import ../../src/findings { Finding, Overview }
+import ./axis
+import ./bar { Legend, LengthBar, Ruler, TimeBar }
 import ./marks { VerdictBadge, mark_for }
 import ./words
 
+table Measure | label: Str {
+  times       | "When"
+  lengths     | "How long"
+}
+
 pub view Chart(overview: Overview) {
+  var measure = Measure.times
+  live storm = overview.storm
   live worst_first = overview.findings.sorted_by(rank)
+  live scale = match @measure {
+    :times => axis.for_times(@storm, overview.findings)
+    :lengths => axis.for_lengths(@storm, overview.findings)
+  }
 
   <div class="card chart">
-    <div class="line heading">
-      <span class="name">"Street"</span>
-      <span class="shortest">"Shortest"</span>
-      <span class="longest">"Longest"</span>
-      <span class="mark">"Past {words.length(overview.storm.limit())}?"</span>
-    </div>
-    if @worst_first.is_empty() { <p class="empty">"No streets are listed yet."</p> }
-    <ul>
-      for finding in @worst_first { <StreetLine finding={finding}/> }
-    </ul>
+    <tabs.Tabs
+      id="chart"
+      aria-label="What the bars show"
+      items={Measure.all}
+      selected={@measure}
+      on.select={@measure = value}
+    >
+      view label(choice) { {choice.label} }
+    </tabs.Tabs>
+    <tabs.Panel id="chart">
+      <div class="line heading">
+        <span class="name">"Street"</span>
+        <div class="bar"><Ruler scale={@scale}/></div>
+        <span class="shortest">"Shortest"</span>
+        <span class="longest">"Longest"</span>
+        <span class="mark">"Past {words.length(@storm.limit())}?"</span>
+      </div>
+      if @worst_first.is_empty() { <p class="empty">"No streets are listed yet."</p> }
+      <ul>
+        for finding in @worst_first {
+          <StreetLine finding={finding}>
+            match @measure {
+              :times => <TimeBar finding={finding} storm={@storm} scale={@scale}/>
+              :lengths => <LengthBar finding={finding} storm={@storm} scale={@scale}/>
+            }
+          </StreetLine>
+        }
+      </ul>
+      <div class="foot">
+        <Legend limit={if @measure is :lengths { @storm.limit() } else { none }}/>
+      </div>
+    </tabs.Panel>
   </div>
 }
 
@@ -25,7 +61,7 @@ fn rank(finding: Finding) -> (Int, Duration, Bool) {
   (Int(mark_for(finding.verdict)), -shortest, finding.sightings.is_empty())
 }
 
-view StreetLine(finding: Finding) {
+view StreetLine(finding: Finding, children: view()) {
   <li class="line" class.home={finding.is_home}>
     <div class="name">
       <strong>{finding.street}</strong>
@@ -34,6 +70,7 @@ view StreetLine(finding: Finding) {
         if finding.is_home { " · your street" }
       </small>
     </div>
+    <div class="bar">children()</div>
     <span class="shortest" data-label="Shortest">{words.shortest(finding.outage)}</span>
     <span class="longest" data-label="Longest">{words.longest(finding.outage)}</span>
     <span class="mark"><VerdictBadge verdict={finding.verdict}/></span>

@@ -41,12 +41,7 @@ pub view ReportForm(street: Street) {
     if @is_earlier {
       <Field label="A time you're sure of" name="at" type="datetime-local" required/>
     }
-    <Field
-      label="Note (optional)"
-      name="note"
-      placeholder="The oven clock was blinking"
-      autocomplete="off"
-    />
+    <Field label="Note (optional)" name="note" placeholder="How you noticed" autocomplete="off"/>
     <button class="primary">"Send report"</button>
     <small class="muted">"Only your street and the coordinators see your name and note."</small>
   </form>

@@ -37,3 +37,17 @@ pub fn longest(found: Outage) -> Text {
   known = found.length() else return "–"
   length(known.longest else return "Unknown")
 }
+
+pub fn summary(found: Outage) -> Text {
+  has_limit = found.length()?.longest is not none
+  match found {
+    :unreported => "No reports yet"
+    :conflicting(_) => "The reports conflict"
+    :unseen(_) if has_limit =>
+      "No cut was seen, and none could have been longer than {longest(found)}"
+    :unseen(_) => "No cut has been seen so far"
+    :seen(_) if has_limit => "Dark for at least {shortest(found)}, and at most {longest(found)}"
+    :seen(dark) if dark.first == dark.last => "Seen dark, but nobody knows for how long"
+    :seen(_) => "Dark for at least {shortest(found)}"
+  }
+}

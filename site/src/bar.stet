@@ -1,0 +1,112 @@
+// One street's bar, which is solid where the street was certainly dark, and pale where it may have
+// been.
+import ../../share/outage { Outage }
+import ../../share/storm { Storm }
+import ../../src/findings { Finding }
+import ./axis { Axis }
+import ./words
+
+// An open end is pale too, and fades out at the edge. A cut that nobody saw could have been
+// between any two reports, so the whole storm is `unwatched`, and its widest gap is pale.
+type Shade = solid | pale | unwatched | open_start | open_end | disputed
+
+data Piece { shade: Shade, from: Duration, to: Duration }
+
+// Shows when the cut was, with a dot for each report.
+pub view TimeBar(finding: Finding, storm: Storm, scale: Axis) {
+  <Track finding={finding} scale={scale} pieces={pieces_in_time(finding.outage, storm, scale)}>
+    for i, seen in finding.sightings key i {
+      <i
+        class="dot {seen.power.name}"
+        style.left="{scale.percent(seen.at - storm.start)}%"
+        data-tip="Power {seen.power.name}: {words.when(seen.at)}"
+      ></i>
+    }
+  </Track>
+}
+
+// Shows how long the cut was, with a line at the duration that's worth complaining about.
+pub view LengthBar(finding: Finding, storm: Storm, scale: Axis) {
+  <Track finding={finding} scale={scale} pieces={pieces_by_length(finding.outage, scale)}>
+    <i class="limit" style.left="{scale.percent(storm.limit())}%"></i>
+  </Track>
+}
+
+fn pieces_in_time(found: Outage, storm: Storm, scale: Axis) -> List<Piece> {
+  start = storm.start
+  match found {
+    :unreported => []
+    :unseen(gap) => [
+      Piece { shade: :unwatched, from: 0s, to: storm.span().length() else scale.high },
+      pale_end(gap.start - start, gap.end.map(at => at - start), scale),
+    ]
+    :conflicting(dark) => [
+      Piece { shade: :disputed, from: dark.first - start, to: dark.last - start },
+    ]
+    :seen(dark) => [
+      pale_start(dark.power_before.map(at => at - start), dark.first - start, scale),
+      Piece { shade: :solid, from: dark.first - start, to: dark.last - start },
+      pale_end(dark.last - start, dark.power_after.map(at => at - start), scale),
+    ]
+  }
+}
+
+fn pieces_by_length(found: Outage, scale: Axis) -> List<Piece> {
+  if found is :unreported { return [] }
+  length = found.length() else return []
+  doubt = pale_end(length.shortest, length.longest, scale)
+  if length.shortest == 0s { return [doubt] }
+  [Piece { shade: :solid, from: 0s, to: length.shortest }, doubt]
+}
+
+fn pale_start(from: Duration?, to: Duration, scale: Axis) -> Piece {
+  Piece { shade: if from is none { :open_start } else { :pale }, from: from else scale.low, to }
+}
+
+fn pale_end(from: Duration, to: Duration?, scale: Axis) -> Piece {
+  Piece { shade: if to is none { :open_end } else { :pale }, from, to: to else scale.high }
+}
+
+view Track(finding: Finding, scale: Axis, pieces: [Piece], children: view()) {
+  <div class="track" role="img" aria-label="{finding.street}: {words.summary(finding.outage)}">
+    for i, tick in scale.ticks key i { <i class="rule" style.left="{scale.percent(tick.at)}%"></i> }
+    for i, piece in pieces key i {
+      left = scale.percent(piece.from)
+      <i
+        class="piece {piece.shade.name}"
+        style.left="{left}%"
+        style.width="{scale.percent(piece.to) - left}%"
+      ></i>
+    }
+    if pieces.is_empty() {
+      <small class="muted">{words.summary(finding.outage)}</small>
+    }
+    children()
+  </div>
+}
+
+pub view Ruler(scale: Axis) {
+  <div class="ruler" aria-hidden="true">
+    for i, tick in scale.ticks key i {
+      <span style.left="{scale.percent(tick.at)}%">
+        <b>{tick.day}</b><span class="tick">{tick.label}</span>
+      </span>
+    }
+  </div>
+}
+
+// With a `limit` this explains a LengthBar, and otherwise a TimeBar.
+pub view Legend(limit: Duration? = none) {
+  <div class="legend">
+    <span><i class="solid"></i>"Certainly dark"</span>
+    <span><i class="pale"></i>"Maybe dark"</span>
+    <span><i class="open_end"></i>"No known limit"</span>
+    if limit is some(duration) {
+      <span><i class="limit"></i>"Worth complaining past {words.length(duration)}"</span>
+    } else {
+      <span><i class="disputed"></i>"Reports conflict"</span>
+      <span><i class="dot on"></i>"Seen on"</span>
+      <span><i class="dot off"></i>"Seen off"</span>
+    }
+  </div>
+}

@@ -1,0 +1,74 @@
+// Reads the bars back from the page. The ice storm's 30 hours take up the middle 90% of the time
+// axis, so a time is at 5%, plus 3% for each hour since noon on the 26th.
+import test_tabs { BrowserTab, css }
+import server/scenarios
+import ../share/storm { Storm }
+import ./account { signed_in }
+import ./findings { stormy_night }
+import ./homes { resident }
+import ./main { play }
+import ./reports { send_report, tab_in_zone }
+import ./storms { ice_storm }
+
+// Describes what's drawn on the user's own street's bar, after its `rule_count` grid lines. Each
+// thing has its class, and then its left edge and any width, in percent.
+fn drawn(tab: BrowserTab, rule_count: Int) -> List<Text> {
+  List.filled_by(tab.count(css(".home .track i")) - rule_count, i => {
+    target = css(".home .track i:nth-child({rule_count + i + 1})")
+    style = tab.attribute(target, "style") else ""
+    percents = style.split(';')
+      .list()
+      .filter_map(it => (try it.cut(':').1).replace("%", "").trim().to_float())
+    classes = tab.attribute(target, "class") else ""
+    kind = classes.words().list().first_where(it => it != "piece" and it != "dot") else ""
+    "{kind} {percents.map(it => it.to_fixed(1).replace(".0", "")).join("+")}"
+  })
+}
+
+test "each kind of outage is drawn where it happened" with scenarios, test_tabs {
+  play(() => {
+    _ = stormy_night()
+    bars: [(Str, Str)] = [
+      ("bo", "pale 32+9, solid 41+19.5, pale 60.5+25.5, on 32, off 41, off 60.5, on 86"),
+      ("di", "disputed 26+39, on 14, off 26, on 38, off 65, on 71"),
+      ("ed", "open_start 0+50, solid 50+9, open_end 59+41, off 50, off 59"),
+      ("flo", "unwatched 5+90, pale 23+27, on 23, on 50, on 74"),
+    ]
+    for (name, expected) in bars {
+      expect drawn(signed_in(name).open_tab("/"), 6).join(", ") == expected
+    }
+  })
+}
+
+// The longest length, of 21 hours, is at 90%.
+test "lengths are drawn against a line at the duration" with scenarios, test_tabs {
+  play(() => {
+    _ = stormy_night()
+    tab = signed_in("ann").open_tab("/")
+    tab.click("How long")
+    expect tab.texts(css(".tick")) == ["0 h", "6 h", "12 h", "18 h"]
+    expect drawn(tab, 4) == ["solid 0+64.3", "pale 64.3+25.7", "limit 51.4"]
+    expect tab.texts(css(".track small")) == ["The reports conflict", "No reports yet"]
+  })
+}
+
+test "the hours are round ones on the reader's clock" with scenarios, test_tabs {
+  play(() => {
+    _ = stormy_night()
+    tab = tab_in_zone("ann", "America/New_York")
+    expect tab.texts(css(".tick")) == ["12:00 PM", "6:00 PM", "12:00 AM", "6:00 AM", "12:00 PM"]
+    expect tab.texts(css(".ruler b")) == ["Fri, Feb 26", "", "Sat, Feb 27", "", ""]
+    expect drawn(tab, 0)[..5] == ["rule 20", "rule 38", "rule 56", "rule 74", "rule 92"]
+  })
+}
+
+test "a storm that's still going on is drawn up to its last report" with scenarios, test_tabs {
+  play(() => {
+    ann = resident("ann", "Elm")
+    _ = signed_in("admin").send(Server.storms.add(Storm { ..ice_storm(), end: none }))
+    expect ann.open_tab("/").is_visible("No reports yet")
+    _ = (send_report(ann, :on, "26 15:00"), send_report(ann, :off, "26 21:00"))
+    expect drawn(ann.open_tab("/"), 5)
+      == ["pale 35+60", "solid 95+0", "open_end 95+5", "on 35", "off 95"]
+  })
+}
