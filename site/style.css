@@ -18,7 +18,7 @@
 .brand { font-family: var(--font-heading) }
 .brand svg { color: var(--candle) }
 
-.stats { margin-bottom: 1rem }
+.stats, .card:has(+ .beside) { margin-bottom: 1rem }
 
 /* A narrow column and then a wide one, which goes below it on a phone. */
 .beside { display: grid; gap: 2rem; align-items: start }

@@ -1,12 +1,15 @@
 import server/access_test { Customer }
 import server/scenarios { anonymous }
 import server/two_worlds
+import ../share/storm { Storm }
 import ./account { joined, signed_in }
+import ./findings
 import ./homes { resident, street_named }
 import ./main { play }
 import ./people { invited }
 import ./reports { send_report }
 import ./set_asides { as_seen_by }
+import ./storms { ice_storm }
 
 // This fails if a user can see or change what's another's, or use what's only for coordinators. It
 // finds each export by itself, and what the app is meant to share is listed here.
@@ -14,8 +17,7 @@ test "each route keeps users apart" with scenarios {
   set_time_limit(5m)
   access_test.run(play, set_up_users, [
     :shared("/_calls/account/join"),
-    :shared("/_calls/findings/latest"),
-    :shared("/_calls/findings/overview"),
+    :shared("/_calls/findings/*"),
     :shared("/_calls/reset/*"),
     :shared("/_calls/storms/list"),
     :shared("/_calls/streets/list"),
@@ -41,12 +43,14 @@ test "someone on another street can't tell what a report's note says" with scena
   set_time_limit(5m)
   two_worlds.run(play, worlds => {
     (ann, bo, elm) = (resident("ann", "Elm"), resident("bo", "Oak"), street_named("Elm"))
+    storm_id = signed_in("admin").send(Server.storms.add(Storm { ..ice_storm(), end: none }))
     _ = worlds.secretly_either(
       owner: ann,
       outsiders: [bo, joined("cy"), anonymous()],
       () => ann.post_call(Server.reports.add(elm, :off, none, "Staying home")),
       () => ann.post_call(Server.reports.add(elm, :off, none, "Leaving town")),
     )
+    _ = bo.send(Server.findings.evidence(storm_id, elm))
   })
 }
 

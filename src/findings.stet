@@ -5,6 +5,7 @@ import ../share/outage { Outage, Sighting, Verdict }
 import ../share/outage_proofs
 import ../share/storm { Storm }
 import ./access
+import ./reports { Report }
 import ./state { State }
 import ./storms
 import ./streets
@@ -43,6 +44,22 @@ export query overview(user: User, db: State, storm_id: Text) -> Overview {
 
 export query latest(user: User, db: State) -> Overview? {
   overview(user, db, try storms.list(user, db).first()?.id)
+}
+
+// `reports` are those that the user may read, including any that are set aside.
+pub data Evidence { storm: Storm, finding: Finding, reports: List<Report>, has_every_report: Bool }
+
+export query evidence(user: User, db: State, storm_id: Text, street_id: Text) -> Evidence {
+  _ = access.street(db, street_id)
+  whole = overview(user, db, storm_id)
+  ids = db.report_ids(whole.storm.span()).filter(id => db.reports.get(id)?.owner == street_id)
+  Evidence {
+    storm: whole.storm,
+    finding: whole.findings.first_where(it => it.street_id == street_id)
+      else panic("every street has one"),
+    reports: reports.shown(db, user, ids),
+    has_every_report: access.may_read_street(db, user, street_id),
+  }
 }
 
 // Leaves out the reports that are set aside.

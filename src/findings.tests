@@ -87,3 +87,40 @@ test "a report that's sent after the storm joins it, and narrows the doubt"
     expect tab.texts(css(".home .verdict")) == ["Definitely not"]
   })
 }
+
+test "a conflict withholds the verdict for as long as its report counts" with scenarios, test_tabs {
+  play(() => {
+    id = stormy_night()
+    tab = signed_in("admin").open_tab("/storms/{id}")
+    tab.click("Dock Row")
+    expect tab.texts(css(".verdict")) == ["Conflicting"]
+    expect tab.count(css(".conflict")) == 1 and tab.count(css("li:nth-child(3) .conflict")) == 1
+
+    tab.click("Set aside dev's report for Fri, Feb 26, 11:00 PM")
+    tab.type("Reason", "Number 4 has a generator")
+    tab.click("Set it aside")
+    expect tab.texts(css(".verdict")) == ["Definitely"]
+    expect tab.is_visible("Dark for at least 13 h, and at most 19 h")
+
+    tab.click("Restore dev's report for Fri, Feb 26, 11:00 PM")
+    expect tab.texts(css(".verdict")) == ["Conflicting"]
+  })
+}
+
+test "a street's screen explains its bar, and only names people to their own street"
+    with scenarios, test_tabs {
+  play(() => {
+    _ = stormy_night()
+    (own, other) = (signed_in("cy").open_tab("/"), signed_in("bo").open_tab("/"))
+    for tab in [copy own, copy other] {
+      tab.click("Church Street")
+      expect tab.texts(css(".reasoning p")) == [
+        "The power went off between Fri, Feb 26, 4:30 PM and Fri, Feb 26, 5:15 PM.",
+        "It was first seen off on Fri, Feb 26, 5:15 PM and last on Fri, Feb 26, 9:00 PM, and nobody reported power in between.",
+        "It came back between Fri, Feb 26, 9:00 PM and Fri, Feb 26, 10:30 PM.",
+      ]
+    }
+
+    expect own.count(css(".who")) == 4 and other.count(css(".who")) == 0
+  })
+}

@@ -11,6 +11,7 @@ import ./sign_in { SignInForm }
 import ./storm_forms
 import ./storm_screen
 import ./storms_screen
+import ./street_screen
 import ./streets_screen
 
 // The page's settings, which an ordinary app leaves as they are.

@@ -41,7 +41,7 @@ pub view Chart(overview: Overview) {
       if @worst_first.is_empty() { <p class="empty">"No streets are listed yet."</p> }
       <ul>
         for finding in @worst_first {
-          <StreetLine finding={finding}>
+          <StreetLine storm_id={overview.storm_id} finding={finding}>
             match @measure {
               :times => <TimeBar finding={finding} storm={@storm} scale={@scale}/>
               :lengths => <LengthBar finding={finding} storm={@storm} scale={@scale}/>
@@ -61,10 +61,10 @@ fn rank(finding: Finding) -> (Int, Duration, Bool) {
   (Int(mark_for(finding.verdict)), -shortest, finding.sightings.is_empty())
 }
 
-view StreetLine(finding: Finding, children: view()) {
+view StreetLine(storm_id: Str, finding: Finding, children: view()) {
   <li class="line" class.home={finding.is_home}>
     <div class="name">
-      <strong>{finding.street}</strong>
+      <strong><a href="/storms/{storm_id}/streets/{finding.street_id}">{finding.street}</a></strong>
       <small class="muted">
         {finding.sightings.size.with_noun("report", "reports")}
         if finding.is_home { " · your street" }

@@ -1,17 +1,22 @@
 // A list of one street's reports.
 import icons { Icon }
+import ../../share/span { Span }
 import ../../src/reports { Report }
 import ./set_aside { SetAsideButton, SetAsideNote }
 import ./words
 
-pub view ReportList(listed: [Report]) {
+// Reports of power during the `disputed` hours are pointed out.
+pub view ReportList(listed: [Report], disputed: Span? = none) {
   if listed.is_empty() { <p class="empty">"Nobody has reported anything yet."</p> }
   <ul class="list reports">
-    for report in listed { <ReportRow report={report}/> }
+    for report in listed { <ReportRow report={report} disputed={disputed}/> }
   </ul>
 }
 
-view ReportRow(report: Report) {
+view ReportRow(report: Report, disputed: Span?) {
+  live conflicts =
+    report.power is :on and report.set_aside is none and disputed?.has(report.at) == true
+
   <li tabindex="-1" class.set-aside={report.set_aside is not none}>
     <span class="lamp {report.power.name}">
       <Icon name={if report.power is :on { icons.lightbulb } else { icons.lightbulb_off }}/>
@@ -23,6 +28,11 @@ view ReportRow(report: Report) {
         if report.is_from_memory { ", from memory" }
         if not report.note.is_blank() { ": “{report.note}”" }
       </small>
+      if @conflicts {
+        <small class="conflict danger">
+          "This conflicts with the reports of darkness around it."
+        </small>
+      }
       if report.set_aside is some(decision) { <SetAsideNote set_aside={decision}/> }
     </div>
     <SetAsideButton report={report}/>

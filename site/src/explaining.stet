@@ -1,0 +1,48 @@
+// Puts the reasoning behind a bar into sentences. They name the doubtful hours, but not what report
+// would change the verdict, since that might sway someone's memory.
+import ../../share/outage { Darkness, Outage }
+import ../../share/span { Span }
+import ./words { when }
+
+pub fn reasons(found: Outage) -> List<Text> {
+  match found {
+    :unreported => ["With no reports to go on, a long cut can't be shown or ruled out."]
+    :unseen(gap) => ["Every report says that the power was on.", unseen_cut(gap)]
+    :seen(dark) => [beginning(dark), certainty(dark), ending(dark)]
+    :conflicting(dark) => [
+      conflict(dark),
+      "One cut can't explain that, so the verdict is withheld. There may have been two cuts, or a generator, or a mistake in a time.",
+      "If a report is wrong, its author or a coordinator can set it aside.",
+    ]
+  }
+}
+
+fn beginning(dark: Darkness) -> Text {
+  lit = dark.power_before
+    else return "Nobody reported power before the cut, so we can't say how early it began."
+  "The power went off between {when(lit)} and {when(dark.first)}."
+}
+
+fn certainty(dark: Darkness) -> Text {
+  if dark.first == dark.last { return "It was only seen off on {when(dark.first)}." }
+  "It was first seen off on {when(dark.first)} and last on {when(dark.last)}, and nobody reported power in between."
+}
+
+fn ending(dark: Darkness) -> Text {
+  lit = dark.power_after
+    else return "Nobody has reported it back on during this storm, so we can't say how late it ended."
+  "It came back between {when(dark.last)} and {when(lit)}."
+}
+
+fn unseen_cut(gap: Span) -> Text {
+  end = gap.end else return "The storm isn't over yet, so a long cut is still possible."
+  "A cut could have gone unnoticed between them. The longest stretch with no report was from {when(gap.start)} to {when(end)}."
+}
+
+fn conflict(dark: Darkness) -> Text {
+  if dark.first == dark.last {
+    return "The power was reported both on and off on {when(dark.first)}."
+  }
+
+  "The power was seen off on {when(dark.first)} and again on {when(dark.last)}, but it was also reported on during that time."
+}

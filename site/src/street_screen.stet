@@ -1,0 +1,65 @@
+// One street in one storm, with the reports that its verdict rests on.
+import ../../share/outage { Outage }
+import ../../share/span { Span }
+import ../../src/findings
+import ./axis
+import ./bar { Legend, Ruler, TimeBar }
+import ./explaining
+import ./layout { Shell }
+import ./marks { VerdictBadge }
+import ./report_list { ReportList }
+import ./words
+
+view StreetScreen(
+  storm_id: Text,
+  street_id: Text,
+) at "/storms/{storm_id}/streets/{street_id}" in Shell {
+  live evidence = await Server.findings.evidence(storm_id, street_id)
+  live storm = @evidence.storm
+  live finding = @evidence.finding
+  live scale = axis.for_times(@storm, [@finding])
+
+  <title>"{@finding.street}, {@storm.name}"</title>
+  <header>
+    <hgroup>
+      <h1>{@finding.street}</h1>
+      <p><a href="/storms/{storm_id}">{@storm.name}</a> " · {words.days_of(@storm.span())}"</p>
+    </hgroup>
+    if @finding.is_home { <a class="button" href="/">"Add a report"</a> }
+  </header>
+  <div class="card stack">
+    <div class="row">
+      <h2>{words.summary(@finding.outage)}</h2>
+      <span class="end muted">
+        "Past {words.length(@storm.limit())}? " <VerdictBadge verdict={@finding.verdict}/>
+      </span>
+    </div>
+    <div>
+      <Ruler scale={@scale}/>
+      <TimeBar finding={@finding} storm={@storm} scale={@scale}/>
+    </div>
+    <Legend/>
+  </div>
+  <div class="beside">
+    <section class="stack reasoning">
+      <h2>"How we know"</h2>
+      for sentence in explaining.reasons(@finding.outage) { <p>{sentence}</p> }
+    </section>
+    <section class="stack">
+      <h2>"Reports"</h2>
+      if not @evidence.has_every_report {
+        <p class="empty">
+          "Only this street's residents and the coordinators can see who reported what."
+        </p>
+      }
+      if @evidence.has_every_report or not @evidence.reports.is_empty() {
+        <ReportList listed={@evidence.reports} disputed={disputed_hours(@finding.outage)}/>
+      }
+    </section>
+  </div>
+}
+
+fn disputed_hours(found: Outage) -> Span? {
+  :conflicting(dark) = found else return none
+  Span { start: dark.first, end: dark.last }
+}
