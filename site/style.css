@@ -20,6 +20,9 @@
 
 .stats, .card:has(+ .beside) { margin-bottom: 1rem }
 
+.power-off { background: var(--night); color: #fff }
+.power-on { background: var(--lamplight); color: var(--night) }
+
 /* A narrow column and then a wide one, which goes below it on a phone. */
 .beside { display: grid; gap: 2rem; align-items: start }
 @media (min-width: 52rem) { .beside { grid-template-columns: 22rem minmax(0, 1fr) } }

@@ -5,6 +5,7 @@ import ./account
 import ./account_mail
 import ./findings
 import ./homes
+import ./logbook
 import ./people
 import ./reports
 import ./reset
@@ -25,6 +26,7 @@ pub fn add(edit router: backend.Router) {
   account.add_routes(edit router)
   findings.add_routes(edit router)
   homes.add_routes(edit router)
+  logbook.add_routes(edit router)
   people.add_routes(edit router)
   reports.add_routes(edit router)
   reset.add_routes(edit router)

@@ -35,6 +35,7 @@ pub view Shell(children: view()) in Layout {
         <NavLink section="storms" href="/storms">
           <Icon name={icons.cloud_lightning}/>"Storms"
         </NavLink>
+        <NavLink section="reports" href="/reports"><Icon name={icons.list}/>"Reports"</NavLink>
         if @is_coordinator {
           <NavLink section="streets" href="/streets">
             <Icon name={icons.signpost}/>"Streets"

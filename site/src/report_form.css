@@ -16,8 +16,8 @@ fieldset :global(.field-error) { grid-column: 1 / -1 }
 .tile input { position: absolute; inset: 0.6rem auto auto 0.6rem; margin: 0 }
 .tile :global(svg) { width: 2rem; height: 2rem }
 .tile:has(:checked) { outline: 3px solid var(--primary-text); outline-offset: 2px }
-.off { background: var(--night); color: #fff; color-scheme: dark }
-.on { background: var(--lamplight); color: var(--night); color-scheme: light }
+.power-off input { color-scheme: dark }
+.power-on input { color-scheme: light }
 
 .segmented { display: grid; grid-template-columns: 1fr 1fr; width: 100% }
 .primary { width: 100% }

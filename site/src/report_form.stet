@@ -19,12 +19,12 @@ pub view ReportForm(street: Street) {
   >
     <h2>"What did you notice?"</h2>
     <fieldset name="power" aria-label="The power">
-      <label class="tile off">
+      <label class="tile power-off">
         <input type="radio" name="power" value="off" required/>
         <Icon name={icons.lightbulb_off}/>
         "Power off"
       </label>
-      <label class="tile on">
+      <label class="tile power-on">
         <input type="radio" name="power" value="on" required/>
         <Icon name={icons.lightbulb}/>
         "Power on"

@@ -11,8 +11,6 @@ li > div { min-width: 0; overflow-wrap: anywhere }
   border-radius: 50%;
   print-color-adjust: exact;
 }
-.off { background: var(--night); color: #fff }
-.on { background: var(--lamplight); color: var(--night) }
 
 .set-aside .lamp { opacity: 0.35 }
 .set-aside .what { color: var(--muted-foreground); text-decoration: line-through }

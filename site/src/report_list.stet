@@ -18,7 +18,7 @@ view ReportRow(report: Report, disputed: Span?) {
     report.power is :on and report.set_aside is none and disputed?.has(report.at) == true
 
   <li tabindex="-1" class.set-aside={report.set_aside is not none}>
-    <span class="lamp {report.power.name}">
+    <span class="lamp power-{report.power.name}">
       <Icon name={if report.power is :on { icons.lightbulb } else { icons.lightbulb_off }}/>
     </span>
     <div>

@@ -3,14 +3,32 @@ import calls
 import editing { Draft }
 import router
 import widgets/dialog
+import ../../share/span { Minute }
 import ../../share/storm { Storm }
+import ../../src/account
 import ../../src/storms
 import ./layout { Field, Shell }
 
-view NewStormScreen() at "/storms/new" in Shell {
-  var draft = Draft<Storm>.blank()
+// `from` and `until` suggest its times, in seconds since 1970.
+view NewStormScreen(from: Int? = none, until: Int? = none) at "/storms/new" in Shell {
+  live is_coordinator = await Server.account.is_coordinator()
 
   <title>"New storm"</title>
+  if @is_coordinator {
+    <NewStormForm start={to_minute(from)} end={to_minute(until)}/>
+  } else {
+    <h1>"Only a coordinator can add a storm."</h1>
+  }
+}
+
+fn to_minute(seconds: Int?) -> Minute? { Minute.of(try Moment.checked_from_seconds(try seconds)) }
+
+view NewStormForm(start: Minute?, end: Minute?) {
+  var draft = Draft<Storm>.blank().preset((edit new) => {
+    if start is some(at) { new.start.set(at) }
+    if end != start { new.end.set(end) }
+  })
+
   <form
     class="card lone-form"
     edits={edit @draft}

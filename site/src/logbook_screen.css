@@ -1,0 +1,1 @@
+.author { display: grid; max-width: 20rem; overflow-wrap: anywhere }

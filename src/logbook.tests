@@ -1,0 +1,44 @@
+import calls { Edit }
+import test_tabs { css }
+import server/scenarios
+import ./account { signed_in }
+import ./homes { resident, street_named }
+import ./main { play }
+import ./people { invited }
+import ./reports { send_report }
+
+test "a coordinator ticks two reports, and a storm groups those from one to the other"
+    with scenarios, test_tabs {
+  play(() => {
+    (ann, bo) = (resident("ann", "Elm"), resident("bo", "Oak"))
+    _ = (send_report(ann, :on, "26 15:00"), send_report(ann, :on, "27 09:00"))
+    _ = (send_report(bo, :off, "26 20:00"), send_report(bo, :off, "12 08:00"))
+    tab = signed_in("admin").open_tab("/reports")
+    for row in [1, 3] { tab.click(css("tbody tr:nth-child({row}) input")) }
+    tab.click("Group under a new storm")
+    expect tab.value("From") == "2027-02-26T15:00" and tab.value("Until") == "2027-02-27T09:00"
+    tab.type("Name", "Gale")
+    tab.type("Hours", "4")
+    tab.click("Add storm")
+    tab.visit("/reports")
+    expect tab.texts(css("tbody tr > :nth-child(3)")) == ["Elm", "Oak", "Elm", "Oak"]
+    expect tab.texts(css("tbody .badge")) == ["on", "off", "on", "off"]
+    expect tab.texts(css("tbody tr > :nth-child(6)")) == ["Gale", "Gale", "Gale", "No storm"]
+  })
+}
+
+test "someone who is moved sees their new street's reports, and only their own from the old"
+    with scenarios {
+  play(() => {
+    ((ann, ann_id), elm, oak) = (invited("ann"), street_named("Elm"), street_named("Oak"))
+    ann.send(Server.homes.choose(elm))
+    for person in [copy ann, resident("bo", "Elm"), resident("cy", "Oak")] {
+      _ = send_report(person, :off, "26 20:00")
+    }
+
+    expect ann.send(Server.logbook.list()).map(it => "{it.report.author}") == ["ann", "bo"]
+    _ = signed_in("admin").send(Server.homes.move(ann_id, Edit.of(some(elm), some(oak))))
+    expect ann.send(Server.logbook.list()).map(it => "{it.report.author} on {it.report.street}")
+      == ["ann on Elm", "cy on Oak"]
+  })
+}
