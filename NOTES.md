@@ -54,3 +54,4 @@ Verdicts, assuming one cut for each street in each storm:
 - A storm ends after it starts, and its duration is from a minute to 999 hours and 59 minutes. Removing a storm keeps its reports.
 - Verdicts are never frozen. A late report, or a change to the storm, changes them at once.
 - A chart lists the definite streets first, then the conflicting, the possible and the rest, each by its shortest length, greatest first.
+- Anyone can draft a complaint once a street is definitely past the duration. It names those streets, and then the possible ones where darkness was seen. The app doesn't send it.

@@ -124,3 +124,24 @@ test "a street's screen explains its bar, and only names people to their own str
     expect own.count(css(".who")) == 4 and other.count(css(".who")) == 0
   })
 }
+
+test "a complaint leaves out the streets that conflict, were short or saw no cut"
+    with scenarios, test_tabs {
+  play(() => {
+    id = stormy_night()
+    tab = signed_in("bo").open_tab("/storms/{id}")
+    tab.click("Draft a complaint")
+    letter = tab.value("Letter")
+    expect letter.lines()[2..8] == [
+      "These streets were without power for more than 12 h:",
+      "- Mill Road: Dark for at least 15 h, and at most 21 h. Seen off from Fri, Feb 26, 6:00 PM to Sat, Feb 27, 9:00 AM.",
+      "",
+      "These streets lost power too, possibly for more than 12 h:",
+      "- Ash Close: Dark for at least 3 h. Seen off from Sat, Feb 27, 3:00 AM to Sat, Feb 27, 6:00 AM.",
+      "- Birch Lane: Dark for at least 6 h 30 min, and at most 18 h. Seen off from Sat, Feb 27, 12:00 AM to Sat, Feb 27, 6:30 AM.",
+    ]
+    expect letter.lines().count(line => line.starts_with("-")) == 3
+    tab.click("Copy letter")
+    expect tab.has_text(css("body"), "Copied.")
+  })
+}

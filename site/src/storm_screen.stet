@@ -4,6 +4,7 @@ import locale
 import ../../src/account
 import ../../src/findings { Overview }
 import ./chart { Chart }
+import ./complaint { ComplaintDialog }
 import ./layout { Shell }
 import ./marks { Mark, mark_for }
 import ./words
@@ -12,6 +13,7 @@ view StormScreen(id: Text) at "/storms/{id}" in Shell {
   live overview = await Server.findings.overview(id)
   live is_coordinator = await Server.account.is_coordinator()
   live storm = @overview.storm
+  var is_complaining = false
 
   <title>{@storm.name}</title>
   <header>
@@ -21,7 +23,13 @@ view StormScreen(id: Text) at "/storms/{id}" in Shell {
     </hgroup>
     <button class="ghost" on.click={Window.print()}><Icon name={icons.printer}/>"Print"</button>
     if @is_coordinator { <a class="button" href="/storms/{id}/edit">"Edit storm"</a> }
+    if @overview.findings.any(it => it.verdict is some(:definitely)) {
+      <button class="primary" on.click={@is_complaining = true}>"Draft a complaint"</button>
+    }
   </header>
+  if @is_complaining {
+    <ComplaintDialog overview={@overview} on.close={@is_complaining = false}/>
+  }
   <Tally overview={@overview}/>
   <Chart overview={@overview}/>
 }

@@ -1,0 +1,69 @@
+// A letter to the power company, which claims no more than the reports show.
+import locale
+import widgets/dialog
+import widgets/toasts
+import ../../share/outage { Verdict }
+import ../../src/findings { Finding, Overview }
+import ./words
+
+pub view ComplaintDialog(overview: Overview, on.close) {
+  live text = letter(overview)
+
+  action copy_letter() {
+    skip if running
+
+    if await Clipboard.write(@text) {
+      toasts.show("Copied. Paste it into an email or a form.", kind: :success)
+    } else {
+      toasts.show(
+        "Your browser wouldn't copy it. Select the text and copy it yourself.",
+        kind: :error,
+      )
+    }
+  }
+
+  <dialog.Dialog class="complaint" aria-label="A complaint" on.close={on.close()}>
+    <form on.submit={copy_letter()}>
+      <h2>"A complaint to send"</h2>
+      <textarea aria-label="Letter" readonly rows="16" value={@text}></textarea>
+      <footer>
+        <button type="button" on.click={on.close()}>"Close"</button>
+        <button class="primary" autofocus>"Copy letter"</button>
+      </footer>
+    </form>
+  </dialog.Dialog>
+}
+
+fn letter(overview: Overview) -> Text {
+  storm = overview.storm
+  limit = words.length(storm.limit())
+  paragraphs: List<Text> = [
+    "Subject: Power cuts during {storm.name} ({words.days_of(storm.span())})",
+    street_list("These streets were without power for more than {limit}:", overview, :definitely),
+    street_list(
+      "These streets lost power too, possibly for more than {limit}:",
+      overview,
+      :possibly,
+    ),
+    "The figures come from residents' reports, and assume one cut on each street. Times are {locale.zone_name() else "local"} time.",
+    "Please check them against your records, and tell us what caused the cuts and what compensation is due.",
+  ]
+  paragraphs.filter(it => not it.is_empty()).join("\n\n")
+}
+
+fn street_list(heading: Str, overview: Overview, verdict: Verdict) -> Text {
+  lines = overview.findings.filter(it => it.verdict == verdict).filter_map(street_line)
+  if lines.is_empty() { "" } else { "{heading}\n{lines.join("\n")}" }
+}
+
+// A street where nobody saw a cut has nothing to complain of.
+fn street_line(finding: Finding) -> Text? {
+  :seen(dark) = finding.outage else return none
+  sighted = if dark.first == dark.last {
+    "Seen off on {words.when(dark.first)}"
+  } else {
+    "Seen off from {words.when(dark.first)} to {words.when(dark.last)}"
+  }
+
+  "- {finding.street}: {words.summary(finding.outage)}. {sighted}."
+}
