@@ -41,6 +41,8 @@ test "each street has its shortest, its longest and its verdict, worst first"
     kill()
     start([])
     tab = signed_in("bo").open_tab("/storms")
+    expect tab.texts(css(".badge"))
+      == ["Definitely: 1", "Conflicting: 1", "Possibly: 3", "Definitely not: 2"]
     tab.click("Ice storm")
     expect tab.texts(css(".chart li strong")) == [
       "Mill Road", "Dock Row", "Birch Lane", "Ash Close", "Abbey Way", "Church Street", "Fern Hill",

@@ -1,8 +1,10 @@
 // The list of storms.
 import icons { Icon }
 import ../../src/account
+import ../../src/findings
 import ../../src/storms { ListedStorm }
 import ./layout { Shell }
+import ./marks { Mark, mark_for }
 import ./words
 
 view StormsScreen() at "/storms" in Shell {
@@ -26,17 +28,29 @@ view StormsScreen() at "/storms" in Shell {
       "There are no storms yet. Reports are kept until a coordinator groups them under one."
     </p>
   }
-  <ul class="list">
-    for listed in @all_storms { <StormRow listed={listed}/> }
+  <ul class="stack">
+    for listed in @all_storms { <StormCard listed={listed}/> }
   </ul>
 }
 
-view StormRow(listed: ListedStorm) {
-  <li>
-    <div>
+view StormCard(listed: ListedStorm) {
+  live overview = Server.findings.overview(listed.id)
+  live marks = (@overview?.findings else []).map(it => mark_for(it.verdict))
+
+  <li class="card stack">
+    <hgroup>
       <h2><a href="/storms/{listed.id}">{listed.storm.name}</a></h2>
-      <small>{words.days_of(listed.storm.span())}</small>
+      <p>
+        <span>{words.days_of(listed.storm.span())}</span>
+        " · "
+        <span>{listed.report_count.with_noun("report", "reports")}</span>
+      </p>
+    </hgroup>
+    <div class="row">
+      "Streets past {words.length(listed.storm.limit())}"
+      for mark in Mark.all.filter(it => @marks.has(it)) key mark {
+        <span class="badge {mark.tone}">"{mark.label}: {@marks.count(it => it == mark)}"</span>
+      }
     </div>
-    <span class="badge">{listed.report_count.with_noun("report", "reports")}</span>
   </li>
 }
