@@ -13,6 +13,7 @@
 }
 
 .shell > header, .shell > header nav { background: var(--night) }
+@media print { .shell > header { display: none } }
 .shell > header nav a:is(:hover, [aria-current]) { background: #ffffff1a }
 .shell > header a { text-decoration: none }
 .brand { font-family: var(--font-heading) }

@@ -1,4 +1,5 @@
 // The first screen, which is about the user's own street.
+import ../../src/account
 import ../../src/findings
 import ../../src/homes
 import ../../src/reports
@@ -41,11 +42,13 @@ view HomeScreen() at "/" in Shell {
 }
 
 view ChooseStreet(choices: [Street]) {
+  live is_coordinator = Server.account.is_coordinator()
+
   <div class="card stack lone-form">
     <h1>"Where do you live?"</h1>
     if choices.is_empty() {
       <p>
-        "No streets are listed yet. Once a coordinator has added yours under Streets, you can choose it here."
+        "No streets are listed yet. Once a coordinator has added yours, you can choose it here."
       </p>
     } else {
       <form on.submit={await Server.homes.choose(form)}>
@@ -62,5 +65,6 @@ view ChooseStreet(choices: [Street]) {
         <button class="primary">"This is my street"</button>
       </form>
     }
+    if @is_coordinator == true { <a href="/streets">"Add streets to the list"</a> }
   </div>
 }

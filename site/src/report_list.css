@@ -14,3 +14,4 @@ li > div { min-width: 0; overflow-wrap: anywhere }
 
 .set-aside .lamp { opacity: 0.35 }
 .set-aside .what { color: var(--muted-foreground); text-decoration: line-through }
+.conflict { color: var(--destructive); font-weight: 600 }

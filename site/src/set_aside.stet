@@ -39,7 +39,9 @@ view ReasonDialog(report: Report, on.close) {
       }
     >
       <h2>"Set this report aside?"</h2>
-      <p>"{report.author} saw the power {report.power.name} on {words.when(report.at)}."</p>
+      <p>
+        <strong>"Power {report.power.name}"</strong> " · {words.when(report.at)} · {report.author}"
+      </p>
       <p class="muted">"It will stay in the list, but won't count unless it's restored."</p>
       <Field
         label={if report.is_mine { "Reason (optional)" } else { "Reason" }}

@@ -9,7 +9,7 @@ pub view Welcome() {
         <Icon name={icons.flame} class="flame"/>
         <h1>"How Long We Were Dark"</h1>
         <p>
-          "Few of us know just when the power went, or when it came back. But each of us noticed something, and together that's enough to hold the power company to."
+          "Few of us know just when the power went, or when it came back. But each of us noticed something, and together we can show how long it must have been."
         </p>
         <div
           class="example"
