@@ -61,6 +61,25 @@ pub proof fn every_cut_in_the_bar_fits(
   }
 }
 
+// With the proof above, this shows that a street that was seen dark is only "possibly" when one cut
+// that fits is past the duration, or could go on without limit, and another isn't past it.
+pub proof fn lengths_and_doubt_are_the_bars(sightings: [Sighting], storm: Span, limit: Duration) {
+  spec found = Outage.from_sightings(sightings, storm)
+  claim if found is :seen(dark) {
+    found.length()?.shortest == some(dark.last - dark.first)
+      and (found.verdict(limit) == some(:definitely)) == (dark.last - dark.first > limit)
+  }
+
+  claim if found is :seen(dark)
+      and dark.power_before is some(began)
+      and dark.power_after is some(ended) {
+    found.length()?.longest == some(ended - began)
+      and (found.verdict(limit) == some(:definitely_not)) == (ended - began <= limit)
+  }
+
+  claim (found is :seen(_) | :conflicting(_)) == (any seen in sightings { seen.power == :off })
+}
+
 pub proof fn only_a_conflict_withholds_the_verdict(
   sightings: [Sighting],
   storm: Span,

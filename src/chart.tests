@@ -5,7 +5,7 @@ import server/scenarios
 import ../share/storm { Storm }
 import ./account { signed_in }
 import ./findings { stormy_night }
-import ./homes { resident }
+import ./homes { resident, street_named }
 import ./main { play }
 import ./reports { send_report, tab_in_zone }
 import ./storms { ice_storm }
@@ -70,5 +70,28 @@ test "a storm that's still going on is drawn up to its last report" with scenari
     _ = (send_report(ann, :on, "26 15:00"), send_report(ann, :off, "26 21:00"))
     expect drawn(ann.open_tab("/"), 5)
       == ["pale 35+60", "solid 95+0", "open_end 95+5", "on 35", "off 95"]
+  })
+}
+
+test "the axis copes with a change of the clocks, and with a storm of centuries"
+    with scenarios, test_tabs {
+  play(() => {
+    _ = street_named("Elm")
+    tab = tab_in_zone("admin", "America/New_York")
+    tab.visit("/storms/new")
+    tab.type("Name", "Gale")
+    tab.type("From", "2026-10-31T18:00")
+    tab.type("Until", "2026-11-01T12:00")
+    tab.type("Hours", "12")
+    tab.click("Add storm")
+    expect tab.texts(css(".tick")) == ["6:00 PM", "12:00 AM", "6:00 AM", "12:00 PM"]
+
+    // That night had an extra hour, so 6:00 AM is 13 hours into 19.
+    expect (tab.attribute(css(".rule:nth-child(3)"), "style") else "").contains("66.57")
+
+    tab.click("Edit storm")
+    tab.type("Until", "9999-12-30T12:00")
+    tab.click("Save")
+    expect 1 <= tab.count(css(".tick")) <= 6 and tab.is_visible("No reports yet")
   })
 }
