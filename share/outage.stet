@@ -54,11 +54,9 @@ fn widest_gap(lit: [Moment], storm: Span) -> Span {
   }
 
   end = storm.end else return Span { start: lit.max() else storm.start, end: none }
-  in_order = lit.sorted()
   var from = storm.start, to = storm.start, previous = storm.start
-  for done, at in in_order {
-    invariant previous == if done == 0 { storm.start } else { in_order[done - 1] }
-    invariant from <= to
+  for at in lit.sorted() {
+    // No gap that begins before `previous` is wider than the widest so far.
     invariant every began: Moment {
       every ended: Moment {
         if storm.start <= began < previous and is_gap(began, ended, lit) {
