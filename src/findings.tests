@@ -6,6 +6,7 @@ import ./homes { resident, street_named }
 import ./main { play }
 import ./reports { send_report }
 import ./storms { ice_storm }
+import ./set_asides
 
 fn report_all(person: TestClient, lit: [Str], dark: [Str]) {
   for at in lit { _ = send_report(person, :on, at) }
@@ -103,6 +104,7 @@ test "a conflict withholds the verdict for as long as its report counts" with sc
     tab.click("Set it aside")
     expect tab.texts(css(".verdict")) == ["Definitely"]
     expect tab.is_visible("Dark for at least 13 h, and at most 19 h")
+    expect signed_in("di").open_tab("/reports").texts(css("del")) == ["on"]
 
     tab.click("Restore dev's report for Fri, Feb 26, 11:00 PM")
     expect tab.texts(css(".verdict")) == ["Conflicting"]
@@ -145,5 +147,35 @@ test "a complaint leaves out the streets that conflict, were short or saw no cut
     expect letter.lines().count(line => line.starts_with("-")) == 3
     tab.click("Copy letter")
     expect tab.has_text(css("body"), "Copied.")
+  })
+}
+
+test "a conflict, an open end and an unseen cut are each explained" with scenarios, test_tabs {
+  play(() => {
+    id = stormy_night()
+    sentences: [(Str, Str)] = [
+      ("Dock Row", "seen off on Fri, Feb 26, 7:00 PM and again on Sat, Feb 27, 8:00 AM"),
+      ("Ash Close", "Nobody reported power before the cut"),
+      ("Ash Close", "Nobody has reported it back on"),
+      ("Fern Hill", "no report was from Fri, Feb 26, 6:00 PM to Sat, Feb 27, 3:00 AM"),
+    ]
+    tab = signed_in("bo").open_tab("/storms/{id}")
+    for (street, sentence) in sentences {
+      tab.click(street)
+      expect tab.has_text(css(".reasoning"), sentence)
+      tab.back()
+    }
+  })
+}
+
+test "setting aside one of two conflicting reports leaves the other pointed out"
+    with scenarios, test_tabs {
+  play(() => {
+    _ = stormy_night()
+    di = signed_in("di")
+    di.send(Server.set_asides.add(send_report(di, :on, "27 02:00"), ""))
+    tab = di.open_tab("/")
+    tab.click("Dock Row")
+    expect tab.texts(css(".verdict")) == ["Conflicting"] and tab.count(css(".conflict")) == 1
   })
 }
