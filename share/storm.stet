@@ -10,6 +10,10 @@ pub type Minutes = Int where 0 <= it <= 59, "Enter minutes from 0 to 59."
 // `hours` and `minutes` are the duration that's worth complaining about.
 pub data Storm { name: StormName, start: Minute, end: Minute?, hours: Hours, minutes: Minutes = 0 }
 
-pub fn Storm.span(self) -> Span { Span { start: @start, end: @end } }
+pub fn Storm.span(self) -> Span {
+  claim result.start == @start and result.end == @end
+
+  Span { start: @start, end: @end }
+}
 
 pub fn Storm.limit(self) -> Duration { 1h * @hours + 1m * @minutes }

@@ -86,7 +86,8 @@ pub State is saved_state.Stored {
     proved require kept_listed
 
     used_ones_stay = streets.all_changes(before.streets, (id, _, _) => {
-      streets.has(id) or not after.is_street_used(id)
+      streets.has(id)
+        or (homes.count_by(it => it.street, id) == 0 and reports.count_by(it => it.street, id) == 0)
     })
 
     kept_used_ones = checks.keeps_rule("a street that's used isn't removed", used_ones_stay)
