@@ -47,7 +47,9 @@ fn clock_ticks(start: Moment, extent: Duration) -> List<Tick> {
     on_the_clock = first_day.start_of_day() + step * i
     at = locale.moment_at(time.date(on_the_clock), time.time_of_day(on_the_clock)) else continue
     if at < start or at > start + extent { continue }
-    day = words.day(at)
+
+    // When every tick has a day, there's no room for weekdays.
+    day = if step < 24h { words.day(at) } else { locale.moment_date(at, :month_and_day) }
     ticks.push(Tick {
       at: at - start,
       label: locale.moment_time(at),
