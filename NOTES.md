@@ -6,7 +6,7 @@ The brief leaves these open. Each has the answer that the app gives today.
 - **Is a cut of exactly the duration past it?** No. It has to be longer.
 - **What if power and darkness are reported for the same minute?** The street is conflicting, even if that minute is the first or last of the darkness. Withholding a verdict is safer than guessing which came first.
 - **What if nobody saw power before the darkness, or after it?** That end stays open, so the cut has no longest length and is never "definitely not". The storm's own start and end don't close it, since they aren't something that anyone saw.
-- **What if a street only reported power?** A cut could still have gone unseen. Its longest length is the longest stretch of the storm with no report, and has no limit until the storm has an end.
+- **What if a street only reported power?** A cut could still have gone unseen, and have begun before the storm or outlasted it. So by rules 11 and 12 the street is "possibly", with no longest length, unless power was reported at both the storm's first minute and its last. Its longest length is then the longest stretch between two reports. Most streets that never lost power will therefore be "possibly".
 - **What if a street reported nothing?** It's "possibly".
 - **How are reports grouped?** By time. A coordinator gives a storm a start and an end, and it takes every report between them, both included, even one that's sent in later.
 - **Who says where someone lives?** They do, once, and nobody checks it. So anyone who joins can read one street's names and notes. A coordinator can move or disable them, and share/joining.stet can make joining by invitation only.
@@ -36,7 +36,7 @@ Storms and streets:
 9. No report is under two storms.
 10. A street can't be removed while it has residents or reports.
 
-Verdicts, assuming one cut for each street in each storm:
+Verdicts, assuming one cut for each street in each storm, which may reach outside the storm's hours:
 
 11. The real cut was no shorter than the shortest that's shown, and no longer than the longest.
 12. A street is "definitely" past the duration only if every cut that fits its reports is, and "definitely not" only if none is. Otherwise it's "possibly".

@@ -17,7 +17,7 @@ NOTES.md has the rules and the open questions. In the code, start at share/outag
 
 ## What's proved
 For any reports of one street, assuming one cut (share/outage_proofs.stet):
-- Every cut that fits the reports is between the shortest and the longest, so "definitely" and "definitely not" are never wrong about it. If nobody saw the cut, that's for one within the storm's hours.
+- Every cut that fits the reports is between the shortest and the longest, so "definitely" and "definitely not" are never wrong about it. That includes a cut that began before the storm, or outlasted it.
 - Where darkness was seen, the lengths can't be narrowed, and a street is "possibly" only if its reports leave the answer open.
 - The verdict is withheld exactly when power was reported between two reports of darkness, or at the same time as one.
 

@@ -10,9 +10,20 @@ pub data Sighting { at: Moment, power: Power }
 // When a street was first and last seen dark, and the nearest reports of power on either side.
 pub data Darkness { power_before: Moment?, first: Moment, last: Moment, power_after: Moment? }
 
+// Where a cut could have hidden on a street that was only seen with power. The storm's own start
+// and end don't limit a cut, so each stays open unless someone saw power right then.
+pub data Gaps {
+  open_until: Moment?,  // The first report, if the storm had already started.
+  widest: Gap,
+  open_since: Moment?,  // The last report, if the storm went on after it.
+}
+
+// The time from one report to the next.
+pub data Gap { from: Moment, to: Moment }
+
 pub type Outage =
   | unreported
-  | unseen(Span)  // Nobody saw darkness, and this is the longest that a cut could have hidden.
+  | unseen(Gaps)  // Nobody saw darkness.
   | seen(Darkness)
   | conflicting(Darkness)  // Someone saw power during this darkness.
 
@@ -23,9 +34,8 @@ pub type Verdict = definitely | possibly | definitely_not
 
 // The sightings are those during the storm, in any order.
 pub fn Outage.from_sightings(sightings: [Sighting], storm: Span) -> Outage {
-  if sightings.is_empty() { return :unreported }
   (dark, lit) = (times_of(sightings, :off), times_of(sightings, :on))
-  (some(first), some(last)) = (dark.min(), dark.max()) else return :unseen(widest_gap(lit, storm))
+  (some(first), some(last)) = (dark.min(), dark.max()) else return without_darkness(lit, storm)
   darkness = Darkness {
     power_before: lit.filter(at => at < first).max(),
     first,
@@ -40,28 +50,39 @@ fn times_of(sightings: [Sighting], power: Power) -> List<Moment> {
   sightings.filter(it => it.power == power).map(it => it.at)
 }
 
-// Returns the longest stretch of the storm that has none of the `lit` times inside it.
-fn widest_gap(lit: [Moment], storm: Span) -> Span {
-  claim (result.end is none) == (storm.end is none)
-  claim if result.length() is some(widest) {
-    every began: Moment {
-      every ended: Moment {
-        if storm.has(began) and storm.has(ended) and is_gap(began, ended, lit) {
-          ended - began <= widest
-        }
+fn without_darkness(lit: [Moment], storm: Span) -> Outage {
+  (some(first), some(last)) = (lit.min(), lit.max()) else return :unreported
+  :unseen(Gaps {
+    open_until: if first <= storm.start { none } else { first },
+    widest: widest_gap(lit, first),
+    open_since: if storm.end is some(end) and end <= last { none } else { last },
+  })
+}
+
+// `first` is the earliest of the `lit` times. If they're all the same, the gap has no length.
+fn widest_gap(lit: [Moment], first: Moment) -> Gap {
+  proved require lit.has(first)
+  claim lit.has(result.from) and lit.has(result.to)
+  claim result.from <= result.to and is_gap(result.from, result.to, lit)
+  claim every began: Moment {
+    every ended: Moment {
+      if first <= began and (any at in lit { began < at }) and is_gap(began, ended, lit) {
+        ended - began <= result.to - result.from
       }
     }
   }
 
-  end = storm.end else return Span { start: lit.max() else storm.start, end: none }
-  var from = storm.start, to = storm.start, previous = storm.start
-  for at in lit.sorted() {
+  var from = first, to = first, previous = first
+  in_order = lit.sorted()
+  for done, at in in_order {
+    invariant lit.has(from) and lit.has(to) and lit.has(previous)
+    invariant from <= to and is_gap(from, to, lit)
+    invariant previous == if done == 0 { first } else { in_order[done - 1] }
+
     // No gap that begins before `previous` is wider than the widest so far.
     invariant every began: Moment {
       every ended: Moment {
-        if storm.start <= began < previous and is_gap(began, ended, lit) {
-          ended - began <= to - from
-        }
+        if first <= began < previous and is_gap(began, ended, lit) { ended - began <= to - from }
       }
     }
 
@@ -69,11 +90,7 @@ fn widest_gap(lit: [Moment], storm: Span) -> Span {
     previous = at
   }
 
-  if end - previous > to - from {
-    Span { start: previous, end }
-  } else {
-    Span { start: from, end: to }
-  }
+  Gap { from, to }
 }
 
 spec fn is_gap(began: Moment, ended: Moment, lit: [Moment]) -> Bool {
@@ -84,7 +101,7 @@ spec fn is_gap(began: Moment, ended: Moment, lit: [Moment]) -> Bool {
 pub fn Outage.length(self) -> Length? {
   match self {
     :unreported => Length { shortest: 0s, longest: none }
-    :unseen(gap) => Length { shortest: 0s, longest: gap.length() }
+    :unseen(gaps) => Length { shortest: 0s, longest: gaps.longest() }
     :seen(darkness) => Length {
       shortest: darkness.last - darkness.first,
       longest: darkness.longest(),
@@ -94,6 +111,10 @@ pub fn Outage.length(self) -> Length? {
 }
 
 fn Darkness.longest(self) -> Duration? { (try @power_after) - (try @power_before) }
+
+fn Gaps.longest(self) -> Duration? {
+  if @open_until is none and @open_since is none { @widest.to - @widest.from } else { none }
+}
 
 // Says whether the cut was longer than `limit`. A conflict's verdict is withheld.
 pub fn Outage.verdict(self, limit: Duration) -> Verdict? {

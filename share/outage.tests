@@ -30,9 +30,25 @@ test "power during the darkness is a conflict, even in its first or last minute"
   expect outage_of([dark(5), lit(5)]).verdict(1h) is none
 }
 
-test "a cut that nobody saw is limited by the storm's longest stretch with no report" {
-  expect outage_of([lit(18), lit(4), lit(8)]).length() == Length { shortest: 0s, longest: 10h }
-  expect outage_of([lit(each(5, 19))]).length() == Length { shortest: 0s, longest: 19h }
+test "with power at both of the storm's ends, an unseen cut is limited by the widest gap" {
+  found = outage_of([lit(18), lit(24), lit(4), lit(0), lit(8)])
+  expect found.length() == Length { shortest: 0s, longest: 10h }
+  expect found.verdict(10h) == :definitely_not and found.verdict(10h - 1m) == :possibly
+  expect outage_of([lit(0), lit(each(5, 19)), lit(24)]).length()
+    == Length { shortest: 0s, longest: 19h }
+}
+
+// The power could have gone at hour 25, and stayed off for a day.
+test "an unseen cut may have outlasted the storm" {
+  found = Outage.from_sightings([lit(8), lit(16), lit(24)], Span { start: hour(0), end: hour(30) })
+  expect found.length() == Length { shortest: 0s, longest: none }
+  expect found.verdict(12h) == :possibly
+}
+
+test "one unwatched minute at either end of the storm could be part of a long cut" {
+  storm =
+    each(Span { start: hour(0) - 1m, end: hour(2) }, Span { start: hour(0), end: hour(2) + 1m })
+  expect Outage.from_sightings([lit(0), lit(1), lit(2)], storm).verdict(100h) == :possibly
 }
 
 test "no cut is ruled out with no reports, or with only power before the storm has ended" {
@@ -48,15 +64,18 @@ test "the lengths are those found by trying every cut" (
   ended: Hour,
   first_look: Hour,
   more_looks: List<Hour>,
+  are_ends_watched: Bool,
 ) {
   var looks = more_looks
   looks.truncate(6)
   looks.push(first_look)
+  if are_ends_watched { looks.extend([0, 24]) }
   sightings = looks.map(n => if began <= n <= ended { dark(n) } else { lit(n) })
 
-  // A cut that was seen may reach far outside the storm, which stands for having no limit.
+  // A cut may reach far outside the storm, which stands for having no limit.
   var edges: List<Moment> = List.filled_by(25, n => hour(n))
-  if sightings.any(it => it.power == :off) { edges.extend([hour(-1000), hour(1000)]) }
+  edges.extend([hour(-1000), hour(1000)])
+  was_seen = sightings.any(it => it.power == :off)
 
   var lengths = List<Duration>()
   for from in edges {
@@ -67,7 +86,8 @@ test "the lengths are those found by trying every cut" (
         not (from < it.at < to)
       })
 
-      if does_fit { lengths.push(to - from) }
+      is_in_storm = was_seen or (from < hour(24) and to > hour(0))
+      if does_fit and is_in_storm { lengths.push(to - from) }
     }
   }
 

@@ -4,7 +4,8 @@ import ./outage { Outage, Sighting }
 import ./span { Span }
 
 // Whether a cut from `began` to `ended` fits what everyone saw. At the very instant that the power
-// changes, either may be seen. A cut that nobody saw counts only if it's within the storm.
+// changes, either may be seen. A cut that nobody saw counts if it took any of the storm's time,
+// however far outside the storm it reaches.
 pub spec fn fits(began: Moment, ended: Moment, sightings: [Sighting], storm: Span) -> Bool {
   began <= ended
     and (every seen in sightings {
@@ -14,7 +15,8 @@ pub spec fn fits(began: Moment, ended: Moment, sightings: [Sighting], storm: Spa
         seen.at <= began or ended <= seen.at
       }
     })
-    and ((any seen in sightings { seen.power == :off }) or (storm.has(began) and storm.has(ended)))
+    and ((any seen in sightings { seen.power == :off })
+      or (storm.start < ended and (if storm.end is some(end) { began < end })))
 }
 
 pub proof fn real_cut_is_within_the_lengths(

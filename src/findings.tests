@@ -31,6 +31,7 @@ pub fn stormy_night() -> Text {
   _ = send_report(resident("dev", "Dock Row"), :on, "26 23:00", "Lights on at number 4")
   report_all(resident("ed", "Ash Close"), [], ["27 03:00", "27 06:00"])
   report_all(resident("flo", "Fern Hill"), ["26 18:00", "27 03:00", "27 11:00"], [])
+  report_all(resident("gus", "Glebe Walk"), ["26 12:00", "26 22:00", "27 09:00", "27 18:00"], [])
   _ = street_named("Abbey Way")
   signed_in("admin").send(Server.storms.add(ice_storm()))
 }
@@ -43,22 +44,23 @@ test "each street has its shortest, its longest and its verdict, worst first"
     start([])
     tab = signed_in("bo").open_tab("/storms")
     expect tab.texts(css(".badge"))
-      == ["Definitely: 1", "Conflicting: 1", "Possibly: 3", "Definitely not: 2"]
+      == ["Definitely: 1", "Conflicting: 1", "Possibly: 4", "Definitely not: 2"]
     tab.click("Ice storm")
     expect tab.texts(css(".chart li strong")) == [
-      "Mill Road", "Dock Row", "Birch Lane", "Ash Close", "Abbey Way", "Church Street", "Fern Hill",
+      "Mill Road", "Dock Row", "Birch Lane", "Ash Close", "Fern Hill", "Abbey Way", "Church Street",
+      "Glebe Walk",
     ]
     expect tab.texts(css("li .shortest"))
-      == ["15 h", "–", "6 h 30 min", "3 h", "0 min", "3 h 45 min", "0 min"]
+      == ["15 h", "–", "6 h 30 min", "3 h", "0 min", "0 min", "3 h 45 min", "0 min"]
     expect tab.texts(css("li .longest"))
-      == ["21 h", "–", "18 h", "Unknown", "Unknown", "6 h", "9 h"]
+      == ["21 h", "–", "18 h", "Unknown", "Unknown", "Unknown", "6 h", "11 h"]
     expect tab.texts(css(".verdict")) == [
-      "Definitely", "Conflicting", "Possibly", "Possibly", "Possibly", "Definitely not",
+      "Definitely", "Conflicting", "Possibly", "Possibly", "Possibly", "Possibly", "Definitely not",
       "Definitely not",
     ]
     expect tab.texts(css(".stats dt"))
       == ["Definitely", "Possibly", "Definitely not", "Conflicting"]
-    expect tab.texts(css(".count")) == ["1 street", "3 streets", "2 streets", "1 street"]
+    expect tab.texts(css(".count")) == ["1 street", "4 streets", "2 streets", "1 street"]
     expect tab.texts(css(".home small")) == ["4 reports · your street"]
   })
 }
@@ -71,7 +73,7 @@ test "a new duration changes the verdicts on a resident's open screen" with scen
     office.type("Hours", "3")
     office.type("Minutes", "45")
     office.click("Save")
-    expect office.texts(css(".count")) == ["2 streets", "4 streets", "0 streets", "1 street"]
+    expect office.texts(css(".count")) == ["2 streets", "5 streets", "0 streets", "1 street"]
     expect becomes_true(15s, () => tab.is_visible("Past 3 h 45 min?"))
     expect tab.texts(css(".home .verdict")) == ["Definitely"]
   })
@@ -158,6 +160,8 @@ test "a conflict, an open end and an unseen cut are each explained" with scenari
       ("Ash Close", "Nobody reported power before the cut"),
       ("Ash Close", "Nobody has reported it back on"),
       ("Fern Hill", "no report was from Fri, Feb 26, 6:00 PM to Sat, Feb 27, 3:00 AM"),
+      ("Fern Hill", "The first was on Fri, Feb 26, 6:00 PM, so we can't rule out a long cut"),
+      ("Fern Hill", "The last was on Sat, Feb 27, 11:00 AM, so we can't rule out a long cut"),
     ]
     tab = signed_in("bo").open_tab("/storms/{id}")
     for (street, sentence) in sentences {
@@ -165,6 +169,13 @@ test "a conflict, an open end and an unseen cut are each explained" with scenari
       expect tab.has_text(css(".reasoning"), sentence)
       tab.back()
     }
+
+    tab.click("Fern Hill")
+    expect tab.is_visible("No cut has been seen, but a long one can't be ruled out")
+    tab.back()
+    tab.click("Glebe Walk")
+    expect tab.is_visible("No cut was seen, and none could have been longer than 11 h")
+    expect not tab.has_text(css(".reasoning"), "can't rule out")
   })
 }
 

@@ -1,6 +1,6 @@
 // One street's bar, which is solid where the street was certainly dark, and pale where it may have
 // been.
-import ../../share/outage { Outage }
+import ../../share/outage { Gaps, Outage }
 import ../../share/storm { Storm }
 import ../../src/findings { Finding }
 import ./axis { Axis }
@@ -36,10 +36,7 @@ fn pieces_in_time(found: Outage, storm: Storm, scale: Axis) -> List<Piece> {
   start = storm.start
   match found {
     :unreported => []
-    :unseen(gap) => [
-      Piece { shade: :unwatched, from: 0s, to: storm.span().length() else scale.high },
-      pale_end(gap.start - start, gap.end.map(at => at - start), scale),
-    ]
+    :unseen(gaps) => unseen_pieces(gaps, storm, scale)
     :conflicting(dark) => [
       Piece { shade: :disputed, from: dark.first - start, to: dark.last - start },
     ]
@@ -49,6 +46,17 @@ fn pieces_in_time(found: Outage, storm: Storm, scale: Axis) -> List<Piece> {
       pale_end(dark.last - start, dark.power_after.map(at => at - start), scale),
     ]
   }
+}
+
+fn unseen_pieces(gaps: Gaps, storm: Storm, scale: Axis) -> List<Piece> {
+  start = storm.start
+  var pieces: List<Piece> = [
+    Piece { shade: :unwatched, from: 0s, to: storm.span().length() else scale.high },
+    Piece { shade: :pale, from: gaps.widest.from - start, to: gaps.widest.to - start },
+  ]
+  if gaps.open_until is some(first) { pieces.push(pale_start(none, first - start, scale)) }
+  if gaps.open_since is some(last) { pieces.push(pale_end(last - start, none, scale)) }
+  pieces
 }
 
 fn pieces_by_length(found: Outage, scale: Axis) -> List<Piece> {

@@ -1,13 +1,12 @@
 // Puts the reasoning behind a bar into sentences. They name the doubtful hours, but not what report
 // would change the verdict, since that might sway someone's memory.
-import ../../share/outage { Darkness, Outage }
-import ../../share/span { Span }
+import ../../share/outage { Darkness, Gaps, Outage }
 import ./words { when }
 
 pub fn reasons(found: Outage) -> List<Text> {
   match found {
     :unreported => ["With no reports to go on, a long cut can't be shown or ruled out."]
-    :unseen(gap) => ["Every report says that the power was on.", unseen_cut(gap)]
+    :unseen(gaps) => unseen_cut(gaps)
     :seen(dark) => [beginning(dark), certainty(dark), ending(dark)]
     :conflicting(dark) => [
       conflict(dark),
@@ -34,9 +33,27 @@ fn ending(dark: Darkness) -> Text {
   "It came back between {when(dark.last)} and {when(lit)}."
 }
 
-fn unseen_cut(gap: Span) -> Text {
-  end = gap.end else return "The storm isn't over yet, so a long cut is still possible."
-  "A cut could have gone unnoticed between them. The longest stretch with no report was from {when(gap.start)} to {when(end)}."
+fn unseen_cut(gaps: Gaps) -> List<Text> {
+  var sentences: List<Text> = ["Every report says that the power was on."]
+  if gaps.open_until is some(first) {
+    sentences.push(
+      "The first was on {when(first)}, so we can't rule out a long cut that ended before then."
+    )
+  }
+
+  if gaps.widest.from < gaps.widest.to {
+    sentences.push(
+      "A cut could have gone unnoticed between them. The longest such stretch with no report was from {when(gaps.widest.from)} to {when(gaps.widest.to)}."
+    )
+  }
+
+  if gaps.open_since is some(last) {
+    sentences.push(
+      "The last was on {when(last)}, so we can't rule out a long cut that began after that."
+    )
+  }
+
+  sentences
 }
 
 fn conflict(dark: Darkness) -> Text {
