@@ -47,6 +47,12 @@ pub fn Outage.from_sightings(sightings: [Sighting], storm: Span) -> Outage {
 }
 
 fn times_of(sightings: [Sighting], power: Power) -> List<Moment> {
+  claim every seen in sightings {
+    if seen.power == power { result.has(seen.at) }
+  }
+
+  claim every at in result { sightings.has(Sighting { at, power }) }
+
   sightings.filter(it => it.power == power).map(it => it.at)
 }
 

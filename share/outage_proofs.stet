@@ -80,6 +80,79 @@ pub proof fn lengths_and_doubt_are_the_bars(sightings: [Sighting], storm: Span, 
   }
 
   claim (found is :seen(_) | :conflicting(_)) == (any seen in sightings { seen.power == :off })
+  claim (found is :unreported) == sightings.is_empty()
+}
+
+// The same goes for a street that was only seen with power. Its widest gap is a cut that fits, and
+// so is a cut of any length in an open end.
+pub proof fn every_cut_in_the_gaps_fits(
+  began: Moment,
+  ended: Moment,
+  sightings: [Sighting],
+  storm: Span,
+) {
+  require began < ended and every seen in sightings { storm.has(seen.at) }
+  claim if Outage.from_sightings(sightings, storm) is :unseen(gaps)
+      and (gaps.open_until == ended
+        or (gaps.widest.from <= began and ended <= gaps.widest.to)
+        or gaps.open_since == began) {
+    fits(began, ended, sightings, storm)
+  }
+}
+
+pub proof fn lengths_and_doubt_are_the_gaps(sightings: [Sighting], storm: Span, limit: Duration) {
+  require limit >= 0s
+
+  spec found = Outage.from_sightings(sightings, storm)
+  claim if found is :unseen(_) { found.length()?.shortest == some(0s) }
+  claim if found is :unseen(gaps) and gaps.open_until is none and gaps.open_since is none {
+    found.length()?.longest == some(gaps.widest.to - gaps.widest.from)
+      and (found.verdict(limit) == some(:definitely_not))
+        == (gaps.widest.to - gaps.widest.from <= limit)
+  }
+}
+
+// People act on a definite verdict, so later reports can't take it back, except by a conflict. These
+// claims don't use `fits`, so they would notice if that left out a cut that could happen.
+pub proof fn more_reports_never_overturn_a_definite_verdict(
+  earlier: [Sighting],
+  later: [Sighting],
+  storm: Span,
+  limit: Duration,
+) {
+  require limit >= 0s
+  require every seen in earlier { later.has(seen) }
+  require every seen in later { storm.has(seen.at) }
+
+  spec was = Outage.from_sightings(earlier, storm).verdict(limit)
+  spec now = Outage.from_sightings(later, storm).verdict(limit)
+  claim if was == some(:definitely) { now is none or now == was }
+  claim if was == some(:definitely_not) { now is none or now == was }
+
+  // The longest cut that fits the later reports fits the earlier ones too.
+  match Outage.from_sightings(later, storm) {
+    :seen(dark) => {
+      spec began = dark.power_before else dark.first
+      spec ended = dark.power_after else dark.last
+      every_cut_in_the_bar_fits(began, ended, later, storm)
+      if was == some(:definitely_not) {
+        prove later.has(Sighting { at: dark.first, power: :off })
+        prove later.has(Sighting { at: dark.last, power: :off })
+        prove every seen in later { (seen.power == :off) == (dark.first <= seen.at <= dark.last) }
+        prove any seen in earlier { seen.power == :on and seen.at < dark.first }
+        prove any seen in earlier { seen.power == :on and seen.at > dark.last }
+        prove dark.power_before is not none and dark.power_after is not none
+        prove began < dark.first and dark.last < ended
+        definite_verdicts_are_true(began, ended, earlier, storm, limit)
+        lengths_and_doubt_are_the_bars(later, storm, limit)
+      }
+    }
+    :unseen(gaps) if gaps.widest.from < gaps.widest.to => {
+      every_cut_in_the_gaps_fits(gaps.widest.from, gaps.widest.to, later, storm)
+      definite_verdicts_are_true(gaps.widest.from, gaps.widest.to, earlier, storm, limit)
+    }
+    else => {}
+  }
 }
 
 pub proof fn only_a_conflict_withholds_the_verdict(

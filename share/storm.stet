@@ -16,4 +16,8 @@ pub fn Storm.span(self) -> Span {
   Span { start: @start, end: @end }
 }
 
-pub fn Storm.limit(self) -> Duration { 1h * @hours + 1m * @minutes }
+pub fn Storm.limit(self) -> Duration {
+  claim result.micros() == (@hours * 60 + @minutes) * 60_000_000
+
+  1h * @hours + 1m * @minutes
+}
