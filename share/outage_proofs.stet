@@ -112,8 +112,8 @@ pub proof fn lengths_and_doubt_are_the_gaps(sightings: [Sighting], storm: Span, 
   }
 }
 
-// People act on a definite verdict, so later reports can't take it back, except by a conflict. These
-// claims don't use `fits`, so they would notice if that left out a cut that could happen.
+// People act on a definite verdict, so later reports can't take it back, except by a conflict.
+// These claims don't use `fits`, so they would notice if that left out a cut that could happen.
 pub proof fn more_reports_never_overturn_a_definite_verdict(
   earlier: [Sighting],
   later: [Sighting],

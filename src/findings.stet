@@ -22,8 +22,56 @@ pub data Finding {
 
 pub data Overview { storm_id: Text, storm: Storm, findings: List<Finding> }
 
+// What the report `id` says, if it counts toward this street's finding in this storm.
+spec fn counted(db: State, id: Str, street_id: Str, details: Storm) -> Sighting? {
+  report = try db.report_row(id)
+  if db.reports.row(id)?.owner != street_id or db.set_asides.row(id) is not none { return none }
+  if report.at < details.start or (details.end is some(end) and end < report.at) { return none }
+  Sighting { at: report.at, power: report.power }
+}
+
+// Whether these are the sightings of all the reports that count, and of no others.
+spec fn are_all_that_count(
+  sightings: [Sighting],
+  db: State,
+  street_id: Str,
+  details: Storm,
+) -> Bool {
+  (every id: Text {
+    if counted(db, id, street_id, details) is some(seen) { sightings.has(seen) }
+  })
+    and (every seen in sightings {
+      any id: Text { counted(db, id, street_id, details) == seen }
+    })
+}
+
+// Whether a finding is what the saved reports show. outage_proofs.stet goes on from here.
+spec fn is_founded(finding: Finding, db: State, details: Storm) -> Bool {
+  db.streets.row(finding.street_id)?.name == finding.street
+    and are_all_that_count(finding.sightings, db, finding.street_id, details)
+    and finding.outage == Outage.from_sightings(finding.sightings, details.span())
+    and finding.verdict == finding.outage.verdict(details.limit())
+}
+
 // Gives the streets in the order of their names.
 export query overview(user: User, db: State, storm_id: Text) -> Overview {
+  claim succeeds == (db.storms.row(storm_id) is not none)
+  claim if succeeds {
+    result.storm_id == storm_id and db.storms.row(storm_id)?.details == result.storm
+  }
+
+  claim if succeeds {
+    every finding in result.findings { is_founded(finding, db, result.storm) }
+  }
+
+  claim if succeeds {
+    every id: Text {
+      if db.streets.row(id) is not none {
+        any finding in result.findings { finding.street_id == id }
+      }
+    }
+  }
+
   details = access.storm_with_id(db, storm_id)
   by_street = sightings_by_street(db, details)
   findings = streets.list(user, db).map(street => {
@@ -43,6 +91,11 @@ export query overview(user: User, db: State, storm_id: Text) -> Overview {
 }
 
 export query latest(user: User, db: State) -> Overview? {
+  claim if succeeds and result is some(shown) {
+    db.storms.row(shown.storm_id)?.details == shown.storm
+      and (every finding in shown.findings { is_founded(finding, db, shown.storm) })
+  }
+
   overview(user, db, try storms.list(user, db).first()?.id)
 }
 
@@ -50,6 +103,13 @@ export query latest(user: User, db: State) -> Overview? {
 pub data Evidence { storm: Storm, finding: Finding, reports: List<Report>, has_every_report: Bool }
 
 export query evidence(user: User, db: State, storm_id: Text, street_id: Text) -> Evidence {
+  claim succeeds == (db.storms.row(storm_id) is not none and db.streets.row(street_id) is not none)
+  claim if succeeds {
+    db.storms.row(storm_id)?.details == result.storm
+      and result.finding.street_id == street_id
+      and is_founded(result.finding, db, result.storm)
+  }
+
   _ = access.street(db, street_id)
   whole = overview(user, db, storm_id)
   ids = db.report_ids(whole.storm.span()).filter(id => db.reports.get(id)?.owner == street_id)
@@ -64,11 +124,32 @@ export query evidence(user: User, db: State, storm_id: Text, street_id: Text) ->
 
 // Leaves out the reports that are set aside.
 fn sightings_by_street(db: State, details: Storm) -> Map<Text, List<Sighting>> {
+  claim every street_id: Text {
+    are_all_that_count(result.get(street_id) else [], db, street_id, details)
+  }
+
   var by_street = Map<Text, List<Sighting>>()
-  for id in db.report_ids(details.span()) {
+  ids = db.report_ids(details.span())
+  for done, id in ids {
+    invariant every street_id: Text {
+      every earlier in ids[..done] {
+        if counted(db, earlier, street_id, details) is some(seen) {
+          by_street.get(street_id) is some(sightings) and sightings.has(seen)
+        }
+      }
+    }
+
+    invariant every street_id, sightings in by_street {
+      every seen in sightings {
+        any source: Text { counted(db, source, street_id, details) == seen }
+      }
+    }
+
     if db.set_asides.has(id) { continue }
     stored = db.reports.get(id) else panic("its id has just been found")
-    by_street.get_or_insert(stored.owner, []).push(access.sighting(stored))
+    sighting = access.sighting(stored)
+    prove counted(db, id, stored.owner, details) == sighting
+    by_street.get_or_insert(stored.owner, []).push(sighting)
   }
 
   by_street

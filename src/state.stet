@@ -76,10 +76,41 @@ pub fn State.is_street_used(self, id: Str) -> Bool {
   @homes.count_by(it => it.street, id) > 0 or @reports.count_by(it => it.street, id) > 0
 }
 
+// Lets a claim look inside a saved report.
+pub spec fn State.report_row(self, id: Str) -> Report? {
+  stored = try @reports.row(id)
+  stored.read(private_rows.read_as(stored.owner))
+}
+
 // Returns them earliest first, including those that are set aside.
 pub fn State.report_ids(self, during: Span) -> List<Text> {
-  since_start = @reports.all_by(it => it.time).from(during.start)
-  if during.end is some(end) { since_start.through(end).keys() } else { since_start.keys() }
+  claim every id: Text {
+    result.has(id) == (@report_row(id) is some(report) and during.has(report.at))
+  }
+
+  if during.end is some(end) { @ids_between(during.start, end) } else { @ids_since(during.start) }
+}
+
+// Each walk of the index has a function of its own, since a proof of both at once is too long.
+fn State.ids_since(self, start: Moment) -> List<Text> {
+  claim every id in result { @report_row(id) is some(report) and start <= report.at }
+  claim every id: Text {
+    if @report_row(id) is some(report) and start <= report.at { result.has(id) }
+  }
+
+  @reports.all_by(it => it.time).from(start).keys()
+}
+
+fn State.ids_between(self, start: Moment, end: Moment) -> List<Text> {
+  claim every id in result {
+    @report_row(id) is some(report) and start <= report.at <= end
+  }
+
+  claim every id: Text {
+    if @report_row(id) is some(report) and start <= report.at <= end { result.has(id) }
+  }
+
+  @reports.all_by(it => it.time).from(start).through(end).keys()
 }
 
 // Returns another storm that shares some time with the storm `id`, if there is one.

@@ -12,7 +12,15 @@ pub data Street { key id: Text, name: StreetName }
 
 // Gives the streets in the order of their names.
 export query list(_user: User, db: State) -> List<Street> {
-  db.streets.all_by(it => it.name).map(row => Street { id: row.key(), name: row.value().name })
+  claim succeeds and every street in result { db.streets.row(street.id)?.name == street.name }
+  claim succeeds and every id: Text {
+    if db.streets.row(id) is not none {
+      any street in result { street.id == id }
+    }
+  }
+
+  by_name = db.streets.all_by(it => it.name).to_list()
+  by_name.map(((id, street)) => Street { id, name: street.name })
 }
 
 pub data Usage { street: Street, residents: Int, may_remove: Bool }
