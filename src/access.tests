@@ -1,15 +1,18 @@
+import calls { Edit, Seen }
 import server/access_test { Customer }
-import server/scenarios { anonymous }
+import server/scenarios { TestClient, anonymous, checkpoint }
 import server/two_worlds
+import ../share/span { Minute }
 import ../share/storm { Storm }
-import ./account { joined, signed_in }
+import ./account { joined, mailed_code, signed_in }
 import ./findings
 import ./homes { resident, street_named }
 import ./main { play }
 import ./people { invited }
-import ./reports { send_report }
+import ./reports { feb, send_report }
 import ./set_asides { as_seen_by }
 import ./storms { ice_storm }
+import ./reset
 
 // This fails if a user can see or change what's another's, or use what's only for coordinators. It
 // finds each export by itself, and what the app is meant to share is listed here.
@@ -30,28 +33,129 @@ test "only a coordinator can tell what a resident's email address is" with scena
   set_time_limit(5m)
   two_worlds.run(play, worlds => {
     (admin, (bo, _)) = (signed_in("admin"), invited("bo"))
+    storm_id = add_storm()
     _ = worlds.secretly_either(
       owner: admin,
       outsiders: [bo, anonymous()],
       () => admin.post_call(Server.people.invite("Ann", "ann@example.com", :resident)),
       () => admin.post_call(Server.people.invite("Ann", "amy@example.com", :resident)),
     )
+    for outsider in [copy bo, anonymous()] {
+      _ = outsider.post_call(Server.reset.send_link("ann@example.com"))
+      _ = outsider.post_call(Server.account.sign_in("ann@example.com", "a-guess"))
+      _ = outsider.post_call(Server.account.join("Ann", "ann@example.com", "a-password", none))
+      try_the_storm_mutations(outsider, storm_id)
+    }
   })
 }
 
 test "someone on another street can't tell what a report's note says" with scenarios {
   set_time_limit(5m)
   two_worlds.run(play, worlds => {
-    (ann, bo, elm) = (resident("ann", "Elm"), resident("bo", "Oak"), street_named("Elm"))
-    storm_id = signed_in("admin").send(Server.storms.add(Storm { ..ice_storm(), end: none }))
+    (ann, elm, outsiders) = (resident("ann", "Elm"), street_named("Elm"), strangers_to_elm())
     _ = worlds.secretly_either(
       owner: ann,
-      outsiders: [bo, joined("cy"), anonymous()],
+      outsiders: outsiders,
       () => ann.post_call(Server.reports.add(elm, :off, none, "Staying home")),
       () => ann.post_call(Server.reports.add(elm, :off, none, "Leaving town")),
     )
-    _ = bo.send(Server.findings.evidence(storm_id, elm))
+    pry(outsiders, ann)
   })
+}
+
+test "someone on another street can't tell who made a report" with scenarios {
+  set_time_limit(5m)
+  two_worlds.run(play, worlds => {
+    (ann, amy, elm) = (resident("ann", "Elm"), resident("amy", "Elm"), street_named("Elm"))
+    (outsiders, adding) = (strangers_to_elm(), Server.reports.add(elm, :off, feb(evening), ""))
+
+    // A count of authors, or an order by author, would now differ too.
+    _ = send_report(ann, :on, evening)
+    _ = worlds.secretly_either(
+      owner: ann,
+      outsiders: outsiders,
+      () => ann.post_call(adding),
+      () => amy.post_call(adding),
+    )
+    pry(outsiders, ann)
+  })
+}
+
+test "someone on another street can't tell who set a report aside" with scenarios {
+  set_time_limit(5m)
+  other_name = each("ann", "admin")  // Its author, or a second coordinator.
+  two_worlds.run(play, worlds => {
+    (ann, (cora, _)) = (resident("ann", "Elm"), invited("cora", :coordinator))
+    (other, outsiders) = (signed_in(other_name), strangers_to_elm())
+    setting_aside = Server.set_asides.add(send_report(ann, :off, evening), "Wrong day")
+    _ = worlds.secretly_either(
+      owner: ann,
+      outsiders: outsiders,
+      () => cora.post_call(setting_aside),
+      () => other.post_call(setting_aside),
+    )
+    pry(outsiders, ann)
+  })
+}
+
+test "someone on another street can't tell why a report was set aside" with scenarios {
+  set_time_limit(5m)
+  two_worlds.run(play, worlds => {
+    (ann, admin, outsiders) = (resident("ann", "Elm"), signed_in("admin"), strangers_to_elm())
+    id = send_report(ann, :off, evening)
+    _ = worlds.secretly_either(
+      owner: ann,
+      outsiders: outsiders,
+      () => admin.post_call(Server.set_asides.add(id, "She was away")),
+      () => admin.post_call(Server.set_asides.add(id, "Her bill was unpaid")),
+    )
+    pry(outsiders, ann)
+  })
+}
+
+const evening = "26 19:00"
+
+// It has no end, so that a report for right now is in it too.
+fn going_on() -> Storm { Storm { ..ice_storm(), end: none } }
+fn add_storm() -> Text { signed_in("admin").send(Server.storms.add(going_on())) }
+
+fn try_the_storm_mutations(outsider: TestClient, id: Text) {
+  (saved, renamed) = (going_on(), Storm { ..going_on(), name: "ann@example.com" })
+  expect outsider.send(Server.storms.add(renamed)) fails _
+  expect outsider.send(Server.storms.update(id, Edit.of(saved, renamed))) fails _
+  expect outsider.send(Server.storms.remove(id, Seen.of(saved))) fails _
+}
+
+// Returns someone who reported for Elm and was then moved to Oak, someone with no street, and a
+// visitor.
+fn strangers_to_elm() -> List<TestClient> {
+  ((bo, bo_id), elm, oak) = (invited("bo"), street_named("Elm"), street_named("Oak"))
+  bo.send(Server.homes.choose(elm))
+  _ = send_report(bo, :on, "26 13:00")
+  _ = signed_in("admin").send(Server.homes.move(bo_id, Edit.of(some(elm), some(oak))))
+  [bo, joined("cy"), anonymous()]
+}
+
+// Has those strangers make the calls that come nearest to Elm's latest report, with arguments that
+// two_worlds might not put together by itself.
+fn pry(outsiders: [TestClient], insider: TestClient) {
+  (report, seen) = (insider.send(Server.reports.latest())[0], as_seen_by(insider))
+  (storm_id, elm, oak) = (add_storm(), street_named("Elm"), street_named("Oak"))
+  for outsider in outsiders {
+    _ = outsider.post_call(Server.findings.evidence(storm_id, elm))
+    _ = outsider.post_call(Server.set_asides.add(report.id, "I doubt it"))
+    _ = outsider.post_call(Server.set_asides.undo(report.id, seen))
+    for street_id in [copy elm, copy oak] {
+      _ = outsider.post_call(Server.reports.add(street_id, report.power, Minute.of(report.at), ""))
+    }
+  }
+
+  // A link works once, and signs its owner out, so each is for a spare account.
+  for i, outsider in outsiders {
+    since = checkpoint()
+    signed_in("admin").send(Server.people.invite("Spare", "spare{i}@example.com", :resident))
+    outsider.send(Server.reset.set_password(mailed_code("spare{i}", since), "a-password"))
+  }
 }
 
 // List what a lower role may use after `except`, so that a route that's added later is refused too.
@@ -72,6 +176,9 @@ fn set_up_users(name: Str) -> Customer {
   report_id = send_report(user, :off, "27 18:00")
   user.send(Server.set_asides.add(report_id, ""))
   user.send(Server.set_asides.undo(report_id, as_seen_by(user)))
+  own_id = send_report(leaver, :on, "27 19:00", "Back on at {name}'s")
+  leaver.send(Server.set_asides.add(own_id, ""))
+  leaver.send(Server.set_asides.undo(own_id, as_seen_by(leaver)))
   Customer {
     people: [user],
     staff: [copy admin, copy clerk],  // They may see every user's data.
