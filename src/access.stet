@@ -40,14 +40,22 @@ pub fn sighting(stored: Private<Report>) -> Sighting {
 // All that's saved about one report.
 pub data OpenedReport { street_id: Text, report: Report, set_aside: SetAside? }
 
-// Returns none if the user may not see who made this report. Someone who has moved can still see
-// their own.
+// Whether the user may see who made a report. Someone who has moved can still see their own. This
+// doesn't call `may_read_street`, or a mistake there would change the rule along with the code.
+pub spec fn may_open(db: State, user: User, id: Str) -> Bool {
+  report = db.report_row(id) else return false
+  report.author_id == user.id
+    or db.homes.row(user.id) == db.reports.row(id)?.owner
+    or user.role >= Role.coordinator.rank()
+}
+
+// Returns none if the user may not see who made this report.
 pub fn open_report(db: State, user: User, id: Str) -> OpenedReport? {
+  claim (result is not none) == may_open(db, user, id)
   claim if result is some(opened) {
     db.reports.row(id)?.owner == opened.street_id
-      and (opened.report.author_id == user.id
-        or db.homes.row(user.id) == opened.street_id
-        or user.role >= Role.coordinator.rank())
+      and db.report_row(id) == opened.report
+      and db.set_aside_row(id) == opened.set_aside
   }
 
   stored = try db.reports.get(id)
@@ -90,6 +98,11 @@ table refusals(action: Action, standing: Standing, is_author: Bool, coordinates:
 
 // Returns the report if the caller may do `action` to it, and otherwise tells them why not.
 pub fn report_to_change(db: State, user: User, tx: Tx, id: Str, action: Action) -> OpenedReport {
+  // A stranger gets the same refusal as for a report that doesn't exist.
+  claim if not may_open(db, user, id) {
+    fails e and identical(e, calls.not_found("That report can't be found."))
+  }
+
   opened = open_report(db, user, id) else fail calls.not_found("That report can't be found.")
   if opened.refusal(action, tx.user_id, tx.role) is some(reason) { fail calls.forbidden(reason) }
   opened

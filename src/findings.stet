@@ -110,6 +110,10 @@ export query evidence(user: User, db: State, storm_id: Text, street_id: Text) ->
       and is_founded(result.finding, db, result.storm)
   }
 
+  claim if succeeds {
+    every report in result.reports { reports.is_fit_to_show(report, db, user) }
+  }
+
   _ = access.street(db, street_id)
   whole = overview(user, db, storm_id)
   ids = db.report_ids(whole.storm.span()).filter(id => db.reports.get(id)?.owner == street_id)

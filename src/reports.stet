@@ -34,8 +34,24 @@ const oldest_report = 24h * 300
 // A report that's sent longer than this after its time is marked, since memory is less exact.
 const fresh_for = 1h
 
+// Whether the user may read this report, and each private part of it comes from its own saved rows.
+pub spec fn is_fit_to_show(report: Report, db: State, user: User) -> Bool {
+  saved = db.report_row(report.id) else return false
+  access.may_open(db, user, report.id)
+    and report.author == (db.names.row(saved.author_id) else "")
+    and report.note == saved.note
+    and match (report.set_aside, db.set_aside_row(report.id)) {
+      (none, none) => true
+      (some(told), some(decision)) =>
+        told.by == (db.names.row(decision.by_id) else "") and told.reason == decision.reason
+      else => false
+    }
+}
+
 // Gives the latest reports for the user's street.
 export query latest(user: User, db: State) -> List<Report> {
+  claim succeeds and every report in result { is_fit_to_show(report, db, user) }
+
   street_id = db.homes.get(user.id) else return []
   var found = shown(db, user, db.reports.all_with_key(it => it.street, street_id).keys()).reversed()
   found.truncate(latest_count)
@@ -44,10 +60,20 @@ export query latest(user: User, db: State) -> List<Report> {
 
 // Returns those of the reports that the user may read, earliest first.
 pub fn shown(db: State, user: User, ids: [Text]) -> List<Report> {
+  claim every report in result { is_fit_to_show(report, db, user) }
+  claim every id in ids {
+    if access.may_open(db, user, id) {
+      any report in result { report.id == id }
+    }
+  }
+
   ids.filter_map(id => show(db, user, id)).sorted_by(report => report.at)
 }
 
 fn show(db: State, user: User, id: Str) -> Report? {
+  claim (result is not none) == access.may_open(db, user, id)
+  claim if result is some(report) { report.id == id and is_fit_to_show(report, db, user) }
+
   opened = try access.open_report(db, user, id)
   saved = opened.report
   Report {

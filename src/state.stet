@@ -76,9 +76,14 @@ pub fn State.is_street_used(self, id: Str) -> Bool {
   @homes.count_by(it => it.street, id) > 0 or @reports.count_by(it => it.street, id) > 0
 }
 
-// Lets a claim look inside a saved report.
+// These two let a claim look inside a private row.
 pub spec fn State.report_row(self, id: Str) -> Report? {
   stored = try @reports.row(id)
+  stored.read(private_rows.read_as(stored.owner))
+}
+
+pub spec fn State.set_aside_row(self, id: Str) -> SetAside? {
+  stored = try @set_asides.row(id)
   stored.read(private_rows.read_as(stored.owner))
 }
 
