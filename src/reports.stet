@@ -108,6 +108,27 @@ export mutation add(
   at: Minute?,
   note: Note,
 ) -> Text {
+  // The rules would let a server refuse every report, or save something other than what was sent.
+  spec seen_at = at else (old tx.now).round_down(1m)
+  spec is_valid = (old db).streets.row(street_id) is not none
+    and (old db).homes.row(old tx.user_id) == street_id
+    and 0s <= old tx.now - seen_at <= 24h * 300
+  spec is_new = every other_id: Text {
+    if (old db).report_row(other_id) is some(other) {
+      other.author_id != old tx.user_id or other.at != seen_at or other.power != power
+    }
+  }
+
+  claim if is_valid and is_new { succeeds }
+  claim if succeeds {
+    is_valid
+      and db.reports.row(result)?.owner == street_id
+      and db.report_row(result) is some(saved)
+      and saved.at == seen_at
+      and saved.power == power
+      and saved.note == note
+  }
+
   _ = access.street(db, street_id)
   access.check_lives_on(db, tx.user_id, street_id)
   time = at else minute_of(tx.now)

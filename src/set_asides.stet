@@ -4,10 +4,25 @@ import server/backend { Tx, User }
 import server/private_rows { Private }
 import ./access
 import ./reports { Note }
+import ./roles { Role }
 import ./state { SetAside, State }
 
 // A report never changes, so its id says all that the person saw.
 export mutation add(user: User, edit db: State, edit tx: Tx, report_id: Text, reason: Note) {
+  // `user` and `tx` always name the same caller, but a proof doesn't know that.
+  spec is_author = (old db).report_row(report_id)?.author_id == user.id
+  claim if user.id == old tx.user_id and user.role == old tx.role {
+    succeeds
+      == ((old db).reports.row(report_id) is not none
+        and (old db).set_asides.row(report_id) is none
+        and (is_author or (user.role >= Role.coordinator.rank() and not reason.is_blank())))
+  }
+
+  claim if succeeds {
+    db.set_aside_row(report_id)?.reason == reason
+      and db.set_asides.differs_only_at(old db.set_asides, report_id)
+  }
+
   opened = access.report_to_change(db, user, tx, report_id, :set_aside)
   if opened.report.author_id != tx.user_id and reason.is_blank() {
     fail calls.invalid("Tell them why it's being set aside.", field: "reason")
@@ -25,6 +40,24 @@ export mutation undo(
   report_id: Text,
   seen: Seen<Moment?>,
 ) {
+  claim if user.id == old tx.user_id
+      and user.role == old tx.role
+      and (old db).report_row(report_id) is some(report)
+      and (old db).set_aside_row(report_id) is some(decision)
+      and seen.check_unchanged(decision.at) returns _ {
+    succeeds
+      == if decision.by_id == report.author_id {
+        user.id == report.author_id
+      } else {
+        user.role >= Role.coordinator.rank()
+      }
+  }
+
+  claim if succeeds {
+    db.set_asides.row(report_id) is none
+      and db.set_asides.differs_only_at(old db.set_asides, report_id)
+  }
+
   opened = access.report_to_change(db, user, tx, report_id, :restore)
   seen.check_unchanged(opened.set_aside?.at)
   db.set_asides.remove(report_id)
