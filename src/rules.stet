@@ -13,7 +13,9 @@ pub State is saved_state.Stored {
     is_coordinator = tx.role >= Role.coordinator.rank()
 
     only_own_name = names.all_changes(before.names, (id, _, _) => id == tx.user_id)
-    tx.guard_rule("only a coordinator sets someone else's name", only_own_name or is_coordinator)
+    kept_names =
+      tx.keeps_rule("only a coordinator sets someone else's name", only_own_name or is_coordinator)
+    proved require kept_names
 
     streets_allowed = streets.all_changes(before.streets, (_, _, _) => is_coordinator)
     kept_streets = tx.keeps_rule("only a coordinator changes the streets", streets_allowed)
@@ -22,6 +24,17 @@ pub State is saved_state.Stored {
     storms_allowed = storms.all_changes(before.storms, (_, _, _) => is_coordinator)
     kept_storms = tx.keeps_rule("only a coordinator changes the storms", storms_allowed)
     proved require kept_storms
+
+    are_sensible = storms.all_new_values(
+      before.storms,
+      saved => saved.details,
+      details => {
+        details.limit() >= 1m and not (details.end is some(end) and end <= details.start)
+      },
+    )
+
+    kept_sensible = tx.keeps_rule("a storm has a duration, and ends after it starts", are_sensible)
+    proved require kept_sensible
 
     moves_allowed = homes.all_changes(before.homes, (id, old_home, _) => {
       is_coordinator or (id == tx.user_id and old_home is none)

@@ -32,9 +32,8 @@ fn report_by(author_id: Str, street_id: Str, minute: Int = 0) -> Private<Report>
 }
 
 // Returns whether the rules let `user_id` make this edit. Cora is the only coordinator.
-fn is_allowed(user_id: Str, make_edit: fn(edit State)) -> Bool {
+fn is_allowed(user_id: Str, make_edit: fn(edit State), before: State = sample_state()) -> Bool {
   role = if user_id == "cora" { Role.coordinator } else { Role.resident }
-  before = sample_state()
   var after = copy before, tx = saved_state.fake_tx(user_id, Moment.epoch(), role.rank())
   make_edit(edit after)
   saved_state.run_rules(before, after, edit tx)
@@ -63,6 +62,12 @@ test "only a listed street is used, and one that's used isn't removed" {
   expect not is_allowed("di", db => db.homes.put("di", "nowhere"))
   expect is_allowed("cora", db => db.streets.remove("oak"))
   expect not is_allowed("cora", db => db.streets.remove("elm"))
+}
+
+test "a street with a resident stays, even before it has reports" {
+  var before = sample_state()
+  before.homes.put("di", "oak")
+  expect not is_allowed("cora", db => db.streets.remove("oak"), before: before)
 }
 
 test "a street with reports stays, even once its residents have gone" {
@@ -115,4 +120,11 @@ test "only a coordinator changes the storms" {
 
 test "storms don't overlap" {
   expect not is_allowed("cora", db => db.storms.put("new", storm_from(each(-60, 0, 60))))
+}
+
+test "a storm has a duration, and ends after it starts" {
+  (minutes, end) = (each(0, 1), each(-1, 0, 1))
+  details = Storm { name: "Gale", start: at_minute(0), end: at_minute(end), hours: 0, minutes }
+  expect is_allowed("cora", db => db.storms.put("gale", SavedStorm { details }))
+    == (minutes == 1 and end == 1)
 }
