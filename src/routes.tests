@@ -1,0 +1,60 @@
+import calls { Edit, Seen }
+import server/access_test { Customer }
+import server/request_search
+import server/scenarios
+import ../share/storm { Storm }
+import ./account { signed_in }
+import ./homes { street_named }
+import ./main { play }
+import ./people { id_of, invited }
+import ./reports { feb, send_report }
+import ./set_asides { as_seen_by }
+import ./streets { Street }
+
+// The claims say nothing about a call that panics, so this looks for one.
+test "no request gets a 500" (seed: request_search.Seed) with scenarios {
+  set_time_limit(5m)
+
+  // The search can't read a mailed code, so reset.tests and access.tests try set_password.
+  request_search.run(
+    play,
+    seed,
+    use_every_mutation,
+    except: ["POST /_calls/reset/set_password"],
+    requests: 150,
+  )
+}
+
+// The search replays these calls as other people, in other orders and with other values.
+fn use_every_mutation(name: Str) -> Customer {
+  ((user, user_id), admin) = (invited(name), signed_in("admin"))
+  (old_home, home) = (street_named("{name} Lane"), street_named("{name} Road"))
+  user.send(Server.homes.choose(old_home))
+  _ = admin.send(Server.homes.move(user_id, Edit.of(some(old_home), some(home))))
+  for street in admin.send(Server.streets.list()).filter(it => it.id == old_home) {
+    _ = admin.send(Server.streets.rename(street.id, Edit.of(street.name, "Old Lane")))
+    admin.send(Server.streets.remove(Seen.of(Street { id: street.id, name: "Old Lane" })))
+  }
+
+  day = if name == access_test.names[0] { 26 } else { 27 }
+  gale = Storm { name: "Gale", start: feb("{day} 12:00"), end: feb("{day} 23:00"), hours: 4 }
+  admin.send(Server.storms.remove(admin.send(Server.storms.add(gale)), Seen.of(gale)))
+  storm_id = admin.send(Server.storms.add(gale))
+
+  // Each edit is undone, so that it still works when it's replayed.
+  _ = admin.send(Server.storms.update(storm_id, Edit.of(gale, Storm { ..gale, hours: 2 })))
+  _ = admin.send(Server.storms.update(storm_id, Edit.of(Storm { ..gale, hours: 2 }, gale)))
+  own_name = user.send(Server.account.my_name())
+  new_name = user.send(Server.account.rename(Edit.of(own_name, "Someone")))
+  _ = user.send(Server.account.rename(Edit.of(new_name, own_name)))
+
+  report_id = send_report(user, :off, "{day} 18:00")
+  user.send(Server.set_asides.add(report_id, ""))
+  user.send(Server.set_asides.undo(report_id, as_seen_by(user)))
+  _ = user.send(Server.findings.evidence(storm_id, home))
+
+  admin.send(Server.people.invite("Guest", "guest@example.com", :resident))
+  admin.send(Server.people.set_role(id_of(admin, "guest"), :coordinator))
+  admin.send(Server.people.withdraw(id_of(admin, "guest")))
+  Customer { people: [user], staff: [admin] }
+}
