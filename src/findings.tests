@@ -190,3 +190,29 @@ test "setting aside one of two conflicting reports leaves the other pointed out"
     expect tab.texts(css(".verdict")) == ["Conflicting"] and tab.count(css(".conflict")) == 1
   })
 }
+
+test "no complaint is offered until a street is definitely past the duration"
+    with scenarios, test_tabs {
+  play(() => {
+    (ann, id) = (resident("ann", "Elm"), signed_in("admin").send(Server.storms.add(ice_storm())))
+    report_all(ann, [], ["26 18:00", "27 06:00"])
+    tab = ann.open_tab("/storms/{id}")
+    expect tab.texts(css(".verdict")) == ["Possibly"] and not tab.is_visible("Draft a complaint")
+    _ = send_report(ann, :off, "27 06:01")
+    tab.reload()
+    expect tab.texts(css(".verdict")) == ["Definitely"] and tab.is_visible("Draft a complaint")
+  })
+}
+
+test "a street that may have lost power after its last report isn't told that it didn't"
+    with scenarios, test_tabs {
+  play(() => {
+    (ann, id) = (resident("ann", "Elm"), signed_in("admin").send(Server.storms.add(ice_storm())))
+    report_all(ann, ["26 20:00", "27 04:00", "27 12:00"], [])
+    tab = ann.open_tab("/storms/{id}")
+    expect tab.texts(css(".verdict")) == ["Possibly"]
+      and tab.texts(css("li .longest")) == ["Unknown"]
+    tab.click("How long")
+    expect tab.count(css(".track .open_end")) == 1 and tab.count(css(".track .pale")) == 0
+  })
+}

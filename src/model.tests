@@ -155,6 +155,11 @@ fn Model.expect_screens(self, town: Town, who: Who) {
     for road in Road.all {
       expect found[Int(road)].sightings.map(it => "{it.at} {it.power.name}")
         == counted.filter(it => it.road == road).map(it => "{time_of(it.hour)} {it.power.name}")
+
+      evidence = client.send(Server.findings.evidence(listed.id, town.street_ids[Int(road)]))
+      behind_it = readable.filter(it => it.road == road and storm_at(it.hour) == listed.storm.name)
+      expect evidence.reports.map(it => copy it.id) == behind_it.map(it => copy it.id)
+      expect evidence.has_every_report == (who == :cora or road == @homes[Int(who)])
     }
   }
 }

@@ -125,3 +125,14 @@ test "the first screen has the street's six latest reports, by when they were se
       == [17, 16, 15, 14, 13, 12]
   })
 }
+
+test "a report is from memory once it's sent over an hour late" with scenarios {
+  play(() => {
+    (ann, elm) = (resident("ann", "Elm"), street_named("Elm"))
+    for age in [59m, 61m] {
+      _ = ann.send(Server.reports.add(elm, :off, Minute.of(Clock.now().round_down(1m) - age), ""))
+    }
+
+    expect ann.send(Server.reports.latest()).map(it => it.is_from_memory) == [false, true]
+  })
+}

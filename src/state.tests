@@ -128,3 +128,17 @@ test "a storm has a duration, and ends after it starts" {
   expect is_allowed("cora", db => db.storms.put("gale", SavedStorm { details }))
     == (minutes == 1 and end == 1)
 }
+
+test "names and notes are limited by characters, and not by bytes" {
+  extra = each(0, 1)
+  expect (StreetName.of("é".repeat(60 + extra)) is none) == (extra == 1)
+  expect (storm.StormName.of("é".repeat(60 + extra)) is none) == (extra == 1)
+  expect (Note.of("é".repeat(300 + extra)) is none) == (extra == 1)
+}
+
+test "a time is a whole minute, and a duration is at most 999 hours and 59 minutes" {
+  extra = each(0, 1)
+  expect (Minute.of(Moment.epoch() + 1m + 1s * extra) is none) == (extra == 1)
+  expect (storm.Hours.of(999 + extra) is none) == (extra == 1)
+  expect (storm.Minutes.of(59 + extra) is none) == (extra == 1)
+}
