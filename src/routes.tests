@@ -21,33 +21,37 @@ test "no request gets a 500" (seed: request_search.Seed) with scenarios {
     seed,
     use_every_mutation,
     except: ["POST /_calls/reset/set_password"],
-    requests: 150,
+    requests: 250,
   )
 }
 
-// The search replays these calls as other people, in other orders and with other values.
+// The search replays these calls as other people, in other orders and with other values. Most are
+// undone here, so that they still work then.
 fn use_every_mutation(name: Str) -> Customer {
-  ((user, user_id), admin) = (invited(name), signed_in("admin"))
-  (old_home, home) = (street_named("{name} Lane"), street_named("{name} Road"))
-  user.send(Server.homes.choose(old_home))
-  _ = admin.send(Server.homes.move(user_id, Edit.of(some(old_home), some(home))))
-  for street in admin.send(Server.streets.list()).filter(it => it.id == old_home) {
-    _ = admin.send(Server.streets.rename(street.id, Edit.of(street.name, "Old Lane")))
-    admin.send(Server.streets.remove(Seen.of(Street { id: street.id, name: "Old Lane" })))
-  }
+  ((user, user_id), (newcomer, newcomer_id)) = (invited(name), invited("new-{name}"))
+  (admin, home, spare) = (signed_in("admin"), street_named("{name} Road"), street_named("Spare"))
+  _ = admin.send(Server.streets.rename(spare, Edit.of("Spare", "Old Lane")))
+  admin.send(Server.streets.remove(Seen.of(Street { id: spare, name: "Old Lane" })))
 
-  day = if name == access_test.names[0] { 26 } else { 27 }
-  gale = Storm { name: "Gale", start: feb("{day} 12:00"), end: feb("{day} 23:00"), hours: 4 }
-  admin.send(Server.storms.remove(admin.send(Server.storms.add(gale)), Seen.of(gale)))
-  storm_id = admin.send(Server.storms.add(gale))
+  newcomer.send(Server.homes.choose(home))
+  _ = admin.send(Server.homes.move(newcomer_id, Edit.of(some(home), none)))
+  user.send(Server.homes.choose(home))
+  _ = admin.send(Server.homes.move(user_id, Edit.of(some(home), none)))
+  _ = admin.send(Server.homes.move(user_id, Edit.of(none, some(home))))
 
-  // Each edit is undone, so that it still works when it's replayed.
-  _ = admin.send(Server.storms.update(storm_id, Edit.of(gale, Storm { ..gale, hours: 2 })))
-  _ = admin.send(Server.storms.update(storm_id, Edit.of(Storm { ..gale, hours: 2 }, gale)))
   own_name = user.send(Server.account.my_name())
   new_name = user.send(Server.account.rename(Edit.of(own_name, "Someone")))
   _ = user.send(Server.account.rename(Edit.of(new_name, own_name)))
 
+  day = if name == access_test.names[0] { 26 } else { 27 }
+  gale = Storm { name: "Gale", start: feb("{day} 12:00"), end: feb("{day} 23:00"), hours: 4 }
+  going_on = Storm { ..gale, start: feb("28 12:00"), end: none }
+  admin.send(Server.storms.remove(admin.send(Server.storms.add(going_on)), Seen.of(going_on)))
+  storm_id = admin.send(Server.storms.add(gale))
+  _ = admin.send(Server.storms.update(storm_id, Edit.of(gale, Storm { ..gale, hours: 2 })))
+  _ = admin.send(Server.storms.update(storm_id, Edit.of(Storm { ..gale, hours: 2 }, gale)))
+
+  user.send(Server.set_asides.add(send_report(user, :on, "{day} 15:00"), ""))
   report_id = send_report(user, :off, "{day} 18:00")
   user.send(Server.set_asides.add(report_id, ""))
   user.send(Server.set_asides.undo(report_id, as_seen_by(user)))
@@ -56,5 +60,6 @@ fn use_every_mutation(name: Str) -> Customer {
   admin.send(Server.people.invite("Guest", "guest@example.com", :resident))
   admin.send(Server.people.set_role(id_of(admin, "guest"), :coordinator))
   admin.send(Server.people.withdraw(id_of(admin, "guest")))
-  Customer { people: [user], staff: [admin] }
+  admin.send(Server.people.invite("Guest", "guest@example.com", :resident))
+  Customer { people: [user, newcomer], staff: [admin] }
 }
