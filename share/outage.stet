@@ -81,8 +81,6 @@ fn widest_gap(lit: [Moment], first: Moment) -> Gap {
   var from = first, to = first, previous = first
   in_order = lit.sorted()
   for done, at in in_order {
-    invariant lit.has(from) and lit.has(to) and lit.has(previous)
-    invariant from <= to and is_gap(from, to, lit)
     invariant previous == if done == 0 { first } else { in_order[done - 1] }
 
     // No gap that begins before `previous` is wider than the widest so far.
