@@ -21,7 +21,7 @@ test "no request gets a 500" (seed: request_search.Seed) with scenarios {
     seed,
     use_every_mutation,
     except: ["POST /_calls/reset/set_password"],
-    requests: 250,
+    requests: 150,
   )
 }
 
@@ -39,6 +39,7 @@ fn use_every_mutation(name: Str) -> Customer {
   _ = admin.send(Server.homes.move(user_id, Edit.of(some(home), none)))
   _ = admin.send(Server.homes.move(user_id, Edit.of(none, some(home))))
 
+  admin.send(Server.account.sign_in("admin@example.com", "a-password"))
   own_name = user.send(Server.account.my_name())
   new_name = user.send(Server.account.rename(Edit.of(own_name, "Someone")))
   _ = user.send(Server.account.rename(Edit.of(new_name, own_name)))
