@@ -43,7 +43,7 @@ fn unseen_cut(gaps: Gaps) -> List<Text> {
 
   if gaps.widest.from < gaps.widest.to {
     sentences.push(
-      "A cut could have gone unnoticed between them. The longest such stretch with no report was from {when(gaps.widest.from)} to {when(gaps.widest.to)}."
+      "A cut could have gone unnoticed between two reports. The longest such stretch with no report was from {when(gaps.widest.from)} to {when(gaps.widest.to)}."
     )
   }
 
