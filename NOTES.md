@@ -10,6 +10,7 @@ The brief leaves these open. Each has the answer that the app gives today.
 - **What if a street reported nothing?** It's "possibly".
 - **How are reports grouped?** By time. A coordinator gives a storm a start and an end, and it takes every report between them, both included, even one that's sent in later.
 - **Who says where someone lives?** They do, once, and nobody checks it. So anyone who joins can read one street's names and notes. A coordinator can move or disable them, and share/joining.stet can make joining by invitation only.
+- **Can two people have the same name?** Yes. The rules go by accounts, but reports show only a name, so someone who takes a neighbor's name can seem to be them.
 
 ## Rules that always hold
 Who may see and do what:
@@ -28,7 +29,7 @@ Reports:
 4. Nobody can reword or delete a report. It can only be set aside, and it then says who did that.
 5. Only a coordinator can set aside someone else's report.
 6. If I set my own report aside, only I can restore it. If a coordinator set it aside, only a coordinator can.
-7. People on other streets can't see who made a report, or its note, unless they're coordinators.
+7. People on other streets can't see who made a report, its note, or who set it aside and why, unless they made it or are coordinators.
 
 Storms and streets:
 

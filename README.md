@@ -16,24 +16,35 @@ Sign in at http://127.0.0.1:8081, and add your streets. Neighbors then join with
 NOTES.md has the rules and the open questions. In the code, start at share/outage.stet, which works out the lengths and verdicts, src/rules.stet, which every change has to pass, and src/access.stet, which says who may see what. The screens are in site/src/.
 
 ## What's proved
-For any reports of one street, assuming one cut (share/outage_proofs.stet):
+For any reports of one street, assuming that they're true and that it had one cut (share/outage_proofs.stet):
 - Every cut that fits the reports is between the shortest and the longest, so "definitely" and "definitely not" are never wrong about it. That includes a cut that began before the storm, or outlasted it.
-- Where darkness was seen, the lengths can't be narrowed, and a street is "possibly" only if its reports leave the answer open.
+- Once a street has a report, its lengths can't be narrowed, and it's "possibly" only if its reports leave the answer open.
+- More reports never overturn a definite verdict, though a conflict withholds it.
 - The verdict is withheld exactly when power was reported between two reports of darkness, or at the same time as one.
 
-For every call that changes data (src/rules.stet), taking Stet's store on trust:
+For any saved data (src/findings.stet):
+- A storm's findings have every street. Each street's lengths and verdict come from all of its reports in that storm's hours that aren't set aside, from no others, and from the duration that's saved. The same goes for a street's own screen, and for each row of the first screen's chart.
+
+For every call that changes data (src/rules.stet). These are also checked at run time, on each change:
 - A report is in its author's name, for their own street, and not for the future. It's never reworded or deleted.
 - Only its author or a coordinator sets a report aside. Only the author restores what they set aside, and only a coordinator the rest.
-- Only a coordinator changes storms, streets, or where someone lives once they've chosen.
-- Storms never overlap, and a street with residents or reports isn't removed.
+- Only a coordinator changes storms, streets, someone else's name, or where someone lives once they've chosen.
+- A storm has a duration, ends after it starts, and overlaps no other. A street with residents or reports isn't removed.
 
-It's also proved that the function that opens a whole report only does so for its author, its street or a coordinator.
+For the calls about reports (src/reports.stet, src/set_asides.stet and src/access.stet):
+- A report for your own street in the last 300 days is accepted if you've never said the same of that minute, and it's saved as you sent it.
+- Someone who may set a report aside can, and so can someone who may restore it, if their screen is up to date. No other report is set aside or restored with it.
+- The three lists of reports only have your own and your street's, unless you're a coordinator. The Reports table is sent all of those.
+- The check before setting aside or restoring gives a stranger the same refusal as for a report that doesn't exist.
+
+The proofs stop at what a query or a mutation returns, and don't cover a call that panics. They trust Stet's store and its indexes, and its sign-in to say who is calling. Rows that another release saved are only checked at start-up, for overlapping storms and unlisted streets.
 
 ## What's only tested
-- That a street's figures come from just its reports in that storm, without those that are set aside, and are compared with the storm's duration.
-- That the longest length of a cut that nobody saw isn't overstated.
-- That allowed calls succeed, and that refused ones say why, including with old screens, races, lost replies and restarts.
-- That no reply leaks a note to another street, or an email address to a resident.
+- That nothing else in any reply tells another street who made a report, its note, who set it aside or why, or tells a resident an email address (src/access.tests). How long a reply takes isn't tested.
+- That visitors and disabled people are refused, and that residents can't use the coordinators' queries.
+- The counts and order of reports, which are listed on a street's screen, which storm is the latest, which buttons are offered, and that a repeated report is refused (src/model.tests).
+- That the other allowed calls succeed, and that refused ones say why, including with old screens, races, lost replies and restarts. Each race is tried in only 10 to 15 orders.
+- That no request gets a 500 (src/routes.tests).
 - Accounts, and all that the page shows: the figures, the bars, the sentences and the letter.
 
 ## Stet's parts
