@@ -7,6 +7,7 @@ import ./account { joined, sign_in_by_form, signed_in }
 import ./homes { resident, street_named }
 import ./main { play }
 import ./people { invited }
+import ./set_asides
 
 // Reads a time such as "27 18:00" as one in February 2027, just before every scene begins.
 pub fn feb(day_and_time: Str) -> Minute {
@@ -134,5 +135,25 @@ test "a report is from memory once it's sent over an hour late" with scenarios {
     }
 
     expect ann.send(Server.reports.latest()).map(it => it.is_from_memory) == [false, true]
+  })
+}
+
+// The first 300 stand for the keenest real user, who types in 12 days of hourly notes at once.
+test "one account can't flood the reports, or use up a neighbor's" with scenarios {
+  set_time_limit(2m)
+  play(() => {
+    (ann, bo, elm) = (resident("ann", "Elm"), resident("bo", "Elm"), street_named("Elm"))
+    for i in 1..300 {
+      _ = ann.send(Server.reports.add(elm, :off, Minute.of(feb("10 00:00") + 1h * i), ""))
+    }
+
+    ann.send(Server.set_asides.add(send_report(ann, :on, "27 09:00"), ""))
+    kill()
+    start([])
+    expect send_report(ann, :on, "28 09:00") fails e
+      and e.message == "You can send up to 300 reports a day. Try again in 24 hours."
+    _ = send_report(bo, :on, "28 09:00")
+    wait(24h)
+    _ = send_report(ann, :on, "28 09:00")
   })
 }
