@@ -62,6 +62,15 @@ pub State is saved_state.Stored {
     )
     proved require kept_first_hand
 
+    are_within_limit = reports.all_changes(before.reports, (_, _, added) => {
+      stored = added else return true
+      stored.read(private_rows.read_as(stored.owner))?.sent_at == tx.now
+        and after.reports_sent_today(tx) <= max_daily_reports
+    })
+
+    kept_limit = tx.keeps_rule("nobody sends more than a day's limit of reports", are_within_limit)
+    proved require kept_limit
+
     set_asides_allowed = set_asides.all_changes(before.set_asides, (id, _, added) => {
       stored = added else return true
       report = before.reports.get(id) else return false

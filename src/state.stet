@@ -43,12 +43,23 @@ pub HomeIndexes is store.Indexes<Text, Text> {
 // `at` is when its author noticed the power, and `sent_at` is when they said so.
 pub data Report { author_id: Text, at: Minute, power: Power, note: Note, sent_at: Moment }
 
-pub data ReportIndexes { street: store.Index<Text>, time: store.Index<Moment> }
+// Reports are never deleted, so without a limit one account could overload the screens for good.
+pub const max_daily_reports = 300
+
+pub type ReportIndexes {
+  pub street: store.Index<Text>,
+  pub time: store.Index<Moment>,
+
+  // This is private, since a query could use it to tell who made a report.
+  author_and_day: store.Index<(Text, Moment)>,
+}
 
 pub ReportIndexes is store.Indexes<Text, Private<Report>> {
   fn add_keys(edit self, _id: Text, stored: Private<Report>) {
+    report = stored.read_for_index(@time)
     @street.add(stored.owner)
-    @time.add(stored.read_for_index(@time).at)
+    @time.add(report.at)
+    @author_and_day.add((report.author_id, report.sent_at.round_down(24h)))
   }
 }
 
@@ -74,6 +85,11 @@ pub State is store.Tables
 
 pub fn State.is_street_used(self, id: Str) -> Bool {
   @homes.count_by(it => it.street, id) > 0 or @reports.count_by(it => it.street, id) > 0
+}
+
+// Counts the caller's reports since midnight UTC, including those that are set aside.
+pub fn State.reports_sent_today(self, tx: saved_state.Tx) -> Int {
+  @reports.count_by(it => it.author_and_day, (tx.user_id, tx.now.round_down(24h)))
 }
 
 // These two let a claim look inside a private row.

@@ -85,6 +85,21 @@ test "a report is its author's, for their own street and a time that has come" {
   expect not is_allowed("cora", db => db.reports.put("new", report_by("cora", "elm")))
 }
 
+test "nobody sends more than a day's limit of reports, even by backdating one" {
+  var before = sample_state()
+  for i in 3..299 { before.reports.insert("{i}", report_by("ann", "elm")) }
+  count = each(1, 2)
+  is_accepted = is_allowed("ann", before: before, db => {
+    for i in 0..count { db.reports.put("new {i}", report_by("ann", "elm")) }
+  })
+
+  expect is_accepted == (count == 1)
+
+  at = at_minute(-1)
+  backdated = Report { author_id: "ann", at, power: :off, note: "", sent_at: at }
+  expect not is_allowed("ann", db => db.reports.put("new", Private("elm", backdated)))
+}
+
 test "a report is never reworded or deleted" {
   user_id = each("ann", "bo", "cora")
   expect not is_allowed(
