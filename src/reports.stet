@@ -6,7 +6,7 @@ import ../share/outage { Power }
 import ../share/span { Minute }
 import ./access
 import ./account
-import ./state { State }
+import ./state { State, max_daily_reports }
 
 pub type Note = state.Note
 
@@ -113,6 +113,7 @@ export mutation add(
   spec is_valid = (old db).streets.row(street_id) is not none
     and (old db).homes.row(old tx.user_id) == street_id
     and 0s <= old tx.now - seen_at <= 24h * 300
+    and (old db).reports_sent_today(old tx) < 300
   spec is_new = every other_id: Text {
     if (old db).report_row(other_id) is some(other) {
       other.author_id != old tx.user_id or other.at != seen_at or other.power != power
@@ -135,9 +136,16 @@ export mutation add(
   check_time(time, tx.now)
   report = state.Report { author_id: tx.user_id, at: time, power, note, sent_at: tx.now }
   if is_repeat(db, user, street_id, report) { fail calls.invalid("You've already reported that.") }
+  if db.reports_sent_today(tx) >= max_daily_reports {
+    fail calls.invalid(
+      "You can send up to {max_daily_reports} reports a day. Try again in 24 hours."
+    )
+  }
 
   id = tx.new_id()
   db.reports.insert(id, Private(street_id, report))
+  prove db.reports.differs_only_at(old db.reports, id)
+  prove db.report_row(id)?.author_id == tx.user_id
   id
 }
 
