@@ -53,9 +53,13 @@ export query latest(user: User, db: State) -> List<Report> {
   claim succeeds and every report in result { is_fit_to_show(report, db, user) }
 
   street_id = db.homes.get(user.id) else return []
-  var found = shown(db, user, db.reports.all_with_key(it => it.street, street_id).keys()).reversed()
-  found.truncate(latest_count)
-  found
+
+  // Only the latest are opened, since a street's whole history might not fit in a request's memory.
+  rows = db.reports.all_with_key(it => it.street, street_id)
+  var latest_first =
+    rows.map(row => (access.sighting(row.value()).at, row.key())).sorted().reversed()
+  latest_first.truncate(latest_count)
+  latest_first.filter_map(((_, id)) => show(db, user, id))
 }
 
 // Returns those of the reports that the user may read, earliest first.
