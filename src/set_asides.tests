@@ -72,6 +72,18 @@ test "someone who sets their own report aside can send it again with a better no
   })
 }
 
+test "an author can't get round a coordinator by restoring a spare copy" with scenarios {
+  play(() => {
+    ann = resident("ann", "Elm")
+    spare = send_report(ann, :on, "27 18:00")
+    ann.send(Server.set_asides.add(spare, ""))
+    restoring = Server.set_asides.undo(spare, as_seen_by(ann))
+    signed_in("admin").send(Server.set_asides.add(send_report(ann, :on, "27 18:00"), "A generator"))
+    expect ann.send(restoring) fails e
+      and e.message == "You've sent that report more than once, so this copy can't be restored."
+  })
+}
+
 test "of two people who set a report aside at once, one is told that it's done" with scenarios {
   play(() => {
     both = [resident("ann", "Elm"), signed_in("admin")]
