@@ -124,6 +124,11 @@ fn Model.take_step(edit self, town: Town, step: Step) {
   }
 }
 
+fn Model.expect_no_repeats(self) {
+  standing = @told.filter(it => it.aside_by != it.author)
+  expect Set.of(standing.map(it => (it.author, it.road, it.hour, it.power))).size == standing.size
+}
+
 fn Told.may_set_aside(self, who: Who) -> Bool {
   @aside_by is none and (who == @author or who == :cora)
 }
@@ -176,6 +181,7 @@ fn play_steps(steps: [Step]) {
     for step in opening { model.take_step(town, step) }
     for step in steps {
       model.take_step(town, step)
+      model.expect_no_repeats()
       model.expect_screens(town, :ann)
     }
 
@@ -188,6 +194,16 @@ fn play_steps(steps: [Step]) {
 test "the server agrees with plain lists" (steps: Steps) with scenarios {
   set_time_limit(2m)
   play_steps(steps)
+}
+
+test "no three steps with two copies of a report make it stand twice" with scenarios {
+  set_time_limit(2m)
+  play_steps([
+    :report_again(2),
+    each(:set_aside(:ann, 4), :set_aside(:cora, 4), :move(:ann, :oak)),
+    each(:restore(:ann, 2), :restore(:cora, 4)),
+    each(:restore(:ann, 2), :restore(:ann, 4), :report_again(2)),
+  ])
 }
 
 test "the same report may be made on a new street, but not again on the old" with scenarios {

@@ -100,6 +100,18 @@ fn show(db: State, user: User, id: Str) -> Report? {
   }
 }
 
+// Whether the author has a report that says this, apart from any that they've set aside themselves.
+pub spec fn has_said(db: State, author_id: Str, street_id: Str, at: Moment, power: Power) -> Bool {
+  any id: Text {
+    db.report_row(id) is some(report)
+      and db.reports.row(id)?.owner == street_id
+      and report.author_id == author_id
+      and report.at == at
+      and report.power == power
+      and db.set_aside_row(id)?.by_id != author_id
+  }
+}
+
 // With no `at`, the report is for this minute by the server's clock, since a phone's may be wrong.
 // The page names the street, so that someone who has just been moved can't report for the new one
 // by mistake.
@@ -118,13 +130,10 @@ export mutation add(
     and (old db).homes.row(old tx.user_id) == street_id
     and 0s <= old tx.now - seen_at <= 24h * 300
     and (old db).reports_sent_today(old tx) < 300
-  spec is_new = every other_id: Text {
-    if (old db).report_row(other_id) is some(other) {
-      other.author_id != old tx.user_id or other.at != seen_at or other.power != power
-    }
-  }
+  spec is_new = not has_said(old db, old tx.user_id, street_id, seen_at, power)
 
   claim if is_valid and is_new { succeeds }
+  claim if succeeds and user.id == old tx.user_id { is_new }
   claim if succeeds {
     is_valid
       and db.reports.row(result)?.owner == street_id

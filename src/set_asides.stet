@@ -53,6 +53,15 @@ export mutation undo(
       }
   }
 
+  // An author can't use a second copy to count twice, or to get round a coordinator.
+  claim if succeeds
+      and (old db).report_row(report_id) is some(report)
+      and (old db).reports.row(report_id) is some(stored)
+      and (old db).set_aside_row(report_id)?.by_id == report.author_id {
+    not reports.has_said(old db, report.author_id, stored.owner, report.at, report.power)
+      or user.id != old tx.user_id
+  }
+
   claim if succeeds {
     db.set_asides.row(report_id) is none
       and db.set_asides.differs_only_at(old db.set_asides, report_id)
