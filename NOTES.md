@@ -48,7 +48,7 @@ Verdicts, assuming one cut for each street in each storm, which may reach outsid
 - Times are to the minute, and are typed and shown in the device's time zone. "Right now" goes by the server's clock.
 - A report's time can be at most 300 days ago, which catches a wrong year.
 - One account can send 300 reports in a day, from midnight UTC, including any that are then set aside.
-- Nobody can make the same report twice for the same minute, unless they set the first one aside themselves.
+- Nobody can make the same report twice for the same minute, unless they set the first one aside themselves. To restore that one, they then have to set the second aside themselves.
 - A coordinator has to give a reason to set aside someone else's report, and the street can read it.
 - A report that's sent over an hour after its time is marked "from memory", and counts the same.
 - When someone is moved, their reports stay with the old street.

@@ -79,7 +79,7 @@ pub fn OpenedReport.standing(self) -> Standing {
 }
 
 // Returns why someone may not do `action` to this report, or none if they may. Lists ask this too,
-// so the page offers only what the server would allow.
+// so the page offers only what they have the right to do.
 pub fn OpenedReport.refusal(self, action: Action, user_id: Str, role: Int) -> Text? {
   is_author = @report.author_id == user_id
   refusals(action, @standing(), is_author, role >= Role.coordinator.rank())

@@ -79,11 +79,14 @@ fn Town.accepts(self, who: Who, send: fn(TestClient) fails calls.CallError) -> B
   true
 }
 
-fn Model.report(edit self, town: Town, who: Who, road: Road, hour: Hour, power: Power) {
-  is_repeat = @told.any(it => {
+fn Model.has_said(self, who: Who, road: Road, hour: Hour, power: Power) -> Bool {
+  @told.any(it => {
     (it.author, it.road, it.hour, it.power) == (who, road, hour, power) and it.aside_by != who
   })
+}
 
+fn Model.report(edit self, town: Town, who: Who, road: Road, hour: Hour, power: Power) {
+  is_repeat = @has_said(who, road, hour, power)
   var id = ""
   adding = Server.reports.add(town.street_ids[Int(road)], power, time_of(hour), "")
   was_accepted = town.accepts(who, client => { id = client.send(adding) })
@@ -107,12 +110,15 @@ fn Model.take_step(edit self, town: Town, step: Step) {
       if is_allowed { told.aside_by = who }
     }
     :restore(who, pick) => {
-      edit told = @told[pick % @told.size]
+      told = copy @told[pick % @told.size]
+      is_repeat =
+        told.aside_by == told.author and @has_said(told.author, told.road, told.hour, told.power)
+      is_allowed = told.may_restore(who) and not is_repeat
       entry = cora.send(Server.logbook.list()).first_where(it => it.report.id == told.id)
         else panic("a coordinator sees every report")
       restoring = Server.set_asides.undo(told.id, Seen.of(entry.report.set_aside?.at))
-      expect town.accepts(who, client => client.send(restoring)) == told.may_restore(who)
-      if told.may_restore(who) { told.aside_by = none }
+      expect town.accepts(who, client => client.send(restoring)) == is_allowed
+      if is_allowed { @told[pick % @told.size].aside_by = none }
     }
     :move(who, to) => {
       (from_id, to_id) = (town.street_ids[Int(@homes[Int(who)])], town.street_ids[Int(to)])

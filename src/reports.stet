@@ -3,7 +3,7 @@ import calls
 import server/backend { Tx, User }
 import server/private_rows { Private }
 import ../share/outage { Power }
-import ../share/span { Minute }
+import ../share/span { Minute, Span }
 import ./access
 import ./account
 import ./state { State, max_daily_reports }
@@ -177,8 +177,12 @@ fn check_time(at: Moment, now: Moment) {
 }
 
 // A report that its author has set aside may be made again, as with a better note.
-fn is_repeat(db: State, user: User, street_id: Str, report: state.Report) -> Bool {
-  db.reports.all_with_key(it => it.time, report.at).keys().any(id => {
+pub fn is_repeat(db: State, user: User, street_id: Str, report: state.Report) -> Bool {
+  spec was_said = has_said(db, report.author_id, street_id, report.at, report.power)
+  claim if result { was_said }
+  claim if was_said and user.id == report.author_id { result }
+
+  db.report_ids(Span { start: report.at, end: report.at }).any(id => {
     other = access.open_report(db, user, id) else return false
     other.street_id == street_id
       and other.report.author_id == report.author_id

@@ -42,12 +42,14 @@ export mutation undo(
 ) {
   claim if user.id == old tx.user_id
       and user.role == old tx.role
+      and (old db).reports.row(report_id) is some(stored)
       and (old db).report_row(report_id) is some(report)
       and (old db).set_aside_row(report_id) is some(decision)
       and seen.check_unchanged(decision.at) returns _ {
     succeeds
       == if decision.by_id == report.author_id {
         user.id == report.author_id
+          and not reports.has_said(old db, user.id, stored.owner, report.at, report.power)
       } else {
         user.role >= Role.coordinator.rank()
       }
@@ -69,5 +71,10 @@ export mutation undo(
 
   opened = access.report_to_change(db, user, tx, report_id, :restore)
   seen.check_unchanged(opened.set_aside?.at)
+  if opened.standing() is :aside_by_author
+      and reports.is_repeat(db, user, opened.street_id, opened.report) {
+    fail calls.invalid("You've sent that report more than once, so this copy can't be restored.")
+  }
+
   db.set_asides.remove(report_id)
 }
