@@ -92,6 +92,23 @@ test "a report that's overtaken by a move isn't put on the new street" with scen
   })
 }
 
+test "a report that's being typed during a move isn't put on the new street"
+    with scenarios, test_tabs {
+  play(() => {
+    ((ann, ann_id), elm, oak) = (invited("ann"), street_named("Elm"), street_named("Oak"))
+    ann.send(Server.homes.choose(elm))
+    tab = ann.open_tab("/")
+    tab.click("Power off")
+    tab.type("Note (optional)", "Away all week")
+    _ = signed_in("admin").send(Server.homes.move(ann_id, Edit.of(some(elm), some(oak))))
+    wait(5s)
+    expect tab.texts(css("h1")) == ["Oak"]
+    tab.click("Send report")
+    expect ann.send(Server.reports.latest()).is_empty()
+    expect tab.has_text(css("body"), "You had typed: “Away all week”")
+  })
+}
+
 test "a report is saved once, through a lost reply and a restart" with scenarios, test_tabs {
   play(() => {
     ann = resident("ann", "Elm")
