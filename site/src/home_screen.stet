@@ -24,7 +24,7 @@ view HomeScreen() at "/" in Shell {
       </hgroup>
     </header>
     <div class="beside">
-      <ReportForm street={street}/>
+      <ReportForm street={street} key={street.id}/>
       <section class="stack">
         <h2>"Latest from your street"</h2>
         <ReportList listed={@latest}/>
