@@ -124,6 +124,25 @@ test "a report is saved once, through a lost reply and a restart" with scenarios
   })
 }
 
+test "a report that's sent again once the Wi-Fi is back keeps its time" with scenarios, test_tabs {
+  play(() => {
+    tab = resident("ann", "Elm").open_tab("/")
+    tab.click("Power off")
+    tab.set_network(:offline)
+    tab.click("Send report")
+    wait(20m)
+    tab.set_network(:ok)
+    wait(1m)
+    tab.click("Send report")
+    expect tab.texts(css(".what")) == ["Power off · Mon, Mar 1, 9:00 AM"]
+
+    wait(1m)
+    tab.click("Power off")
+    tab.click("Send report")
+    expect tab.texts(css(".what"))[0] == "Power off · Mon, Mar 1, 9:22 AM"
+  })
+}
+
 test "neighbors who report at once are all counted, and each only once" with scenarios {
   play(() => {
     neighbors = ["ann", "bo", "cy"].map(name => resident(name, "Elm"))
