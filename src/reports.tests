@@ -1,5 +1,6 @@
 import calls { Edit }
 import tasks
+import test_server { every_time }
 import test_tabs { BrowserTab, css, open_blank_tab }
 import time
 import server/scenarios { TestClient, kill, start, wait }
@@ -140,6 +141,32 @@ test "a report that's sent again once the Wi-Fi is back keeps its time" with sce
     tab.click("Power off")
     tab.click("Send report")
     expect tab.texts(css(".what"))[0] == "Power off · Mon, Mar 1, 9:22 AM"
+  })
+}
+
+// The power is off until 9:10. Afterward, Ann either sends the same form, or says that it's on.
+test "every saved report is true, however its first try failed" with scenarios, test_tabs {
+  set_time_limit(2m)
+  play(() => {
+    (ann, back_on) = (resident("ann", "Elm"), Clock.now() + 10m)
+    tab = ann.open_tab("/")
+    tab.click("Power off")
+    (is_typed, last_said) = each((true, Power.off), (false, Power.off), (false, Power.on))
+    if is_typed {
+      tab.click("Earlier")
+      tab.type("A time you're sure of", "2027-03-01T08:00")
+    }
+
+    tab.set_network(each(:offline, :lost_request(every_time), :lost_reply(every_time)))
+    tab.click("Send report")
+    wait(11m)
+    tab.set_network(:ok)
+    wait(1m)
+    if last_said is :on { tab.click("Power on") }
+    tab.click("Send report")
+    saved = ann.send(Server.reports.latest())
+    expect saved.count(it => it.power == last_said) == 1
+    expect saved.all(it => (it.power is :off) == (it.at < back_on))
   })
 }
 
