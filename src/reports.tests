@@ -164,6 +164,11 @@ test "every saved report is true, however its first try failed" with scenarios, 
     wait(1m)
     if last_said is :on { tab.click("Power on") }
     tab.click("Send report")
+    if tab.has_text(css("form"), "Your earlier try was saved") {
+      wait(1s)
+      tab.click("Send report")
+    }
+
     saved = ann.send(Server.reports.latest())
     expect saved.count(it => it.power == last_said) == 1
     expect saved.all(it => (it.power is :off) == (it.at < back_on))

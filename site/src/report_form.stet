@@ -1,24 +1,46 @@
 // The form with which a resident says what they noticed.
 import icons { Icon }
 import widgets/toasts
-import ../../src/reports
+import ../../share/outage { Power }
+import ../../share/span { Minute }
+import ../../src/reports { Note }
 import ../../src/streets { Street }
 import ./layout { Field }
 
+// A cut takes the Wi-Fi with it, so a report for right now may only get through once the power is
+// back. One that fails therefore keeps the time of its `first_try`.
+type Timing = right_now | typed | first_try(Moment)
+
 pub view ReportForm(street: Street) {
-  var is_earlier = false
+  var timing = Timing.right_now
+  live is_earlier = @timing is not :right_now
+  live first_try: Moment? = if @timing is :first_try(at) { at } else { none }
+
+  fn send(power: Power, at: Minute?, note: Note) {
+    now = Clock.now().round_down(1m)
+    _ = await Server.reports.add(street.id, power, at, note) catch error {
+      if at is none { @timing = :first_try(now) }
+      fail error
+    }
+
+    forget_first_try()
+  }
+
+  fn forget_first_try() {
+    if @timing is :first_try(_) { @timing = :right_now }
+  }
 
   <form
     class="card"
     aria-label="Report for {street.name}"
     on.submit={
-      _ = await Server.reports.add(street.id, form)
+      await send(form)
       form.reset()
       toasts.show("Thank you. Your report is in.", kind: :success)
     }
   >
     <h2>"What did you notice?"</h2>
-    <fieldset name="power" aria-label="The power">
+    <fieldset name="power" aria-label="The power" on.change={forget_first_try()}>
       <label class="tile power-off">
         <input type="radio" name="power" value="off" required/>
         <Icon name={icons.lightbulb_off}/>
@@ -31,15 +53,18 @@ pub view ReportForm(street: Street) {
       </label>
     </fieldset>
     <div class="segmented" role="group" aria-label="When">
-      <button type="button" aria-pressed={not @is_earlier} on.click={@is_earlier = false}>
+      <button type="button" aria-pressed={not @is_earlier} on.click={@timing = :right_now}>
         "Right now"
       </button>
-      <button type="button" aria-pressed={@is_earlier} on.click={@is_earlier = true}>
+      <button type="button" aria-pressed={@is_earlier} on.click={@timing = :typed}>
         "Earlier"
       </button>
     </div>
     if @is_earlier {
-      <Field label="A time you're sure of" name="at" type="datetime-local" required/>
+      <Field label="A time you're sure of" name="at" type="datetime-local" value={@first_try} on.input={@timing = :typed} required/>
+    }
+    if @first_try is not none {
+      <small role="status">"That's when you first tried to send this, by this device's clock."</small>
     }
     <Field label="Note (optional)" name="note" placeholder="How you noticed" autocomplete="off"/>
     <button class="primary">"Send report"</button>
