@@ -48,6 +48,18 @@ test "a resident reports for now and for earlier, in their own time zone"
   })
 }
 
+test "a time that came twice, as the clocks went back, isn't guessed" with scenarios, test_tabs {
+  play(() => {
+    ann = resident("ann", "Elm")
+    tab = tab_in_zone("ann", "America/New_York")
+    tab.click("Power on")
+    tab.click("Earlier")
+    tab.type("A time you're sure of", "2026-11-01T01:30")
+    tab.click("Send report")
+    expect ann.send(Server.reports.latest()).is_empty()
+  })
+}
+
 test "a time that can't be right is explained, and isn't saved" with scenarios, test_tabs {
   play(() => {
     ann = resident("ann", "Elm")
