@@ -3,9 +3,11 @@ import tasks
 import test_server { every_time }
 import test_tabs { BrowserTab, css, open_blank_tab }
 import time
-import server/scenarios { TestClient, kill, start, wait }
+import tzdata
+import server/scenarios { TestClient, kill, move_clock, start, wait }
 import ./account { joined, sign_in_by_form, signed_in }
 import ./homes { resident, street_named }
+import ./logbook
 import ./main { play }
 import ./people { invited }
 import ./set_asides
@@ -57,6 +59,40 @@ test "a time that came twice, as the clocks went back, isn't guessed" with scena
     tab.type("A time you're sure of", "2026-11-01T01:30")
     tab.click("Send report")
     expect ann.send(Server.reports.latest()).is_empty()
+  })
+}
+
+// Lord Howe's clocks go back by half an hour, and Santiago's go forward.
+test "every moment around a change of the clocks can be reported" with scenarios, test_tabs {
+  (zone_name, change) = each(
+    ("America/New_York", "2026-11-01T06:00:00Z"),
+    ("Australia/Lord_Howe", "2027-04-03T15:00:00Z"),
+    ("America/Santiago", "2026-09-06T04:00:00Z"),
+  )
+  zone = tzdata.load(zone_name) else panic("that's a zone")
+  changed_at = time.parse(change) else panic("that's a time")
+  moments = [-61m, -60m, -31m, -30m, -1m, 0m, 29m, 30m, 59m, 60m].map(it => changed_at + it)
+  play(() => {
+    move_clock(24h * 40)
+    ann = resident("ann", "Elm")
+    tab = tab_in_zone("ann", zone_name)
+    tab.click("Earlier")
+    for at in moments {
+      on_the_clock = zone.to_local(at)
+      tab.click("Power off")
+      tab.type("A time you're sure of", "{on_the_clock}".first_bytes(16))
+      question = "That time came twice. Which was it?"
+      if tab.is_visible(question) {
+        tab.type(
+          question,
+          "{if at < changed_at { "Before" } else { "After" }} the clocks went back",
+        )
+      }
+
+      tab.click("Send report")
+    }
+
+    expect ann.send(Server.logbook.list()).map(it => it.report.at) == moments
   })
 }
 
