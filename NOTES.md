@@ -46,6 +46,7 @@ Verdicts, assuming one cut for each street in each storm, which may reach outsid
 
 ## Other rules
 - Times are to the minute, and are typed and shown in the device's time zone. "Right now" goes by the server's clock. If such a report fails, the form offers the time of that try, by the device's clock, until it's sent or the power is changed.
+- If the clocks showed a report's time twice, the form asks which is meant, though lists then show both alike. A time that's typed for a storm is taken as the first.
 - A report's time can be at most 300 days ago, which catches a wrong year.
 - One account can send 300 reports in a day, from midnight UTC, including any that are then set aside.
 - Nobody can make the same report twice for the same minute, unless they set the first one aside themselves. To restore that one, they then have to set the second aside themselves.

@@ -5,25 +5,40 @@ import ../../share/outage { Power }
 import ../../share/span { Minute }
 import ../../src/reports { Note }
 import ../../src/streets { Street }
+import ./clock_change
 import ./layout { Field }
 
 // A cut takes the Wi-Fi with it, so a report for right now may only get through once the power is
 // back. One that fails therefore keeps the time of its `first_try`.
-type Timing = right_now | typed | first_try(Moment)
+type Timing = right_now | typed(Moment?) | first_try(Moment)
+
+// Which is meant, of a time that the clocks showed twice.
+type Occurrence = first | second
+
+fn time_meant(at: Minute, occurrence: Occurrence?) -> Minute {
+  (first, second) = clock_change.both_moments(at) else return at
+  is_first = (occurrence else panic("the form asks which")) is :first
+  Minute.of(if is_first { first } else { second }) else panic("clocks change by whole minutes")
+}
 
 pub view ReportForm(street: Street) {
   var timing = Timing.right_now
   live is_earlier = @timing is not :right_now
   live first_try: Moment? = if @timing is :first_try(at) { at } else { none }
+  live came_twice = match @timing {
+    :typed(some(at)) | :first_try(at) => clock_change.both_moments(at) is not none
+    else => false
+  }
 
-  fn send(power: Power, at: Minute?, note: Note) {
+  fn send(power: Power, at: Minute?, occurrence: Occurrence?, note: Note) {
     now = Clock.now().round_down(1m)
-    _ = await Server.reports.add(street.id, power, at, note) catch error {
+    meant = at.map(it => time_meant(it, occurrence))
+    _ = await Server.reports.add(street.id, power, meant, note) catch error {
       if at is none { @timing = :first_try(now) }
       fail error
     }
 
-    forget_first_try()
+    @timing = if @timing is :typed(_) { :typed(none) } else { :right_now }
   }
 
   fn forget_first_try() {
@@ -56,15 +71,38 @@ pub view ReportForm(street: Street) {
       <button type="button" aria-pressed={not @is_earlier} on.click={@timing = :right_now}>
         "Right now"
       </button>
-      <button type="button" aria-pressed={@is_earlier} on.click={@timing = :typed}>
+      <button
+        type="button"
+        aria-pressed={@is_earlier}
+        on.click={if not @is_earlier { @timing = :typed(none) }}
+      >
         "Earlier"
       </button>
     </div>
     if @is_earlier {
-      <Field label="A time you're sure of" name="at" type="datetime-local" value={@first_try} on.input={@timing = :typed} required/>
+      <Field
+        label="A time you're sure of"
+        name="at"
+        type="datetime-local"
+        value={@first_try}
+        on.input={@timing = :typed(value)}
+        required
+      />
     }
     if @first_try is not none {
-      <small role="status">"That's when you first tried to send this, by this device's clock."</small>
+      <small role="status">
+        "That's when you first tried to send this, by this device's clock."
+      </small>
+    }
+    if @came_twice {
+      <label>
+        "That time came twice. Which was it?"
+        <select name="occurrence" required>
+          <option value="">"Choose one"</option>
+          <option value="first">"Before the clocks went back"</option>
+          <option value="second">"After the clocks went back"</option>
+        </select>
+      </label>
     }
     <Field label="Note (optional)" name="note" placeholder="How you noticed" autocomplete="off"/>
     <button class="primary">"Send report"</button>
