@@ -179,6 +179,21 @@ test "a conflict, an open end and an unseen cut are each explained" with scenari
   })
 }
 
+test "a street isn't told that true reports are impossible, or weren't made"
+    with scenarios, test_tabs {
+  play(() => {
+    (ann, id) = (resident("ann", "Elm"), signed_in("admin").send(Server.storms.add(ice_storm())))
+    (lit, untrue) = each(
+      ("27 06:00", "One cut can't explain"),
+      ("26 11:55", "Nobody reported power before the cut"),
+    )
+    report_all(ann, [lit], ["26 13:00", "27 06:00"])
+    tab = ann.open_tab("/storms/{id}")
+    tab.click("Elm")
+    expect tab.count(css(".reasoning p")) == 3 and not tab.has_text(css(".reasoning"), untrue)
+  })
+}
+
 test "setting aside one of two conflicting reports leaves the other pointed out"
     with scenarios, test_tabs {
   play(() => {
