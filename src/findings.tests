@@ -194,6 +194,29 @@ test "a street isn't told that true reports are impossible, or weren't made"
   })
 }
 
+// Darkness is seen at 15:00, and at `last_dark`. The storm is from 12:00 on the 26th.
+test "the explanation is true wherever a report of power falls" with scenarios, test_tabs {
+  set_time_limit(2m)
+  last_dark: Str = each("26 15:00", "26 17:00")
+  lit: Str =
+    each("26 11:59", "26 12:00", "26 15:00", "26 16:00", "26 17:00", "27 18:00", "27 18:01")
+  play(() => {
+    (ann, id) = (resident("ann", "Elm"), signed_in("admin").send(Server.storms.add(ice_storm())))
+    report_all(ann, [lit], ["26 15:00"])
+    report_all(resident("bo", "Elm"), [], [last_dark])
+    tab = ann.open_tab("/storms/{id}/streets/{street_named("Elm")}")
+    truths: [(Str, Bool)] = [
+      ("One cut can't explain", "26 15:00" < lit < last_dark),
+      ("may have changed in that very minute", lit == "26 15:00" or lit == last_dark),
+      ("No report in this storm's hours shows power before", lit < "26 12:00" or lit > last_dark),
+      ("The power went off between", "26 12:00" <= lit < "26 15:00"),
+      ("Nobody has reported it back on during this storm", lit < "26 15:00" or lit > "27 18:00"),
+      ("It came back between", last_dark < lit <= "27 18:00"),
+    ]
+    for (words, is_true) in truths { expect tab.has_text(css(".reasoning"), words) == is_true }
+  })
+}
+
 test "setting aside one of two conflicting reports leaves the other pointed out"
     with scenarios, test_tabs {
   play(() => {
