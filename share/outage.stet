@@ -101,7 +101,7 @@ spec fn is_gap(began: Moment, ended: Moment, lit: [Moment]) -> Bool {
   every at in lit { at <= began or ended <= at }
 }
 
-// Returns none for a conflict, since no single cut explains it.
+// Returns none for a conflict, since there may have been more than one cut.
 pub fn Outage.length(self) -> Length? {
   match self {
     :unreported => Length { shortest: 0s, longest: none }

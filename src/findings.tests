@@ -157,7 +157,7 @@ test "a conflict, an open end and an unseen cut are each explained" with scenari
     id = stormy_night()
     sentences: [(Str, Str)] = [
       ("Dock Row", "seen off on Fri, Feb 26, 7:00 PM and again on Sat, Feb 27, 8:00 AM"),
-      ("Ash Close", "Nobody reported power before the cut"),
+      ("Ash Close", "No report in this storm's hours shows power before the cut"),
       ("Ash Close", "Nobody has reported it back on"),
       ("Fern Hill", "no report was from Fri, Feb 26, 6:00 PM to Sat, Feb 27, 3:00 AM"),
       ("Fern Hill", "The first was on Fri, Feb 26, 6:00 PM, so we can't rule out a long cut"),

@@ -1,16 +1,17 @@
 // Puts the reasoning behind a bar into sentences. They name the doubtful hours, but not what report
 // would change the verdict, since that might sway someone's memory.
-import ../../share/outage { Darkness, Gaps, Outage }
+import ../../share/outage { Darkness, Gaps, Sighting }
+import ../../src/findings { Finding }
 import ./words { when }
 
-pub fn reasons(found: Outage) -> List<Text> {
-  match found {
+pub fn reasons(finding: Finding) -> List<Text> {
+  match finding.outage {
     :unreported => ["With no reports to go on, a long cut can't be shown or ruled out."]
     :unseen(gaps) => unseen_cut(gaps)
     :seen(dark) => [beginning(dark), certainty(dark), ending(dark)]
     :conflicting(dark) => [
       conflict(dark),
-      "One cut can't explain that, so the verdict is withheld. There may have been two cuts, or a generator, or a mistake in a time.",
+      why_withheld(dark, finding.sightings),
       "If a report is wrong, its author or a coordinator can set it aside.",
     ]
   }
@@ -18,7 +19,7 @@ pub fn reasons(found: Outage) -> List<Text> {
 
 fn beginning(dark: Darkness) -> Text {
   lit = dark.power_before
-    else return "Nobody reported power before the cut, so we can't say how early it began."
+    else return "No report in this storm's hours shows power before the cut, so we can't say how early it began."
   "The power went off between {when(lit)} and {when(dark.first)}."
 }
 
@@ -62,4 +63,12 @@ fn conflict(dark: Darkness) -> Text {
   }
 
   "The power was seen off on {when(dark.first)} and again on {when(dark.last)}, but it was also reported on during that time."
+}
+
+fn why_withheld(dark: Darkness, sightings: [Sighting]) -> Text {
+  if sightings.any(it => it.power is :on and dark.first < it.at < dark.last) {
+    return "One cut can't explain that, so the verdict is withheld. There may have been two cuts, or a generator, or a mistake in a time."
+  }
+
+  "Power and darkness were reported for the same minute, so the verdict is withheld. The power may have changed in that very minute, or it may have flickered."
 }

@@ -29,7 +29,7 @@ view ReportRow(report: Report, disputed: Span?) {
         if not report.note.is_blank() { ": “{report.note}”" }
       </small>
       if @conflicts {
-        <small class="conflict">"This conflicts with the reports of darkness around it."</small>
+        <small class="conflict">"This conflicts with the reports of darkness."</small>
       }
       if report.set_aside is some(decision) { <SetAsideNote set_aside={decision}/> }
     </div>

@@ -43,7 +43,7 @@ view StreetScreen(
   <div class="beside">
     <section class="stack reasoning">
       <h2>"How we know"</h2>
-      for sentence in explaining.reasons(@finding.outage) { <p>{sentence}</p> }
+      for sentence in explaining.reasons(@finding) { <p>{sentence}</p> }
     </section>
     <section class="stack">
       <h2>"Reports"</h2>
