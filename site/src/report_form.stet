@@ -45,6 +45,7 @@ pub view ReportForm(street: Street) {
     if @timing is :first_try(_) { @timing = :right_now }
   }
 
+  // allow(unchecked-edit): this only adds a report, and the time that it suggests isn't saved yet.
   <form
     class="card"
     aria-label="Report for {street.name}"
