@@ -131,6 +131,15 @@ test "a street's screen explains its bar, and only names people to their own str
   })
 }
 
+test "another street's conflicting report can be found without a mouse" with scenarios, test_tabs {
+  play(() => {
+    _ = stormy_night()
+    tab = signed_in("bo").open_tab("/")
+    tab.click("Dock Row")
+    expect tab.has_text(css("main"), "Power on · Fri, Feb 26, 11:00 PM")
+  })
+}
+
 test "a complaint leaves out the streets that conflict, were short or saw no cut"
     with scenarios, test_tabs {
   play(() => {
