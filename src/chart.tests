@@ -9,6 +9,7 @@ import ./homes { resident, street_named }
 import ./main { play }
 import ./reports { send_report, tab_in_zone }
 import ./storms { ice_storm }
+import ./streets
 
 // Describes what's drawn on the user's own street's bar, after its `rule_count` grid lines. Each
 // thing has its class, and then its left edge and any width, in percent.
@@ -94,5 +95,21 @@ test "the axis copes with a change of the clocks, and with a storm of centuries"
     tab.type("Until", "9999-12-30T12:00")
     tab.click("Save")
     expect 1 <= tab.count(css(".tick")) <= 6 and tab.is_visible("No reports yet")
+  })
+}
+
+test "all that a bar's dots say is written out on the street's screen" with scenarios, test_tabs {
+  play(() => {
+    id = stormy_night()
+    reader = signed_in(each("bo", "admin"))
+    tab = reader.open_tab("/")
+    for street in reader.send(Server.streets.list()) {
+      tab.visit("/storms/{id}/streets/{street.id}")
+      tips = List.filled_by(tab.count(css(".track .dot")), i => {
+        tab.attribute(css(".track .dot:nth-last-child({i + 1})"), "data-tip") else ""
+      })
+
+      expect tab.texts(css(".what")) == tips.reversed().map(tip => tip.replace(": ", " · "))
+    }
   })
 }
