@@ -1,5 +1,6 @@
 li { flex-wrap: nowrap }
 li > div { min-width: 0; overflow-wrap: anywhere }
+.what:only-child { margin: 0 }
 
 .lamp {
   display: grid;

@@ -1,5 +1,6 @@
 // A list of one street's reports.
 import icons { Icon }
+import ../../share/outage { Power, Sighting }
 import ../../share/span { Span }
 import ../../src/reports { Report }
 import ./set_aside { SetAsideButton, SetAsideNote }
@@ -18,11 +19,9 @@ view ReportRow(report: Report, disputed: Span?) {
     report.power is :on and report.set_aside is none and disputed?.has(report.at) == true
 
   <li tabindex="-1" class.set-aside={report.set_aside is not none}>
-    <span class="lamp power-{report.power.name}">
-      <Icon name={if report.power is :on { icons.lightbulb } else { icons.lightbulb_off }}/>
-    </span>
+    <Lamp power={report.power}/>
     <div>
-      <p class="what"><strong>"Power {report.power.name}"</strong> " · {words.when(report.at)}"</p>
+      <WhatWasSeen power={report.power} at={report.at}/>
       <small class="who">
         {report.author}
         if report.is_from_memory { ", from memory" }
@@ -35,4 +34,23 @@ view ReportRow(report: Report, disputed: Span?) {
     </div>
     <SetAsideButton report={report}/>
   </li>
+}
+
+// What people on other streets may see of the reports that count.
+pub view SightingList(sightings: [Sighting]) {
+  <ul class="list">
+    for i, seen in sightings key i {
+      <li><Lamp power={seen.power}/><div><WhatWasSeen power={seen.power} at={seen.at}/></div></li>
+    }
+  </ul>
+}
+
+view Lamp(power: Power) {
+  <span class="lamp power-{power.name}">
+    <Icon name={if power is :on { icons.lightbulb } else { icons.lightbulb_off }}/>
+  </span>
+}
+
+view WhatWasSeen(power: Power, at: Moment) {
+  <p class="what"><strong>"Power {power.name}"</strong> " · {words.when(at)}"</p>
 }

@@ -7,7 +7,7 @@ import ./bar { Legend, Ruler, TimeBar }
 import ./explaining
 import ./layout { Shell }
 import ./marks { VerdictBadge }
-import ./report_list { ReportList }
+import ./report_list { ReportList, SightingList }
 import ./words
 
 view StreetScreen(
@@ -48,9 +48,11 @@ view StreetScreen(
     <section class="stack">
       <h2>"Reports"</h2>
       if not @evidence.has_every_report {
-        <p class="empty">
+        <p class="muted">
           "Only this street's residents and the coordinators can see who reported what."
         </p>
+        <SightingList sightings={@finding.sightings}/>
+        if not @evidence.reports.is_empty() { <h3>"Yours, from when you lived here"</h3> }
       }
       if @evidence.has_every_report or not @evidence.reports.is_empty() {
         <ReportList listed={@evidence.reports} disputed={disputed_hours(@finding.outage)}/>
