@@ -43,3 +43,12 @@ test "a resident can't change the streets, and a visitor can't see them" with sc
     expect anonymous().send(Server.streets.list()) fails e and e.kind is :signed_out
   })
 }
+
+test "a second space doesn't make a second street" with scenarios {
+  play(() => {
+    admin = signed_in("admin")
+    _ = admin.send(Server.streets.add("Elm Street"))
+    expect admin.send(Server.streets.add("Elm  Street")) fails e
+      and e.message == "Elm Street is already on the list."
+  })
+}
