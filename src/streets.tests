@@ -52,3 +52,22 @@ test "a second space doesn't make a second street" with scenarios {
       and e.message == "Elm Street is already on the list."
   })
 }
+
+test "names that are drawn alike are one street, whichever is listed first" with scenarios {
+  gap: Str = each("  ", "\t", "\u{a0}", " \u{200b} ")
+  unseen: Str = each("", "\u{ad}", "\u{200e}")
+  pair: List<StreetName> = [
+    "Elm Street",
+    StreetName.of("elm{gap}str{unseen}eet{unseen}") else panic("that's a name"),
+  ]
+  names = each(copy pair, pair.reversed())
+  play(() => {
+    admin = signed_in("admin")
+    _ = admin.send(Server.streets.add(names[0]))
+    other = admin.send(Server.streets.add("Elms Treet"))
+    taken: Text = "{names[0]} is already on the list."
+    expect admin.send(Server.streets.add(names[1])) fails e and e.message == taken
+    expect admin.send(Server.streets.rename(other, Edit.of("Elms Treet", names[1]))) fails e
+      and e.message == taken
+  })
+}
