@@ -53,7 +53,7 @@ Verdicts, assuming one cut for each street in each storm, which may reach outsid
 - A coordinator has to give a reason to set aside someone else's report, and the street can read it.
 - A report that's sent over an hour after its time is marked "from memory", and counts the same.
 - When someone is moved, their reports stay with the old street.
-- Two streets can't have the same name, whatever its capitals. A name has up to 60 characters, and a note up to 300.
+- Two streets can't have the same name, whatever its capitals, extra spaces or invisible marks. A name has up to 60 characters, and a note up to 300.
 - A storm ends after it starts, and its duration is from a minute to 999 hours and 59 minutes. Removing a storm keeps its reports.
 - Verdicts are never frozen. A late report, or a change to the storm, changes them at once.
 - A chart lists the definite streets first, then the conflicting, the possible and the rest, each by its shortest length, greatest first.

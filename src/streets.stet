@@ -64,10 +64,20 @@ export mutation remove(_staff: Staff, edit db: State, seen: Seen<Street>) {
 // Trims a name for the street `id`, and refuses it if another street has it.
 fn free_name(db: State, id: Str, typed: StreetName) -> StreetName {
   name = StreetName.of(unicode.trim(typed)) else fail calls.invalid("Enter the street's name.")
-  if db.streets.find(it => it.name, unicode.name_key(name)) is some((other_id, other))
-      and other_id != id {
-    fail calls.invalid("{other.name} is already on the list.")
+  wanted = as_read(name)
+  for (other_id, other) in db.streets.all().to_list() {
+    if other_id != id and as_read(other.name) == wanted {
+      fail calls.invalid("{other.name} is already on the list.")
+    }
   }
 
   name
+}
+
+// Leaves out what a reader wouldn't tell two names apart by: capitals, extra spaces and invisible
+// marks. The index is less strict, so that a list which already has such a pair can still be
+// opened.
+fn as_read(name: Str) -> Text {
+  visible = unicode.split_where(name, unicode.is_default_ignorable).join("")
+  unicode.name_key(unicode.words(visible).join(" "))
 }
