@@ -67,6 +67,16 @@ pub proof fn every_cut_in_the_bar_fits(
 // that fits is past the duration, or could go on without limit, and another isn't past it.
 pub proof fn lengths_and_doubt_are_the_bars(sightings: [Sighting], storm: Span, limit: Duration) {
   spec found = Outage.from_sightings(sightings, storm)
+
+  // If a bar's parts were out of order, no cut would be in it, and the proof above would say
+  // nothing.
+  claim if found is :seen(dark) {
+    (dark.power_before else dark.first)
+      <= dark.first
+      <= dark.last
+      <= (dark.power_after else dark.last)
+  }
+
   claim if found is :seen(dark) {
     found.length()?.shortest == some(dark.last - dark.first)
       and (found.verdict(limit) == some(:definitely)) == (dark.last - dark.first > limit)

@@ -96,6 +96,14 @@ export query latest(user: User, db: State) -> Overview? {
       and (every finding in shown.findings { is_founded(finding, db, shown.storm) })
   }
 
+  claim if succeeds and result is some(shown) {
+    every id: Text {
+      if db.streets.row(id) is not none {
+        any finding in shown.findings { finding.street_id == id }
+      }
+    }
+  }
+
   overview(user, db, try storms.list(user, db).first()?.id)
 }
 

@@ -34,11 +34,14 @@ const oldest_report = 24h * 300
 // A report that's sent longer than this after its time is marked, since memory is less exact.
 const fresh_for = 1h
 
-// Whether the user may read this report, and each private part of it comes from its own saved rows.
+// Whether the user may read this report, and what it says comes from its own saved rows.
 pub spec fn is_fit_to_show(report: Report, db: State, user: User) -> Bool {
   saved = db.report_row(report.id) else return false
   access.may_open(db, user, report.id)
     and report.author == (db.names.row(saved.author_id) else "")
+    and db.streets.row(db.reports.row(report.id)?.owner else "")?.name == report.street
+    and report.at == saved.at
+    and report.power == saved.power
     and report.note == saved.note
     and match (report.set_aside, db.set_aside_row(report.id)) {
       (none, none) => true
@@ -141,6 +144,8 @@ export mutation add(
       and saved.at == seen_at
       and saved.power == power
       and saved.note == note
+      and db.reports.differs_only_at(old db.reports, result)
+      and identical(db.set_asides, old db.set_asides)
   }
 
   _ = access.street(db, street_id)

@@ -31,12 +31,20 @@ fn count_reports(db: State, during: Span) -> Int {
 }
 
 export mutation add(_staff: Staff, edit db: State, edit tx: Tx, details: Storm) -> Text {
+  claim if succeeds {
+    db.storms.row(result)?.details == details and db.storms.differs_only_at(old db.storms, result)
+  }
+
   id = tx.new_id()
   save(edit db, id, details)
   id
 }
 
 export mutation update(_staff: Staff, edit db: State, id: Text, change: Edit<Storm>) -> Storm {
+  claim if succeeds {
+    db.storms.row(id)?.details == result and db.storms.differs_only_at(old db.storms, id)
+  }
+
   details = change.over(access.storm_with_id(db, id))
   save(edit db, id, details)
   details
