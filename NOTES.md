@@ -4,13 +4,15 @@
 The brief leaves these open. Each has the answer that the app gives today.
 
 - **Is a cut of exactly the duration past it?** No. It has to be longer.
-- **What if power and darkness are reported for the same minute?** The street is conflicting, even if that minute is the first or last of the darkness. Withholding a verdict is safer than guessing which came first.
+- **What if power and darkness are reported for the same minute?** The street is conflicting, even if that minute is the first or last of the darkness. Withholding a verdict is safer than guessing which came first. But someone who reports both, to mark just when the power came back, then keeps their street out of the complaint. The alternative is to take such a minute as the cut's start or end.
 - **What if nobody saw power before the darkness, or after it?** That end stays open, so the cut has no longest length and is never "definitely not". The storm's own start and end don't close it, since they aren't something that anyone saw.
 - **What if a street only reported power?** A cut could still have gone unseen, and have begun before the storm or outlasted it. So by rules 11 and 12 the street is "possibly", with no longest length, unless power was reported at both the storm's first minute and its last. Its longest length is then the longest stretch between two reports. Most streets that never lost power will therefore be "possibly".
 - **What if a street reported nothing?** It's "possibly".
 - **How are reports grouped?** By time. A coordinator gives a storm a start and an end, and it takes every report between them, both included, even one that's sent in later.
-- **Who says where someone lives?** They do, once, and nobody checks it. So anyone who joins can read one street's names and notes. A coordinator can move or disable them, and share/joining.stet can make joining by invitation only.
-- **Can two people have the same name?** Yes. The rules go by accounts, but reports show only a name, so someone who takes a neighbor's name can seem to be them.
+- **Who says where someone lives?** They do, once, and nobody checks it. So anyone who joins can read one street's names and notes and change its verdict, and with more addresses, every street's. A few hundred accounts could overload the Reports table for good. A coordinator can move or disable them, though their reports count until each is set aside, and share/joining.stet can make joining by invitation only.
+- **Can two people have the same name?** Yes. The rules go by accounts, but reports show only a name, so someone who takes a neighbor's name can seem to be them, even to a coordinator who wants to disable them. A new name shows on old reports too. Coordinators could be shown each author's address instead.
+- **May a coordinator move themselves?** Yes, so they can report for any street in turn, and no record of the move is kept. Another coordinator could be needed for that.
+- **Which storm does the first screen show?** The one that starts last, even if it hasn't started. So entering a forecast storm takes the current one off that screen. It could be the last that has started.
 
 ## Rules that always hold
 Who may see and do what:

@@ -23,26 +23,31 @@ For any reports of one street, assuming that they're true and that it had one cu
 - The verdict is withheld exactly when power was reported between two reports of darkness, or at the same time as one.
 
 For any saved data (src/findings.stet):
-- A storm's findings have every street. Each street's lengths and verdict come from all of its reports in that storm's hours that aren't set aside, from no others, and from the duration that's saved. The same goes for a street's own screen, and for each row of the first screen's chart.
+- A storm's findings have every street. Each street's lengths and verdict come from all of its reports in that storm's hours that aren't set aside, from no others, and from the duration that's saved. The same goes for a street's own screen, and for the first screen's chart.
 
 For every call that changes data (src/rules.stet). These are also checked at run time, on each change:
-- A report is in its author's name, for their own street, and not for the future. It's never reworded or deleted.
+- A report is saved under the account that sent it, for their own street, and not for the future. It's never reworded or deleted, and no account sends over 300 in a day.
 - Only its author or a coordinator sets a report aside. Only the author restores what they set aside, and only a coordinator the rest.
 - Only a coordinator changes storms, streets, someone else's name, or where someone lives once they've chosen.
 - A storm has a duration, ends after it starts, and overlaps no other. A street with residents or reports isn't removed.
 
 For the calls about reports (src/reports.stet, src/set_asides.stet and src/access.stet):
-- A report for your own street in the last 300 days is accepted if you've never said the same of that minute, and it's saved as you sent it.
-- Someone who may set a report aside can, and so can someone who may restore it, if their screen is up to date. No other report is set aside or restored with it.
-- The three lists of reports only have your own and your street's, unless you're a coordinator. The Reports table is sent all of those.
+- A report for your own street in the last 300 days is accepted, unless it's a repeat or you've reached the day's limit, when it's refused. It's saved as you sent it, and no other report is added, set aside or restored with it.
+- Someone who may set a report aside can, and so can someone who may restore it, if their screen is up to date. But its author can't restore one that would be a repeat. No other report is set aside or restored with it.
+- The three lists of reports only have your own and your street's, unless you're a coordinator. Each has the street, time, power, author and note that are saved. The Reports table is sent all of those.
 - The check before setting aside or restoring gives a stranger the same refusal as for a report that doesn't exist.
+
+A new storm, and the street that someone chooses, are saved as they were sent. Adding or editing a storm changes no other (src/storms.stet and src/homes.stet).
 
 The proofs stop at what a query or a mutation returns, and don't cover a call that panics. They trust Stet's store and its indexes, and its sign-in to say who is calling. Rows that another release saved are only checked at start-up, for overlapping storms and unlisted streets.
 
 ## What's only tested
 - That nothing else in any reply tells another street who made a report, its note, who set it aside or why, or tells a resident an email address (src/access.tests). How long a reply takes isn't tested.
 - That visitors and disabled people are refused, and that residents can't use the coordinators' queries.
-- The counts and order of reports, which are listed on a street's screen, which storm is the latest, which buttons are offered, and that a repeated report is refused (src/model.tests).
+- The counts and order of reports, which are listed on a street's screen, which storm is the latest, and which buttons are offered (src/model.tests).
+- That the form sends the time and street that were meant, after a failed try, a move or a change of the clocks.
+- That an edit saves what was typed, and that two streets' names differ.
+- Which reports count toward the day's limit.
 - That the other allowed calls succeed, and that refused ones say why, including with old screens, races, lost replies and restarts. Each race is tried in only 10 to 15 orders.
 - That no request gets a 500 (src/routes.tests).
 - Accounts, and all that the page shows: the figures, the bars, the sentences and the letter.
@@ -55,6 +60,8 @@ The page uses the starter's look, data_table, dialog, menus, tabs, toasts, toolt
 
 ## Putting it online
 Stet's pages are experimental, and `stet doc KNOWN.pages` lists their known bugs.
+
+The app is sized for a neighborhood. The Reports table loads every report that its reader may see, which is 2.5 MB for 10,000 with short notes. It's refused by the time there are 100,000 with the longest notes.
 
 For a hosting service, run `stet release --verify --target x86_64-linux-gnu` and then `stet deploy docker`, which adds a Dockerfile and out/backup. Ship everything in out/, and give it these settings. `stet doc DEPLOY BACKUPS` has the rest.
 - HOST=0.0.0.0 serves other machines, and PORT is 8080 by default. HOSTS lists the names that people call it by, separated by commas, such as notes.example.com or a router's nas.lan or nas.fritz.box. The server refuses any other, apart from an address or a local name such as localhost.
