@@ -3,15 +3,9 @@
 ## Open questions
 The brief leaves these open. Each has the answer that the app gives today.
 
-- **Is a cut of exactly the duration past it?** No. It has to be longer.
 - **What if power and darkness are reported for the same minute?** The street is conflicting, even if that minute is the first or last of the darkness. Withholding a verdict is safer than guessing which came first. But someone who reports both, to mark just when the power came back, then keeps their street out of the complaint. The alternative is to take such a minute as the cut's start or end.
-- **What if nobody saw power before the darkness, or after it?** That end stays open, so the cut has no longest length and is never "definitely not". The storm's own start and end don't close it, since they aren't something that anyone saw.
 - **What if a street only reported power?** A cut could still have gone unseen, and have begun before the storm or outlasted it. So by rules 11 and 12 the street is "possibly", with no longest length, unless power was reported at both the storm's first minute and its last. Its longest length is then the longest stretch between two reports. Most streets that never lost power will therefore be "possibly".
-- **What if a street reported nothing?** It's "possibly".
-- **How are reports grouped?** By time. A coordinator gives a storm a start and an end, and it takes every report between them, both included, even one that's sent in later.
-- **Who says where someone lives?** They do, once, and nobody checks it. So anyone who joins can read one street's names and notes and change its verdict, and with more addresses, every street's. A few hundred accounts could overload the Reports table for good. A coordinator can move or disable them, though their reports count until each is set aside, and share/joining.stet can make joining by invitation only.
 - **Can two people have the same name?** Yes. The rules go by accounts, but reports show only a name, so someone who takes a neighbor's name can seem to be them, even to a coordinator who wants to disable them. A new name shows on old reports too. Coordinators could be shown each author's address instead.
-- **May a coordinator move themselves?** Yes, so they can report for any street in turn, and no record of the move is kept. Another coordinator could be needed for that.
 - **Which storm does the first screen show?** The one that starts last, even if it hasn't started. So entering a forecast storm takes the current one off that screen. It could be the last that has started.
 
 ## Rules that always hold
@@ -47,6 +41,8 @@ Verdicts, assuming one cut for each street in each storm, which may reach outsid
 14. A report that's set aside counts for nothing.
 
 ## Other rules
+- Anyone may join and choose a street, since neighbors need to do that in mid-storm, and nobody checks where they live. If they're moved or disabled, their reports count until each is set aside.
+- A coordinator may move themselves, and no record of a move is kept.
 - Times are to the minute, and are typed and shown in the device's time zone. "Right now" goes by the server's clock. If such a report fails, the form offers the time of that try, by the device's clock, until it's sent or the power is changed.
 - If the clocks showed a report's time twice, the form asks which is meant, though lists then show both alike. A time that's typed for a storm is taken as the first.
 - A report's time can be at most 300 days ago, which catches a wrong year.
@@ -57,6 +53,10 @@ Verdicts, assuming one cut for each street in each storm, which may reach outsid
 - When someone is moved, their reports stay with the old street.
 - Two streets can't have the same name, whatever its capitals, extra spaces or invisible marks. A name has up to 60 characters, and a note up to 300.
 - A storm ends after it starts, and its duration is from a minute to 999 hours and 59 minutes. Removing a storm keeps its reports.
+- A storm takes every report from its start to its end, both included, even one that's sent in later.
+- A cut of exactly the duration isn't past it.
+- If nobody saw power before the darkness, or after it, that end stays open, so the cut has no longest length and is never "definitely not". The storm's own start and end don't close it, since they aren't something that anyone saw.
+- A street that reported nothing is "possibly".
 - Verdicts are never frozen. A late report, or a change to the storm, changes them at once.
 - A chart lists the definite streets first, then the conflicting, the possible and the rest, each by its shortest length, greatest first.
 - Anyone can draft a complaint once a street is definitely past the duration. It names those streets, and then the possible ones where darkness was seen. The app doesn't send it.

@@ -61,6 +61,10 @@ The page uses the starter's look, data_table, dialog, menus, tabs, toasts, toolt
 ## Putting it online
 Stet's pages are experimental, and `stet doc KNOWN.pages` lists their known bugs.
 
+**Anyone who can reach the app can join and choose any street,** since neighbors need to do that in mid-storm. Nobody checks where they live. So a stranger can read one street's names and notes and change its verdict, and with more email addresses, every street's. A few hundred accounts could overload the Reports table for good. A coordinator can disable them, though their reports count until each is set aside.
+
+To make joining by invitation only, set `anyone_may_join` to `false` in share/joining.stet, and release the app again. Coordinators then invite each neighbor under People. Those who have already joined keep their accounts.
+
 The app is sized for a neighborhood. The Reports table loads every report that its reader may see, which is 2.5 MB for 10,000 with short notes. It's refused by the time there are 100,000 with the longest notes.
 
 For a hosting service, run `stet release --verify --target x86_64-linux-gnu` and then `stet deploy docker`, which adds a Dockerfile and out/backup. Ship everything in out/, and give it these settings. `stet doc DEPLOY BACKUPS` has the rest.
