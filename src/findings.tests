@@ -1,5 +1,5 @@
 // The figures that these tests expect were worked out by hand from the reports in `stormy_night`.
-import test_tabs { css }
+import test_tabs { BrowserTab, css }
 import server/scenarios { TestClient, becomes_true, kill, start }
 import ./account { signed_in }
 import ./homes { resident, street_named }
@@ -261,5 +261,51 @@ test "a street that may have lost power after its last report isn't told that it
       and tab.texts(css("li .longest")) == ["Unknown"]
     tab.click("How long")
     expect tab.count(css(".track .open_end")) == 1 and tab.count(css(".track .pale")) == 0
+  })
+}
+
+// Has Ann report these for Elm, and returns her tab, which shows the ice storm.
+fn elm_in_the_storm(lit: [Str], dark: [Str]) -> BrowserTab {
+  (ann, id) = (resident("ann", "Elm"), signed_in("admin").send(Server.storms.add(ice_storm())))
+  report_all(ann, lit, dark)
+  ann.open_tab("/storms/{id}")
+}
+
+// Reloads a chart, and reads the shortest, the longest and the verdict of the user's own street.
+fn figures(tab: BrowserTab) -> List<Text> {
+  tab.reload()
+  tab.texts(css(".home .shortest, .home .longest, .home .verdict"))
+}
+
+test "off and on in one minute mark when a cut began or ended" with scenarios, test_tabs {
+  play(() => {
+    tab = elm_in_the_storm(["26 13:00", "27 07:00"], ["26 14:00", "27 07:00"])
+    expect figures(tab) == ["17 h", "18 h", "Definitely"]
+    tab.click("Draft a complaint")
+    expect tab.value("Letter").contains("- Elm: Dark for at least 17 h, and at most 18 h.")
+
+    _ = send_report(signed_in("ann"), :on, "26 14:00")
+    expect figures(tab) == ["17 h", "17 h", "Definitely"]
+
+    _ = send_report(signed_in("ann"), :on, "27 06:59")
+    expect figures(tab) == ["–", "–", "Conflicting"]
+    tab.click("Elm")
+    expect tab.texts(css("li:has(.conflict) .what")) == ["Power on · Sat, Feb 27, 6:59 AM"]
+  })
+}
+
+test "if the only dark minute has power too, the cut either began or ended then"
+    with scenarios, test_tabs {
+  play(() => {
+    tab = elm_in_the_storm(["26 15:00", "26 20:00"], ["26 15:00"])
+    first = send_report(signed_in("ann"), :on, "26 13:00")
+    expect figures(tab) == ["0 min", "5 h", "Definitely not"]
+    signed_in("ann").send(Server.set_asides.add(first, ""))
+    expect figures(tab) == ["0 min", "Unknown", "Possibly"]
+
+    report_all(resident("bo", "Oak"), [], ["26 14:00", "27 07:00"])
+    tab.reload()
+    tab.click("Draft a complaint")
+    expect tab.value("Letter").contains("- Elm: Seen dark, but nobody knows for how long.")
   })
 }
