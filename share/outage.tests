@@ -71,7 +71,22 @@ test "the lengths are those found by trying every cut" (
   looks.push(first_look)
   if are_ends_watched { looks.extend([0, 24]) }
   sightings = looks.map(n => if began <= n <= ended { dark(n) } else { lit(n) })
+  expect outage_of(sightings).length() is some(found) and found == by_trying_every_cut(sightings)
+}
 
+test "any mix of reports has the lengths of the cuts that fit, and conflicts if none does" {
+  for sightings in subsets([0, 3, 10, 24].flat_map(n => [lit(n), dark(n)])) {
+    expect outage_of(sightings).length() == by_trying_every_cut(sightings)
+  }
+}
+
+fn subsets(sightings: [Sighting]) -> List<List<Sighting>> {
+  var all: List<List<Sighting>> = [[]]
+  for seen in sightings { all.append(all.map(it => it + [seen])) }
+  all
+}
+
+fn by_trying_every_cut(sightings: [Sighting]) -> Length? {
   // A cut may reach far outside the storm, which stands for having no limit.
   var edges: List<Moment> = List.filled_by(25, n => hour(n))
   edges.extend([hour(-1000), hour(1000)])
@@ -91,8 +106,6 @@ test "the lengths are those found by trying every cut" (
     }
   }
 
-  found = outage_of(sightings).length() else panic("true reports of one cut can't conflict")
-  longest = lengths.max() else panic("the real cut fits")
-  expect lengths.min() == found.shortest
-  expect if longest > 24h { found.longest is none } else { found.longest == longest }
+  longest = try lengths.max()
+  Length { shortest: try lengths.min(), longest: if longest > 24h { none } else { longest } }
 }

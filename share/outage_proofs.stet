@@ -26,9 +26,10 @@ pub proof fn real_cut_is_within_the_lengths(
   storm: Span,
 ) {
   require fits(began, ended, sightings, storm)
-  claim if Outage.from_sightings(sightings, storm).length() is some(length) {
-    length.shortest <= ended - began and ended - began <= (length.longest else (ended - began))
-  }
+
+  // So reports that one cut can explain are never taken for a conflict.
+  claim Outage.from_sightings(sightings, storm).length() is some(length)
+    and length.shortest <= ended - began <= (length.longest else (ended - began))
 }
 
 // Nobody is told to complain about a cut that was short, or not to about one that was long.
