@@ -3,7 +3,7 @@
 ## Open questions
 The brief leaves these open. Each has the answer that the app gives today.
 
-- **What if power and darkness are reported for the same minute?** The street is conflicting, even if that minute is the first or last of the darkness. Withholding a verdict is safer than guessing which came first. But someone who reports both, to mark just when the power came back, then keeps their street out of the complaint. The alternative is to take such a minute as the cut's start or end.
+- **Should off and on in a storm's first or last minute take back a "definitely not"?** It can today. A street that only reported power, from exactly the storm's start, may be "definitely not". If someone then reports darkness for that first minute, the cut may have ended then, after any length of time, so the street becomes "possibly". The same goes for the last minute. Apart from a conflict, this is the only way that another report takes back a definite verdict. The alternative is to ignore the reading that lies outside the storm, but the longest length could then be less than the real cut's.
 - **What if a street only reported power?** A cut could still have gone unseen, and have begun before the storm or outlasted it. So by rules 11 and 12 the street is "possibly", with no longest length, unless power was reported at both the storm's first minute and its last. Its longest length is then the longest stretch between two reports. Most streets that never lost power will therefore be "possibly".
 - **Can two people have the same name?** Yes. The rules go by accounts, but reports show only a name, so someone who takes a neighbor's name can seem to be them, even to a coordinator who wants to disable them. A new name shows on old reports too. Coordinators could be shown each author's address instead.
 - **Which storm does the first screen show?** The one that starts last, even if it hasn't started. So entering a forecast storm takes the current one off that screen. It could be the last that has started.
@@ -37,7 +37,7 @@ Verdicts, assuming one cut for each street in each storm, which may reach outsid
 
 11. The real cut was no shorter than the shortest that's shown, and no longer than the longest.
 12. A street is "definitely" past the duration only if every cut that fits its reports is, and "definitely not" only if none is. Otherwise it's "possibly".
-13. A report of power between two reports of darkness makes the street conflicting, and it gets no verdict and no lengths.
+13. A report of power strictly between two of a storm's reports of darkness makes the street conflicting, and it gets no verdict and no lengths. Nothing else is a conflict.
 14. A report that's set aside counts for nothing.
 
 ## Other rules
@@ -55,6 +55,8 @@ Verdicts, assuming one cut for each street in each storm, which may reach outsid
 - A storm ends after it starts, and its duration is from a minute to 999 hours and 59 minutes. Removing a storm keeps its reports.
 - A storm takes every report from its start to its end, both included, even one that's sent in later.
 - A cut of exactly the duration isn't past it.
+- Power in the first dark minute means that the cut began then, and in the last that it ended then.
+- If there's only one dark minute, and it has power too, the cut either began or ended then. The shortest is zero, and the longest is the greater of the two readings, with no limit if either has none.
 - If nobody saw power before the darkness, or after it, that end stays open, so the cut has no longest length and is never "definitely not". The storm's own start and end don't close it, since they aren't something that anyone saw.
 - A street that reported nothing is "possibly".
 - Verdicts are never frozen. A late report, or a change to the storm, changes them at once.

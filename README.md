@@ -19,8 +19,8 @@ NOTES.md has the rules and the open questions. In the code, start at share/outag
 For any reports of one street, assuming that they're true and that it had one cut (share/outage_proofs.stet):
 - Every cut that fits the reports is between the shortest and the longest, so "definitely" and "definitely not" are never wrong about it. That includes a cut that began before the storm, or outlasted it.
 - Once a street has a report, its lengths can't be narrowed, and it's "possibly" only if its reports leave the answer open.
-- More reports never overturn a definite verdict, though a conflict withholds it.
-- The verdict is withheld exactly when power was reported between two reports of darkness, or at the same time as one.
+- More reports never overturn a definite verdict, though a conflict withholds it. There's one exception: "definitely not" can become "possibly" if the street's only darkness is then reported for the storm's first or last minute, and that minute has power too.
+- The verdict is withheld exactly when power was reported strictly between two reports of darkness, and never when one cut fits the reports.
 
 For any saved data (src/findings.stet):
 - A storm's findings have every street. Each street's lengths and verdict come from all of its reports in that storm's hours that aren't set aside, from no others, and from the duration that's saved. The same goes for a street's own screen, and for the first screen's chart.

@@ -8,7 +8,19 @@ pub type Power = on | off
 pub data Sighting { at: Moment, power: Power }
 
 // When a street was first and last seen dark, and the nearest reports of power on either side.
-pub data Darkness { power_before: Moment?, first: Moment, last: Moment, power_after: Moment? }
+// Power in the first dark minute means that the cut began then, and in the last that it ended then.
+pub data Darkness {
+  power_before: Moment?,
+  first: Moment,
+  last: Moment,
+  power_after: Moment?,
+
+  // Whether the only dark minute has power too. The cut then lies on just one side of it, and since
+  // nobody knows which, that report is neither `power_before` nor `power_after`.
+  is_one_sided: Bool,
+}
+
+pub fn Darkness.conflicts_with(self, power_at: Moment) -> Bool { @first < power_at < @last }
 
 // Where a cut could have hidden on a street that was only seen with power. The storm's own start
 // and end don't limit a cut, so each stays open unless someone saw power right then.
@@ -37,13 +49,14 @@ pub fn Outage.from_sightings(sightings: [Sighting], storm: Span) -> Outage {
   (dark, lit) = (times_of(sightings, :off), times_of(sightings, :on))
   (some(first), some(last)) = (dark.min(), dark.max()) else return without_darkness(lit, storm)
   darkness = Darkness {
-    power_before: lit.filter(at => at < first).max(),
+    power_before: lit.filter(at => at <= first and at < last).max(),
     first,
     last,
-    power_after: lit.filter(at => at > last).min(),
+    power_after: lit.filter(at => at >= last and at > first).min(),
+    is_one_sided: first == last and lit.has(first),
   }
 
-  if lit.any(at => first <= at <= last) { :conflicting(darkness) } else { :seen(darkness) }
+  if lit.any(at => darkness.conflicts_with(at)) { :conflicting(darkness) } else { :seen(darkness) }
 }
 
 fn times_of(sightings: [Sighting], power: Power) -> List<Moment> {
@@ -114,7 +127,10 @@ pub fn Outage.length(self) -> Length? {
   }
 }
 
-fn Darkness.longest(self) -> Duration? { (try @power_after) - (try @power_before) }
+fn Darkness.longest(self) -> Duration? {
+  (before, after) = (try @power_before, try @power_after)
+  if @is_one_sided { max(@first - before, after - @last) } else { after - before }
+}
 
 fn Gaps.longest(self) -> Duration? {
   if @open_until is none and @open_since is none { @widest.to - @widest.from } else { none }

@@ -25,9 +25,16 @@ test "an end where nobody saw power stays open, even after the storm" {
   expect found.verdict(100h) == :possibly
 }
 
-test "power during the darkness is a conflict, even in its first or last minute" {
-  expect outage_of([dark(5), lit(each(5, 7, 9)), dark(9)]).verdict(1h) is none
-  expect outage_of([dark(5), lit(5)]).verdict(1h) is none
+test "power is only a conflict strictly between two dark minutes" {
+  expect outage_of([dark(5), lit(7), dark(9)]).verdict(1h) is none
+  expect outage_of([dark(5), lit(each(5, 9)), dark(9)]).verdict(1h) == :definitely
+  expect outage_of([dark(5), lit(5)]).verdict(1h) == :possibly
+}
+
+test "a cut at the storm's very edge may have been long, though none inside it was" {
+  watched = [lit(0), lit(8), lit(16), lit(24)]
+  expect outage_of(watched).verdict(12h) == :definitely_not
+  expect outage_of(watched + [dark(each(0, 24))]).verdict(12h) == :possibly
 }
 
 test "with power at both of the storm's ends, an unseen cut is limited by the widest gap" {

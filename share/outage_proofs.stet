@@ -50,7 +50,8 @@ pub proof fn definite_verdicts_are_true(
 }
 
 // Where darkness was seen, the lengths are as close together as they can be. The solid bar alone is
-// a cut that fits, and so is the bar with any part of its pale ends.
+// a cut that fits, and so is the bar with any part of its pale ends, or of just one if it's
+// one-sided.
 pub proof fn every_cut_in_the_bar_fits(
   began: Moment,
   ended: Moment,
@@ -59,7 +60,8 @@ pub proof fn every_cut_in_the_bar_fits(
 ) {
   claim if Outage.from_sightings(sightings, storm) is :seen(dark)
       and (dark.power_before else began) <= began <= dark.first
-      and dark.last <= ended <= (dark.power_after else ended) {
+      and dark.last <= ended <= (dark.power_after else ended)
+      and (if dark.is_one_sided { began == dark.first or ended == dark.last }) {
     fits(began, ended, sightings, storm)
   }
 }
@@ -86,8 +88,10 @@ pub proof fn lengths_and_doubt_are_the_bars(sightings: [Sighting], storm: Span, 
   claim if found is :seen(dark)
       and dark.power_before is some(began)
       and dark.power_after is some(ended) {
-    found.length()?.longest == some(ended - began)
-      and (found.verdict(limit) == some(:definitely_not)) == (ended - began <= limit)
+    longest =
+      if dark.is_one_sided { max(dark.last - began, ended - dark.first) } else { ended - began }
+    found.length()?.longest == some(longest)
+      and (found.verdict(limit) == some(:definitely_not)) == (longest <= limit)
   }
 
   claim (found is :seen(_) | :conflicting(_)) == (any seen in sightings { seen.power == :off })
@@ -123,7 +127,19 @@ pub proof fn lengths_and_doubt_are_the_gaps(sightings: [Sighting], storm: Span, 
   }
 }
 
-// People act on a definite verdict, so later reports can't take it back, except by a conflict.
+// Whether the `later` reports are the first to show darkness, and put it only in the storm's first
+// or last minute, along with power. That cut may have lain wholly outside the storm, where it
+// didn't count until someone saw it.
+pub spec fn reveal_a_cut_at_the_edge(earlier: [Sighting], later: [Sighting], storm: Span) -> Bool {
+  (every seen in earlier { seen.power == :on })
+    and (any lit in later {
+      lit.power == :on
+        and (lit.at == storm.start or storm.end == lit.at)
+        and (every seen in later { seen.power == :on or seen.at == lit.at })
+    })
+}
+
+// People act on a definite verdict, so only that or a conflict lets later reports take it back.
 // These claims don't use `fits`, so they would notice if that left out a cut that could happen.
 pub proof fn more_reports_never_overturn_a_definite_verdict(
   earlier: [Sighting],
@@ -138,24 +154,31 @@ pub proof fn more_reports_never_overturn_a_definite_verdict(
   spec was = Outage.from_sightings(earlier, storm).verdict(limit)
   spec now = Outage.from_sightings(later, storm).verdict(limit)
   claim if was == some(:definitely) { now is none or now == was }
-  claim if was == some(:definitely_not) { now is none or now == was }
+  claim if was == some(:definitely_not) {
+    now is none or now == was or (now == some(:possibly) and reveal_a_cut_at_the_edge(earlier, later, storm))
+  }
 
   // The longest cut that fits the later reports fits the earlier ones too.
   match Outage.from_sightings(later, storm) {
-    :seen(dark) => {
+    :seen(dark) if was == some(:definitely_not) => {
       spec began = dark.power_before else dark.first
       spec ended = dark.power_after else dark.last
-      every_cut_in_the_bar_fits(began, ended, later, storm)
-      if was == some(:definitely_not) {
-        prove later.has(Sighting { at: dark.first, power: :off })
-        prove later.has(Sighting { at: dark.last, power: :off })
-        prove every seen in later { (seen.power == :off) == (dark.first <= seen.at <= dark.last) }
-        prove any seen in earlier { seen.power == :on and seen.at < dark.first }
-        prove any seen in earlier { seen.power == :on and seen.at > dark.last }
+      prove later.has(Sighting { at: dark.first, power: :off })
+      prove later.has(Sighting { at: dark.last, power: :off })
+      lengths_and_doubt_are_the_bars(later, storm, limit)
+      if not reveal_a_cut_at_the_edge(earlier, later, storm) {
+        prove any seen in earlier { seen.power == :on and seen.at <= dark.first and seen.at < dark.last }
+        prove any seen in earlier { seen.power == :on and seen.at >= dark.last and seen.at > dark.first }
         prove dark.power_before is not none and dark.power_after is not none
-        prove began < dark.first and dark.last < ended
-        definite_verdicts_are_true(began, ended, earlier, storm, limit)
-        lengths_and_doubt_are_the_bars(later, storm, limit)
+        if dark.is_one_sided {
+          every_cut_in_the_bar_fits(began, dark.last, later, storm)
+          definite_verdicts_are_true(began, dark.last, earlier, storm, limit)
+          every_cut_in_the_bar_fits(dark.first, ended, later, storm)
+          definite_verdicts_are_true(dark.first, ended, earlier, storm, limit)
+        } else {
+          every_cut_in_the_bar_fits(began, ended, later, storm)
+          definite_verdicts_are_true(began, ended, earlier, storm, limit)
+        }
       }
     }
     :unseen(gaps) if gaps.widest.from < gaps.widest.to => {
@@ -174,8 +197,8 @@ pub proof fn only_a_conflict_withholds_the_verdict(
   spec outage = Outage.from_sightings(sightings, storm)
   spec has_power_between_darkness = any lit in sightings {
     lit.power == :on
-      and (any earlier in sightings { earlier.power == :off and earlier.at <= lit.at })
-      and (any later in sightings { later.power == :off and lit.at <= later.at })
+      and (any earlier in sightings { earlier.power == :off and earlier.at < lit.at })
+      and (any later in sightings { later.power == :off and lit.at < later.at })
   }
 
   claim (outage is :conflicting(_)) == has_power_between_darkness

@@ -214,13 +214,24 @@ test "the explanation is true wherever a report of power falls" with scenarios, 
     report_all(ann, [lit], ["26 15:00"])
     report_all(resident("bo", "Elm"), [], [last_dark])
     tab = ann.open_tab("/storms/{id}/streets/{street_named("Elm")}")
+    (lasted, conflicts) = (last_dark != "26 15:00", "26 15:00" < lit < last_dark)
+    (began_then, ended_then) = (lasted and lit == "26 15:00", lasted and lit == last_dark)
+    (is_before, is_after) = ("26 12:00" <= lit < "26 15:00", last_dark < lit <= "27 18:00")
     truths: [(Str, Bool)] = [
-      ("One cut can't explain", "26 15:00" < lit < last_dark),
-      ("may have changed in that very minute", lit == "26 15:00" or lit == last_dark),
-      ("No report in this storm's hours shows power before", lit < "26 12:00" or lit > last_dark),
-      ("The power went off between", "26 12:00" <= lit < "26 15:00"),
-      ("Nobody has reported it back on during this storm", lit < "26 15:00" or lit > "27 18:00"),
-      ("It came back between", last_dark < lit <= "27 18:00"),
+      ("One cut can't explain", conflicts),
+      ("either ended or began then", not lasted and lit == last_dark),
+      (
+        "No report in this storm's hours shows power before",
+        not (is_before or began_then or conflicts),
+      ),
+      ("The power went off between", is_before),
+      ("The power went off on Fri, Feb 26, 3:00 PM", began_then),
+      (
+        "Nobody has reported it back on during this storm",
+        not (is_after or ended_then or conflicts),
+      ),
+      ("It came back between", is_after),
+      ("It came back on Fri, Feb 26, 5:00 PM", ended_then),
     ]
     for (words, is_true) in truths { expect tab.has_text(css(".reasoning"), words) == is_true }
   })

@@ -1,6 +1,6 @@
 // Puts the reasoning behind a bar into sentences. They name the doubtful hours, but not what report
 // would change the verdict, since that might sway someone's memory.
-import ../../share/outage { Darkness, Gaps, Sighting }
+import ../../share/outage { Darkness, Gaps }
 import ../../src/findings { Finding }
 import ./words { when }
 
@@ -8,10 +8,11 @@ pub fn reasons(finding: Finding) -> List<Text> {
   match finding.outage {
     :unreported => ["With no reports to go on, a long cut can't be shown or ruled out."]
     :unseen(gaps) => unseen_cut(gaps)
+    :seen(dark) if dark.is_one_sided => both_readings(dark)
     :seen(dark) => [beginning(dark), certainty(dark), ending(dark)]
     :conflicting(dark) => [
-      conflict(dark),
-      why_withheld(dark, finding.sightings),
+      "The power was seen off on {when(dark.first)} and again on {when(dark.last)}, but it was also reported on during that time.",
+      "One cut can't explain that, so the verdict is withheld. There may have been two cuts, or a generator, or a mistake in a time.",
       "If a report is wrong, its author or a coordinator can set it aside.",
     ]
   }
@@ -20,6 +21,7 @@ pub fn reasons(finding: Finding) -> List<Text> {
 fn beginning(dark: Darkness) -> Text {
   lit = dark.power_before
     else return "No report in this storm's hours shows power before the cut, so we can't say how early it began."
+  if lit == dark.first { return "The power went off on {when(lit)}, when it was reported both on and off." }
   "The power went off between {when(lit)} and {when(dark.first)}."
 }
 
@@ -31,7 +33,16 @@ fn certainty(dark: Darkness) -> Text {
 fn ending(dark: Darkness) -> Text {
   lit = dark.power_after
     else return "Nobody has reported it back on during this storm, so we can't say how late it ended."
+  if lit == dark.last { return "It came back on {when(lit)}, when it was reported both off and on." }
   "It came back between {when(dark.last)} and {when(lit)}."
+}
+
+fn both_readings(dark: Darkness) -> List<Text> {
+  [
+    "The power was only seen off on {when(dark.first)}, and it was reported on in that minute too. So the cut either ended or began then, and the longer of the two readings counts.",
+    "Suppose that it ended then. {beginning(dark)}",
+    "Or suppose that it began then. {ending(dark)}",
+  ]
 }
 
 fn unseen_cut(gaps: Gaps) -> List<Text> {
@@ -55,20 +66,4 @@ fn unseen_cut(gaps: Gaps) -> List<Text> {
   }
 
   sentences
-}
-
-fn conflict(dark: Darkness) -> Text {
-  if dark.first == dark.last {
-    return "The power was reported both on and off on {when(dark.first)}."
-  }
-
-  "The power was seen off on {when(dark.first)} and again on {when(dark.last)}, but it was also reported on during that time."
-}
-
-fn why_withheld(dark: Darkness, sightings: [Sighting]) -> Text {
-  if sightings.any(it => it.power is :on and dark.first < it.at < dark.last) {
-    return "One cut can't explain that, so the verdict is withheld. There may have been two cuts, or a generator, or a mistake in a time."
-  }
-
-  "Power and darkness were reported for the same minute, so the verdict is withheld. The power may have changed in that very minute, or it may have flickered."
 }

@@ -1,22 +1,21 @@
 // A list of one street's reports.
 import icons { Icon }
-import ../../share/outage { Power, Sighting }
-import ../../share/span { Span }
+import ../../share/outage { Darkness, Power, Sighting }
 import ../../src/reports { Report }
 import ./set_aside { SetAsideButton, SetAsideNote }
 import ./words
 
-// Reports of power during the `disputed` hours are pointed out.
-pub view ReportList(listed: [Report], disputed: Span? = none) {
+// Reports of power that conflict with the `disputed` darkness are pointed out.
+pub view ReportList(listed: [Report], disputed: Darkness? = none) {
   if listed.is_empty() { <p class="empty">"Nobody has reported anything yet."</p> }
   <ul class="list reports">
     for report in listed { <ReportRow report={report} disputed={disputed}/> }
   </ul>
 }
 
-view ReportRow(report: Report, disputed: Span?) {
+view ReportRow(report: Report, disputed: Darkness?) {
   live conflicts =
-    report.power is :on and report.set_aside is none and disputed?.has(report.at) == true
+    report.power is :on and report.set_aside is none and disputed?.conflicts_with(report.at) == true
 
   <li tabindex="-1" class.set-aside={report.set_aside is not none}>
     <Lamp power={report.power}/>

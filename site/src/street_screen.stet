@@ -1,6 +1,5 @@
 // One street in one storm, with the reports that its verdict rests on.
-import ../../share/outage { Outage }
-import ../../share/span { Span }
+import ../../share/outage { Darkness, Outage }
 import ../../src/findings
 import ./axis
 import ./bar { Legend, Ruler, TimeBar }
@@ -55,13 +54,12 @@ view StreetScreen(
         if not @evidence.reports.is_empty() { <h3>"Yours, from when you lived here"</h3> }
       }
       if @evidence.has_every_report or not @evidence.reports.is_empty() {
-        <ReportList listed={@evidence.reports} disputed={disputed_hours(@finding.outage)}/>
+        <ReportList listed={@evidence.reports} disputed={disputed_darkness(@finding.outage)}/>
       }
     </section>
   </div>
 }
 
-fn disputed_hours(found: Outage) -> Span? {
-  :conflicting(dark) = found else return none
-  Span { start: dark.first, end: dark.last }
+fn disputed_darkness(found: Outage) -> Darkness? {
+  if found is :conflicting(dark) { dark } else { none }
 }
