@@ -4,7 +4,7 @@ import server/scenarios { TestClient, becomes_true, kill, start }
 import ./account { signed_in }
 import ./homes { resident, street_named }
 import ./main { play }
-import ./reports { send_report }
+import ./reports { feb, send_report }
 import ./storms { ice_storm }
 import ./set_asides
 
@@ -318,5 +318,60 @@ test "if the only dark minute has power too, the cut either began or ended then"
     tab.reload()
     tab.click("Draft a complaint")
     expect tab.value("Letter").contains("- Elm: Seen dark, but nobody knows for how long.")
+  })
+}
+
+test "power up to 24 hours before the storm limits the cut, unless it's set aside"
+    with scenarios, test_tabs {
+  play(() => {
+    (at, longest, verdict) = each(
+      ("26 11:59", "2 h 1 min", "Definitely not"),
+      ("25 12:00", "26 h", "Possibly"),
+      ("25 11:59", "Unknown", "Possibly"),
+    )
+    tab = elm_in_the_storm(["26 14:00"], ["26 13:00"])
+    id = send_report(signed_in("ann"), :on, at)
+    expect figures(tab) == ["0 min", longest, verdict]
+    tab.click("Elm")
+    expect tab.has_text(css(".reasoning"), "11:59 AM") == (at == "26 11:59")
+    expect tab.count(css(".what")) == 2
+
+    tab.back()
+    signed_in("ann").send(Server.set_asides.add(id, ""))
+    expect figures(tab) == ["0 min", "Unknown", "Possibly"]
+  })
+}
+
+test "power after the storm limits the cut, even from the next storm, but darkness doesn't"
+    with scenarios, test_tabs {
+  play(() => {
+    tab = elm_in_the_storm(["27 09:00", "27 20:00"], ["27 10:00", "27 17:00", "27 19:00"])
+    expect figures(tab) == ["7 h", "11 h", "Definitely not"]
+    gale = Storm { name: "Gale", start: feb("27 18:30"), end: none, hours: 12 }
+    _ = signed_in("admin").send(Server.storms.add(gale))
+    expect figures(tab) == ["7 h", "11 h", "Definitely not"]
+    expect tab.texts(css(".home small")) == ["3 reports · your street"]
+    tab.click("Elm")
+    expect tab.has_text(css(".reasoning"), "Sat, Feb 27, 8:00 PM") and tab.count(css(".what")) == 3
+    tab.visit("/reports")
+    expect tab.texts(css("tbody tr > :nth-child(5)"))
+      == ["Gale", "Gale", "Ice storm", "Ice storm", "Ice storm"]
+  })
+}
+
+test "power on both sides of the storm limits a cut that nobody saw" with scenarios, test_tabs {
+  play(() => {
+    tab = elm_in_the_storm(["25 13:00", "26 11:00", "26 22:00", "27 08:00"], [])
+    expect figures(tab) == ["0 min", "Unknown", "Possibly"]
+    _ = send_report(signed_in("ann"), :on, "27 19:00")
+    expect figures(tab) == ["0 min", "11 h", "Definitely not"]
+    tab.click("Elm")
+    for at in ["Fri, Feb 26, 11:00 AM", "Sat, Feb 27, 7:00 PM"] {
+      expect tab.has_text(css(".reasoning"), at)
+    }
+
+    bo = resident("bo", "Oak")
+    report_all(bo, ["26 11:00", "27 19:00"], [])
+    expect figures(bo.open_tab("/")) == ["0 min", "32 h", "Possibly"]
   })
 }
