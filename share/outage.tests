@@ -82,7 +82,8 @@ test "the lengths are those found by trying every cut" (
 }
 
 test "any mix of reports has the lengths of the cuts that fit, and conflicts if none does" {
-  for sightings in subsets([0, 3, 10, 24].flat_map(n => [lit(n), dark(n)])) {
+  inside = [0, 3, 10, 24].flat_map(n => [lit(n), dark(n)])
+  for sightings in subsets(inside + [lit(-20), lit(-1), lit(26), lit(48)]) {
     expect outage_of(sightings).length() == by_trying_every_cut(sightings)
   }
 }
@@ -96,7 +97,7 @@ fn subsets(sightings: [Sighting]) -> List<List<Sighting>> {
 fn by_trying_every_cut(sightings: [Sighting]) -> Length? {
   // A cut may reach far outside the storm, which stands for having no limit.
   var edges: List<Moment> = List.filled_by(25, n => hour(n))
-  edges.extend([hour(-1000), hour(1000)])
+  edges.extend([-1000, -20, -1, 26, 48, 1000].map(hour))
   was_seen = sightings.any(it => it.power == :off)
 
   var lengths = List<Duration>()
@@ -114,5 +115,5 @@ fn by_trying_every_cut(sightings: [Sighting]) -> Length? {
   }
 
   longest = try lengths.max()
-  Length { shortest: try lengths.min(), longest: if longest > 24h { none } else { longest } }
+  Length { shortest: try lengths.min(), longest: if longest > 900h { none } else { longest } }
 }

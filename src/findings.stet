@@ -26,7 +26,9 @@ pub data Overview { storm_id: Text, storm: Storm, findings: List<Finding> }
 spec fn counted(db: State, id: Str, street_id: Str, details: Storm) -> Sighting? {
   report = try db.report_row(id)
   if db.reports.row(id)?.owner != street_id or db.set_asides.row(id) is not none { return none }
-  if report.at < details.start or (details.end is some(end) and end < report.at) { return none }
+  reach = if report.power == :on { 24h } else { 0s }
+  if details.start - report.at > reach { return none }
+  if details.end is some(end) and report.at - end > reach { return none }
   Sighting { at: report.at, power: report.power }
 }
 
