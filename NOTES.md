@@ -4,7 +4,6 @@
 The brief leaves these open. Each has the answer that the app gives today.
 
 - **Should off and on in a storm's first or last minute take back a "definitely not"?** It can today. A street that only reported power, from exactly the storm's start, may be "definitely not". If someone then reports darkness for that first minute, the cut may have ended then, after any length of time, so the street becomes "possibly". The same goes for the last minute. Apart from a conflict, this is the only way that another report takes back a definite verdict. The alternative is to ignore the reading that lies outside the storm, but the longest length could then be less than the real cut's.
-- **What if a street only reported power?** A cut could still have gone unseen, and have begun before the storm or outlasted it. So by rules 11 and 12 the street is "possibly", with no longest length, unless power was reported at both the storm's first minute and its last. Its longest length is then the longest stretch between two reports. Most streets that never lost power will therefore be "possibly".
 - **Can two people have the same name?** Yes. The rules go by accounts, but reports show only a name, so someone who takes a neighbor's name can seem to be them, even to a coordinator who wants to disable them. A new name shows on old reports too. Coordinators could be shown each author's address instead.
 - **Which storm does the first screen show?** The one that starts last, even if it hasn't started. So entering a forecast storm takes the current one off that screen. It could be the last that has started.
 
@@ -57,6 +56,9 @@ Verdicts, assuming one cut for each street in each storm, which may reach outsid
 - A cut of exactly the duration isn't past it.
 - Power in the first dark minute means that the cut began then, and in the last that it ended then.
 - If there's only one dark minute, and it has power too, the cut either began or ended then. The shortest is zero, and the longest is the greater of the two readings, with no limit if either has none.
+- A report of power up to 24 hours before a storm's start, or after its end, limits the cut as one inside does. Exactly 24 hours counts. Darkness outside the storm counts for nothing.
+- Such a report is only listed and counted under its own storm, if it has one. But "How we know" gives its time wherever a length rests on it, and the bar runs to it, or to the chart's edge, without fading.
+- If a street has no darkness in the storm, its longest is the widest stretch from one report of power to the next that takes some of the storm's time. One that only touches the storm's start or end takes none. There's no limit unless power was reported both at or before the start, and at or after the end.
 - If nobody saw power before the darkness, or after it, that end stays open, so the cut has no longest length and is never "definitely not". The storm's own start and end don't close it, since they aren't something that anyone saw.
 - A street that reported nothing is "possibly".
 - Verdicts are never frozen. A late report, or a change to the storm, changes them at once.

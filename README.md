@@ -23,7 +23,7 @@ For any reports of one street, assuming that they're true and that it had one cu
 - The verdict is withheld exactly when power was reported strictly between two reports of darkness, and never when one cut fits the reports.
 
 For any saved data (src/findings.stet):
-- A storm's findings have every street. Each street's lengths and verdict come from all of its reports in that storm's hours that aren't set aside, from no others, and from the duration that's saved. The same goes for a street's own screen, and for the first screen's chart.
+- A storm's findings have every street. Each street's lengths and verdict come from all of its reports in that storm's hours, and of power in the 24 hours on either side, apart from those that are set aside. They come from no others, and from the duration that's saved. The same goes for a street's own screen, and for the first screen's chart.
 
 For every call that changes data (src/rules.stet). These are also checked at run time, on each change:
 - A report is saved under the account that sent it, for their own street, and not for the future. It's never reworded or deleted, and no account sends over 300 in a day.

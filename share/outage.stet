@@ -7,6 +7,12 @@ pub type Power = on | off
 // All that matters here about a report.
 pub data Sighting { at: Moment, power: Power }
 
+// The hours in which a report of power limits a cut in this storm. Darkness only counts in the
+// storm's own.
+pub fn hours_around(storm: Span) -> Span {
+  Span { start: storm.start - 24h, end: storm.end.map(end => end + 24h) }
+}
+
 // When a street was first and last seen dark, and the nearest reports of power on either side.
 // Power in the first dark minute means that the cut began then, and in the last that it ended then.
 pub data Darkness {
@@ -22,13 +28,13 @@ pub data Darkness {
 
 pub fn Darkness.conflicts_with(self, power_at: Moment) -> Bool { @first < power_at < @last }
 
-// Where a cut could have hidden on a street that was only seen with power. The storm's own start
-// and end don't limit a cut, so each stays open unless someone saw power right then.
-pub data Gaps {
-  open_until: Moment?,  // The first report, if the storm had already started.
-  widest: Gap,
-  open_since: Moment?,  // The last report, if the storm went on after it.
-}
+// Where a cut could have hidden on a street that was only seen with power. `widest` is of the gaps
+// that take some of the storm's time.
+pub data Gaps { first: Edge, widest: Gap, last: Edge }
+
+// The nearest report at or beyond one end of the storm. The storm's own start and end don't limit a
+// cut, so if there's none, that end is open, and this is the report beyond which a cut could hide.
+pub data Edge { at: Moment, is_open: Bool }
 
 // The time from one report to the next.
 pub data Gap { from: Moment, to: Moment }
@@ -44,7 +50,8 @@ pub data Length { shortest: Duration, longest: Duration? }
 
 pub type Verdict = definitely | possibly | definitely_not
 
-// The sightings are those during the storm, in any order.
+// The sightings are those during the storm, and those of power in the hours around it, in any
+// order.
 pub fn Outage.from_sightings(sightings: [Sighting], storm: Span) -> Outage {
   (dark, lit) = (times_of(sightings, :off), times_of(sightings, :on))
   (some(first), some(last)) = (dark.min(), dark.max()) else return without_darkness(lit, storm)
@@ -70,11 +77,14 @@ fn times_of(sightings: [Sighting], power: Power) -> List<Moment> {
 }
 
 fn without_darkness(lit: [Moment], storm: Span) -> Outage {
-  (some(first), some(last)) = (lit.min(), lit.max()) else return :unreported
+  before = lit.filter(at => at <= storm.start).max()
+  first = before else (lit.min() else return :unreported)
+  after = lit.filter(at => at >= first and storm.end is some(end) and at >= end).min()
+  last = after else (lit.max() else panic("there's a first report"))
   :unseen(Gaps {
-    open_until: if first <= storm.start { none } else { first },
-    widest: widest_gap(lit, first),
-    open_since: if storm.end is some(end) and end <= last { none } else { last },
+    first: Edge { at: first, is_open: before is none },
+    widest: widest_gap(lit.filter(at => first <= at <= last), first),
+    last: Edge { at: last, is_open: after is none },
   })
 }
 
@@ -133,7 +143,7 @@ fn Darkness.longest(self) -> Duration? {
 }
 
 fn Gaps.longest(self) -> Duration? {
-  if @open_until is none and @open_since is none { @widest.to - @widest.from } else { none }
+  if @first.is_open or @last.is_open { none } else { @widest.to - @widest.from }
 }
 
 // Says whether the cut was longer than `limit`. A conflict's verdict is withheld.

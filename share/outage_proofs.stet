@@ -99,18 +99,18 @@ pub proof fn lengths_and_doubt_are_the_bars(sightings: [Sighting], storm: Span, 
 }
 
 // The same goes for a street that was only seen with power. Its widest gap is a cut that fits, and
-// so is a cut of any length in an open end.
+// so is a cut of any length that takes in an open end.
 pub proof fn every_cut_in_the_gaps_fits(
   began: Moment,
   ended: Moment,
   sightings: [Sighting],
   storm: Span,
 ) {
-  require began < ended and every seen in sightings { storm.has(seen.at) }
+  require began < ended and (if storm.end is some(end) { storm.start < end })
   claim if Outage.from_sightings(sightings, storm) is :unseen(gaps)
-      and (gaps.open_until == ended
-        or (gaps.widest.from <= began and ended <= gaps.widest.to)
-        or gaps.open_since == began) {
+      and ((gaps.first.is_open and began < storm.start and ended == gaps.first.at)
+        or (began == gaps.widest.from and ended == gaps.widest.to)
+        or (gaps.last.is_open and began == gaps.last.at and storm.start < ended)) {
     fits(began, ended, sightings, storm)
   }
 }
@@ -120,7 +120,7 @@ pub proof fn lengths_and_doubt_are_the_gaps(sightings: [Sighting], storm: Span, 
 
   spec found = Outage.from_sightings(sightings, storm)
   claim if found is :unseen(_) { found.length()?.shortest == some(0s) }
-  claim if found is :unseen(gaps) and gaps.open_until is none and gaps.open_since is none {
+  claim if found is :unseen(gaps) and not gaps.first.is_open and not gaps.last.is_open {
     found.length()?.longest == some(gaps.widest.to - gaps.widest.from)
       and (found.verdict(limit) == some(:definitely_not))
         == (gaps.widest.to - gaps.widest.from <= limit)
@@ -149,7 +149,7 @@ pub proof fn more_reports_never_overturn_a_definite_verdict(
 ) {
   require limit >= 0s
   require every seen in earlier { later.has(seen) }
-  require every seen in later { storm.has(seen.at) }
+  require every seen in later { seen.power == :on or storm.has(seen.at) }
 
   spec was = Outage.from_sightings(earlier, storm).verdict(limit)
   spec now = Outage.from_sightings(later, storm).verdict(limit)

@@ -4,7 +4,7 @@ import test_tabs { BrowserTab, css }
 import server/scenarios
 import ../share/storm { Storm }
 import ./account { signed_in }
-import ./findings { stormy_night }
+import ./findings { report_all, stormy_night }
 import ./homes { resident, street_named }
 import ./main { play }
 import ./reports { send_report, tab_in_zone }
@@ -38,6 +38,26 @@ test "each kind of outage is drawn where it happened" with scenarios, test_tabs 
     ]
     for (name, expected) in bars {
       expect drawn(signed_in(name).open_tab("/"), 6).join(", ") == expected
+    }
+  })
+}
+
+test "a bar that ends at power outside the storm stays in the chart, and isn't open there"
+    with scenarios, test_tabs {
+  set_time_limit(2m)
+  play(() => {
+    _ = signed_in("admin").send(Server.storms.add(ice_storm()))
+    bars: List<(List<Str>, List<Str>, Str)> = [
+      (["26 11:00", "27 19:00"], ["27 03:00"], "pale 2+48, solid 50+0, pale 50+48, off 50"),
+      (["25 12:00", "28 18:00"], ["27 03:00"], "pale 0+50, solid 50+0, pale 50+50, off 50"),
+      (["25 12:00", "28 18:00"], [], "unwatched 5+90, pale 0+100"),
+      (["25 12:00"], [], "unwatched 5+90, pale 0+0, open_end 0+100"),
+      (["28 18:00"], [], "unwatched 5+90, pale 100+0, open_start 0+100"),
+    ]
+    for i, (lit, dark, expected) in bars {
+      person = resident("person{i}", "Street {i}")
+      report_all(person, lit, dark)
+      expect drawn(person.open_tab("/"), 6).join(", ") == expected
     }
   })
 }

@@ -1,7 +1,7 @@
 // What the reports show about each street in a storm. None of this is saved, so it can't fall
 // behind the reports.
 import server/backend { User }
-import ../share/outage { Outage, Sighting, Verdict }
+import ../share/outage { Outage, Sighting, Verdict, hours_around }
 import ../share/outage_proofs
 import ../share/storm { Storm }
 import ./access
@@ -10,6 +10,7 @@ import ./state { State }
 import ./storms
 import ./streets
 
+// `sightings` are those in the storm's own hours, though `outage` may rest on power outside them.
 // `verdict` is none if it's withheld.
 pub data Finding {
   key street_id: Text,
@@ -50,8 +51,11 @@ spec fn are_all_that_count(
 // Whether a finding is what the saved reports show. outage_proofs.stet goes on from here.
 spec fn is_founded(finding: Finding, db: State, details: Storm) -> Bool {
   db.streets.row(finding.street_id)?.name == finding.street
-    and are_all_that_count(finding.sightings, db, finding.street_id, details)
-    and finding.outage == Outage.from_sightings(finding.sightings, details.span())
+    and (any sightings: List<Sighting> {
+      are_all_that_count(sightings, db, finding.street_id, details)
+        and finding.outage == Outage.from_sightings(sightings, details.span())
+        and finding.sightings == sightings.filter(it => details.span().has(it.at))
+    })
     and finding.verdict == finding.outage.verdict(details.limit())
 }
 
@@ -83,7 +87,7 @@ export query overview(user: User, db: State, storm_id: Text) -> Overview {
       street_id: street.id,
       street: street.name,
       is_home: db.homes.get(user.id) == street.id,
-      sightings,
+      sightings: sightings.filter(it => details.span().has(it.at)),
       outage: found,
       verdict: found.verdict(details.limit()),
     }
@@ -143,7 +147,7 @@ fn sightings_by_street(db: State, details: Storm) -> Map<Text, List<Sighting>> {
   }
 
   var by_street = Map<Text, List<Sighting>>()
-  ids = db.report_ids(details.span())
+  ids = db.report_ids(hours_around(details.span()))
   for done, id in ids {
     invariant every street_id: Text {
       every earlier in ids[..done] {
@@ -162,6 +166,7 @@ fn sightings_by_street(db: State, details: Storm) -> Map<Text, List<Sighting>> {
     if db.set_asides.has(id) { continue }
     stored = db.reports.get(id) else panic("its id has just been found")
     sighting = access.sighting(stored)
+    if sighting.power is :off and not details.span().has(sighting.at) { continue }
     prove counted(db, id, stored.owner, details) == sighting
     by_street.get_or_insert(stored.owner, []).push(sighting)
   }

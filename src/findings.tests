@@ -8,7 +8,7 @@ import ./reports { feb, send_report }
 import ./storms { ice_storm }
 import ./set_asides
 
-fn report_all(person: TestClient, lit: [Str], dark: [Str]) {
+pub fn report_all(person: TestClient, lit: [Str], dark: [Str]) {
   for at in lit { _ = send_report(person, :on, at) }
   for at in dark { _ = send_report(person, :off, at) }
 }
@@ -207,8 +207,19 @@ test "a street isn't told that true reports are impossible, or weren't made"
 test "the explanation is true wherever a report of power falls" with scenarios, test_tabs {
   set_time_limit(2m)
   last_dark: Str = each("26 15:00", "26 17:00")
-  lit: Str =
-    each("26 11:59", "26 12:00", "26 15:00", "26 16:00", "26 17:00", "27 18:00", "27 18:01")
+  lit: Str = each(
+    "25 11:59",
+    "25 12:00",
+    "26 11:59",
+    "26 12:00",
+    "26 15:00",
+    "26 16:00",
+    "26 17:00",
+    "27 18:00",
+    "27 18:01",
+    "28 18:00",
+    "28 18:01",
+  )
   play(() => {
     (ann, id) = (resident("ann", "Elm"), signed_in("admin").send(Server.storms.add(ice_storm())))
     report_all(ann, [lit], ["26 15:00"])
@@ -216,7 +227,7 @@ test "the explanation is true wherever a report of power falls" with scenarios, 
     tab = ann.open_tab("/storms/{id}/streets/{street_named("Elm")}")
     (lasted, conflicts) = (last_dark != "26 15:00", "26 15:00" < lit < last_dark)
     (began_then, ended_then) = (lasted and lit == "26 15:00", lasted and lit == last_dark)
-    (is_before, is_after) = ("26 12:00" <= lit < "26 15:00", last_dark < lit <= "27 18:00")
+    (is_before, is_after) = ("25 12:00" <= lit < "26 15:00", last_dark < lit <= "28 18:00")
     truths: [(Str, Bool)] = [
       ("One cut can't explain", conflicts),
       ("either ended or began then", not lasted and lit == last_dark),
@@ -232,6 +243,8 @@ test "the explanation is true wherever a report of power falls" with scenarios, 
       ),
       ("It came back between", is_after),
       ("It came back on Fri, Feb 26, 5:00 PM", ended_then),
+      ("(before the storm)", is_before and lit < "26 12:00"),
+      ("(after the storm)", is_after and lit > "27 18:00"),
     ]
     for (words, is_true) in truths { expect tab.has_text(css(".reasoning"), words) == is_true }
   })

@@ -54,8 +54,8 @@ fn unseen_pieces(gaps: Gaps, storm: Storm, scale: Axis) -> List<Piece> {
     Piece { shade: :unwatched, from: 0s, to: storm.span().length() else scale.high },
     Piece { shade: :pale, from: gaps.widest.from - start, to: gaps.widest.to - start },
   ]
-  if gaps.open_until is some(first) { pieces.push(pale_start(none, first - start, scale)) }
-  if gaps.open_since is some(last) { pieces.push(pale_end(last - start, none, scale)) }
+  if gaps.first.is_open { pieces.push(pale_start(none, gaps.first.at - start, scale)) }
+  if gaps.last.is_open { pieces.push(pale_end(gaps.last.at - start, none, scale)) }
   pieces
 }
 
@@ -79,11 +79,13 @@ view Track(finding: Finding, scale: Axis, pieces: [Piece], children: view()) {
   <div class="track" role="img" aria-label="{finding.street}: {words.summary(finding.outage)}">
     for i, tick in scale.ticks key i { <i class="rule" style.left="{scale.percent(tick.at)}%"></i> }
     for i, piece in pieces key i {
-      left = scale.percent(piece.from)
+      // A piece that ends at a report from outside the storm is cut off at the chart's edge.
+      left = scale.percent(piece.from).clamp(0.0, 100.0)
+      right = scale.percent(piece.to).clamp(0.0, 100.0)
       <i
         class="piece {piece.shade.name}"
         style.left="{left}%"
-        style.width="{scale.percent(piece.to) - left}%"
+        style.width="{right - left}%"
       ></i>
     }
     if pieces.is_empty() {

@@ -1,15 +1,16 @@
 // Puts the reasoning behind a bar into sentences. They name the doubtful hours, but not what report
 // would change the verdict, since that might sway someone's memory.
 import ../../share/outage { Darkness, Gaps }
+import ../../share/span { Span }
 import ../../src/findings { Finding }
 import ./words { when }
 
-pub fn reasons(finding: Finding) -> List<Text> {
+pub fn reasons(finding: Finding, storm: Span) -> List<Text> {
   match finding.outage {
     :unreported => ["With no reports to go on, a long cut can't be shown or ruled out."]
-    :unseen(gaps) => unseen_cut(gaps)
-    :seen(dark) if dark.is_one_sided => both_readings(dark)
-    :seen(dark) => [beginning(dark), certainty(dark), ending(dark)]
+    :unseen(gaps) => unseen_cut(gaps, storm)
+    :seen(dark) if dark.is_one_sided => both_readings(dark, storm)
+    :seen(dark) => [beginning(dark, storm), certainty(dark), ending(dark, storm)]
     :conflicting(dark) => [
       "The power was seen off on {when(dark.first)} and again on {when(dark.last)}, but it was also reported on during that time.",
       "One cut can't explain that, so the verdict is withheld. There may have been two cuts, or a generator, or a mistake in a time.",
@@ -18,11 +19,11 @@ pub fn reasons(finding: Finding) -> List<Text> {
   }
 }
 
-fn beginning(dark: Darkness) -> Text {
+fn beginning(dark: Darkness, storm: Span) -> Text {
   lit = dark.power_before
-    else return "No report in this storm's hours shows power before the cut, so we can't say how early it began."
+    else return "No report in this storm's hours shows power before the cut, and nor does one in the 24 hours before the storm, so we can't say how early it began."
   if lit == dark.first { return "The power went off on {when(lit)}, when it was reported both on and off." }
-  "The power went off between {when(lit)} and {when(dark.first)}."
+  "The power went off between {placed(lit, storm)} and {when(dark.first)}."
 }
 
 fn certainty(dark: Darkness) -> Text {
@@ -30,27 +31,28 @@ fn certainty(dark: Darkness) -> Text {
   "It was first seen off on {when(dark.first)} and last on {when(dark.last)}, and nobody reported power in between."
 }
 
-fn ending(dark: Darkness) -> Text {
+fn ending(dark: Darkness, storm: Span) -> Text {
   lit = dark.power_after
-    else return "Nobody has reported it back on during this storm, so we can't say how late it ended."
+    else return "Nobody has reported it back on during this storm or in the 24 hours after it, so we can't say how late it ended."
   if lit == dark.last { return "It came back on {when(lit)}, when it was reported both off and on." }
-  "It came back between {when(dark.last)} and {when(lit)}."
+  "It came back between {when(dark.last)} and {placed(lit, storm)}."
 }
 
-fn both_readings(dark: Darkness) -> List<Text> {
+fn both_readings(dark: Darkness, storm: Span) -> List<Text> {
   [
     "The power was only seen off on {when(dark.first)}, and it was reported on in that minute too. So the cut either ended or began then, and the longer of the two readings counts.",
-    "Suppose that it ended then. {beginning(dark)}",
-    "Or suppose that it began then. {ending(dark)}",
+    "Suppose that it ended then. {beginning(dark, storm)}",
+    "Or suppose that it began then. {ending(dark, storm)}",
   ]
 }
 
-fn unseen_cut(gaps: Gaps) -> List<Text> {
-  var sentences: List<Text> = ["Every report says that the power was on."]
-  if gaps.open_until is some(first) {
-    sentences.push(
-      "The first was on {when(first)}, so we can't rule out a long cut that ended before then."
-    )
+fn unseen_cut(gaps: Gaps, storm: Span) -> List<Text> {
+  (first, last) = (placed(gaps.first.at, storm), placed(gaps.last.at, storm))
+  var sentences: List<Text> = ["Every report that counts says that the power was on."]
+  if gaps.first.is_open {
+    sentences.push("The first was on {first}, so we can't rule out a long cut that ended before then.")
+  } else if not storm.has(gaps.first.at) {
+    sentences.push("One was on {first}, so a cut in this storm can't have begun before then.")
   }
 
   if gaps.widest.from < gaps.widest.to {
@@ -59,11 +61,17 @@ fn unseen_cut(gaps: Gaps) -> List<Text> {
     )
   }
 
-  if gaps.open_since is some(last) {
-    sentences.push(
-      "The last was on {when(last)}, so we can't rule out a long cut that began after that."
-    )
+  if gaps.last.is_open {
+    sentences.push("The last was on {last}, so we can't rule out a long cut that began after that.")
+  } else if not storm.has(gaps.last.at) {
+    sentences.push("One was on {last}, so a cut in this storm can't have ended after that.")
   }
 
   sentences
+}
+
+// A report from outside the storm isn't listed beside these sentences, so they say where it's from.
+fn placed(at: Moment, storm: Span) -> Text {
+  if storm.has(at) { return when(at) }
+  "{when(at)} ({if at < storm.start { "before" } else { "after" }} the storm)"
 }

@@ -42,7 +42,7 @@ view StreetScreen(
   <div class="beside">
     <section class="stack reasoning">
       <h2>"How we know"</h2>
-      for sentence in explaining.reasons(@finding) { <p>{sentence}</p> }
+      for sentence in explaining.reasons(@finding, @storm.span()) { <p>{sentence}</p> }
     </section>
     <section class="stack">
       <h2>"Reports"</h2>
@@ -54,7 +54,7 @@ view StreetScreen(
         if not @evidence.reports.is_empty() { <h3>"Yours, from when you lived here"</h3> }
       }
       if @evidence.has_every_report or not @evidence.reports.is_empty() {
-        <ReportList listed={@evidence.reports} disputed={disputed_darkness(@finding.outage)}/>
+        <ReportList listed={@evidence.reports} disputed={disputed_darkness(@finding.outage)} empty="Nobody has reported anything for this storm's hours."/>
       }
     </section>
   </div>
