@@ -1,6 +1,8 @@
 import tasks
 import test_tabs { css }
-import server/scenarios { wait }
+import server/scenarios { TestClient, move_clock, wait }
+import ../share/span { Minute }
+import ../share/storm { StormName }
 import ./account { signed_in }
 import ./homes { resident }
 import ./main { play }
@@ -103,5 +105,30 @@ test "a resident can't add, change or remove a storm" with scenarios, test_tabs 
     expect ann.send(Server.storms.add(ice_storm())) fails e and e.kind is :forbidden
     expect ann.send(Server.storms.update(id, change)) fails e and e.kind is :forbidden
     expect ann.send(Server.storms.remove(id, Seen.of(ice_storm()))) fails e and e.kind is :forbidden
+  })
+}
+
+fn first_screens_storm(person: TestClient) -> List<Text> { person.open_tab("/").texts(css("h2 a")) }
+
+fn hour_long_storm(name: StormName, starts_in: Duration) -> Storm {
+  start = Minute.of(Clock.now().round_down(1m) + starts_in) else panic("that isn't a whole minute")
+  Storm { name, start, end: Minute.of(start + 1h), hours: 12 }
+}
+
+test "a forecast only takes over the first screen once it starts, or if no storm has"
+    with scenarios, test_tabs {
+  play(() => {
+    (admin, ann) = (signed_in("admin"), resident("ann", "Elm"))
+    id = admin.send(Server.storms.add(ice_storm()))
+    _ = admin.send(Server.storms.add(hour_long_storm("Gale", 48h)))
+    _ = admin.send(Server.storms.add(hour_long_storm("Flood", 120h)))
+    expect first_screens_storm(ann) == ["Ice storm"]
+    if each(false, true) {
+      admin.send(Server.storms.remove(id, Seen.of(ice_storm())))
+      expect first_screens_storm(ann) == ["Gale"]
+    }
+
+    move_clock(72h)
+    expect first_screens_storm(ann) == ["Gale"]
   })
 }
