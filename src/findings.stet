@@ -1,6 +1,6 @@
 // What the reports show about each street in a storm. None of this is saved, so it can't fall
 // behind the reports.
-import server/backend { User }
+import server/backend { Now, User }
 import ../share/outage { Outage, Sighting, Verdict, hours_around }
 import ../share/outage_proofs
 import ../share/storm { Storm }
@@ -96,7 +96,19 @@ export query overview(user: User, db: State, storm_id: Text) -> Overview {
   Overview { storm_id, storm: details, findings }
 }
 
-export query latest(user: User, db: State) -> Overview? {
+// Gives the latest storm that has started, or if none has, the one that starts soonest.
+export query latest(user: User, now: Now, db: State) -> Overview? {
+  claim succeeds and every id: Text {
+    if db.storms.row(id)?.details is some(other) {
+      result?.storm is some(shown)
+        and if other.start <= now {
+          other.start <= shown.start <= now
+        } else {
+          shown.start <= other.start
+        }
+    }
+  }
+
   claim if succeeds and result is some(shown) {
     db.storms.row(shown.storm_id)?.details == shown.storm
       and (every finding in shown.findings { is_founded(finding, db, shown.storm) })
