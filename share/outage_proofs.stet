@@ -88,8 +88,12 @@ pub proof fn lengths_and_doubt_are_the_bars(sightings: [Sighting], storm: Span, 
   claim if found is :seen(dark)
       and dark.power_before is some(began)
       and dark.power_after is some(ended) {
-    longest =
-      if dark.is_one_sided { max(dark.last - began, ended - dark.first) } else { ended - began }
+    longest = if dark.is_one_sided {
+      max(dark.last - began, ended - dark.first)
+    } else {
+      ended - began
+    }
+
     found.length()?.longest == some(longest)
       and (found.verdict(limit) == some(:definitely_not)) == (longest <= limit)
   }
@@ -155,7 +159,9 @@ pub proof fn more_reports_never_overturn_a_definite_verdict(
   spec now = Outage.from_sightings(later, storm).verdict(limit)
   claim if was == some(:definitely) { now is none or now == was }
   claim if was == some(:definitely_not) {
-    now is none or now == was or (now == some(:possibly) and reveal_a_cut_at_the_edge(earlier, later, storm))
+    now is none
+      or now == was
+      or (now == some(:possibly) and reveal_a_cut_at_the_edge(earlier, later, storm))
   }
 
   // The longest cut that fits the later reports fits the earlier ones too.
@@ -167,8 +173,14 @@ pub proof fn more_reports_never_overturn_a_definite_verdict(
       prove later.has(Sighting { at: dark.last, power: :off })
       lengths_and_doubt_are_the_bars(later, storm, limit)
       if not reveal_a_cut_at_the_edge(earlier, later, storm) {
-        prove any seen in earlier { seen.power == :on and seen.at <= dark.first and seen.at < dark.last }
-        prove any seen in earlier { seen.power == :on and seen.at >= dark.last and seen.at > dark.first }
+        prove any seen in earlier {
+          seen.power == :on and seen.at <= dark.first and seen.at < dark.last
+        }
+
+        prove any seen in earlier {
+          seen.power == :on and seen.at >= dark.last and seen.at > dark.first
+        }
+
         prove dark.power_before is not none and dark.power_after is not none
         if dark.is_one_sided {
           every_cut_in_the_bar_fits(began, dark.last, later, storm)

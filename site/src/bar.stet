@@ -82,11 +82,7 @@ view Track(finding: Finding, scale: Axis, pieces: [Piece], children: view()) {
       // A piece that ends at a report from outside the storm is cut off at the chart's edge.
       left = scale.percent(piece.from).clamp(0.0, 100.0)
       right = scale.percent(piece.to).clamp(0.0, 100.0)
-      <i
-        class="piece {piece.shade.name}"
-        style.left="{left}%"
-        style.width="{right - left}%"
-      ></i>
+      <i class="piece {piece.shade.name}" style.left="{left}%" style.width="{right - left}%"></i>
     }
     if pieces.is_empty() {
       <small class="muted">{words.summary(finding.outage)}</small>

@@ -22,7 +22,10 @@ pub fn reasons(finding: Finding, storm: Span) -> List<Text> {
 fn beginning(dark: Darkness, storm: Span) -> Text {
   lit = dark.power_before
     else return "No report in this storm's hours shows power before the cut, and nor does one in the 24 hours before the storm, so we can't say how early it began."
-  if lit == dark.first { return "The power went off on {when(lit)}, when it was reported both on and off." }
+  if lit == dark.first {
+    return "The power went off on {when(lit)}, when it was reported both on and off."
+  }
+
   "The power went off between {placed(lit, storm)} and {when(dark.first)}."
 }
 
@@ -34,7 +37,10 @@ fn certainty(dark: Darkness) -> Text {
 fn ending(dark: Darkness, storm: Span) -> Text {
   lit = dark.power_after
     else return "Nobody has reported it back on during this storm or in the 24 hours after it, so we can't say how late it ended."
-  if lit == dark.last { return "It came back on {when(lit)}, when it was reported both off and on." }
+  if lit == dark.last {
+    return "It came back on {when(lit)}, when it was reported both off and on."
+  }
+
   "It came back between {when(dark.last)} and {placed(lit, storm)}."
 }
 
@@ -50,7 +56,9 @@ fn unseen_cut(gaps: Gaps, storm: Span) -> List<Text> {
   (first, last) = (placed(gaps.first.at, storm), placed(gaps.last.at, storm))
   var sentences: List<Text> = ["Every report that counts says that the power was on."]
   if gaps.first.is_open {
-    sentences.push("The first was on {first}, so we can't rule out a long cut that ended before then.")
+    sentences.push(
+      "The first was on {first}, so we can't rule out a long cut that ended before then."
+    )
   } else if not storm.has(gaps.first.at) {
     sentences.push("One was on {first}, so a cut in this storm can't have begun before then.")
   }

@@ -6,7 +6,11 @@ import ./set_aside { SetAsideButton, SetAsideNote }
 import ./words
 
 // Reports of power that conflict with the `disputed` darkness are pointed out.
-pub view ReportList(listed: [Report], disputed: Darkness? = none, empty: Str = "Nobody has reported anything yet.") {
+pub view ReportList(
+  listed: [Report],
+  disputed: Darkness? = none,
+  empty: Str = "Nobody has reported anything yet.",
+) {
   if listed.is_empty() { <p class="empty">{empty}</p> }
   <ul class="list reports">
     for report in listed { <ReportRow report={report} disputed={disputed}/> }

@@ -54,7 +54,11 @@ view StreetScreen(
         if not @evidence.reports.is_empty() { <h3>"Yours, from when you lived here"</h3> }
       }
       if @evidence.has_every_report or not @evidence.reports.is_empty() {
-        <ReportList listed={@evidence.reports} disputed={disputed_darkness(@finding.outage)} empty="Nobody has reported anything for this storm's hours."/>
+        <ReportList
+          listed={@evidence.reports}
+          disputed={disputed_darkness(@finding.outage)}
+          empty="Nobody has reported anything for this storm's hours."
+        />
       }
     </section>
   </div>
