@@ -5,7 +5,6 @@ The brief leaves these open. Each has the answer that the app gives today.
 
 - **Should off and on in a storm's first or last minute take back a "definitely not"?** It can today. A street that only reported power, from exactly the storm's start, may be "definitely not". If someone then reports darkness for that first minute, the cut may have ended then, after any length of time, so the street becomes "possibly". The same goes for the last minute. Apart from a conflict, this is the only way that another report takes back a definite verdict. The alternative is to ignore the reading that lies outside the storm, but the longest length could then be less than the real cut's.
 - **Can two people have the same name?** Yes. The rules go by accounts, but reports show only a name, so someone who takes a neighbor's name can seem to be them, even to a coordinator who wants to disable them. A new name shows on old reports too. Coordinators could be shown each author's address instead.
-- **Which storm does the first screen show?** The one that starts last, even if it hasn't started. So entering a forecast storm takes the current one off that screen. It could be the last that has started.
 
 ## Rules that always hold
 Who may see and do what:
@@ -62,5 +61,6 @@ Verdicts, assuming one cut for each street in each storm, which may reach outsid
 - If nobody saw power before the darkness, or after it, that end stays open, so the cut has no longest length and is never "definitely not". The storm's own start and end don't close it, since they aren't something that anyone saw.
 - A street that reported nothing is "possibly".
 - Verdicts are never frozen. A late report, or a change to the storm, changes them at once.
+- The first screen shows the latest storm that has started when it's opened, by the server's clock. If none has, it shows the one that starts soonest.
 - A chart lists the definite streets first, then the conflicting, the possible and the rest, each by its shortest length, greatest first.
 - Anyone can draft a complaint once a street is definitely past the duration. It names those streets, and then the possible ones where darkness was seen. The app doesn't send it.

@@ -24,6 +24,7 @@ For any reports of one street, assuming that they're true and that it had one cu
 
 For any saved data (src/findings.stet):
 - A storm's findings have every street. Each street's lengths and verdict come from all of its reports in that storm's hours, and of power in the 24 hours on either side, apart from those that are set aside. They come from no others, and from the duration that's saved. The same goes for a street's own screen, and for the first screen's chart.
+- The first screen is sent the latest storm that has started, or if none has, the one that starts soonest.
 
 For every call that changes data (src/rules.stet). These are also checked at run time, on each change:
 - A report is saved under the account that sent it, for their own street, and not for the future. It's never reworded or deleted, and no account sends over 300 in a day.
@@ -44,7 +45,7 @@ The proofs stop at what a query or a mutation returns, and don't cover a call th
 ## What's only tested
 - That nothing else in any reply tells another street who made a report, its note, who set it aside or why, or tells a resident an email address (src/access.tests). How long a reply takes isn't tested.
 - That visitors and disabled people are refused, and that residents can't use the coordinators' queries.
-- The counts and order of reports, which are listed on a street's screen, which storm is the latest, and which buttons are offered (src/model.tests).
+- The counts and order of reports, which are listed on a street's screen, and which buttons are offered (src/model.tests).
 - That the form sends the time and street that were meant, after a failed try, a move or a change of the clocks.
 - That an edit saves what was typed, and that two streets' names differ.
 - Which reports count toward the day's limit.
