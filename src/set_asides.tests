@@ -3,6 +3,7 @@ import test_tabs { css }
 import server/scenarios { TestClient, becomes_true, wait }
 import ./account { signed_in }
 import ./homes { resident }
+import ./logbook
 import ./main { play }
 import ./people { invited }
 import ./reports { send_report }
@@ -105,5 +106,34 @@ test "a Restore from an old screen doesn't undo a newer decision" with scenarios
     wait(1m)
     admin.send(Server.set_asides.add(id, "A generator"))
     expect admin.send(restoring) fails e and e.code == "changed_elsewhere"
+  })
+}
+
+// Sends that many reports, a minute apart, from noon on the 28th.
+fn send_later_reports(person: TestClient, count: Int) {
+  for i in 0..count { _ = send_report(person, :off, "28 12:{i.zero_pad(2)}") }
+}
+
+// Returns the id and the reason of each report that's set aside.
+fn all_set_aside() -> List<(Text, Text)> {
+  entries = signed_in("admin").send(Server.logbook.list())
+  entries.filter_map(it => (copy it.report.id, copy (try it.report.set_aside).reason))
+}
+
+test "the dialog stays open when new reports push its row out of sight" with scenarios, test_tabs {
+  play(() => {
+    (ann, bo) = (resident("ann", "Elm"), resident("bo", "Elm"))
+    id = send_report(ann, :on, "27 18:00")
+    for hour in 19..24 { _ = send_report(ann, :on, "27 {hour}:00") }
+    (name, address, count) = each(("admin", "/reports", 50), ("ann", "/", 1))
+    tab = signed_in(name).open_tab(address)
+    tab.click("Set aside ann's report for Sat, Feb 27, 6:00 PM")
+    tab.type(css("dialog input"), "A generator")
+    send_later_reports(bo, count)
+    wait(15s)
+    expect tab.count(css("button[aria-label$='6:00 PM']")) == 0
+    expect tab.is_visible("Set it aside") and tab.value(css("dialog input")) == "A generator"
+    tab.click("Set it aside")
+    expect all_set_aside() == [(id, "A generator")] and not tab.is_visible("Set it aside")
   })
 }
