@@ -1,12 +1,15 @@
+import calls { Edit }
 import tasks
 import test_tabs { css }
 import server/scenarios { TestClient, becomes_true, wait }
+import ../share/storm { Storm }
 import ./account { signed_in }
-import ./homes { resident }
+import ./homes { resident, street_named }
 import ./logbook
 import ./main { play }
 import ./people { invited }
-import ./reports { send_report }
+import ./reports { feb, send_report }
+import ./storms { ice_storm }
 
 // What a resident's page would pass to restore their street's latest report.
 pub fn as_seen_by(person: TestClient) -> Seen<Moment?> {
@@ -135,5 +138,49 @@ test "the dialog stays open when new reports push its row out of sight" with sce
     expect tab.is_visible("Set it aside") and tab.value(css("dialog input")) == "A generator"
     tab.click("Set it aside")
     expect all_set_aside() == [(id, "A generator")] and not tab.is_visible("Set it aside")
+  })
+}
+
+type Upset = later_reports | moved | moved_to_no_street | storm_shortened
+
+test "on any screen, the dialog outlasts whatever happens to the list" with scenarios, test_tabs {
+  set_time_limit(2m)
+  play(() => {
+    ((ann, ann_id), admin, elm) = (invited("ann"), signed_in("admin"), street_named("Elm"))
+    ann.send(Server.homes.choose(elm))
+    storm_id = admin.send(Server.storms.add(ice_storm()))
+    id = send_report(ann, :on, "27 18:00")
+    tab = ann.open_tab(each("/", "/reports", "/storms/{storm_id}/streets/{elm}"))
+    tab.click("Set aside ann's report for Sat, Feb 27, 6:00 PM")
+    tab.type("Reason (optional)", "A generator")
+    match each(Upset.later_reports, :moved, :moved_to_no_street, :storm_shortened) {
+      :later_reports => send_later_reports(ann, 50)
+      :moved =>
+        _ = admin.send(Server.homes.move(ann_id, Edit.of(some(elm), some(street_named("Oak")))))
+      :moved_to_no_street => _ = admin.send(Server.homes.move(ann_id, Edit.of(some(elm), none)))
+      :storm_shortened => {
+        shorter = Storm { ..ice_storm(), end: feb("27 17:00") }
+        _ = admin.send(Server.storms.update(storm_id, Edit.of(ice_storm(), shorter)))
+      }
+    }
+
+    wait(15s)
+    expect tab.is_visible("Set it aside")
+    tab.click("Set it aside")
+    expect all_set_aside() == [(id, "A generator")]
+  })
+}
+
+test "a reason that's canceled isn't offered for the next report" with scenarios, test_tabs {
+  play(() => {
+    ann = resident("ann", "Elm")
+    (_, id) = (send_report(ann, :on, "27 18:00"), send_report(ann, :on, "27 19:00"))
+    tab = ann.open_tab(each("/", "/reports"))
+    tab.click("Set aside ann's report for Sat, Feb 27, 6:00 PM")
+    tab.type("Reason (optional)", "A generator")
+    tab.click("Cancel")
+    tab.click("Set aside ann's report for Sat, Feb 27, 7:00 PM")
+    tab.click("Set it aside")
+    expect all_set_aside() == [(id, "")]
   })
 }
