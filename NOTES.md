@@ -47,6 +47,7 @@ Verdicts, assuming one cut for each street in each storm, which may reach outsid
 - One account can send 300 reports in a day, from midnight UTC, including any that are then set aside.
 - Nobody can make the same report twice for the same minute, unless they set the first one aside themselves. To restore that one, they then have to set the second aside themselves.
 - A coordinator has to give a reason to set aside someone else's report, and the street can read it.
+- The set-aside dialog stays open, with its text and for the report that was chosen, even if that report leaves the list behind it.
 - A report that's sent over an hour after its time is marked "from memory", and counts the same.
 - When someone is moved, their reports stay with the old street.
 - Two streets can't have the same name, whatever its capitals, extra spaces or invisible marks. A name has up to 60 characters, and a note up to 300.

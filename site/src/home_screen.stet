@@ -2,18 +2,20 @@
 import ../../src/account
 import ../../src/findings
 import ../../src/homes
-import ../../src/reports
+import ../../src/reports { Report }
 import ../../src/streets { Street }
 import ./chart { Chart }
 import ./layout { Shell }
 import ./report_form { ReportForm }
 import ./report_list { ReportList }
+import ./set_aside { SetAsideDialog }
 
 view HomeScreen() at "/" in Shell {
   live home = await Server.homes.mine()
   live listed = await Server.streets.list()
   live latest = await Server.reports.latest()
   live last_storm = await Server.findings.latest()
+  var setting_aside: Report? = none
 
   if @home is some(street) {
     <title>{street.name}</title>
@@ -27,7 +29,7 @@ view HomeScreen() at "/" in Shell {
       <ReportForm street={street} key={street.id}/>
       <section class="stack">
         <h2>"Latest from your street"</h2>
-        <ReportList listed={@latest}/>
+        <ReportList listed={@latest} on.set_aside={@setting_aside = value}/>
       </section>
     </div>
     if @last_storm is some(overview) {
@@ -38,6 +40,9 @@ view HomeScreen() at "/" in Shell {
     }
   } else {
     <ChooseStreet choices={@listed}/>
+  }
+  if @setting_aside is some(report) {
+    <SetAsideDialog report={report} on.close={@setting_aside = none}/>
   }
 }
 

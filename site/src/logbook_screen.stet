@@ -6,7 +6,7 @@ import ../../src/account
 import ../../src/logbook
 import ../../src/reports { Report }
 import ./layout { Shell }
-import ./set_aside { SetAsideButton, SetAsideNote }
+import ./set_aside { SetAsideButton, SetAsideDialog, SetAsideNote }
 
 view LogbookScreen() at "/reports" in Shell {
   live entries = await Server.logbook.list()
@@ -26,6 +26,7 @@ view LogbookScreen() at "/reports" in Shell {
     default_sort: "-report.at",
     selectable: @is_coordinator,
   )
+  var setting_aside: Report? = none
 
   fn start_storm() {
     times = @table.rows_when_selected().map(entry => entry.report.at.seconds())
@@ -57,11 +58,17 @@ view LogbookScreen() at "/reports" in Shell {
         "report.at" => <span class="seen">{locale.date_time(entry.report.at)}</span>
         "report.power" => <PowerCell report={entry.report}/>
         "report.author" => <AuthorCell report={entry.report}/>
-        "actions" => <SetAsideButton report={entry.report}/>
+        "actions" => <SetAsideButton
+          report={entry.report}
+          on.set_aside={@setting_aside = entry.report}
+        />
         else => "{@table.cell_text(entry, field)}"
       }
     }
   </DataTable>
+  if @setting_aside is some(report) {
+    <SetAsideDialog report={report} on.close={@setting_aside = none}/>
+  }
 }
 
 view PowerCell(report: Report) {

@@ -10,14 +10,17 @@ pub view ReportList(
   listed: [Report],
   disputed: Darkness? = none,
   empty: Str = "Nobody has reported anything yet.",
+  on.set_aside: Report,
 ) {
   if listed.is_empty() { <p class="empty">{empty}</p> }
   <ul class="list reports">
-    for report in listed { <ReportRow report={report} disputed={disputed}/> }
+    for report in listed {
+      <ReportRow report={report} disputed={disputed} on.set_aside={on.set_aside(report)}/>
+    }
   </ul>
 }
 
-view ReportRow(report: Report, disputed: Darkness?) {
+view ReportRow(report: Report, disputed: Darkness?, on.set_aside) {
   live conflicts =
     report.power is :on and report.set_aside is none and disputed?.conflicts_with(report.at) == true
 
@@ -35,7 +38,7 @@ view ReportRow(report: Report, disputed: Darkness?) {
       }
       if report.set_aside is some(decision) { <SetAsideNote set_aside={decision}/> }
     </div>
-    <SetAsideButton report={report}/>
+    <SetAsideButton report={report} on.set_aside={on.set_aside()}/>
   </li>
 }
 

@@ -1,4 +1,5 @@
-// The button that sets a report aside or restores it, and the words on one that's set aside.
+// The button that sets a report aside or restores it, its dialog, and the words on a report that's
+// set aside.
 import calls
 import widgets/dialog
 import ../../src/reports { Report, SetAside }
@@ -6,13 +7,12 @@ import ../../src/set_asides
 import ./layout { Field }
 import ./words
 
-pub view SetAsideButton(report: Report) {
+pub view SetAsideButton(report: Report, on.set_aside) {
   live decision = calls.deciding_on(report.set_aside?.at)
   live name = "{report.author}'s report for {words.when(report.at)}"
-  var is_asking = false
 
   if report.may_set_aside {
-    <button class="ghost small" aria-label="Set aside {@name}" on.click={@is_asking = true}>
+    <button class="ghost small" aria-label="Set aside {@name}" on.click={on.set_aside()}>
       "Set aside"
     </button>
   }
@@ -25,12 +25,11 @@ pub view SetAsideButton(report: Report) {
       "Restore"
     </button>
   }
-  if @is_asking {
-    <ReasonDialog report={report} on.close={@is_asking = false}/>
-  }
 }
 
-view ReasonDialog(report: Report, on.close) {
+// Each screen draws this itself, with its own copy of the report, since the report's row can go at
+// any time.
+pub view SetAsideDialog(report: Report, on.close) {
   <dialog.Dialog aria-label="Set this report aside?" on.close={on.close()}>
     <form
       on.submit={

@@ -1,12 +1,14 @@
 // One street in one storm, with the reports that its verdict rests on.
 import ../../share/outage { Darkness, Outage }
 import ../../src/findings
+import ../../src/reports { Report }
 import ./axis
 import ./bar { Legend, Ruler, TimeBar }
 import ./explaining
 import ./layout { Shell }
 import ./marks { VerdictBadge }
 import ./report_list { ReportList, SightingList }
+import ./set_aside { SetAsideDialog }
 import ./words
 
 view StreetScreen(
@@ -17,6 +19,7 @@ view StreetScreen(
   live storm = @evidence.storm
   live finding = @evidence.finding
   live scale = axis.for_times(@storm, [@finding])
+  var setting_aside: Report? = none
 
   <title>"{@finding.street}, {@storm.name}"</title>
   <header>
@@ -58,10 +61,14 @@ view StreetScreen(
           listed={@evidence.reports}
           disputed={disputed_darkness(@finding.outage)}
           empty="Nobody has reported anything for this storm's hours."
+          on.set_aside={@setting_aside = value}
         />
       }
     </section>
   </div>
+  if @setting_aside is some(report) {
+    <SetAsideDialog report={report} on.close={@setting_aside = none}/>
+  }
 }
 
 fn disputed_darkness(found: Outage) -> Darkness? {
