@@ -1,11 +1,12 @@
 import calls { Edit }
 import test_tabs { css }
-import server/scenarios
-import ./account { signed_in }
+import server/scenarios { TestClient }
+import ./account { UserName, signed_in }
 import ./homes { resident, street_named }
 import ./main { play }
 import ./people { invited }
 import ./reports { send_report }
+import ./storms { ice_storm }
 
 test "a coordinator ticks two reports, and a storm groups those from one to the other"
     with scenarios, test_tabs {
@@ -40,5 +41,34 @@ test "someone who is moved sees their new street's reports, and only their own f
     _ = signed_in("admin").send(Server.homes.move(ann_id, Edit.of(some(elm), some(oak))))
     expect ann.send(Server.logbook.list()).map(it => "{it.report.author} on {it.report.street}")
       == ["ann on Elm", "cy on Oak"]
+  })
+}
+
+// Has the owner of `mailbox`@example.com join Elm, under the name Ann.
+pub fn called_ann(mailbox: UserName) -> TestClient {
+  person = resident(mailbox, "Elm")
+  _ = person.send(Server.account.rename(Edit.of(mailbox, "Ann")))
+  person
+}
+
+test "coordinators and admins see which Ann made a report, and a neighbor doesn't"
+    with scenarios, test_tabs {
+  play(() => {
+    _ = send_report(called_ann("ann"), :off, "26 15:00")
+    _ = send_report(called_ann("bo"), :on, "26 20:00")
+    storm_id = signed_in("admin").send(Server.storms.add(ice_storm()))
+    elms_screen = "/storms/{storm_id}/streets/{street_named("Elm")}"
+    for staff in [invited("cora", :coordinator).0, signed_in("admin")] {
+      office = staff.open_tab("/reports")
+      expect office.texts(css(".author")) == ["Ann (bo@example.com)", "Ann (ann@example.com)"]
+      office.visit(elms_screen)
+      expect office.texts(css(".who"))
+        == ["Ann (ann@example.com), from memory", "Ann (bo@example.com), from memory"]
+    }
+
+    tab = resident("cy", "Elm").open_tab("/reports")
+    expect tab.texts(css(".author")) == ["Ann", "Ann"]
+    tab.visit(elms_screen)
+    expect tab.texts(css(".who")) == ["Ann, from memory", "Ann, from memory"]
   })
 }
