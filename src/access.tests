@@ -7,6 +7,7 @@ import ../share/storm { Storm }
 import ./account { joined, mailed_code, signed_in }
 import ./findings
 import ./homes { resident, street_named }
+import ./logbook { called_ann }
 import ./main { play }
 import ./people { invited }
 import ./reports { feb, send_report }
@@ -46,6 +47,22 @@ test "only a coordinator can tell what a resident's email address is" with scena
       _ = outsider.post_call(Server.account.join("Ann", "ann@example.com", "a-password", none))
       try_the_storm_mutations(outsider, storm_id)
     }
+  })
+}
+
+// Both accounts are in both worlds, since the outsider is handed the scene's codes and passwords.
+test "a neighbor who reads a report can't tell its author's email address" with scenarios {
+  set_time_limit(5m)
+  two_worlds.run(play, worlds => {
+    (ann, amy, neighbor) = (called_ann("ann"), called_ann("amy"), resident("cy", "Elm"))
+    adding = Server.reports.add(street_named("Elm"), :off, feb(evening), "")
+    _ = worlds.secretly_either(
+      owner: signed_in("admin"),
+      outsiders: [copy neighbor],
+      () => ann.post_call(adding),
+      () => amy.post_call(adding),
+    )
+    pry([copy neighbor], neighbor)
   })
 }
 

@@ -150,6 +150,8 @@ fn Model.expect_screens(self, town: Town, who: Who) {
   for i, told in readable {
     shown = entries[i].report
     expect shown.author == told.author.name and shown.street == told.road.name
+    expect (shown.author_id else "")
+      == if who == :cora { town.person_ids[Int(told.author)] } else { "" }
     expect shown.at == time_of(told.hour) and shown.power == told.power
     expect (shown.set_aside?.by else "") == (told.aside_by?.name else "")
     expect shown.may_set_aside == told.may_set_aside(who)

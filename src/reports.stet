@@ -6,6 +6,7 @@ import ../share/outage { Power }
 import ../share/span { Minute, Span }
 import ./access
 import ./account
+import ./roles { Role }
 import ./state { State, max_daily_reports }
 
 pub type Note = state.Note
@@ -16,6 +17,7 @@ pub data Report {
   key id: Text,
   street: Text,
   author: Text,
+  author_id: Text? = none,  // Only for coordinators, since names can repeat.
   at: Moment,
   power: Power,
   note: Text,
@@ -39,6 +41,8 @@ pub spec fn is_fit_to_show(report: Report, db: State, user: User) -> Bool {
   saved = db.report_row(report.id) else return false
   access.may_open(db, user, report.id)
     and report.author == (db.names.row(saved.author_id) else "")
+    and report.author_id
+      == (if user.role >= Role.coordinator.rank() { some(saved.author_id) } else { none })
     and db.streets.row(db.reports.row(report.id)?.owner else "")?.name == report.street
     and report.at == saved.at
     and report.power == saved.power
