@@ -4,7 +4,6 @@
 The brief leaves these open. Each has the answer that the app gives today.
 
 - **Should off and on in a storm's first or last minute take back a "definitely not"?** It can today. A street that only reported power, from exactly the storm's start, may be "definitely not". If someone then reports darkness for that first minute, the cut may have ended then, after any length of time, so the street becomes "possibly". The same goes for the last minute. Apart from a conflict, this is the only way that another report takes back a definite verdict. The alternative is to ignore the reading that lies outside the storm, but the longest length could then be less than the real cut's.
-- **Can two people have the same name?** Yes. The rules go by accounts, but reports show only a name, so someone who takes a neighbor's name can seem to be them, even to a coordinator who wants to disable them. A new name shows on old reports too. Coordinators could be shown each author's address instead.
 
 ## Rules that always hold
 Who may see and do what:
@@ -38,8 +37,13 @@ Verdicts, assuming one cut for each street in each storm, which may reach outsid
 13. A report of power strictly between two of a storm's reports of darkness makes the street conflicting, and it gets no verdict and no lengths. Nothing else is a conflict.
 14. A report that's set aside counts for nothing.
 
+Accounts:
+
+15. A resident is never sent anyone else's email address.
+
 ## Other rules
 - Anyone may join and choose a street, since neighbors need to do that in mid-storm, and nobody checks where they live. If they're moved or disabled, their reports count until each is set aside.
+- Names may repeat, and a new name shows on old reports too. Coordinators and admins see the author's email address beside the name, in the Reports table, whose search finds it, and on a street's screen.
 - A coordinator may move themselves, and no record of a move is kept.
 - Times are to the minute, and are typed and shown in the device's time zone. "Right now" goes by the server's clock. If such a report fails, the form offers the time of that try, by the device's clock, until it's sent or the power is changed.
 - If the clocks showed a report's time twice, the form asks which is meant, though lists then show both alike. A time that's typed for a storm is taken as the first.

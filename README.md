@@ -36,6 +36,7 @@ For the calls about reports (src/reports.stet, src/set_asides.stet and src/acces
 - A report for your own street in the last 300 days is accepted, unless it's a repeat or you've reached the day's limit, when it's refused. It's saved as you sent it, and no other report is added, set aside or restored with it.
 - Someone who may set a report aside can, and so can someone who may restore it, if their screen is up to date. But its author can't restore one that would be a repeat. No other report is set aside or restored with it.
 - The three lists of reports only have your own and your street's, unless you're a coordinator. Each has the street, time, power, author and note that are saved. The Reports table is sent all of those.
+- Those lists tell coordinators and admins which account made each report, and give a resident no author's account id. The query that gives the accounts' addresses gives a resident none (src/account.stet).
 - The check before setting aside or restoring gives a stranger the same refusal as for a report that doesn't exist.
 
 A new storm, and the street that someone chooses, are saved as they were sent. Adding or editing a storm changes no other (src/storms.stet and src/homes.stet).
@@ -44,6 +45,7 @@ The proofs stop at what a query or a mutation returns, and don't cover a call th
 
 ## What's only tested
 - That nothing else in any reply tells another street who made a report, its note, who set it aside or why, or tells a resident an email address (src/access.tests). How long a reply takes isn't tested.
+- That the address beside a name is that account's.
 - That visitors and disabled people are refused, and that residents can't use the coordinators' queries.
 - The counts and order of reports, which are listed on a street's screen, and which buttons are offered (src/model.tests).
 - That the form sends the time and street that were meant, after a failed try, a move or a change of the clocks.

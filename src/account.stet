@@ -24,6 +24,15 @@ export mutation rename(user: User, edit db: State, change: Edit<UserName>) -> Us
 export query is_coordinator(user: User) -> Bool { access.is_coordinator(user) }
 export query is_admin(user: User) -> Bool { user.role >= Role.admin.rank() }
 
+// Gives the email addresses that the user may see, by account id. A query that takes `db` can't
+// read them, so the page matches these to the reports.
+export query emails(user: User) -> Map<Text, Text> {
+  claim succeeds and if user.role < Role.coordinator.rank() { result.is_empty() }
+
+  if not access.may_identify_people(user) { return Map() }
+  Map.of(database.members().list().items, member => (member.id, member.name))
+}
+
 // The page calls this twice: the first call mails a code, and the second brings it. Without that, a
 // stranger could take someone's address, and be given their records by staff who go by it. The
 // function that's passed last runs in the transaction that adds the user. It can refuse them or

@@ -1,13 +1,10 @@
 // Every report that the user may read, with the storm that it's under.
-import fields
 import server/backend { User }
 import ./access
 import ./reports { Report }
 import ./state { State }
 
 pub data Entry { report: Report, storm: Text }
-
-pub Entry is fields.Fields
 
 export query list(user: User, db: State) -> List<Entry> {
   claim succeeds and every entry in result { reports.is_fit_to_show(entry.report, db, user) }

@@ -1,6 +1,6 @@
 import calls { Edit }
 import test_tabs { css }
-import server/scenarios { TestClient }
+import server/scenarios { TestClient, wait }
 import ./account { UserName, signed_in }
 import ./homes { resident, street_named }
 import ./main { play }
@@ -60,15 +60,33 @@ test "coordinators and admins see which Ann made a report, and a neighbor doesn'
     elms_screen = "/storms/{storm_id}/streets/{street_named("Elm")}"
     for staff in [invited("cora", :coordinator).0, signed_in("admin")] {
       office = staff.open_tab("/reports")
-      expect office.texts(css(".author")) == ["Ann (bo@example.com)", "Ann (ann@example.com)"]
+      expect office.texts(css(".author")) == ["Ann bo@example.com", "Ann ann@example.com"]
+      office.type(css("input[type=search]"), "bo@")
+      wait(1s)
+      expect office.texts(css("tbody .badge")) == ["on"]
       office.visit(elms_screen)
       expect office.texts(css(".who"))
-        == ["Ann (ann@example.com), from memory", "Ann (bo@example.com), from memory"]
+        == ["Ann ann@example.com, from memory", "Ann bo@example.com, from memory"]
     }
 
     tab = resident("cy", "Elm").open_tab("/reports")
     expect tab.texts(css(".author")) == ["Ann", "Ann"]
     tab.visit(elms_screen)
     expect tab.texts(css(".who")) == ["Ann, from memory", "Ann, from memory"]
+    expect signed_in("cy").send(Server.account.emails()).is_empty()
+  })
+}
+
+test "the addresses leave the open screen of a coordinator who is demoted"
+    with scenarios, test_tabs {
+  play(() => {
+    (cora, cora_id) = invited("cora", :coordinator)
+    cora.send(Server.homes.choose(street_named("Elm")))
+    _ = send_report(called_ann("bo"), :on, "26 20:00")
+    tab = cora.open_tab("/reports")
+    expect tab.texts(css(".author")) == ["Ann bo@example.com"]
+    signed_in("admin").send(Server.people.set_role(cora_id, :resident))
+    wait(15s)
+    expect tab.texts(css(".author")) == ["Ann"]
   })
 }

@@ -17,7 +17,7 @@ pub data Report {
   key id: Text,
   street: Text,
   author: Text,
-  author_id: Text? = none,  // Only for coordinators, since names can repeat.
+  author_id: Text?,  // Only for coordinators, since names can repeat.
   at: Moment,
   power: Power,
   note: Text,
@@ -92,6 +92,7 @@ fn show(db: State, user: User, id: Str) -> Report? {
     street: db.streets.get(opened.street_id)?.name
       else panic("a street with reports is never removed"),
     author: account.name_of(db, saved.author_id),
+    author_id: if access.may_identify_people(user) { saved.author_id } else { none },
     at: saved.at,
     power: saved.power,
     note: saved.note,

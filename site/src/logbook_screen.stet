@@ -1,26 +1,42 @@
 // A table of reports, from which a coordinator can start a storm.
+import fields
 import locale
 import router
 import extra/data_table { DataTable }
 import ../../src/account
 import ../../src/logbook
 import ../../src/reports { Report }
+import ./author { Author, email_for }
 import ./layout { Shell }
 import ./set_aside { SetAsideButton, SetAsideDialog, SetAsideNote }
 
+// The address is a field, so that the table's search finds it.
+data Row { report: Report, storm: Text, email: Text? }
+
+Row is fields.Fields
+
 view LogbookScreen() at "/reports" in Shell {
   live entries = await Server.logbook.list()
+  live emails = await Server.account.emails()
   live is_coordinator = await Server.account.is_coordinator()
+  live rows = @entries.map(it => Row {
+    report: it.report,
+    storm: it.storm,
+    email: email_for(it.report, @emails),
+  })
+
   live columns = [
     data_table.column("report.at", "Seen"),
     data_table.column("report.street", "Street", filter: true),
     data_table.column("report.power", "Power"),
-    data_table.column("report.author", "By", cell_class: "wrap", also_shows: ["report.note"]),
+    data_table.column("report.author", "By", cell_class: "wrap", also_shows: [
+      "email", "report.note",
+    ]),
     data_table.column("storm", "Storm", filter: true),
     data_table.actions_column("Actions", width: 104),
   ]
   live table = data_table.table(
-    @entries,
+    @rows,
     entry => entry.report.id,
     @columns,
     default_sort: "-report.at",
@@ -57,7 +73,7 @@ view LogbookScreen() at "/reports" in Shell {
       match field {
         "report.at" => <span class="seen">{locale.date_time(entry.report.at)}</span>
         "report.power" => <PowerCell report={entry.report}/>
-        "report.author" => <AuthorCell report={entry.report}/>
+        "report.author" => <AuthorCell report={entry.report} email={entry.email}/>
         "actions" => <SetAsideButton
           report={entry.report}
           on.set_aside={@setting_aside = entry.report}
@@ -79,9 +95,9 @@ view PowerCell(report: Report) {
   }
 }
 
-view AuthorCell(report: Report) {
+view AuthorCell(report: Report, email: Text?) {
   <div class="author">
-    {report.author}
+    <Author name={report.author} email={email}/>
     if not report.note.is_blank() { <small class="muted">"“{report.note}”"</small> }
     if report.set_aside is some(decision) { <SetAsideNote set_aside={decision}/> }
   </div>

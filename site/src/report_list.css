@@ -1,5 +1,6 @@
 li { flex-wrap: nowrap }
 li > div { min-width: 0; overflow-wrap: anywhere }
+li small { white-space: normal }
 .what:only-child { margin: 0 }
 
 .lamp {

@@ -2,12 +2,14 @@
 import icons { Icon }
 import ../../share/outage { Darkness, Power, Sighting }
 import ../../src/reports { Report }
+import ./author { Author, email_for }
 import ./set_aside { SetAsideButton, SetAsideNote }
 import ./words
 
 // Reports of power that conflict with the `disputed` darkness are pointed out.
 pub view ReportList(
   listed: [Report],
+  emails: Map<Text, Text> = Map(),
   disputed: Darkness? = none,
   empty: Str = "Nobody has reported anything yet.",
   on.set_aside: Report,
@@ -15,12 +17,17 @@ pub view ReportList(
   if listed.is_empty() { <p class="empty">{empty}</p> }
   <ul class="list reports">
     for report in listed {
-      <ReportRow report={report} disputed={disputed} on.set_aside={on.set_aside(report)}/>
+      <ReportRow
+        report={report}
+        email={email_for(report, emails)}
+        disputed={disputed}
+        on.set_aside={on.set_aside(report)}
+      />
     }
   </ul>
 }
 
-view ReportRow(report: Report, disputed: Darkness?, on.set_aside) {
+view ReportRow(report: Report, email: Text?, disputed: Darkness?, on.set_aside) {
   live conflicts =
     report.power is :on and report.set_aside is none and disputed?.conflicts_with(report.at) == true
 
@@ -29,7 +36,7 @@ view ReportRow(report: Report, disputed: Darkness?, on.set_aside) {
     <div>
       <WhatWasSeen power={report.power} at={report.at}/>
       <small class="who">
-        {report.author}
+        <Author name={report.author} email={email}/>
         if report.is_from_memory { ", from memory" }
         if not report.note.is_blank() { ": “{report.note}”" }
       </small>

@@ -1,5 +1,6 @@
 // One street in one storm, with the reports that its verdict rests on.
 import ../../share/outage { Darkness, Outage }
+import ../../src/account
 import ../../src/findings
 import ../../src/reports { Report }
 import ./axis
@@ -16,6 +17,7 @@ view StreetScreen(
   street_id: Text,
 ) at "/storms/{storm_id}/streets/{street_id}" in Shell {
   live evidence = await Server.findings.evidence(storm_id, street_id)
+  live emails = await Server.account.emails()
   live storm = @evidence.storm
   live finding = @evidence.finding
   live scale = axis.for_times(@storm, [@finding])
@@ -59,6 +61,7 @@ view StreetScreen(
       if @evidence.has_every_report or not @evidence.reports.is_empty() {
         <ReportList
           listed={@evidence.reports}
+          emails={@emails}
           disputed={disputed_darkness(@finding.outage)}
           empty="Nobody has reported anything for this storm's hours."
           on.set_aside={@setting_aside = value}
