@@ -77,13 +77,25 @@ fn times_of(sightings: [Sighting], power: Power) -> List<Moment> {
 }
 
 fn without_darkness(lit: [Moment], storm: Span) -> Outage {
+  claim every began: Moment {
+    every ended: Moment {
+      if result is :unseen(gaps)
+          and gaps.first.at <= began < gaps.last.at
+          and is_gap(began, ended, lit) {
+        ended - began <= gaps.widest.to - gaps.widest.from
+      }
+    }
+  }
+
   before = lit.filter(at => at <= storm.start).max()
   first = before else (lit.min() else return :unreported)
   after = lit.filter(at => at >= first and storm.end is some(end) and at >= end).min()
   last = after else (lit.max() else panic("there's a first report"))
+  between = lit.filter(at => first <= at <= last)
+  prove between.has(last)
   :unseen(Gaps {
     first: Edge { at: first, is_open: before is none },
-    widest: widest_gap(lit.filter(at => first <= at <= last), first),
+    widest: widest_gap(between, first),
     last: Edge { at: last, is_open: after is none },
   })
 }

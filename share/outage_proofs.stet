@@ -15,8 +15,11 @@ pub spec fn fits(began: Moment, ended: Moment, sightings: [Sighting], storm: Spa
         seen.at <= began or ended <= seen.at
       }
     })
-    and ((any seen in sightings { seen.power == :off })
-      or (storm.start < ended and (if storm.end is some(end) { began < end })))
+    and ((any seen in sightings { seen.power == :off }) or takes_time_of(storm, began, ended))
+}
+
+pub spec fn takes_time_of(storm: Span, began: Moment, ended: Moment) -> Bool {
+  storm.start < ended and (if storm.end is some(end) { began < end })
 }
 
 pub proof fn real_cut_is_within_the_lengths(
@@ -30,6 +33,14 @@ pub proof fn real_cut_is_within_the_lengths(
   // So reports that one cut can explain are never taken for a conflict.
   claim Outage.from_sightings(sightings, storm).length() is some(length)
     and length.shortest <= ended - began <= (length.longest else (ended - began))
+
+  times_are_reported(sightings, storm)
+  if Outage.from_sightings(sightings, storm) is :unseen(gaps)
+      and not gaps.first.is_open
+      and not gaps.last.is_open {
+    prove gaps.first.at <= began < gaps.last.at
+    prove ended - began <= gaps.widest.to - gaps.widest.from
+  }
 }
 
 // Nobody is told to complain about a cut that was short, or not to about one that was long.
@@ -103,19 +114,28 @@ pub proof fn lengths_and_doubt_are_the_bars(sightings: [Sighting], storm: Span, 
 }
 
 // The same goes for a street that was only seen with power. Its widest gap is a cut that fits, and
-// so is a cut of any length that takes in an open end.
+// so is a cut of any length in an open end.
 pub proof fn every_cut_in_the_gaps_fits(
   began: Moment,
   ended: Moment,
   sightings: [Sighting],
   storm: Span,
 ) {
-  require began < ended and (if storm.end is some(end) { storm.start < end })
-  claim if Outage.from_sightings(sightings, storm) is :unseen(gaps)
-      and ((gaps.first.is_open and began < storm.start and ended == gaps.first.at)
-        or (began == gaps.widest.from and ended == gaps.widest.to)
-        or (gaps.last.is_open and began == gaps.last.at and storm.start < ended)) {
+  spec found = Outage.from_sightings(sightings, storm)
+  claim if found is :unseen(gaps)
+      and began <= ended
+      and takes_time_of(storm, began, ended)
+      and ((gaps.first.is_open and ended <= gaps.first.at)
+        or (gaps.widest.from <= began and ended <= gaps.widest.to)
+        or (gaps.last.is_open and gaps.last.at <= began)) {
     fits(began, ended, sightings, storm)
+  }
+
+  // If a gap were wholly outside the storm, that claim would say nothing of it.
+  claim if found is :unseen(gaps) {
+    (gaps.widest.from == gaps.widest.to or takes_time_of(storm, gaps.widest.from, gaps.widest.to))
+      and gaps.first.is_open == (storm.start < gaps.first.at)
+      and gaps.last.is_open == (if storm.end is some(end) { gaps.last.at < end })
   }
 }
 
@@ -164,40 +184,97 @@ pub proof fn more_reports_never_overturn_a_definite_verdict(
       or (now == some(:possibly) and reveal_a_cut_at_the_edge(earlier, later, storm))
   }
 
+  darkness_only_grows(earlier, later, storm)
+
   // The longest cut that fits the later reports fits the earlier ones too.
-  match Outage.from_sightings(later, storm) {
-    :seen(dark) if was == some(:definitely_not) => {
-      spec began = dark.power_before else dark.first
-      spec ended = dark.power_after else dark.last
-      prove later.has(Sighting { at: dark.first, power: :off })
-      prove later.has(Sighting { at: dark.last, power: :off })
-      lengths_and_doubt_are_the_bars(later, storm, limit)
-      if not reveal_a_cut_at_the_edge(earlier, later, storm) {
-        prove any seen in earlier {
-          seen.power == :on and seen.at <= dark.first and seen.at < dark.last
-        }
+  if was == some(:definitely_not) {
+    match Outage.from_sightings(later, storm) {
+      :seen(dark) => {
+        spec began = dark.power_before else dark.first
+        spec ended = dark.power_after else dark.last
+        times_are_reported(later, storm)
+        if not reveal_a_cut_at_the_edge(earlier, later, storm) {
+          closed_ends_stay_closed(earlier, later, storm)
+          if dark.is_one_sided {
+            prove fits(began, dark.last, earlier, storm) by {
+              every_cut_in_the_bar_fits(began, dark.last, later, storm)
+            }
 
-        prove any seen in earlier {
-          seen.power == :on and seen.at >= dark.last and seen.at > dark.first
-        }
+            prove fits(dark.first, ended, earlier, storm) by {
+              every_cut_in_the_bar_fits(dark.first, ended, later, storm)
+            }
 
-        prove dark.power_before is not none and dark.power_after is not none
-        if dark.is_one_sided {
-          every_cut_in_the_bar_fits(began, dark.last, later, storm)
-          definite_verdicts_are_true(began, dark.last, earlier, storm, limit)
-          every_cut_in_the_bar_fits(dark.first, ended, later, storm)
-          definite_verdicts_are_true(dark.first, ended, earlier, storm, limit)
-        } else {
-          every_cut_in_the_bar_fits(began, ended, later, storm)
-          definite_verdicts_are_true(began, ended, earlier, storm, limit)
+            definite_verdicts_are_true(began, dark.last, earlier, storm, limit)
+            definite_verdicts_are_true(dark.first, ended, earlier, storm, limit)
+          } else {
+            prove fits(began, ended, earlier, storm) by {
+              every_cut_in_the_bar_fits(began, ended, later, storm)
+            }
+
+            definite_verdicts_are_true(began, ended, earlier, storm, limit)
+          }
         }
       }
+      :unseen(gaps) => {
+        times_are_reported(earlier, storm)
+        times_are_reported(later, storm)
+        if gaps.widest.from < gaps.widest.to {
+          every_cut_in_the_gaps_fits(gaps.widest.from, gaps.widest.to, later, storm)
+          definite_verdicts_are_true(gaps.widest.from, gaps.widest.to, earlier, storm, limit)
+        }
+      }
+      else => {}
     }
-    :unseen(gaps) if gaps.widest.from < gaps.widest.to => {
-      every_cut_in_the_gaps_fits(gaps.widest.from, gaps.widest.to, later, storm)
-      definite_verdicts_are_true(gaps.widest.from, gaps.widest.to, earlier, storm, limit)
-    }
-    else => {}
+  }
+}
+
+proof fn darkness_only_grows(earlier: [Sighting], later: [Sighting], storm: Span) {
+  require every seen in earlier { later.has(seen) }
+  claim if Outage.from_sightings(earlier, storm) is :seen(was) {
+    Outage.from_sightings(later, storm) is :seen(now) | :conflicting(now)
+      and now.first <= was.first
+      and was.last <= now.last
+  }
+
+  times_are_reported(earlier, storm)
+  times_are_reported(later, storm)
+}
+
+proof fn closed_ends_stay_closed(earlier: [Sighting], later: [Sighting], storm: Span) {
+  require every seen in earlier { later.has(seen) }
+  require every seen in later { seen.power == :on or storm.has(seen.at) }
+  require Outage.from_sightings(earlier, storm).length()?.longest is not none
+  require not reveal_a_cut_at_the_edge(earlier, later, storm)
+  claim if Outage.from_sightings(later, storm) is :seen(dark) {
+    dark.power_before is not none and dark.power_after is not none
+  }
+
+  darkness_only_grows(earlier, later, storm)
+  times_are_reported(earlier, storm)
+  times_are_reported(later, storm)
+}
+
+// Ties each time in an outage to the reports that it comes from.
+proof fn times_are_reported(sightings: [Sighting], storm: Span) {
+  spec found = Outage.from_sightings(sightings, storm)
+  claim if found is :seen(dark) {
+    sightings.has(Sighting { at: dark.first, power: :off })
+      and sightings.has(Sighting { at: dark.last, power: :off })
+      and (every seen in sightings { seen.power == :on or dark.first <= seen.at <= dark.last })
+  }
+
+  claim if found is :seen(dark) and dark.power_before is some(at) {
+    sightings.has(Sighting { at, power: :on }) and at <= dark.first and at < dark.last
+  }
+
+  claim if found is :seen(dark) and dark.power_after is some(at) {
+    sightings.has(Sighting { at, power: :on }) and at >= dark.last and at > dark.first
+  }
+
+  claim if found is :unseen(gaps) {
+    sightings.has(Sighting { at: gaps.first.at, power: :on })
+      and sightings.has(Sighting { at: gaps.last.at, power: :on })
+      and (every seen in sightings { seen.power == :on })
   }
 }
 
