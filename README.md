@@ -18,7 +18,8 @@ NOTES.md has the rules and the open questions. In the code, start at share/outag
 ## What's proved
 For any reports of one street, assuming that they're true and that it had one cut (share/outage_proofs.stet):
 - Every cut that fits the reports is between the shortest and the longest, so "definitely" and "definitely not" are never wrong about it. That includes a cut that began before the storm, or outlasted it.
-- Once a street has a report, its lengths can't be narrowed, and it's "possibly" only if its reports leave the answer open.
+- Once a street has a report, its lengths can't be narrowed.
+- A street is "possibly" only if one cut that fits its reports is past the duration, and another isn't.
 - More reports never overturn a definite verdict, though a conflict withholds it. There's one exception: "definitely not" can become "possibly" if the street's only darkness is then reported for the storm's first or last minute, and that minute has power too.
 - The verdict is withheld exactly when power was reported strictly between two reports of darkness, and never when one cut fits the reports.
 

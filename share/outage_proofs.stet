@@ -77,8 +77,7 @@ pub proof fn every_cut_in_the_bar_fits(
   }
 }
 
-// With the proof above, this shows that a street that was seen dark is only "possibly" when one cut
-// that fits is past the duration, or could go on without limit, and another isn't past it.
+// The lengths and the verdict are those of the shortest and longest cuts in the bar.
 pub proof fn lengths_and_doubt_are_the_bars(sightings: [Sighting], storm: Span, limit: Duration) {
   spec found = Outage.from_sightings(sightings, storm)
 
@@ -148,6 +147,60 @@ pub proof fn lengths_and_doubt_are_the_gaps(sightings: [Sighting], storm: Span, 
     found.length()?.longest == some(gaps.widest.to - gaps.widest.from)
       and (found.verdict(limit) == some(:definitely_not))
         == (gaps.widest.to - gaps.widest.from <= limit)
+  }
+}
+
+// No street is left in doubt if its reports settle the matter. Moments don't go on for ever, so
+// `long_ago` and `far_off` stand for the ends of a cut that nothing limits.
+pub proof fn possibly_means_that_either_could_be_true(
+  sightings: [Sighting],
+  storm: Span,
+  limit: Duration,
+  long_ago: Moment,
+  far_off: Moment,
+) {
+  require limit > 0s and (if storm.end is some(end) { storm.start < end })
+  require storm.start - long_ago > limit and far_off - storm.start > limit
+  require every seen in sightings { seen.at - long_ago > limit and far_off - seen.at > limit }
+
+  spec found = Outage.from_sightings(sightings, storm)
+  claim if found.verdict(limit) == some(:possibly) {
+    any began: Moment {
+      any ended: Moment {
+        fits(began, ended, sightings, storm) and ended - began > limit
+      }
+    }
+  }
+
+  claim if found.verdict(limit) == some(:possibly) {
+    any began: Moment {
+      any ended: Moment {
+        fits(began, ended, sightings, storm) and ended - began <= limit
+      }
+    }
+  }
+
+  times_are_reported(sightings, storm)
+  match found {
+    :seen(dark) => {
+      spec began = dark.power_before else long_ago
+      spec ended = dark.power_after else far_off
+      every_cut_in_the_bar_fits(dark.first, dark.last, sightings, storm)
+      every_cut_in_the_bar_fits(began, dark.last, sightings, storm)
+      every_cut_in_the_bar_fits(dark.first, ended, sightings, storm)
+      every_cut_in_the_bar_fits(began, ended, sightings, storm)
+    }
+    :unseen(gaps) => {
+      prove fits(storm.start, storm.start + 1us, sightings, storm)
+      every_cut_in_the_gaps_fits(long_ago, gaps.first.at, sightings, storm)
+      every_cut_in_the_gaps_fits(gaps.widest.from, gaps.widest.to, sightings, storm)
+      every_cut_in_the_gaps_fits(gaps.last.at, far_off, sightings, storm)
+    }
+    :unreported => {
+      prove fits(storm.start, storm.start + limit, sightings, storm)
+      prove fits(storm.start, far_off, sightings, storm)
+    }
+    :conflicting(_) => {}
   }
 }
 
