@@ -24,7 +24,7 @@ For any reports of one street, assuming that they're true and that it had one cu
 - The verdict is withheld exactly when power was reported strictly between two reports of darkness, and never when one cut fits the reports.
 
 For any saved data (src/findings.stet):
-- A storm's findings have every street. Each street's lengths and verdict come from all of its reports in that storm's hours, and of power in the 24 hours on either side, apart from those that are set aside. They come from no others, and from the duration that's saved. The same goes for a street's own screen, and for the first screen's chart.
+- A storm's findings have every street. Each street's lengths and verdict come from all of its reports in that storm's hours, and of power in the 24 hours on either side, apart from those that are set aside. No other report counts, and the duration is the one that's saved. The same goes for a street's own screen, and for the first screen's chart.
 - The first screen is sent the latest storm that has started, or if none has, the one that starts soonest.
 
 For every call that changes data (src/rules.stet). These are also checked at run time, on each change:
@@ -54,7 +54,7 @@ The proofs stop at what a query or a mutation returns, and don't cover a call th
 - Which reports count toward the day's limit.
 - That the other allowed calls succeed, and that refused ones say why, including with old screens, races, lost replies and restarts. Each race is tried in only 10 to 15 orders.
 - That no request gets a 500 (src/routes.tests).
-- Accounts, and all that the page shows: the figures, the bars, the sentences and the letter.
+- Accounts, and all that the page shows: the figures, the bars, the sentences, the dialogs and the letter.
 
 ## Stet's parts
 The page uses the starter's look, data_table, dialog, menus, tabs, toasts, tooltips and icons. It leaves these:
@@ -69,7 +69,7 @@ Stet's pages are experimental, and `stet doc KNOWN.pages` lists their known bugs
 
 To make joining by invitation only, set `anyone_may_join` to `false` in share/joining.stet, and release the app again. Coordinators then invite each neighbor under People. Those who have already joined keep their accounts.
 
-The app is sized for a neighborhood. The Reports table loads every report that its reader may see, which is 2.5 MB for 10,000 with short notes. It's refused by the time there are 100,000 with the longest notes.
+The app is sized for a neighborhood. The Reports table loads every report that its reader may see, which is 3 MB for 10,000 with short notes. It's refused by the time there are 100,000 with the longest notes.
 
 For a hosting service, run `stet release --verify --target x86_64-linux-gnu` and then `stet deploy docker`, which adds a Dockerfile and out/backup. Ship everything in out/, and give it these settings. `stet doc DEPLOY BACKUPS` has the rest.
 - HOST=0.0.0.0 serves other machines, and PORT is 8080 by default. HOSTS lists the names that people call it by, separated by commas, such as notes.example.com or a router's nas.lan or nas.fritz.box. The server refuses any other, apart from an address or a local name such as localhost.
