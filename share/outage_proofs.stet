@@ -305,6 +305,32 @@ proof fn closed_ends_stay_closed(earlier: [Sighting], later: [Sighting], storm: 
   darkness_only_grows(earlier, later, storm)
   times_are_reported(earlier, storm)
   times_are_reported(later, storm)
+  if Outage.from_sightings(later, storm) is :seen(_) {
+    match Outage.from_sightings(earlier, storm) {
+      :seen(was) => power_closes_the_ends(
+        later,
+        storm,
+        was.power_before else was.first,
+        was.power_after else was.last,
+      )
+      :unseen(gaps) => power_closes_the_ends(later, storm, gaps.first.at, gaps.last.at)
+      else => {}
+    }
+  }
+}
+
+proof fn power_closes_the_ends(sightings: [Sighting], storm: Span, before: Moment, after: Moment) {
+  require sightings.has(Sighting { at: before, power: :on })
+  require sightings.has(Sighting { at: after, power: :on })
+
+  spec found = Outage.from_sightings(sightings, storm)
+  claim if found is :seen(dark) and before <= dark.first and before < dark.last {
+    dark.power_before is not none
+  }
+
+  claim if found is :seen(dark) and after >= dark.last and after > dark.first {
+    dark.power_after is not none
+  }
 }
 
 // Ties each time in an outage to the reports that it comes from.

@@ -124,7 +124,16 @@ export query latest(user: User, now: Now, db: State) -> Overview? {
   starts = db.storms.all().map(row => (row.key(), row.value().details.start))
   prove every it in starts { db.storms.row(it.0)?.details.start == it.1 }
   last_started = starts.filter(it => it.1 <= now).max_by(it => it.1)
-  (storm_id, _) = last_started else try starts.min_by(it => it.1)
+  (storm_id, start) = last_started else try starts.min_by(it => it.1)
+  prove db.storms.row(storm_id)?.details.start == start
+  prove every it in starts {
+    if it.1 <= now { it.1 <= start <= now } else { start <= it.1 }
+  }
+
+  prove every id: Text {
+    if db.storms.row(id) is some(saved) { starts.has((id, saved.details.start)) }
+  }
+
   overview(user, db, storm_id)
 }
 
