@@ -3,7 +3,7 @@
 ## Open questions
 Each has the answer that the app gives today.
 
-- **Should off and on in a storm's first or last minute take back a "definitely not"?** It can today. A street that only reported power, from exactly the storm's start, may be "definitely not". If someone then reports darkness for that first minute, the cut may have ended then, after any length of time, so the street becomes "possibly". The same goes for the last minute. Apart from a conflict, this is the only way that another report takes back a definite verdict. The alternative is to ignore the reading that lies outside the storm, but the longest length could then be less than the real cut's.
+- **Should a coordinator be able to confirm power in a later cut's first dark minute?** They can't today, since it isn't a conflict, and so the order of two confirmations can matter. Take off at 1:00, on at 2:00, both off and on at 3:00, and off at 4:00. Confirming 2:00 ends the conflict with two cuts, of which the second began at 3:00. Confirming 3:00 and then 2:00 gives three, of which the second ended at 3:00. To get from two to three, they have to withdraw 2:00 first.
 
 ## Rules that always hold
 Who may see and do what:
@@ -11,8 +11,8 @@ Who may see and do what:
 | | Sees | Does |
 |-|-|-|
 | A visitor | Nothing | Joins, or signs in |
-| A resident | Every storm's chart and verdicts. Who reported what, and their notes, for their own street and their own reports | Chooses their street once, reports for it, and sets aside or restores their own reports |
-| A coordinator | All that, every report, and everyone's email address | Also keeps the streets and storms, moves residents, sets aside anyone's report, and invites or disables residents |
+| A resident | Every storm's chart and verdicts, and which times are confirmed. Who reported what, their notes, and who confirmed it and why, for their own street and their own reports | Chooses their street once, reports for it, and sets aside or restores their own reports |
+| A coordinator | All that, every report, and everyone's email address | Also keeps the streets and storms, moves residents, sets aside anyone's report, confirms that the power came back, withdraws anyone's confirmation, and invites or disables residents |
 | An admin | The same | Also gives out roles |
 
 Reports:
@@ -22,7 +22,7 @@ Reports:
 4. Nobody can reword or delete a report. It can only be set aside, and it then says who did that.
 5. Only a coordinator can set aside someone else's report.
 6. If I set my own report aside, only I can restore it. If a coordinator set it aside, only a coordinator can.
-7. People on other streets can't see who made a report, its note, or who set it aside and why, unless they made it or are coordinators.
+7. People on other streets can't see who made a report, its note, or who set it aside or confirmed it and why, unless they made it or are coordinators.
 
 Storms and streets:
 
@@ -30,16 +30,24 @@ Storms and streets:
 9. No report is under two storms.
 10. A street can't be removed while it has residents or reports.
 
-Verdicts, assuming one cut for each street in each storm, which may reach outside the storm's hours:
+Verdicts, assuming that the reports and confirmations are true, and that a street had just the cuts that are shown, or at most one if none was seen. A cut may reach outside the storm's hours:
 
-11. The real cut was no shorter than the shortest that's shown, and no longer than the longest.
-12. A street is "definitely" past the duration only if every cut that fits its reports is, and "definitely not" only if none is. Otherwise it's "possibly".
-13. A report of power strictly between two of a storm's reports of darkness makes the street conflicting, and it gets no verdict and no lengths. Nothing else is a conflict.
+11. A street's real figure, by the storm's measure, is no less than the shortest that's shown, and no more than the longest.
+12. A street is "definitely" past the duration only if it's past it with any cuts that fit its reports, and "definitely not" only if it never is. It's "possibly" only if either could be true.
+13. A report of power strictly between two reports of one cut's darkness makes the whole street conflicting, and it gets no verdict and no lengths. Nothing else is a conflict, or is pointed out as one.
 14. A report that's set aside counts for nothing.
+15. More reports never overturn a definite verdict, though a conflict withholds it. There are two exceptions. A report may add a cut, because of an earlier confirmation. And "definitely not" may become "possibly" if the street's only darkness is then reported for the storm's first or last minute, and that minute has power too.
+
+Cuts:
+
+16. Only a coordinator confirms a report, or withdraws a confirmation.
+17. A confirmed report strictly between two of a storm's reports of darkness divides them into an earlier and a later cut. Nothing else does, and each cut has darkness that someone saw.
+18. A street with no confirmation has at most one cut, and the same lengths and verdict by either measure.
+19. No cut's certain darkness runs across a report of power that counts, and no time is counted in two of a street's cuts in one storm.
 
 Accounts:
 
-15. A resident is never sent anyone else's email address.
+20. A resident is never sent anyone else's email address.
 
 ## Other rules
 - Anyone may join and choose a street, since neighbors need to do that in mid-storm, and nobody checks where they live. If they're moved or disabled, their reports count until each is set aside.
@@ -51,21 +59,27 @@ Accounts:
 - One account can send 300 reports in a day, from midnight UTC, including any that are then set aside.
 - Nobody can make the same report twice for the same minute, unless they set the first one aside themselves. To restore that one, they then have to set the second aside themselves.
 - A coordinator has to give a reason to set aside someone else's report, and the street can read it.
-- The set-aside dialog stays open, with its text and for the report that was chosen, even if that report leaves the list behind it.
+- A report is confirmed on its street's screen, and only if it's pointed out as a conflict when the server gets the request. That takes a reason, of up to 300 characters.
+- Every list marks a confirmed report, and lets a coordinator withdraw the confirmation, even while it does nothing. An old screen can't withdraw a newer one. Other streets don't see a report that's set aside, confirmed or not.
+- A confirmation is kept, but does nothing, while its report is set aside, or has no darkness that counts strictly before it or strictly after it.
+- The dialogs for setting aside and confirming stay open, with their text and for the report that was chosen, even if that report leaves the list behind them.
 - A report that's sent over an hour after its time is marked "from memory", and counts the same.
 - When someone is moved, their reports stay with the old street.
 - Two streets can't have the same name, whatever its capitals, extra spaces or invisible marks. A name has up to 60 characters, and a note up to 300.
 - A storm ends after it starts, and its duration is from a minute to 999 hours and 59 minutes. Removing a storm keeps its reports.
 - A storm takes every report from its start to its end, both included, even one that's sent in later.
-- A cut of exactly the duration isn't past it.
-- Power in the first dark minute means that the cut began then, and in the last that it ended then.
-- If there's only one dark minute, and it has power too, the cut either began or ended then. The shortest is zero, and the longest is the greater of the two readings, with no limit if either has none.
+- A storm's duration applies to "The longest cut" or to "All cuts together". The first is the default, also for storms that were saved before there was a choice. A street's shortest and longest are the greatest of its cuts' figures, or their sums, and it has no longest if any cut has none.
+- A figure of exactly the duration isn't past it.
+- Darkness in the very minute of a confirmation that divides two cuts goes with the earlier one, which ended then, even if that's its only dark minute.
+- Power in a cut's first dark minute means that it began then, and in the last that it ended then.
+- If any other cut has only one dark minute, and that has power too, the cut either began or ended then. The shortest is zero, and the longest is the greater of the two readings, with no limit if either has none.
 - A report of power up to 24 hours before a storm's start, or after its end, limits the cut as one inside does. Exactly 24 hours counts. Darkness outside the storm counts for nothing.
 - Such a report is only listed and counted under its own storm, if it has one. But "How we know" gives its time wherever a length rests on it, and the bar runs to it, or to the chart's edge, without fading.
 - If a street has no darkness in the storm, its longest is the widest stretch from one report of power to the next that takes some of the storm's time. One that only touches the storm's start or end takes none. There's no limit unless power was reported both at or before the start, and at or after the end.
 - If nobody saw power before the darkness, or after it, that end stays open, so the cut has no longest length and is never "definitely not". The storm's own start and end don't close it, since they aren't something that anyone saw.
 - A street that reported nothing is "possibly".
+- A conflicting street's bar only covers the darkness that has a conflict, and its row gives no number of cuts.
 - Verdicts are never frozen. A late report, or a change to the storm, changes them at once.
-- The first screen shows the latest storm that has started when it's opened, by the server's clock. If none has, it shows the one that starts soonest.
+- The first screen shows the latest storm that has started when it's opened, by the server's clock. If none has, it shows the one that starts soonest, and calls it "Next storm".
 - A chart lists the definite streets first, then the conflicting, the possible and the rest, each by its shortest length, greatest first.
-- Anyone can draft a complaint once a street is definitely past the duration. It names those streets, and then the possible ones where darkness was seen. The app doesn't send it.
+- Anyone can draft a complaint once a street is definitely past the duration. It names those streets, and then the possible ones where darkness was seen. It names the measure, and lists each cut of a street that had several. The app doesn't send it.
