@@ -133,3 +133,15 @@ test "all that a bar's dots say is written out on the street's screen" with scen
     }
   })
 }
+
+test "the legend explains the thin line, wherever that can be drawn" with scenarios, test_tabs {
+  play(() => {
+    _ = stormy_night()
+    (tab, entry) = (signed_in("gus").open_tab("/"), css(".legend span:has(.unwatched)"))
+    expect tab.texts(entry) == ["Only seen on, but a cut could have been missed"]
+    tab.click("How long")
+    expect tab.count(css(".unwatched")) == 0
+    tab.click("Glebe Walk")
+    expect tab.count(entry) == 1
+  })
+}

@@ -36,5 +36,5 @@ i { print-color-adjust: exact }
 
 .legend { display: flex; flex-wrap: wrap; gap: 0.25rem 1.1rem; margin: 0; font-size: 0.8rem }
 .legend span { display: flex; align-items: center; gap: 0.4rem; color: var(--muted-foreground) }
-.legend i:not(.dot) { height: 0.75rem }
+.legend i:not(.dot, .unwatched) { height: 0.75rem }
 .legend i:not(.dot, .limit) { width: 1.4rem }

@@ -110,6 +110,7 @@ pub view Legend(limit: Duration? = none) {
     if limit is some(duration) {
       <span><i class="limit"></i>"Worth complaining past {words.length(duration)}"</span>
     } else {
+      <span><i class="unwatched"></i>"Only seen on, but a cut could have been missed"</span>
       <span><i class="disputed"></i>"Reports conflict"</span>
       <span><i class="dot on"></i>"Seen on"</span>
       <span><i class="dot off"></i>"Seen off"</span>
