@@ -95,11 +95,14 @@ export query overview(user: User, db: State, storm_id: Text) -> Overview {
   Overview { storm_id, storm: details, findings }
 }
 
+// `has_started` is by the server's clock, since a phone's may be wrong.
+pub data Featured { overview: Overview, has_started: Bool }
+
 // Gives the latest storm that has started, or if none has, the one that starts soonest.
-export query latest(user: User, now: Now, db: State) -> Overview? {
+export query latest(user: User, now: Now, db: State) -> Featured? {
   claim succeeds and every id: Text {
     if db.storms.row(id)?.details is some(other) {
-      result?.storm is some(shown)
+      result?.overview.storm is some(shown)
         and if other.start <= now {
           other.start <= shown.start <= now
         } else {
@@ -109,11 +112,15 @@ export query latest(user: User, now: Now, db: State) -> Overview? {
   }
 
   claim if succeeds and result is some(shown) {
+    shown.has_started == (shown.overview.storm.start <= now)
+  }
+
+  claim if succeeds and result?.overview is some(shown) {
     db.storms.row(shown.storm_id)?.details == shown.storm
       and (every finding in shown.findings { is_founded(finding, db, shown.storm) })
   }
 
-  claim if succeeds and result is some(shown) {
+  claim if succeeds and result?.overview is some(shown) {
     every id: Text {
       if db.streets.row(id) is not none {
         any finding in shown.findings { finding.street_id == id }
@@ -134,7 +141,7 @@ export query latest(user: User, now: Now, db: State) -> Overview? {
     if db.storms.row(id) is some(saved) { starts.has((id, saved.details.start)) }
   }
 
-  overview(user, db, storm_id)
+  Featured { overview: overview(user, db, storm_id), has_started: start <= now }
 }
 
 // `reports` are those that the user may read, including any that are set aside.

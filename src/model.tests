@@ -159,7 +159,7 @@ fn Model.expect_screens(self, town: Town, who: Who) {
     expect entries[i].storm == storm_at(told.hour)
   }
 
-  expect client.send(Server.findings.latest())?.storm.name == "Second"
+  expect client.send(Server.findings.latest())?.overview.storm.name == "Second"
   for listed in client.send(Server.storms.list()) {
     counted = in_order.filter(it => it.aside_by is none and storm_at(it.hour) == listed.storm.name)
     expect listed.report_count == counted.size

@@ -132,3 +132,14 @@ test "a forecast only takes over the first screen once it starts, or if no storm
     expect first_screens_storm(ann) == ["Gale"]
   })
 }
+
+test "the first screen calls a storm the next one until it starts" with scenarios, test_tabs {
+  play(() => {
+    _ = signed_in("admin").send(Server.storms.add(hour_long_storm("Gale", 2h)))
+    tab = resident("ann", "Elm").open_tab("/")
+    expect tab.texts(css("h2:has(a)")) == ["Next storm: Gale"]
+    move_clock(2h)
+    tab.reload()
+    expect tab.texts(css("h2:has(a)")) == ["Latest storm: Gale"]
+  })
+}

@@ -14,7 +14,7 @@ view HomeScreen() at "/" in Shell {
   live home = await Server.homes.mine()
   live listed = await Server.streets.list()
   live latest = await Server.reports.latest()
-  live last_storm = await Server.findings.latest()
+  live featured = await Server.findings.latest()
   var setting_aside: Report? = none
 
   if @home is some(street) {
@@ -32,9 +32,13 @@ view HomeScreen() at "/" in Shell {
         <ReportList listed={@latest} on.set_aside={@setting_aside = value}/>
       </section>
     </div>
-    if @last_storm is some(overview) {
+    if @featured is some(featured) {
+      overview = featured.overview
       <section>
-        <h2>"Latest storm: " <a href="/storms/{overview.storm_id}">{overview.storm.name}</a></h2>
+        <h2>
+          if featured.has_started { "Latest storm: " } else { "Next storm: " }
+          <a href="/storms/{overview.storm_id}">{overview.storm.name}</a>
+        </h2>
         <Chart overview={overview}/>
       </section>
     }
