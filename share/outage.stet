@@ -1,11 +1,13 @@
-// What one street's reports say about its power cut, assuming that it had one cut in the storm.
-// outage_proofs.stet says what's proved about the answers.
+// What one street's reports say about its power cuts in a storm. It's taken to have had one, unless
+// a coordinator has confirmed that the power came back. outage_proofs.stet says what's proved about
+// the answers.
 import ./span { Span }
+import ./times { Times }
 
 pub type Power = on | off
 
-// All that matters here about a report.
-pub data Sighting { at: Moment, power: Power }
+// All that matters here about a report. Only a report of power is ever confirmed.
+pub data Sighting { at: Moment, power: Power, is_confirmed: Bool = false }
 
 // The hours in which a report of power limits a cut in this storm. Darkness only counts in the
 // storm's own.
@@ -13,7 +15,7 @@ pub fn hours_around(storm: Span) -> Span {
   Span { start: storm.start - 24h, end: storm.end.map(end => end + 24h) }
 }
 
-// When a street was first and last seen dark, and the nearest reports of power on either side.
+// When one cut's darkness was first and last seen, and the nearest reports of power on either side.
 // Power in the first dark minute means that the cut began then, and in the last that it ended then.
 pub data Darkness {
   power_before: Moment?,
@@ -21,8 +23,9 @@ pub data Darkness {
   last: Moment,
   power_after: Moment?,
 
-  // Whether the only dark minute has power too. The cut then lies on just one side of it, and since
-  // nobody knows which, that report is neither `power_before` nor `power_after`.
+  // Whether the only dark minute has power too, which doesn't divide two cuts. The cut then lies on
+  // just one side of it, and since nobody knows which, that report is neither `power_before` nor
+  // `power_after`.
   is_one_sided: Bool,
 }
 
@@ -41,9 +44,9 @@ pub data Gap { from: Moment, to: Moment }
 
 pub type Outage =
   | unreported
-  | unseen(Gaps)  // Nobody saw darkness.
-  | seen(Darkness)
-  | conflicting(Darkness)  // Someone saw power during this darkness.
+  | unseen(Gaps)                 // Nobody saw darkness.
+  | seen(List<Darkness>)         // One for each cut, earliest first.
+  | conflicting(List<Darkness>)  // Someone saw power during each of these.
 
 // `longest` is none if nothing limits it.
 pub data Length { shortest: Duration, longest: Duration? }
@@ -53,27 +56,46 @@ pub type Verdict = definitely | possibly | definitely_not
 // The sightings are those during the storm, and those of power in the hours around it, in any
 // order.
 pub fn Outage.from_sightings(sightings: [Sighting], storm: Span) -> Outage {
-  (dark, lit) = (times_of(sightings, :off), times_of(sightings, :on))
-  (some(first), some(last)) = (dark.min(), dark.max()) else return without_darkness(lit, storm)
-  darkness = Darkness {
-    power_before: lit.filter(at => at <= first and at < last).max(),
-    first,
-    last,
-    power_after: lit.filter(at => at >= last and at > first).min(),
-    is_one_sided: first == last and lit.has(first),
-  }
-
-  if lit.any(at => darkness.conflicts_with(at)) { :conflicting(darkness) } else { :seen(darkness) }
+  dark = times_where(sightings, it => it.power is :off)
+  lit = times_where(sightings, it => it.power is :on)
+  (some(first), some(last)) =
+    (dark.all.first(), dark.all.last()) else return without_darkness(lit.all, storm)
+  dividers =
+    times_where(sightings, it => it.power is :on and it.is_confirmed and first < it.at < last)
+  cuts = divide(dark, lit, dividers)
+  disputed =
+    cuts.filter(cut => lit.earliest_after(cut.first) is some(at) and cut.conflicts_with(at))
+  if disputed.is_empty() { :seen(cuts) } else { :conflicting(disputed) }
 }
 
-fn times_of(sightings: [Sighting], power: Power) -> List<Moment> {
-  claim every seen in sightings {
-    if seen.power == power { result.has(seen.at) }
+fn times_where(sightings: [Sighting], is_wanted: fn(Sighting) -> Bool) -> Times {
+  Times.of(sightings.filter(is_wanted).map(it => it.at))
+}
+
+// Darkness at the very time of a divider goes with the earlier cut.
+fn divide(dark: Times, lit: Times, dividers: Times) -> List<Darkness> {
+  var cuts = List<Darkness>(), next = dark.all.first()
+  while next is some(first) {
+    divider = dividers.earliest_from(first)
+    last = (if divider is some(at) { dark.latest_through(at) } else { dark.all.last() })
+      else panic("`first` is one")
+    cuts.push(Darkness.between(first, last, lit, divider == last))
+    next = dark.earliest_after(last)
   }
 
-  claim every at in result { sightings.has(Sighting { at, power }) }
+  cuts
+}
 
-  sightings.filter(it => it.power == power).map(it => it.at)
+// `ended_then` says that the power is confirmed to have come back at `last`.
+fn Darkness.between(first: Moment, last: Moment, lit: Times, ended_then: Bool) -> Darkness {
+  is_one_sided = first == last and lit.earliest_from(last) == last and not ended_then
+  Darkness {
+    power_before: if first == last { lit.latest_before(first) } else { lit.latest_through(first) },
+    first,
+    last,
+    power_after: if is_one_sided { lit.earliest_after(last) } else { lit.earliest_from(last) },
+    is_one_sided,
+  }
 }
 
 fn without_darkness(lit: [Moment], storm: Span) -> Outage {
@@ -136,18 +158,41 @@ spec fn is_gap(began: Moment, ended: Moment, lit: [Moment]) -> Bool {
   every at in lit { at <= began or ended <= at }
 }
 
-// Returns none for a conflict, since there may have been more than one cut.
+// Whether a report of power that counts, and has this time, is pointed out as a conflict.
+pub fn Outage.conflicts_with(self, power_at: Moment) -> Bool {
+  self is :conflicting(disputed) and disputed.any(dark => dark.conflicts_with(power_at))
+}
+
+// Returns them earliest first. A conflict has none, since nobody knows how many there were.
+pub fn Outage.cuts(self) -> [Darkness] {
+  if self is :seen(cuts) { cuts } else { [] }
+}
+
+// Returns the street's figures, or none for a conflict.
 pub fn Outage.length(self) -> Length? {
   match self {
     :unreported => Length { shortest: 0s, longest: none }
     :unseen(gaps) => Length { shortest: 0s, longest: gaps.longest() }
-    :seen(darkness) => Length {
-      shortest: darkness.last - darkness.first,
-      longest: darkness.longest(),
-    }
+    :seen(cuts) => combined_length(cuts)
     :conflicting(_) => none
   }
 }
+
+fn combined_length(cuts: [Darkness]) -> Length {
+  var shortest = 0s, longest: Duration? = 0s
+  for cut in cuts {
+    length = cut.length()
+    shortest = max(shortest, length.shortest)
+    longest = match (longest, length.longest) {
+      (some(so_far), some(next)) => max(so_far, next)
+      else => none
+    }
+  }
+
+  Length { shortest, longest }
+}
+
+pub fn Darkness.length(self) -> Length { Length { shortest: @last - @first, longest: @longest() } }
 
 fn Darkness.longest(self) -> Duration? {
   (before, after) = (try @power_before, try @power_after)

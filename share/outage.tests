@@ -1,6 +1,7 @@
 fn hour(n: Int) -> Moment { Moment.epoch() + 1h * n }
 fn lit(n: Int) -> Sighting { Sighting { at: hour(n), power: :on } }
 fn dark(n: Int) -> Sighting { Sighting { at: hour(n), power: :off } }
+fn confirmed(n: Int) -> Sighting { Sighting { ..lit(n), is_confirmed: true } }
 
 // The storm lasts from hour 0 to hour 24.
 fn outage_of(sightings: [Sighting]) -> Outage {
@@ -62,6 +63,42 @@ test "no cut is ruled out with no reports, or with only power before the storm h
   expect outage_of([]).verdict(100h) == :possibly
   going_on = Span { start: hour(0), end: none }
   expect Outage.from_sightings([lit(1)], going_on).verdict(100h) == :possibly
+}
+
+fn hours(shortest: Int, longest: Int?) -> Length {
+  Length { shortest: 1h * shortest, longest: longest.map(n => 1h * n) }
+}
+
+fn cut_lengths(sightings: [Sighting]) -> List<Length> {
+  outage_of(sightings).cuts().map(cut => cut.length())
+}
+
+test "a confirmation divides the darkness, and each cut ends at its own nearest power" {
+  sightings = [dark(14), lit(1), dark(2), dark(6), confirmed(8), lit(7), lit(10), dark(12), lit(19)]
+  expect cut_lengths(sightings) == [hours(4, 6), hours(2, 9)]
+  expect outage_of(sightings).length() == hours(4, 9)
+}
+
+test "a confirmation does nothing without darkness strictly on both sides" {
+  (others, n) = ([lit(1), dark(5), dark(9), lit(12)], each(3, 5, 9, 10))
+  expect outage_of(others + [confirmed(n)]) == outage_of(others + [lit(n)])
+}
+
+test "there's no cut between two confirmations unless someone saw it" {
+  sightings = [lit(1), dark(2), confirmed(4), confirmed(each(4, 6)), lit(6), dark(8)]
+  expect cut_lengths(sightings) == [hours(0, 3), hours(0, none)]
+  expect outage_of(sightings).length() == hours(0, none)
+}
+
+test "a cut whose only dark minute divides it from the next one ended then" {
+  sightings = [lit(0), dark(1), confirmed(2), dark(3), confirmed(3), dark(9), lit(20)]
+  expect cut_lengths(sightings) == [hours(0, 2), hours(0, 1), hours(0, 17)]
+}
+
+test "power within one cut withholds every length, and only that power is pointed out" {
+  found = outage_of([dark(1), confirmed(2), lit(3), dark(4), lit(5), dark(6)])
+  expect found.length() is none and found.cuts().is_empty()
+  expect [2, 3, 5].filter(n => found.conflicts_with(hour(n))) == [5]
 }
 
 type Hour = Int where 0 <= it <= 24

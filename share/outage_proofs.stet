@@ -69,7 +69,7 @@ pub proof fn every_cut_in_the_bar_fits(
   sightings: [Sighting],
   storm: Span,
 ) {
-  claim if Outage.from_sightings(sightings, storm) is :seen(dark)
+  claim if Outage.from_sightings(sightings, storm) is :seen([dark])
       and (dark.power_before else began) <= began <= dark.first
       and dark.last <= ended <= (dark.power_after else ended)
       and (if dark.is_one_sided { began == dark.first or ended == dark.last }) {
@@ -83,19 +83,19 @@ pub proof fn lengths_and_doubt_are_the_bars(sightings: [Sighting], storm: Span, 
 
   // If a bar's parts were out of order, no cut would be in it, and the proof above would say
   // nothing.
-  claim if found is :seen(dark) {
+  claim if found is :seen([dark]) {
     (dark.power_before else dark.first)
       <= dark.first
       <= dark.last
       <= (dark.power_after else dark.last)
   }
 
-  claim if found is :seen(dark) {
+  claim if found is :seen([dark]) {
     found.length()?.shortest == some(dark.last - dark.first)
       and (found.verdict(limit) == some(:definitely)) == (dark.last - dark.first > limit)
   }
 
-  claim if found is :seen(dark)
+  claim if found is :seen([dark])
       and dark.power_before is some(began)
       and dark.power_after is some(ended) {
     longest = if dark.is_one_sided {
@@ -182,7 +182,7 @@ pub proof fn possibly_means_that_either_could_be_true(
 
   times_are_reported(sightings, storm)
   match found {
-    :seen(dark) => {
+    :seen([dark]) => {
       spec began = dark.power_before else long_ago
       spec ended = dark.power_after else far_off
       every_cut_in_the_bar_fits(dark.first, dark.last, sightings, storm)
@@ -200,7 +200,7 @@ pub proof fn possibly_means_that_either_could_be_true(
       prove fits(storm.start, storm.start + limit, sightings, storm)
       prove fits(storm.start, far_off, sightings, storm)
     }
-    :conflicting(_) => {}
+    else => {}
   }
 }
 
@@ -242,7 +242,7 @@ pub proof fn more_reports_never_overturn_a_definite_verdict(
   // The longest cut that fits the later reports fits the earlier ones too.
   if was == some(:definitely_not) {
     match Outage.from_sightings(later, storm) {
-      :seen(dark) => {
+      :seen([dark]) => {
         spec began = dark.power_before else dark.first
         spec ended = dark.power_after else dark.last
         times_are_reported(later, storm)
@@ -283,8 +283,8 @@ pub proof fn more_reports_never_overturn_a_definite_verdict(
 
 proof fn darkness_only_grows(earlier: [Sighting], later: [Sighting], storm: Span) {
   require every seen in earlier { later.has(seen) }
-  claim if Outage.from_sightings(earlier, storm) is :seen(was) {
-    Outage.from_sightings(later, storm) is :seen(now) | :conflicting(now)
+  claim if Outage.from_sightings(earlier, storm) is :seen([was]) {
+    Outage.from_sightings(later, storm) is :seen([now]) | :conflicting([now])
       and now.first <= was.first
       and was.last <= now.last
   }
@@ -298,7 +298,7 @@ proof fn closed_ends_stay_closed(earlier: [Sighting], later: [Sighting], storm: 
   require every seen in later { seen.power == :on or storm.has(seen.at) }
   require Outage.from_sightings(earlier, storm).length()?.longest is not none
   require not reveal_a_cut_at_the_edge(earlier, later, storm)
-  claim if Outage.from_sightings(later, storm) is :seen(dark) {
+  claim if Outage.from_sightings(later, storm) is :seen([dark]) {
     dark.power_before is not none and dark.power_after is not none
   }
 
@@ -307,7 +307,7 @@ proof fn closed_ends_stay_closed(earlier: [Sighting], later: [Sighting], storm: 
   times_are_reported(later, storm)
   if Outage.from_sightings(later, storm) is :seen(_) {
     match Outage.from_sightings(earlier, storm) {
-      :seen(was) => power_closes_the_ends(
+      :seen([was]) => power_closes_the_ends(
         later,
         storm,
         was.power_before else was.first,
@@ -324,11 +324,11 @@ proof fn power_closes_the_ends(sightings: [Sighting], storm: Span, before: Momen
   require sightings.has(Sighting { at: after, power: :on })
 
   spec found = Outage.from_sightings(sightings, storm)
-  claim if found is :seen(dark) and before <= dark.first and before < dark.last {
+  claim if found is :seen([dark]) and before <= dark.first and before < dark.last {
     dark.power_before is not none
   }
 
-  claim if found is :seen(dark) and after >= dark.last and after > dark.first {
+  claim if found is :seen([dark]) and after >= dark.last and after > dark.first {
     dark.power_after is not none
   }
 }
@@ -336,17 +336,17 @@ proof fn power_closes_the_ends(sightings: [Sighting], storm: Span, before: Momen
 // Ties each time in an outage to the reports that it comes from.
 proof fn times_are_reported(sightings: [Sighting], storm: Span) {
   spec found = Outage.from_sightings(sightings, storm)
-  claim if found is :seen(dark) {
+  claim if found is :seen([dark]) {
     sightings.has(Sighting { at: dark.first, power: :off })
       and sightings.has(Sighting { at: dark.last, power: :off })
       and (every seen in sightings { seen.power == :on or dark.first <= seen.at <= dark.last })
   }
 
-  claim if found is :seen(dark) and dark.power_before is some(at) {
+  claim if found is :seen([dark]) and dark.power_before is some(at) {
     sightings.has(Sighting { at, power: :on }) and at <= dark.first and at < dark.last
   }
 
-  claim if found is :seen(dark) and dark.power_after is some(at) {
+  claim if found is :seen([dark]) and dark.power_after is some(at) {
     sightings.has(Sighting { at, power: :on }) and at >= dark.last and at > dark.first
   }
 

@@ -37,14 +37,14 @@ fn pieces_in_time(found: Outage, storm: Storm, scale: Axis) -> List<Piece> {
   match found {
     :unreported => []
     :unseen(gaps) => unseen_pieces(gaps, storm, scale)
-    :conflicting(dark) => [
-      Piece { shade: :disputed, from: dark.first - start, to: dark.last - start },
-    ]
-    :seen(dark) => [
+    :conflicting(disputed) => disputed.map(dark => {
+      Piece { shade: :disputed, from: dark.first - start, to: dark.last - start }
+    })
+    :seen(cuts) => cuts.flat_map(dark => [
       pale_start(dark.power_before.map(at => at - start), dark.first - start, scale),
       Piece { shade: :solid, from: dark.first - start, to: dark.last - start },
       pale_end(dark.last - start, dark.power_after.map(at => at - start), scale),
-    ]
+    ])
   }
 }
 

@@ -2,7 +2,7 @@
 import locale
 import widgets/dialog
 import widgets/toasts
-import ../../share/outage { Verdict }
+import ../../share/outage { Darkness, Verdict }
 import ../../src/findings { Finding, Overview }
 import ./words
 
@@ -58,12 +58,11 @@ fn street_list(heading: Str, overview: Overview, verdict: Verdict) -> Text {
 
 // A street where nobody saw a cut has nothing to complain of.
 fn street_line(finding: Finding) -> Text? {
-  :seen(dark) = finding.outage else return none
-  sighted = if dark.first == dark.last {
-    "Seen off on {words.when(dark.first)}"
-  } else {
-    "Seen off from {words.when(dark.first)} to {words.when(dark.last)}"
-  }
+  :seen(cuts) = finding.outage else return none
+  "- {finding.street}: {words.summary(finding.outage)}. {cuts.map(when_seen).join(" ")}"
+}
 
-  "- {finding.street}: {words.summary(finding.outage)}. {sighted}."
+fn when_seen(dark: Darkness) -> Text {
+  if dark.first == dark.last { return "Seen off on {words.when(dark.first)}." }
+  "Seen off from {words.when(dark.first)} to {words.when(dark.last)}."
 }

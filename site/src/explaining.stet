@@ -9,14 +9,21 @@ pub fn reasons(finding: Finding, storm: Span) -> List<Text> {
   match finding.outage {
     :unreported => ["With no reports to go on, a long cut can't be shown or ruled out."]
     :unseen(gaps) => unseen_cut(gaps, storm)
-    :seen(dark) if dark.is_one_sided => both_readings(dark, storm)
-    :seen(dark) => [beginning(dark, storm), certainty(dark), ending(dark, storm)]
-    :conflicting(dark) => [
-      "The power was seen off on {when(dark.first)} and again on {when(dark.last)}, but it was also reported on during that time.",
+    :seen(cuts) => cuts.flat_map(dark => seen_cut(dark, storm))
+    :conflicting(disputed) => disputed.map(conflict) + [
       "One cut can't explain that, so the verdict is withheld. There may have been two cuts, or a generator, or a mistake in a time.",
       "If a report is wrong, its author or a coordinator can set it aside.",
     ]
   }
+}
+
+fn conflict(dark: Darkness) -> Text {
+  "The power was seen off on {when(dark.first)} and again on {when(dark.last)}, but it was also reported on during that time."
+}
+
+fn seen_cut(dark: Darkness, storm: Span) -> List<Text> {
+  if dark.is_one_sided { return both_readings(dark, storm) }
+  [beginning(dark, storm), certainty(dark), ending(dark, storm)]
 }
 
 fn beginning(dark: Darkness, storm: Span) -> Text {

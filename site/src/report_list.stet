@@ -1,16 +1,16 @@
 // A list of one street's reports.
 import icons { Icon }
-import ../../share/outage { Darkness, Power, Sighting }
+import ../../share/outage { Outage, Power, Sighting }
 import ../../src/reports { Report }
 import ./author { Author, email_for }
 import ./set_aside { SetAsideButton, SetAsideNote }
 import ./words
 
-// Reports of power that conflict with the `disputed` darkness are pointed out.
+// Reports of power that conflict with the darkness in `found` are pointed out.
 pub view ReportList(
   listed: [Report],
   emails: Map<Text, Text> = Map(),
-  disputed: Darkness? = none,
+  found: Outage? = none,
   empty: Str = "Nobody has reported anything yet.",
   on.set_aside: Report,
 ) {
@@ -20,16 +20,16 @@ pub view ReportList(
       <ReportRow
         report={report}
         email={email_for(report, emails)}
-        disputed={disputed}
+        found={found}
         on.set_aside={on.set_aside(report)}
       />
     }
   </ul>
 }
 
-view ReportRow(report: Report, email: Text?, disputed: Darkness?, on.set_aside) {
+view ReportRow(report: Report, email: Text?, found: Outage?, on.set_aside) {
   live conflicts =
-    report.power is :on and report.set_aside is none and disputed?.conflicts_with(report.at) == true
+    report.power is :on and report.set_aside is none and found?.conflicts_with(report.at) == true
 
   <li tabindex="-1" class.set-aside={report.set_aside is not none}>
     <Lamp power={report.power}/>

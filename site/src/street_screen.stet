@@ -1,5 +1,4 @@
 // One street in one storm, with the reports that its verdict rests on.
-import ../../share/outage { Darkness, Outage }
 import ../../src/account
 import ../../src/findings
 import ../../src/reports { Report }
@@ -62,7 +61,7 @@ view StreetScreen(
         <ReportList
           listed={@evidence.reports}
           emails={@emails}
-          disputed={disputed_darkness(@finding.outage)}
+          found={@finding.outage}
           empty="Nobody has reported anything for this storm's hours."
           on.set_aside={@setting_aside = value}
         />
@@ -72,8 +71,4 @@ view StreetScreen(
   if @setting_aside is some(report) {
     <SetAsideDialog report={report} on.close={@setting_aside = none}/>
   }
-}
-
-fn disputed_darkness(found: Outage) -> Darkness? {
-  if found is :conflicting(dark) { dark } else { none }
 }

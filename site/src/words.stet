@@ -47,7 +47,7 @@ pub fn summary(found: Outage) -> Text {
       "No cut was seen, and none could have been longer than {longest(found)}"
     :unseen(_) => "No cut has been seen, but a long one can't be ruled out"
     :seen(_) if has_limit => "Dark for at least {shortest(found)}, and at most {longest(found)}"
-    :seen(dark) if dark.first == dark.last => "Seen dark, but nobody knows for how long"
+    :seen(_) if found.length()?.shortest == 0s => "Seen dark, but nobody knows for how long"
     :seen(_) => "Dark for at least {shortest(found)}"
   }
 }
