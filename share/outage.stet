@@ -51,6 +51,12 @@ pub type Outage =
 // `longest` is none if nothing limits it.
 pub data Length { shortest: Duration, longest: Duration? }
 
+// What a storm's duration applies to, on a street that had several cuts.
+pub table Measure | label: Str {
+  longest_cut     | "The longest cut"
+  all_cuts        | "All cuts together"
+}
+
 pub type Verdict = definitely | possibly | definitely_not
 
 // The sightings are those during the storm, and those of power in the hours around it, in any
@@ -169,27 +175,34 @@ pub fn Outage.cuts(self) -> [Darkness] {
 }
 
 // Returns the street's figures, or none for a conflict.
-pub fn Outage.length(self) -> Length? {
+pub fn Outage.length(self, measure: Measure) -> Length? {
   match self {
     :unreported => Length { shortest: 0s, longest: none }
     :unseen(gaps) => Length { shortest: 0s, longest: gaps.longest() }
-    :seen(cuts) => combined_length(cuts)
+    :seen(cuts) => combined_length(cuts, measure)
     :conflicting(_) => none
   }
 }
 
-fn combined_length(cuts: [Darkness]) -> Length {
+fn combined_length(cuts: [Darkness], measure: Measure) -> Length {
   var shortest = 0s, longest: Duration? = 0s
   for cut in cuts {
     length = cut.length()
-    shortest = max(shortest, length.shortest)
+    shortest = measure.combine(shortest, length.shortest)
     longest = match (longest, length.longest) {
-      (some(so_far), some(next)) => max(so_far, next)
+      (some(so_far), some(next)) => measure.combine(so_far, next)
       else => none
     }
   }
 
   Length { shortest, longest }
+}
+
+fn Measure.combine(self, so_far: Duration, next: Duration) -> Duration {
+  match self {
+    :longest_cut => max(so_far, next)
+    :all_cuts => so_far + next
+  }
 }
 
 pub fn Darkness.length(self) -> Length { Length { shortest: @last - @first, longest: @longest() } }
@@ -203,9 +216,9 @@ fn Gaps.longest(self) -> Duration? {
   if @first.is_open or @last.is_open { none } else { @widest.to - @widest.from }
 }
 
-// Says whether the cut was longer than `limit`. A conflict's verdict is withheld.
-pub fn Outage.verdict(self, limit: Duration) -> Verdict? {
-  length = try @length()
+// Says whether the street's figure was past `limit`. A conflict's verdict is withheld.
+pub fn Outage.verdict(self, measure: Measure, limit: Duration) -> Verdict? {
+  length = try @length(measure)
   if length.shortest > limit { return :definitely }
   if length.longest is some(longest) and longest <= limit { :definitely_not } else { :possibly }
 }

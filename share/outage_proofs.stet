@@ -1,6 +1,6 @@
 // What's proved about outage.stet. These start from the cut that really happened, which nobody
 // knows, and not from how the answers are worked out.
-import ./outage { Outage, Sighting }
+import ./outage { Measure, Outage, Sighting }
 import ./span { Span }
 
 // Whether a cut from `began` to `ended` fits what everyone saw. At the very instant that the power
@@ -27,11 +27,12 @@ pub proof fn real_cut_is_within_the_lengths(
   ended: Moment,
   sightings: [Sighting],
   storm: Span,
+  measure: Measure,
 ) {
   require fits(began, ended, sightings, storm)
 
   // So reports that one cut can explain are never taken for a conflict.
-  claim Outage.from_sightings(sightings, storm).length() is some(length)
+  claim Outage.from_sightings(sightings, storm).length(measure) is some(length)
     and length.shortest <= ended - began <= (length.longest else (ended - began))
 
   times_are_reported(sightings, storm)
@@ -49,15 +50,16 @@ pub proof fn definite_verdicts_are_true(
   ended: Moment,
   sightings: [Sighting],
   storm: Span,
+  measure: Measure,
   limit: Duration,
 ) {
   require fits(began, ended, sightings, storm)
 
-  spec verdict = Outage.from_sightings(sightings, storm).verdict(limit)
+  spec verdict = Outage.from_sightings(sightings, storm).verdict(measure, limit)
   claim if verdict == some(:definitely) { ended - began > limit }
   claim if verdict == some(:definitely_not) { ended - began <= limit }
 
-  real_cut_is_within_the_lengths(began, ended, sightings, storm)
+  real_cut_is_within_the_lengths(began, ended, sightings, storm, measure)
 }
 
 // Where darkness was seen, the lengths are as close together as they can be. The solid bar alone is
@@ -78,7 +80,12 @@ pub proof fn every_cut_in_the_bar_fits(
 }
 
 // The lengths and the verdict are those of the shortest and longest cuts in the bar.
-pub proof fn lengths_and_doubt_are_the_bars(sightings: [Sighting], storm: Span, limit: Duration) {
+pub proof fn lengths_and_doubt_are_the_bars(
+  sightings: [Sighting],
+  storm: Span,
+  measure: Measure,
+  limit: Duration,
+) {
   spec found = Outage.from_sightings(sightings, storm)
 
   // If a bar's parts were out of order, no cut would be in it, and the proof above would say
@@ -91,8 +98,8 @@ pub proof fn lengths_and_doubt_are_the_bars(sightings: [Sighting], storm: Span, 
   }
 
   claim if found is :seen([dark]) {
-    found.length()?.shortest == some(dark.last - dark.first)
-      and (found.verdict(limit) == some(:definitely)) == (dark.last - dark.first > limit)
+    found.length(measure)?.shortest == some(dark.last - dark.first)
+      and (found.verdict(measure, limit) == some(:definitely)) == (dark.last - dark.first > limit)
   }
 
   claim if found is :seen([dark])
@@ -104,8 +111,8 @@ pub proof fn lengths_and_doubt_are_the_bars(sightings: [Sighting], storm: Span, 
       ended - began
     }
 
-    found.length()?.longest == some(longest)
-      and (found.verdict(limit) == some(:definitely_not)) == (longest <= limit)
+    found.length(measure)?.longest == some(longest)
+      and (found.verdict(measure, limit) == some(:definitely_not)) == (longest <= limit)
   }
 
   claim (found is :seen(_) | :conflicting(_)) == (any seen in sightings { seen.power == :off })
@@ -138,14 +145,19 @@ pub proof fn every_cut_in_the_gaps_fits(
   }
 }
 
-pub proof fn lengths_and_doubt_are_the_gaps(sightings: [Sighting], storm: Span, limit: Duration) {
+pub proof fn lengths_and_doubt_are_the_gaps(
+  sightings: [Sighting],
+  storm: Span,
+  measure: Measure,
+  limit: Duration,
+) {
   require limit >= 0s
 
   spec found = Outage.from_sightings(sightings, storm)
-  claim if found is :unseen(_) { found.length()?.shortest == some(0s) }
+  claim if found is :unseen(_) { found.length(measure)?.shortest == some(0s) }
   claim if found is :unseen(gaps) and not gaps.first.is_open and not gaps.last.is_open {
-    found.length()?.longest == some(gaps.widest.to - gaps.widest.from)
-      and (found.verdict(limit) == some(:definitely_not))
+    found.length(measure)?.longest == some(gaps.widest.to - gaps.widest.from)
+      and (found.verdict(measure, limit) == some(:definitely_not))
         == (gaps.widest.to - gaps.widest.from <= limit)
   }
 }
@@ -155,6 +167,7 @@ pub proof fn lengths_and_doubt_are_the_gaps(sightings: [Sighting], storm: Span, 
 pub proof fn possibly_means_that_either_could_be_true(
   sightings: [Sighting],
   storm: Span,
+  measure: Measure,
   limit: Duration,
   long_ago: Moment,
   far_off: Moment,
@@ -164,7 +177,7 @@ pub proof fn possibly_means_that_either_could_be_true(
   require every seen in sightings { seen.at - long_ago > limit and far_off - seen.at > limit }
 
   spec found = Outage.from_sightings(sightings, storm)
-  claim if found.verdict(limit) == some(:possibly) {
+  claim if found.verdict(measure, limit) == some(:possibly) {
     any began: Moment {
       any ended: Moment {
         fits(began, ended, sightings, storm) and ended - began > limit
@@ -172,7 +185,7 @@ pub proof fn possibly_means_that_either_could_be_true(
     }
   }
 
-  claim if found.verdict(limit) == some(:possibly) {
+  claim if found.verdict(measure, limit) == some(:possibly) {
     any began: Moment {
       any ended: Moment {
         fits(began, ended, sightings, storm) and ended - began <= limit
@@ -222,14 +235,15 @@ pub proof fn more_reports_never_overturn_a_definite_verdict(
   earlier: [Sighting],
   later: [Sighting],
   storm: Span,
+  measure: Measure,
   limit: Duration,
 ) {
   require limit >= 0s
   require every seen in earlier { later.has(seen) }
   require every seen in later { seen.power == :on or storm.has(seen.at) }
 
-  spec was = Outage.from_sightings(earlier, storm).verdict(limit)
-  spec now = Outage.from_sightings(later, storm).verdict(limit)
+  spec was = Outage.from_sightings(earlier, storm).verdict(measure, limit)
+  spec now = Outage.from_sightings(later, storm).verdict(measure, limit)
   claim if was == some(:definitely) { now is none or now == was }
   claim if was == some(:definitely_not) {
     now is none
@@ -247,7 +261,7 @@ pub proof fn more_reports_never_overturn_a_definite_verdict(
         spec ended = dark.power_after else dark.last
         times_are_reported(later, storm)
         if not reveal_a_cut_at_the_edge(earlier, later, storm) {
-          closed_ends_stay_closed(earlier, later, storm)
+          closed_ends_stay_closed(earlier, later, storm, measure)
           if dark.is_one_sided {
             prove fits(began, dark.last, earlier, storm) by {
               every_cut_in_the_bar_fits(began, dark.last, later, storm)
@@ -257,14 +271,14 @@ pub proof fn more_reports_never_overturn_a_definite_verdict(
               every_cut_in_the_bar_fits(dark.first, ended, later, storm)
             }
 
-            definite_verdicts_are_true(began, dark.last, earlier, storm, limit)
-            definite_verdicts_are_true(dark.first, ended, earlier, storm, limit)
+            definite_verdicts_are_true(began, dark.last, earlier, storm, measure, limit)
+            definite_verdicts_are_true(dark.first, ended, earlier, storm, measure, limit)
           } else {
             prove fits(began, ended, earlier, storm) by {
               every_cut_in_the_bar_fits(began, ended, later, storm)
             }
 
-            definite_verdicts_are_true(began, ended, earlier, storm, limit)
+            definite_verdicts_are_true(began, ended, earlier, storm, measure, limit)
           }
         }
       }
@@ -273,7 +287,9 @@ pub proof fn more_reports_never_overturn_a_definite_verdict(
         times_are_reported(later, storm)
         if gaps.widest.from < gaps.widest.to {
           every_cut_in_the_gaps_fits(gaps.widest.from, gaps.widest.to, later, storm)
-          definite_verdicts_are_true(gaps.widest.from, gaps.widest.to, earlier, storm, limit)
+          definite_verdicts_are_true(
+            gaps.widest.from, gaps.widest.to, earlier, storm, measure, limit,
+          )
         }
       }
       else => {}
@@ -293,10 +309,15 @@ proof fn darkness_only_grows(earlier: [Sighting], later: [Sighting], storm: Span
   times_are_reported(later, storm)
 }
 
-proof fn closed_ends_stay_closed(earlier: [Sighting], later: [Sighting], storm: Span) {
+proof fn closed_ends_stay_closed(
+  earlier: [Sighting],
+  later: [Sighting],
+  storm: Span,
+  measure: Measure,
+) {
   require every seen in earlier { later.has(seen) }
   require every seen in later { seen.power == :on or storm.has(seen.at) }
-  require Outage.from_sightings(earlier, storm).length()?.longest is not none
+  require Outage.from_sightings(earlier, storm).length(measure)?.longest is not none
   require not reveal_a_cut_at_the_edge(earlier, later, storm)
   claim if Outage.from_sightings(later, storm) is :seen([dark]) {
     dark.power_before is not none and dark.power_after is not none
@@ -360,6 +381,7 @@ proof fn times_are_reported(sightings: [Sighting], storm: Span) {
 pub proof fn only_a_conflict_withholds_the_verdict(
   sightings: [Sighting],
   storm: Span,
+  measure: Measure,
   limit: Duration,
 ) {
   spec outage = Outage.from_sightings(sightings, storm)
@@ -370,6 +392,6 @@ pub proof fn only_a_conflict_withholds_the_verdict(
   }
 
   claim (outage is :conflicting(_)) == has_power_between_darkness
-  claim (outage.verdict(limit) is none) == has_power_between_darkness
-  claim (outage.length() is none) == has_power_between_darkness
+  claim (outage.verdict(measure, limit) is none) == has_power_between_darkness
+  claim (outage.length(measure) is none) == has_power_between_darkness
 }

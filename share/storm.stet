@@ -1,4 +1,5 @@
 // A storm, as a coordinator describes it. Every report during its span belongs to it.
+import ./outage { Measure }
 import ./span { Minute, Span }
 
 pub type StormName = Text
@@ -8,7 +9,14 @@ pub type Hours = Int where 0 <= it <= 999, "Enter whole hours, from 0 to 999."
 pub type Minutes = Int where 0 <= it <= 59, "Enter minutes from 0 to 59."
 
 // `hours` and `minutes` are the duration that's worth complaining about.
-pub data Storm { name: StormName, start: Minute, end: Minute?, hours: Hours, minutes: Minutes = 0 }
+pub data Storm {
+  name: StormName,
+  start: Minute,
+  end: Minute?,
+  hours: Hours,
+  minutes: Minutes = 0,
+  measure: Measure = :longest_cut,
+}
 
 pub fn Storm.span(self) -> Span {
   claim result.start == @start and result.end == @end

@@ -55,7 +55,7 @@ spec fn is_founded(finding: Finding, db: State, details: Storm) -> Bool {
         and finding.outage == Outage.from_sightings(sightings, details.span())
         and finding.sightings == sightings.filter(it => details.span().has(it.at))
     })
-    and finding.verdict == finding.outage.verdict(details.limit())
+    and finding.verdict == finding.outage.verdict(details.measure, details.limit())
 }
 
 // Gives the streets in the order of their names.
@@ -88,7 +88,7 @@ export query overview(user: User, db: State, storm_id: Text) -> Overview {
       is_home: db.homes.get(user.id) == street.id,
       sightings: sightings.filter(it => details.span().has(it.at)),
       outage: found,
-      verdict: found.verdict(details.limit()),
+      verdict: found.verdict(details.measure, details.limit()),
     }
   })
 

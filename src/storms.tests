@@ -143,3 +143,23 @@ test "the first screen calls a storm the next one until it starts" with scenario
     expect tab.texts(css("h2:has(a)")) == ["Latest storm: Gale"]
   })
 }
+
+test "a coordinator chooses a storm's measure, and its screen names it" with scenarios, test_tabs {
+  play(() => {
+    (tab, choice) =
+      (signed_in("admin").open_tab("/storms/new"), "If a street had several cuts, this applies to")
+    expect tab.value(choice) == "longest_cut"
+    tab.type("Name", "Ice storm")
+    tab.type("From", "2027-02-26T12:00")
+    tab.type("Hours", "12")
+    tab.type(choice, "All cuts together")
+    tab.click("Add storm")
+    expect tab.is_visible("Each street is measured by all cuts together.")
+
+    tab.click("Edit storm")
+    expect tab.value(choice) == "all_cuts"
+    tab.type(choice, "The longest cut")
+    tab.click("Save")
+    expect tab.is_visible("Each street is measured by the longest cut.")
+  })
+}

@@ -26,7 +26,9 @@ pub fn for_times(storm: Storm, findings: [Finding]) -> Axis {
 
 // Runs from nothing to beyond both the storm's duration and every length that's known.
 pub fn for_lengths(storm: Storm, findings: [Finding]) -> Axis {
-  lengths = findings.filter_map(it => it.outage.length()).map(it => it.longest else it.shortest)
+  lengths = findings
+    .filter_map(it => it.outage.length(storm.measure))
+    .map(it => it.longest else it.shortest)
   extent = max(lengths.max() else 0s, storm.limit())
   step = step_for(extent)
   ticks = List.filled_by(extent / step + 1, i => Tick { at: step * i, label: "{step * i / 1h} h" })

@@ -1,6 +1,6 @@
 // One street's bar, which is solid where the street was certainly dark, and pale where it may have
 // been.
-import ../../share/outage { Gaps, Outage }
+import ../../share/outage { Gaps, Measure, Outage }
 import ../../share/storm { Storm }
 import ../../src/findings { Finding }
 import ./axis { Axis }
@@ -12,9 +12,14 @@ type Shade = solid | pale | unwatched | open_start | open_end | disputed
 
 data Piece { shade: Shade, from: Duration, to: Duration }
 
-// Shows when the cut was, with a dot for each report.
+// Shows when each cut was, with a dot for each report.
 pub view TimeBar(finding: Finding, storm: Storm, scale: Axis) {
-  <Track finding={finding} scale={scale} pieces={pieces_in_time(finding.outage, storm, scale)}>
+  <Track
+    finding={finding}
+    measure={storm.measure}
+    scale={scale}
+    pieces={pieces_in_time(finding.outage, storm, scale)}
+  >
     for i, seen in finding.sightings key i {
       <i
         class="dot {seen.power.name}"
@@ -25,9 +30,14 @@ pub view TimeBar(finding: Finding, storm: Storm, scale: Axis) {
   </Track>
 }
 
-// Shows how long the cut was, with a line at the duration that's worth complaining about.
+// Shows the street's figures, with a line at the duration that's worth complaining about.
 pub view LengthBar(finding: Finding, storm: Storm, scale: Axis) {
-  <Track finding={finding} scale={scale} pieces={pieces_by_length(finding.outage, scale)}>
+  <Track
+    finding={finding}
+    measure={storm.measure}
+    scale={scale}
+    pieces={pieces_by_length(finding.outage, storm.measure, scale)}
+  >
     <i class="limit" style.left="{scale.percent(storm.limit())}%"></i>
   </Track>
 }
@@ -59,9 +69,9 @@ fn unseen_pieces(gaps: Gaps, storm: Storm, scale: Axis) -> List<Piece> {
   pieces
 }
 
-fn pieces_by_length(found: Outage, scale: Axis) -> List<Piece> {
+fn pieces_by_length(found: Outage, measure: Measure, scale: Axis) -> List<Piece> {
   if found is :unreported { return [] }
-  length = found.length() else return []
+  length = found.length(measure) else return []
   doubt = pale_end(length.shortest, length.longest, scale)
   if length.shortest == 0s { return [doubt] }
   [Piece { shade: :solid, from: 0s, to: length.shortest }, doubt]
@@ -75,8 +85,10 @@ fn pale_end(from: Duration, to: Duration?, scale: Axis) -> Piece {
   Piece { shade: if to is none { :open_end } else { :pale }, from, to: to else scale.high }
 }
 
-view Track(finding: Finding, scale: Axis, pieces: [Piece], children: view()) {
-  <div class="track" role="img" aria-label="{finding.street}: {words.summary(finding.outage)}">
+view Track(finding: Finding, measure: Measure, scale: Axis, pieces: [Piece], children: view()) {
+  live summary = words.summary(finding.outage, measure)
+
+  <div class="track" role="img" aria-label="{finding.street}: {@summary}">
     for i, tick in scale.ticks key i { <i class="rule" style.left="{scale.percent(tick.at)}%"></i> }
     for i, piece in pieces key i {
       // A piece that ends at a report from outside the storm is cut off at the chart's edge.
@@ -85,7 +97,7 @@ view Track(finding: Finding, scale: Axis, pieces: [Piece], children: view()) {
       <i class="piece {piece.shade.name}" style.left="{left}%" style.width="{right - left}%"></i>
     }
     if pieces.is_empty() {
-      <small class="muted">{words.summary(finding.outage)}</small>
+      <small class="muted">{@summary}</small>
     }
     children()
   </div>

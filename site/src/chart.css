@@ -1,6 +1,7 @@
 .chart { display: block; padding: 0; overflow: hidden }
 .chart :global([role=tablist]) { padding: 0.25rem 1rem 0 }
 .chart :global([role=tabpanel]) { display: block; margin: 0; padding: 0 }
+.measure { margin: 0; padding: 0.6rem 1rem 0; font-size: 0.8rem }
 .foot { padding: 0.75rem 1rem; border-top: 1px solid var(--border) }
 ul { margin: 0; padding: 0; list-style: none }
 

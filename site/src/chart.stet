@@ -1,21 +1,22 @@
 // A storm's chart, which has a row for each street.
 import widgets/tabs
+import ../../share/outage { Measure }
 import ../../src/findings { Finding, Overview }
 import ./axis
 import ./bar { Legend, LengthBar, Ruler, TimeBar }
 import ./marks { VerdictBadge, mark_for }
 import ./words
 
-table Measure | label: Str {
+table Showing | label: Str {
   times       | "When"
   lengths     | "How long"
 }
 
 pub view Chart(overview: Overview) {
-  var measure = Measure.times
+  var showing = Showing.times
   live storm = overview.storm
-  live worst_first = overview.findings.sorted_by(rank)
-  live scale = match @measure {
+  live worst_first = overview.findings.sorted_by(it => rank(it, @storm.measure))
+  live scale = match @showing {
     :times => axis.for_times(@storm, overview.findings)
     :lengths => axis.for_lengths(@storm, overview.findings)
   }
@@ -24,13 +25,14 @@ pub view Chart(overview: Overview) {
     <tabs.Tabs
       id="chart"
       aria-label="What the bars show"
-      items={Measure.all}
-      selected={@measure}
-      on.select={@measure = value}
+      items={Showing.all}
+      selected={@showing}
+      on.select={@showing = value}
     >
       view label(choice) { {choice.label} }
     </tabs.Tabs>
     <tabs.Panel id="chart">
+      <p class="measure muted">"Each street is measured by {words.measure(@storm.measure)}."</p>
       <div class="line heading">
         <span class="name">"Street"</span>
         <div class="bar"><Ruler scale={@scale}/></div>
@@ -41,8 +43,8 @@ pub view Chart(overview: Overview) {
       if @worst_first.is_empty() { <p class="empty">"No streets are listed yet."</p> }
       <ul>
         for finding in @worst_first {
-          <StreetLine storm_id={overview.storm_id} finding={finding}>
-            match @measure {
+          <StreetLine storm_id={overview.storm_id} finding={finding} measure={@storm.measure}>
+            match @showing {
               :times => <TimeBar finding={finding} storm={@storm} scale={@scale}/>
               :lengths => <LengthBar finding={finding} storm={@storm} scale={@scale}/>
             }
@@ -50,18 +52,20 @@ pub view Chart(overview: Overview) {
         }
       </ul>
       <div class="foot">
-        <Legend limit={if @measure is :lengths { @storm.limit() } else { none }}/>
+        <Legend limit={if @showing is :lengths { @storm.limit() } else { none }}/>
       </div>
     </tabs.Panel>
   </div>
 }
 
-fn rank(finding: Finding) -> (Int, Duration, Bool) {
-  shortest = finding.outage.length()?.shortest else 0s
+fn rank(finding: Finding, measure: Measure) -> (Int, Duration, Bool) {
+  shortest = finding.outage.length(measure)?.shortest else 0s
   (Int(mark_for(finding.verdict)), -shortest, finding.sightings.is_empty())
 }
 
-view StreetLine(storm_id: Str, finding: Finding, children: view()) {
+view StreetLine(storm_id: Str, finding: Finding, measure: Measure, children: view()) {
+  live length = finding.outage.length(measure)
+
   <li class="line" class.home={finding.is_home}>
     <div class="name">
       <strong><a href="/storms/{storm_id}/streets/{finding.street_id}">{finding.street}</a></strong>
@@ -71,8 +75,8 @@ view StreetLine(storm_id: Str, finding: Finding, children: view()) {
       </small>
     </div>
     <div class="bar">children()</div>
-    <span class="shortest" data-label="Shortest">{words.shortest(finding.outage)}</span>
-    <span class="longest" data-label="Longest">{words.longest(finding.outage)}</span>
+    <span class="shortest" data-label="Shortest">{words.shortest(@length)}</span>
+    <span class="longest" data-label="Longest">{words.longest(@length)}</span>
     <span class="mark"><VerdictBadge verdict={finding.verdict}/></span>
   </li>
 }

@@ -2,7 +2,7 @@
 import locale
 import widgets/dialog
 import widgets/toasts
-import ../../share/outage { Darkness, Verdict }
+import ../../share/outage { Darkness, Measure, Verdict }
 import ../../src/findings { Finding, Overview }
 import ./words
 
@@ -52,14 +52,16 @@ fn letter(overview: Overview) -> Text {
 }
 
 fn street_list(heading: Str, overview: Overview, verdict: Verdict) -> Text {
-  lines = overview.findings.filter(it => it.verdict == verdict).filter_map(street_line)
+  lines = overview.findings
+    .filter(it => it.verdict == verdict)
+    .filter_map(it => street_line(it, overview.storm.measure))
   if lines.is_empty() { "" } else { "{heading}\n{lines.join("\n")}" }
 }
 
 // A street where nobody saw a cut has nothing to complain of.
-fn street_line(finding: Finding) -> Text? {
+fn street_line(finding: Finding, measure: Measure) -> Text? {
   :seen(cuts) = finding.outage else return none
-  "- {finding.street}: {words.summary(finding.outage)}. {cuts.map(when_seen).join(" ")}"
+  "- {finding.street}: {words.summary(finding.outage, measure)}. {cuts.map(when_seen).join(" ")}"
 }
 
 fn when_seen(dark: Darkness) -> Text {

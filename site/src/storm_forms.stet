@@ -3,6 +3,7 @@ import calls
 import editing { Draft }
 import router
 import widgets/dialog
+import ../../share/outage { Measure }
 import ../../share/span { Minute }
 import ../../share/storm { Storm }
 import ../../src/account
@@ -112,5 +113,11 @@ view StormFields(edit details: Draft<Storm>) {
       <Field label="Hours" inputmode="numeric" value={edit @details.hours} required/>
       <Field label="Minutes" inputmode="numeric" value={edit @details.minutes} required/>
     </div>
+    <label>
+      "If a street had several cuts, this applies to"
+      <select value={edit @details.measure}>
+        for measure in Measure.all { <option value={measure.name}>{measure.label}</option> }
+      </select>
+    </label>
   </fieldset>
 }

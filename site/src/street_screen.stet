@@ -32,7 +32,7 @@ view StreetScreen(
   </header>
   <div class="card stack">
     <div class="row">
-      <h2>{words.summary(@finding.outage)}</h2>
+      <h2>{words.summary(@finding.outage, @storm.measure)}</h2>
       <span class="end muted">
         "Past {words.length(@storm.limit())}? " <VerdictBadge verdict={@finding.verdict}/>
       </span>

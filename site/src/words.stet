@@ -1,6 +1,6 @@
 // How times and lengths are written. Times are in the reader's time zone.
 import locale
-import ../../share/outage { Outage }
+import ../../share/outage { Length, Measure, Outage }
 import ../../share/span { Span }
 
 // Writes a day as "Mon, Mar 1".
@@ -31,23 +31,26 @@ pub fn length(duration: Duration) -> Text {
   }
 }
 
-pub fn shortest(found: Outage) -> Text { length(found.length()?.shortest else return "–") }
+pub fn measure(chosen: Measure) -> Text { chosen.label.lower_ascii() }
 
-pub fn longest(found: Outage) -> Text {
-  known = found.length() else return "–"
+pub fn shortest(figures: Length?) -> Text { length(figures?.shortest else return "–") }
+
+pub fn longest(figures: Length?) -> Text {
+  known = figures else return "–"
   length(known.longest else return "Unknown")
 }
 
-pub fn summary(found: Outage) -> Text {
-  has_limit = found.length()?.longest is not none
+pub fn summary(found: Outage, chosen: Measure) -> Text {
+  figures = found.length(chosen)
+  has_limit = figures?.longest is not none
   match found {
     :unreported => "No reports yet"
     :conflicting(_) => "The reports conflict"
     :unseen(_) if has_limit =>
-      "No cut was seen, and none could have been longer than {longest(found)}"
+      "No cut was seen, and none could have been longer than {longest(figures)}"
     :unseen(_) => "No cut has been seen, but a long one can't be ruled out"
-    :seen(_) if has_limit => "Dark for at least {shortest(found)}, and at most {longest(found)}"
-    :seen(_) if found.length()?.shortest == 0s => "Seen dark, but nobody knows for how long"
-    :seen(_) => "Dark for at least {shortest(found)}"
+    :seen(_) if has_limit => "Dark for at least {shortest(figures)}, and at most {longest(figures)}"
+    :seen(_) if figures?.shortest == 0s => "Seen dark, but nobody knows for how long"
+    :seen(_) => "Dark for at least {shortest(figures)}"
   }
 }
