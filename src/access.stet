@@ -6,7 +6,7 @@ import server/private_rows { Private }
 import ../share/outage { Sighting }
 import ../share/storm { Storm }
 import ./roles { Role }
-import ./state { Report, SetAside, State, Street }
+import ./state { Confirmation, Report, SetAside, State, Street }
 
 pub fn is_coordinator(user: User) -> Bool { user.role >= Role.coordinator.rank() }
 
@@ -41,7 +41,12 @@ pub fn sighting(stored: Private<Report>) -> Sighting {
 }
 
 // All that's saved about one report.
-pub data OpenedReport { street_id: Text, report: Report, set_aside: SetAside? }
+pub data OpenedReport {
+  street_id: Text,
+  report: Report,
+  set_aside: SetAside?,
+  confirmation: Confirmation?,
+}
 
 // Whether the user may see who made a report. Someone who has moved can still see their own. This
 // doesn't call `may_read_street`, or a mistake there would change the rule along with the code.
@@ -59,18 +64,28 @@ pub fn open_report(db: State, user: User, id: Str) -> OpenedReport? {
     db.reports.row(id)?.owner == opened.street_id
       and db.report_row(id) == opened.report
       and db.set_aside_row(id) == opened.set_aside
+      and db.confirmation_row(id) == opened.confirmation
   }
 
   stored = try db.reports.get(id)
   report = try stored.read(private_rows.read_as(stored.owner))
   if report.author_id != user.id and not may_read_street(db, user, stored.owner) { return none }
 
-  var opened = OpenedReport { street_id: stored.owner, report, set_aside: none }
+  var opened = OpenedReport { street_id: stored.owner, report, set_aside: none, confirmation: none }
   if db.set_asides.get(id) is some(decision) {
     opened.set_aside = decision.read(private_rows.read_as(decision.owner))
   }
 
+  if db.confirmations.get(id) is some(decision) {
+    opened.confirmation = decision.read(private_rows.read_as(decision.owner))
+  }
+
   opened
+}
+
+// Gives a stranger the same refusal as for a report that doesn't exist.
+pub fn report_with_id(db: State, user: User, id: Str) -> OpenedReport {
+  open_report(db, user, id) else fail calls.not_found("That report can't be found.")
 }
 
 pub type Action = set_aside | restore
@@ -106,7 +121,7 @@ pub fn report_to_change(db: State, user: User, tx: Tx, id: Str, action: Action) 
     fails e and identical(e, calls.not_found("That report can't be found."))
   }
 
-  opened = open_report(db, user, id) else fail calls.not_found("That report can't be found.")
+  opened = report_with_id(db, user, id)
   if opened.refusal(action, tx.user_id, tx.role) is some(reason) { fail calls.forbidden(reason) }
   opened
 }

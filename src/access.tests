@@ -5,6 +5,7 @@ import server/two_worlds
 import ../share/span { Minute }
 import ../share/storm { Storm }
 import ./account { joined, mailed_code, signed_in }
+import ./confirmations { elm_with_two_cuts }
 import ./findings
 import ./homes { resident, street_named }
 import ./logbook { called_ann }
@@ -46,6 +47,8 @@ test "only a coordinator can tell what a resident's email address is" with scena
       _ = outsider.post_call(Server.account.sign_in("ann@example.com", "a-guess"))
       _ = outsider.post_call(Server.account.join("Ann", "ann@example.com", "a-password", none))
       try_the_storm_mutations(outsider, storm_id)
+      _ = outsider.post_call(Server.confirmations.add(storm_id, "ann@example.com"))
+      _ = outsider.post_call(Server.confirmations.withdraw(storm_id, Seen.of(Moment.epoch())))
     }
   })
 }
@@ -130,6 +133,27 @@ test "someone on another street can't tell why a report was set aside" with scen
   })
 }
 
+test "someone on another street can't tell who confirmed a report, or why" with scenarios {
+  set_time_limit(5m)
+  (other_name, other_reason): (Str, state.Note) =
+    each(("admin", "I was home"), ("cora", "Ann was home"))
+  two_worlds.run(play, worlds => {
+    (elm, (cora, _)) = (elm_with_two_cuts(), invited("cora", :coordinator))
+    (other, outsiders, id) = (signed_in(other_name), strangers_to_elm(), elm.report("27 04:00").id)
+    _ = worlds.secretly_either(
+      owner: elm.author,
+      outsiders: outsiders,
+      () => cora.post_call(Server.confirmations.add(id, "I was home")),
+      () => other.post_call(Server.confirmations.add(id, other_reason)),
+    )
+    for outsider in outsiders {
+      _ = outsider.post_call(Server.findings.evidence(elm.storm_id, elm.id))
+      _ = outsider.post_call(Server.confirmations.add(id, "I saw it too"))
+      _ = outsider.post_call(Server.confirmations.withdraw(id, elm.as_seen("27 04:00")))
+    }
+  })
+}
+
 const evening = "26 19:00"
 
 // It has no end, so that a report for right now is in it too.
@@ -201,6 +225,7 @@ fn set_up_users(name: Str) -> Customer {
     staff: [copy admin, copy clerk],  // They may see every user's data.
     staff_only: [
       "/_calls/people/*",
+      "/_calls/confirmations/*",
       "/_calls/homes/move",
       "/_calls/storms/* except /_calls/storms/list",
       "/_calls/streets/* except /_calls/streets/list",

@@ -29,7 +29,11 @@ spec fn counted(db: State, id: Str, street_id: Str, details: Storm) -> Sighting?
   reach = if report.power == :on { 24h } else { 0s }
   if details.start - report.at > reach { return none }
   if details.end is some(end) and report.at - end > reach { return none }
-  Sighting { at: report.at, power: report.power }
+  Sighting {
+    at: report.at,
+    power: report.power,
+    is_confirmed: db.confirmations.row(id) is not none,
+  }
 }
 
 // Whether these are the sightings of all the reports that count, and of no others.
@@ -171,6 +175,14 @@ export query evidence(user: User, db: State, storm_id: Text, street_id: Text) ->
   }
 }
 
+// Whether a street's screen points out its reports of power for this time, if they count.
+pub fn is_conflict(db: State, street_id: Str, power_at: Moment) -> Bool {
+  storms = db.storms.all().map(row => row.value().details)
+  details = storms.first_where(it => it.span().has(power_at)) else return false
+  by_street = sightings_by_street(db, details)
+  Outage.from_sightings(by_street.get(street_id) else [], details.span()).conflicts_with(power_at)
+}
+
 // Leaves out the reports that are set aside.
 fn sightings_by_street(db: State, details: Storm) -> Map<Text, List<Sighting>> {
   claim every street_id: Text {
@@ -196,7 +208,7 @@ fn sightings_by_street(db: State, details: Storm) -> Map<Text, List<Sighting>> {
 
     if db.set_asides.has(id) { continue }
     stored = db.reports.get(id) else panic("its id has just been found")
-    sighting = access.sighting(stored)
+    sighting = Sighting { ..access.sighting(stored), is_confirmed: db.confirmations.has(id) }
     if sighting.power is :off and not details.span().has(sighting.at) { continue }
     prove counted(db, id, stored.owner, details) == sighting
     by_street.get_or_insert(stored.owner, []).push(sighting)

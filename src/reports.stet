@@ -12,6 +12,7 @@ import ./state { State, max_daily_reports }
 pub type Note = state.Note
 
 pub data SetAside { by: Text, reason: Text, at: Moment }
+pub data Confirmation { by: Text, reason: Text, at: Moment }
 
 pub data Report {
   key id: Text,
@@ -24,6 +25,7 @@ pub data Report {
   is_from_memory: Bool,
   is_mine: Bool,
   set_aside: SetAside?,
+  confirmation: Confirmation?,
   may_set_aside: Bool,
   may_restore: Bool,
 }
@@ -48,6 +50,12 @@ pub spec fn is_fit_to_show(report: Report, db: State, user: User) -> Bool {
     and report.power == saved.power
     and report.note == saved.note
     and match (report.set_aside, db.set_aside_row(report.id)) {
+      (none, none) => true
+      (some(told), some(decision)) =>
+        told.by == (db.names.row(decision.by_id) else "") and told.reason == decision.reason
+      else => false
+    }
+    and match (report.confirmation, db.confirmation_row(report.id)) {
       (none, none) => true
       (some(told), some(decision)) =>
         told.by == (db.names.row(decision.by_id) else "") and told.reason == decision.reason
@@ -103,6 +111,11 @@ fn show(db: State, user: User, id: Str) -> Report? {
       reason: it.reason,
       at: it.at,
     }),
+    confirmation: opened.confirmation.map(it => Confirmation {
+      by: account.name_of(db, it.by_id),
+      reason: it.reason,
+      at: it.at,
+    }),
     may_set_aside: opened.refusal(:set_aside, user.id, user.role) is none,
     may_restore: opened.refusal(:restore, user.id, user.role) is none,
   }
@@ -151,6 +164,7 @@ export mutation add(
       and saved.note == note
       and db.reports.differs_only_at(old db.reports, result)
       and identical(db.set_asides, old db.set_asides)
+      and identical(db.confirmations, old db.confirmations)
   }
 
   _ = access.street(db, street_id)

@@ -3,6 +3,7 @@ import server/backend
 import server/http
 import ./account
 import ./account_mail
+import ./confirmations
 import ./findings
 import ./homes
 import ./logbook
@@ -24,6 +25,7 @@ pub fn config() -> http.Config {
 // A file's add_routes serves its queries and mutations.
 pub fn add(edit router: backend.Router) {
   account.add_routes(edit router)
+  confirmations.add_routes(edit router)
   findings.add_routes(edit router)
   homes.add_routes(edit router)
   logbook.add_routes(edit router)

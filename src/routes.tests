@@ -4,6 +4,7 @@ import server/request_search
 import server/scenarios
 import ../share/storm { Storm }
 import ./account { signed_in }
+import ./confirmations
 import ./homes { street_named }
 import ./main { play }
 import ./people { id_of, invited }
@@ -56,10 +57,19 @@ fn use_every_mutation(name: Str) -> Customer {
   report_id = send_report(user, :off, "{day} 18:00")
   user.send(Server.set_asides.add(report_id, ""))
   user.send(Server.set_asides.undo(report_id, as_seen_by(user)))
+  _ = send_report(user, :off, "{day} 13:00")
+  conflict_id = send_report(user, :on, "{day} 16:00")
+  admin.send(Server.confirmations.add(conflict_id, "I saw it"))
+  confirmed_at = user.send(Server.reports.latest()).filter_map(it => it.confirmation?.at)[0]
+  admin.send(Server.confirmations.withdraw(conflict_id, Seen.of(confirmed_at)))
   _ = user.send(Server.findings.evidence(storm_id, home))
 
   admin.send(Server.people.invite("Guest", "guest@example.com", :resident))
   admin.send(Server.people.set_role(id_of(admin, "guest"), :coordinator))
+  for is_disabled in [true, false] {
+    admin.send(Server.people.set_disabled(id_of(admin, "guest"), is_disabled))
+  }
+
   admin.send(Server.people.withdraw(id_of(admin, "guest")))
   admin.send(Server.people.invite("Guest", "guest@example.com", :resident))
   Customer { people: [user, newcomer], staff: [admin] }

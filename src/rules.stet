@@ -9,7 +9,7 @@ pub State is saved_state.Stored {
   staff_role = Role.coordinator.rank()  // The lowest rank for an export that takes `Staff`.
 
   fn rules(before: State, after: State, edit tx: saved_state.Tx) {
-    State { names, streets, storms, homes, reports, set_asides } = after
+    State { names, streets, storms, homes, reports, set_asides, confirmations } = after
     is_coordinator = tx.role >= Role.coordinator.rank()
 
     only_own_name = names.all_changes(before.names, (id, _, _) => id == tx.user_id)
@@ -96,6 +96,25 @@ pub State is saved_state.Stored {
       restores_allowed,
     )
     proved require kept_restores
+
+    confirmers_allowed =
+      confirmations.all_changes(before.confirmations, (_, _, _) => is_coordinator)
+    kept_confirmers = tx.keeps_rule("only a coordinator confirms or withdraws", confirmers_allowed)
+    proved require kept_confirmers
+
+    are_vouched_for = confirmations.all_changes(before.confirmations, (id, _, added) => {
+      stored = added else return true
+      report = before.reports.get(id) else return false
+      stored.read(private_rows.read_as(stored.owner))?.by_id == tx.user_id
+        and report.read(private_rows.read_as(report.owner))?.power == some(:on)
+        and not before.set_asides.has(id)
+    })
+
+    kept_vouched_for = tx.keeps_rule(
+      "a confirmation is in its maker's name, and of a report of power that counts",
+      are_vouched_for,
+    )
+    proved require kept_vouched_for
   }
 
   // These are also tested on the rows that a new release starts with.

@@ -21,6 +21,7 @@ export mutation add(user: User, edit db: State, edit tx: Tx, report_id: Text, re
   claim if succeeds {
     db.set_aside_row(report_id)?.reason == reason
       and db.set_asides.differs_only_at(old db.set_asides, report_id)
+      and identical(db.confirmations, old db.confirmations)
   }
 
   opened = access.report_to_change(db, user, tx, report_id, :set_aside)
@@ -67,6 +68,7 @@ export mutation undo(
   claim if succeeds {
     db.set_asides.row(report_id) is none
       and db.set_asides.differs_only_at(old db.set_asides, report_id)
+      and identical(db.confirmations, old db.confirmations)
   }
 
   opened = access.report_to_change(db, user, tx, report_id, :restore)

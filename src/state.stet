@@ -65,6 +65,9 @@ pub ReportIndexes is store.Indexes<Text, Private<Report>> {
 
 pub data SetAside { by_id: Text, reason: Note, at: Moment }
 
+// A coordinator's word that the power really came back. `at` is when they gave it.
+pub data Confirmation { by_id: Text, reason: Note, at: Moment }
+
 pub type State {
   // By user id. Show these to others, and not email addresses.
   pub names: store.Table<Text, UserName> = store.Table(),
@@ -79,6 +82,9 @@ pub type State {
 
   // The reports that don't count, by their ids. These belong to the report's street too.
   pub set_asides: store.Table<Text, Private<SetAside>> = store.Table(),
+
+  // By their reports' ids, and owned in the same way. Everyone may know that a report has one.
+  pub confirmations: store.Table<Text, Private<Confirmation>> = store.Table(),
 }
 
 pub State is store.Tables
@@ -92,7 +98,7 @@ pub fn State.reports_sent_today(self, tx: saved_state.Tx) -> Int {
   @reports.count_by(it => it.author_and_day, (tx.user_id, tx.now.round_down(24h)))
 }
 
-// These two let a claim look inside a private row.
+// These three let a claim look inside a private row.
 pub spec fn State.report_row(self, id: Str) -> Report? {
   stored = try @reports.row(id)
   stored.read(private_rows.read_as(stored.owner))
@@ -100,6 +106,11 @@ pub spec fn State.report_row(self, id: Str) -> Report? {
 
 pub spec fn State.set_aside_row(self, id: Str) -> SetAside? {
   stored = try @set_asides.row(id)
+  stored.read(private_rows.read_as(stored.owner))
+}
+
+pub spec fn State.confirmation_row(self, id: Str) -> Confirmation? {
+  stored = try @confirmations.row(id)
   stored.read(private_rows.read_as(stored.owner))
 }
 

@@ -122,6 +122,41 @@ test "an author restores what they set aside, and a coordinator the rest" {
   expect is_allowed(user_id, db => db.set_asides.remove("doubted")) == (user_id == "cora")
 }
 
+fn confirmed_by(by_id: Str) -> Private<Confirmation> {
+  Private("elm", Confirmation { by_id, reason: "I saw it", at: Moment.epoch() })
+}
+
+// Adds three reports of power, of which one is confirmed and one is set aside.
+fn state_with_power() -> State {
+  var sample = sample_state()
+  lit = Report { author_id: "ann", at: at_minute(0), power: :on, note: "", sent_at: Moment.epoch() }
+  for id in ["lit", "confirmed", "generator"] { sample.reports.insert(id, Private("elm", lit)) }
+  sample.confirmations.insert("confirmed", confirmed_by("cleo"))
+  sample.set_asides.insert("generator", aside_by("cora"))
+  sample
+}
+
+test "only a coordinator confirms or withdraws" {
+  (user_id, before) = (each("ann", "bo", "cora"), state_with_power())
+  expect is_allowed(
+    user_id,
+    before: before,
+    db => db.confirmations.put("lit", confirmed_by(user_id)),
+  ) == (user_id == "cora")
+  expect is_allowed(user_id, before: before, db => db.confirmations.remove("confirmed"))
+    == (user_id == "cora")
+}
+
+test "a confirmation is in its maker's name, and of a report of power that counts" {
+  (id, by_id) =
+    each(("lit", "cleo"), ("counted", "cora"), ("generator", "cora"), ("missing", "cora"))
+  expect not is_allowed(
+    "cora",
+    before: state_with_power(),
+    db => db.confirmations.put(id, confirmed_by(by_id)),
+  )
+}
+
 fn storm_from(minute: Int) -> SavedStorm {
   (start, end) = (at_minute(minute), at_minute(minute + 60))
   SavedStorm { details: Storm { name: "Gale", start, end, hours: 4 } }

@@ -1,0 +1,223 @@
+import calls { Edit }
+import tasks
+import server/scenarios { TestClient, kill, start, wait }
+import ../share/outage { Length }
+import ../share/storm { Storm }
+import ./account { signed_in }
+import ./findings { report_all }
+import ./homes { resident, street_named }
+import ./logbook
+import ./main { play }
+import ./people { invited }
+import ./reports { Report, feb }
+import ./set_asides
+import ./storms { ice_storm }
+
+// A street in the ice storm, whose reports were all made by `author`.
+pub data StreetInStorm { id: Text, storm_id: Text, author: TestClient }
+
+pub fn street_with(name: Str, author_name: Str, lit: [Str], dark: [Str]) -> StreetInStorm {
+  (author, admin) = (resident(author_name, name), signed_in("admin"))
+  report_all(author, lit, dark)
+  storm_id =
+    admin.send(Server.storms.list()).first()?.id else admin.send(Server.storms.add(ice_storm()))
+  StreetInStorm { id: street_named(name), storm_id, author }
+}
+
+pub fn elm_with_two_cuts() -> StreetInStorm {
+  lit: [Str] = ["26 13:00", "27 04:00", "27 05:00", "27 10:00"]
+  street_with("Elm", "ann", lit, ["26 14:00", "27 03:00", "27 07:00", "27 09:00"])
+}
+
+pub fn oak_with_two_cuts() -> StreetInStorm {
+  lit: [Str] = ["26 13:00", "26 22:00", "27 08:00"]
+  street_with("Oak", "bo", lit, ["26 14:00", "26 21:00", "27 01:00", "27 07:00"])
+}
+
+// Of two reports for one minute, this is the one of power.
+pub fn StreetInStorm.report(self, at: Str) -> Report {
+  @author.send(Server.logbook.list()).first_where(it => it.report.at == feb(at))?.report
+    else panic("nobody reported that")
+}
+
+pub fn StreetInStorm.confirm(
+  self,
+  at: Str,
+  by: Str = "admin",
+  reason: Note = "The street lamps were lit",
+) {
+  signed_in(by).send(Server.confirmations.add(@report(at).id, reason))
+}
+
+pub fn StreetInStorm.as_seen(self, at: Str) -> Seen<Moment> {
+  Seen.of(@report(at).confirmation?.at else panic("it isn't confirmed"))
+}
+
+pub fn StreetInStorm.withdraw(self, at: Str, by: Str = "admin") {
+  signed_in(by).send(Server.confirmations.withdraw(@report(at).id, @as_seen(at)))
+}
+
+fn StreetInStorm.set_aside(self, at: Str) {
+  @author.send(Server.set_asides.add(@report(at).id, ""))
+}
+
+fn StreetInStorm.restore(self, at: Str) {
+  report = @report(at)
+  @author.send(Server.set_asides.undo(report.id, Seen.of(report.set_aside?.at)))
+}
+
+pub fn StreetInStorm.edit_storm(self, details: Storm) {
+  admin = signed_in("admin")
+  saved = admin.send(Server.storms.to_edit(@storm_id))
+  _ = admin.send(Server.storms.update(@storm_id, Edit.of(saved, details)))
+}
+
+// Gives each cut's hours, and then the street's and its verdict.
+fn StreetInStorm.found(self) -> Text {
+  evidence = @author.send(Server.findings.evidence(@storm_id, @id))
+  found = evidence.finding.outage
+  figures = found.length(evidence.storm.measure) else return "conflicting"
+  cuts = found.cuts().map(cut => in_hours(cut.length()))
+  "{cuts.join(", ")}: {in_hours(figures)} {evidence.finding.verdict?.name else "withheld"}"
+}
+
+fn in_hours(length: Length) -> Text {
+  "{length.shortest / 1h}-{length.longest.map(it => "{it / 1h}") else "?"}"
+}
+
+test "the storm's measure decides a street's figures and verdict" with scenarios {
+  play(() => {
+    oak = oak_with_two_cuts()
+    oak.confirm("26 22:00")
+    expect oak.found() == "7-9, 6-10: 7-10 definitely_not"
+    together = Storm { ..ice_storm(), measure: :all_cuts }
+    oak.edit_storm(together)
+    expect oak.found() == "7-9, 6-10: 13-19 definitely"
+    oak.edit_storm(Storm { ..together, hours: 13 })
+    expect oak.found() == "7-9, 6-10: 13-19 possibly"
+    oak.edit_storm(Storm { ..together, hours: 19 })
+    kill()
+    start([])
+    expect oak.found() == "7-9, 6-10: 13-19 definitely_not"
+  })
+}
+
+test "a street has no longest while any of its cuts has none" with scenarios {
+  play(() => {
+    oak = oak_with_two_cuts()
+    oak.confirm("26 22:00")
+    oak.set_aside("27 08:00")
+    expect oak.found() == "7-9, 6-?: 7-? possibly"
+    oak.edit_storm(Storm { ..ice_storm(), measure: :all_cuts })
+    expect oak.found() == "7-9, 6-?: 13-? definitely"
+    report_all(oak.author, ["27 20:00"], [])
+    expect oak.found() == "7-9, 6-22: 13-31 definitely"
+  })
+}
+
+test "a third cut needs its own confirmation, and a cut goes with its darkness" with scenarios {
+  play(() => {
+    elm = elm_with_two_cuts()
+    elm.edit_storm(Storm { ..ice_storm(), measure: :all_cuts })
+    elm.confirm("27 04:00")
+    report_all(elm.author, ["27 13:00"], ["27 12:00"])
+    expect elm.found() == "conflicting"
+    elm.confirm("27 10:00")
+    expect elm.found() == "13-15, 2-5, 0-3: 15-23 definitely"
+    for at in ["27 07:00", "27 09:00"] { elm.set_aside(at) }
+    expect elm.found() == "13-15, 0-3: 13-18 definitely"
+  })
+}
+
+test "a confirmation is kept while it's set aside, or has darkness on only one side"
+    with scenarios {
+  play(() => {
+    (oak, two_cuts) = (oak_with_two_cuts(), "7-9, 6-10: 7-10 definitely_not")
+    oak.confirm("26 22:00")
+    oak.set_aside("26 22:00")
+    expect oak.found() == "17-19: 17-19 definitely"
+    oak.restore("26 22:00")
+    expect oak.found() == two_cuts
+    oak.edit_storm(Storm { ..ice_storm(), end: feb("26 23:00") })
+    expect oak.found() == "7-9: 7-9 definitely_not"
+    oak.edit_storm(ice_storm())
+    expect oak.found() == two_cuts
+  })
+}
+
+test "darkness in the confirmed minute goes with the earlier cut" with scenarios {
+  play(() => {
+    lit: [Str] = ["26 13:00", "27 07:00", "27 11:00"]
+    ash = street_with("Ash", "cy", lit, ["26 14:00", "27 07:00", "27 09:00"])
+    ash.confirm("27 07:00")
+    expect ash.found() == "17-18, 0-4: 17-18 definitely"
+  })
+}
+
+const no_conflict = "That report isn't a conflict now, so it can't be confirmed."
+
+test "only a coordinator confirms, with a reason, and only what's pointed out" with scenarios {
+  play(() => {
+    elm = elm_with_two_cuts()
+    before = elm.author.send(Server.logbook.list())
+    expect elm.confirm("27 04:00", by: "ann") fails e and e.kind is :forbidden
+    expect elm.confirm("27 04:00", reason: " ") fails e
+      and e.message == "Say how you know that the power came back."
+    elm.set_aside("27 04:00")
+    expect elm.confirm("27 04:00") fails e and e.message == "That report has been set aside."
+    elm.restore("27 04:00")
+    for at in ["26 13:00", "27 03:00"] {
+      expect elm.confirm(at) fails e and e.message == no_conflict
+    }
+
+    for end in ["27 03:30", "27 06:00"] {
+      elm.edit_storm(Storm { ..ice_storm(), end: feb(end) })
+      expect elm.confirm("27 04:00") fails e and e.message == no_conflict
+    }
+
+    elm.edit_storm(ice_storm())
+    expect elm.author.send(Server.logbook.list()) == before
+  })
+}
+
+test "a conflict isn't settled twice, and a resident can't withdraw what settled it"
+    with scenarios {
+  play(() => {
+    elm = elm_with_two_cuts()
+    elm.confirm("27 04:00")
+    before = elm.author.send(Server.logbook.list())
+    expect elm.confirm("27 04:00") fails e
+      and e.message == "That report has already been confirmed."
+    expect elm.confirm("27 05:00") fails e and e.message == no_conflict
+    expect elm.withdraw("27 04:00", by: "ann") fails e and e.kind is :forbidden
+    expect elm.author.send(Server.logbook.list()) == before
+  })
+}
+
+test "a Withdraw from an old screen doesn't undo a newer confirmation" with scenarios {
+  play(() => {
+    (elm, admin) = (elm_with_two_cuts(), signed_in("admin"))
+    elm.confirm("27 04:00")
+    withdrawing = Server.confirmations.withdraw(elm.report("27 04:00").id, elm.as_seen("27 04:00"))
+    admin.send(withdrawing)
+    expect admin.send(withdrawing) fails e
+      and e.message == "That confirmation has already been withdrawn."
+    wait(1m)
+    elm.confirm("27 04:00")
+    expect admin.send(withdrawing) fails e and e.code == "changed_elsewhere"
+  })
+}
+
+test "of two coordinators who settle one conflict at once, only one does" with scenarios {
+  times: [Str] = ["27 04:00", each("27 04:00", "27 05:00")]
+  play(() => {
+    (elm, both) = (elm_with_two_cuts(), [signed_in("admin"), invited("cora", :coordinator).0])
+    ids = times.map(at => elm.report(at).id)
+    _ = simulate(only: [], () => {
+      tasks.map_index(2, i => both[i].post_call(Server.confirmations.add(ids[i], "I saw it")))
+    })
+
+    expect elm.author.send(Server.logbook.list()).count(it => it.report.confirmation is not none)
+      == 1
+  })
+}
