@@ -34,6 +34,9 @@ pub fn may_read_street(db: State, user: User, street_id: Str) -> Bool {
 // Whether the user may see which account made a report, and each account's email address.
 pub fn may_identify_people(user: User) -> Bool { is_coordinator(user) }
 
+// The mutations take `Staff`, so this only decides which buttons are offered.
+pub fn may_confirm_or_withdraw(user: User) -> Bool { is_coordinator(user) }
+
 // Returns the part of a report that everyone who is signed in may see.
 pub fn sighting(stored: Private<Report>) -> Sighting {
   report = stored.read(private_rows.read_as(stored.owner)) else panic("it's read as its owner")

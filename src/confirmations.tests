@@ -1,5 +1,6 @@
 import calls { Edit }
 import tasks
+import test_tabs { BrowserTab, css }
 import server/scenarios { TestClient, kill, start, wait }
 import ../share/outage { Length }
 import ../share/storm { Storm }
@@ -219,5 +220,129 @@ test "of two coordinators who settle one conflict at once, only one does" with s
 
     expect elm.author.send(Server.logbook.list()).count(it => it.report.confirmation is not none)
       == 1
+  })
+}
+
+pub fn StreetInStorm.address(self) -> Text { "/storms/{@storm_id}/streets/{@id}" }
+
+fn pointed_out(tab: BrowserTab) -> List<Text> { tab.texts(css("li:has(.conflict) .what")) }
+
+const confirm_four = "Confirm that it came back: ann's report for Sat, Feb 27, 4:00 AM"
+const confirm_five = "Confirm that it came back: ann's report for Sat, Feb 27, 5:00 AM"
+const withdraw_four = "Withdraw confirmation of ann's report for Sat, Feb 27, 4:00 AM"
+
+test "one coordinator confirms a report on its street's screen, and another withdraws that"
+    with scenarios, test_tabs {
+  play(() => {
+    (elm, (cora, _)) = (elm_with_two_cuts(), invited("cora", :coordinator))
+    tab = cora.open_tab(elm.address())
+    both: List<Text> = ["Power on · Sat, Feb 27, 4:00 AM", "Power on · Sat, Feb 27, 5:00 AM"]
+    expect tab.texts(css(".verdict")) == ["Conflicting"] and pointed_out(tab) == both
+    buttons = css("button[aria-label^='Confirm']")
+    expect tab.count(buttons) == 2 and elm.author.open_tab(elm.address()).count(buttons) == 0
+
+    tab.click(confirm_four)
+    expect tab.has_text(
+      css("dialog"),
+      "Darkness in that very minute goes with the earlier cut, which ended then.",
+    )
+    tab.click("Confirm it")
+    expect tab.is_visible("Say how you know that the power came back.")
+    tab.type("Reason", "é".repeat(301))
+    tab.click("Confirm it")
+    expect tab.is_visible("Keep this to 300 characters.")
+    tab.type("Reason", "é".repeat(300))
+    tab.click("Confirm it")
+    expect tab.texts(css(".verdict")) == ["Definitely"] and pointed_out(tab).is_empty()
+    expect tab.count(buttons) == 0 and not tab.is_visible("Confirm it")
+
+    kill()
+    start([])
+    expect elm.found() == "13-15, 2-5: 13-15 definitely"
+    other = signed_in("admin").open_tab(elm.address())
+    other.click(withdraw_four)
+    expect other.texts(css(".verdict")) == ["Conflicting"] and pointed_out(other) == both
+  })
+}
+
+test "only the power within one cut's darkness is pointed out" with scenarios, test_tabs {
+  play(() => {
+    elm = elm_with_two_cuts()
+    elm.confirm("27 04:00")
+    report_all(elm.author, ["27 13:00"], ["27 12:00"])
+    tab = elm.author.open_tab(elm.address())
+    expect pointed_out(tab) == ["Power on · Sat, Feb 27, 10:00 AM"]
+    expect tab.texts(css(".reasoning p"))[0]
+      == "The power was seen off on Sat, Feb 27, 7:00 AM and again on Sat, Feb 27, 12:00 PM, but it was also reported on during that time."
+  })
+}
+
+test "a street sees who confirmed its report and why, and others only see which"
+    with scenarios, test_tabs {
+  play(() => {
+    (elm, _) = (elm_with_two_cuts(), invited("cora", :coordinator))
+    elm.confirm("27 04:00", by: "cora")
+    (neighbor, stranger) = (resident("amy", "Elm").open_tab("/"), resident("bo", "Oak"))
+    for address in [elm.address(), "/", "/reports"] {
+      neighbor.visit(address)
+      expect neighbor.texts(css(".confirmed")) == ["Confirmed by cora: The street lamps were lit"]
+      expect not neighbor.is_visible(withdraw_four)
+    }
+
+    tab = stranger.open_tab(elm.address())
+    expect tab.texts(css("li:has(.confirmed) .what")) == ["Power on · Sat, Feb 27, 4:00 AM"]
+    expect tab.texts(css(".confirmed")) == ["Confirmed by a coordinator"]
+    expect tab.count(css(".track .solid")) == 2
+    reply = stranger.post_call(Server.findings.evidence(elm.storm_id, elm.id))
+    expect reply.contains("Elm") and not reply.contains("cora") and not reply.contains("lamps")
+  })
+}
+
+test "a confirmation that does nothing can still be withdrawn, even with no storm"
+    with scenarios, test_tabs {
+  play(() => {
+    (elm, admin) = (elm_with_two_cuts(), signed_in("admin"))
+    elm.confirm("27 04:00")
+    elm.set_aside("27 04:00")
+    admin.send(Server.storms.remove(elm.storm_id, Seen.of(ice_storm())))
+    tab = admin.open_tab("/reports")
+    tab.click(withdraw_four)
+    expect tab.count(css(".confirmed")) == 0 and tab.texts(css(".why")) == ["Set aside by ann"]
+  })
+}
+
+test "an open dialog stays when its conflict goes, and is then refused" with scenarios, test_tabs {
+  play(() => {
+    elm = elm_with_two_cuts()
+    tab = signed_in("admin").open_tab(elm.address())
+    tab.click(confirm_five)
+    tab.type("Reason", "I was there")
+    if each(true, false) {
+      elm.confirm("27 04:00")
+    } else {
+      elm.edit_storm(Storm { ..ice_storm(), end: feb("27 04:30") })
+    }
+
+    wait(15s)
+    expect pointed_out(tab).is_empty() and tab.value("Reason") == "I was there"
+    tab.click("Confirm it")
+    expect tab.is_visible(no_conflict) and elm.report("27 05:00").confirmation is none
+  })
+}
+
+test "a canceled reason isn't offered again, and a lost reply isn't taken for a repeat"
+    with scenarios, test_tabs {
+  play(() => {
+    tab = signed_in("admin").open_tab(elm_with_two_cuts().address())
+    tab.click(confirm_five)
+    tab.type("Reason", "A guess")
+    tab.click("Cancel")
+    tab.click(confirm_four)
+    expect tab.value("Reason") == ""
+    tab.type("Reason", "I was there")
+    tab.set_network(:lost_reply(1))
+    tab.click("Confirm it")
+    wait(15s)
+    expect tab.count(css(".confirmed")) == 1 and not tab.is_visible("Confirm it")
   })
 }

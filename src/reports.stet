@@ -28,6 +28,7 @@ pub data Report {
   confirmation: Confirmation?,
   may_set_aside: Bool,
   may_restore: Bool,
+  may_confirm_or_withdraw: Bool,  // If it's a conflict, or is confirmed.
 }
 
 const latest_count = 6
@@ -118,6 +119,7 @@ fn show(db: State, user: User, id: Str) -> Report? {
     }),
     may_set_aside: opened.refusal(:set_aside, user.id, user.role) is none,
     may_restore: opened.refusal(:restore, user.id, user.role) is none,
+    may_confirm_or_withdraw: access.may_confirm_or_withdraw(user),
   }
 }
 

@@ -12,7 +12,7 @@ pub fn reasons(finding: Finding, storm: Span) -> List<Text> {
     :seen(cuts) => cuts.flat_map(dark => seen_cut(dark, storm))
     :conflicting(disputed) => disputed.map(conflict) + [
       "One cut can't explain that, so the verdict is withheld. There may have been two cuts, or a generator, or a mistake in a time.",
-      "If a report is wrong, its author or a coordinator can set it aside.",
+      "If a report is wrong, its author or a coordinator can set it aside. If the power really came back, a coordinator can confirm that.",
     ]
   }
 }

@@ -7,6 +7,7 @@ import ../../src/account
 import ../../src/logbook
 import ../../src/reports { Report }
 import ./author { Author, email_for }
+import ./confirming { ConfirmedNote }
 import ./layout { Shell }
 import ./set_aside { SetAsideButton, SetAsideDialog, SetAsideNote }
 
@@ -99,6 +100,9 @@ view AuthorCell(report: Report, email: Text?) {
   <div class="author">
     <Author name={report.author} email={email}/>
     if not report.note.is_blank() { <small class="muted">"“{report.note}”"</small> }
+    if report.confirmation is some(confirmation) {
+      <ConfirmedNote report={report} confirmation={confirmation}/>
+    }
     if report.set_aside is some(decision) { <SetAsideNote set_aside={decision}/> }
   </div>
 }

@@ -3,16 +3,19 @@ import icons { Icon }
 import ../../share/outage { Outage, Power, Sighting }
 import ../../src/reports { Report }
 import ./author { Author, email_for }
+import ./confirming { ConfirmedNote }
 import ./set_aside { SetAsideButton, SetAsideNote }
 import ./words
 
-// Reports of power that conflict with the darkness in `found` are pointed out.
+// Reports of power that conflict with the darkness in `found` are pointed out, and only those can
+// be confirmed.
 pub view ReportList(
   listed: [Report],
   emails: Map<Text, Text> = Map(),
   found: Outage? = none,
   empty: Str = "Nobody has reported anything yet.",
   on.set_aside: Report,
+  on.confirm: Report,
 ) {
   if listed.is_empty() { <p class="empty">{empty}</p> }
   <ul class="list reports">
@@ -22,12 +25,13 @@ pub view ReportList(
         email={email_for(report, emails)}
         found={found}
         on.set_aside={on.set_aside(report)}
+        on.confirm={on.confirm(report)}
       />
     }
   </ul>
 }
 
-view ReportRow(report: Report, email: Text?, found: Outage?, on.set_aside) {
+view ReportRow(report: Report, email: Text?, found: Outage?, on.set_aside, on.confirm) {
   live conflicts =
     report.power is :on and report.set_aside is none and found?.conflicts_with(report.at) == true
 
@@ -43,6 +47,20 @@ view ReportRow(report: Report, email: Text?, found: Outage?, on.set_aside) {
       if @conflicts {
         <small class="conflict">"This conflicts with the reports of darkness."</small>
       }
+      if @conflicts and report.may_confirm_or_withdraw {
+        <small>
+          <button
+            class="link"
+            aria-label="Confirm that it came back: {report.author}'s report for {words.when(report.at)}"
+            on.click={on.confirm()}
+          >
+            "Confirm that it came back"
+          </button>
+        </small>
+      }
+      if report.confirmation is some(confirmation) {
+        <ConfirmedNote report={report} confirmation={confirmation}/>
+      }
       if report.set_aside is some(decision) { <SetAsideNote set_aside={decision}/> }
     </div>
     <SetAsideButton report={report} on.set_aside={on.set_aside()}/>
@@ -53,7 +71,15 @@ view ReportRow(report: Report, email: Text?, found: Outage?, on.set_aside) {
 pub view SightingList(sightings: [Sighting]) {
   <ul class="list">
     for i, seen in sightings key i {
-      <li><Lamp power={seen.power}/><div><WhatWasSeen power={seen.power} at={seen.at}/></div></li>
+      <li>
+        <Lamp power={seen.power}/>
+        <div>
+          <WhatWasSeen power={seen.power} at={seen.at}/>
+          if seen.is_confirmed {
+            <small class="confirmed success">"Confirmed by a coordinator"</small>
+          }
+        </div>
+      </li>
     }
   </ul>
 }

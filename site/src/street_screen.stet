@@ -4,6 +4,7 @@ import ../../src/findings
 import ../../src/reports { Report }
 import ./axis
 import ./bar { Legend, Ruler, TimeBar }
+import ./confirming { ConfirmingDialog }
 import ./explaining
 import ./layout { Shell }
 import ./marks { VerdictBadge }
@@ -21,6 +22,7 @@ view StreetScreen(
   live finding = @evidence.finding
   live scale = axis.for_times(@storm, [@finding])
   var setting_aside: Report? = none
+  var to_confirm: Report? = none
 
   <title>"{@finding.street}, {@storm.name}"</title>
   <header>
@@ -64,11 +66,15 @@ view StreetScreen(
           found={@finding.outage}
           empty="Nobody has reported anything for this storm's hours."
           on.set_aside={@setting_aside = value}
+          on.confirm={@to_confirm = value}
         />
       }
     </section>
   </div>
   if @setting_aside is some(report) {
     <SetAsideDialog report={report} on.close={@setting_aside = none}/>
+  }
+  if @to_confirm is some(report) {
+    <ConfirmingDialog report={report} on.close={@to_confirm = none}/>
   }
 }
