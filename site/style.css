@@ -23,6 +23,7 @@
 
 .power-off { background: var(--night); color: #fff }
 .power-on { background: var(--lamplight); color: var(--night) }
+.confirmed { color: var(--success); font-weight: 600 }
 
 /* A narrow column and then a wide one, which goes below it on a phone. */
 .beside { display: grid; gap: 2rem; align-items: start }

@@ -4,6 +4,7 @@ import test_tabs { BrowserTab, css }
 import server/scenarios
 import ../share/storm { Storm }
 import ./account { signed_in }
+import ./confirmations { elm_with_two_cuts, oak_with_two_cuts, street_with }
 import ./findings { report_all, stormy_night }
 import ./homes { resident, street_named }
 import ./main { play }
@@ -143,5 +144,38 @@ test "the legend explains the thin line, wherever that can be drawn" with scenar
     expect tab.count(css(".unwatched")) == 0
     tab.click("Glebe Walk")
     expect tab.count(entry) == 1
+  })
+}
+
+test "a street with two cuts has one row, and a bar for each" with scenarios, test_tabs {
+  play(() => {
+    elm = elm_with_two_cuts()
+    elm.confirm("27 04:00")
+    tab = elm.author.open_tab("/")
+    expect tab.texts(css(".chart li small")) == ["2 cuts · 8 reports · your street"]
+    expect tab.texts(css("li .shortest, li .longest, .verdict")) == ["13 h", "15 h", "Definitely"]
+    expect drawn(tab, 6)[..7].join(", ")
+      == "pale 8+3, solid 11+39, pale 50+3, pale 56+6, solid 62+6, pale 68+3, on 8"
+
+    report_all(elm.author, [], ["27 12:00"])
+    tab.reload()
+    expect tab.texts(css(".chart li small")) == ["9 reports · your street"]
+    expect drawn(tab, 6)[..2] == ["disputed 62+15", "on 8"]
+  })
+}
+
+// Together, Oak's longest is the greatest length, so its 19 hours are at 90%.
+test "a street's place and its length's bar follow the storm's measure" with scenarios, test_tabs {
+  play(() => {
+    oak = oak_with_two_cuts()
+    oak.confirm("26 22:00")
+    _ = street_with("Ash", "cy", [], ["26 14:00", "27 02:30"])
+    expect oak.author.open_tab("/").texts(css(".chart li strong")) == ["Ash", "Oak"]
+    oak.edit_storm(Storm { ..ice_storm(), measure: :all_cuts })
+    tab = oak.author.open_tab("/")
+    expect tab.texts(css(".chart li strong")) == ["Oak", "Ash"]
+    expect tab.texts(css(".home .shortest, .home .longest")) == ["13 h", "19 h"]
+    tab.click("How long")
+    expect drawn(tab, 4) == ["solid 0+61.6", "pale 61.6+28.4", "limit 56.8"]
   })
 }

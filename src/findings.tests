@@ -2,6 +2,7 @@
 import test_tabs { BrowserTab, css }
 import server/scenarios { TestClient, becomes_true, kill, start }
 import ./account { signed_in }
+import ./confirmations { elm_with_two_cuts, oak_with_two_cuts, street_with }
 import ./homes { resident, street_named }
 import ./main { play }
 import ./reports { feb, send_report }
@@ -156,6 +157,9 @@ test "a complaint leaves out the streets that conflict, were short or saw no cut
       "- Birch Lane: Dark for at least 6 h 30 min, and at most 18 h. Seen off from Sat, Feb 27, 12:00 AM to Sat, Feb 27, 6:30 AM.",
     ]
     expect letter.lines().count(line => line.starts_with("-")) == 3
+    expect letter.contains(
+      "assume one cut on each street. Each street is measured by the longest cut."
+    )
     tab.click("Copy letter")
     expect tab.has_text(css("body"), "Copied.")
   })
@@ -386,5 +390,55 @@ test "power on both sides of the storm limits a cut that nobody saw" with scenar
     bo = resident("bo", "Oak")
     report_all(bo, ["26 11:00", "27 19:00"], [])
     expect figures(bo.open_tab("/")) == ["0 min", "32 h", "Possibly"]
+  })
+}
+
+test "each of a street's cuts is explained in order, with its lengths" with scenarios, test_tabs {
+  play(() => {
+    lit: [Str] = ["26 13:00", "27 07:00", "27 11:00"]
+    ash = street_with("Ash", "cy", lit, ["26 14:00", "27 07:00", "27 09:00"])
+    ash.confirm("27 07:00")
+    tab = resident("bo", "Oak").open_tab(ash.address())
+    expect tab.is_visible("Dark for at least 17 h, and at most 18 h, in the longest of 2 cuts")
+    expect tab.texts(css(".reasoning h3, .reasoning p")) == [
+      "Cut 1 of 2",
+      "Dark for at least 17 h, and at most 18 h.",
+      "The power went off between Fri, Feb 26, 1:00 PM and Fri, Feb 26, 2:00 PM.",
+      "It was first seen off on Fri, Feb 26, 2:00 PM and last on Sat, Feb 27, 7:00 AM, and nobody reported power in between.",
+      "It came back on Sat, Feb 27, 7:00 AM, when it was reported both off and on.",
+      "A coordinator confirmed that the power was back on Sat, Feb 27, 7:00 AM.",
+      "Cut 2 of 2",
+      "Dark for at least 0 min, and at most 4 h.",
+      "The power went off between Sat, Feb 27, 7:00 AM and Sat, Feb 27, 9:00 AM.",
+      "It was only seen off on Sat, Feb 27, 9:00 AM.",
+      "It came back between Sat, Feb 27, 9:00 AM and Sat, Feb 27, 11:00 AM.",
+    ]
+  })
+}
+
+test "a complaint gives a street's figures and then each cut's, and names the measure"
+    with scenarios, test_tabs {
+  play(() => {
+    (elm, oak) = (elm_with_two_cuts(), oak_with_two_cuts())
+    elm.confirm("27 04:00")
+    oak.confirm("26 22:00")
+    tab = oak.author.open_tab("/storms/{oak.storm_id}")
+    tab.click("Draft a complaint")
+    expect tab.value("Letter").lines()[2..7] == [
+      "These streets were without power for more than 12 h:",
+      "- Elm: Dark for at least 13 h, and at most 15 h, in the longest of 2 cuts.",
+      "  Cut 1: Dark for at least 13 h, and at most 15 h. Seen off from Fri, Feb 26, 2:00 PM to Sat, Feb 27, 3:00 AM.",
+      "  Cut 2: Dark for at least 2 h, and at most 5 h. Seen off from Sat, Feb 27, 7:00 AM to Sat, Feb 27, 9:00 AM.",
+      "",
+    ]
+    expect tab.value("Letter").contains("Each street is measured by the longest cut.")
+    expect not tab.value("Letter").contains("one cut")
+
+    oak.edit_storm(Storm { ..ice_storm(), measure: :all_cuts })
+    tab.reload()
+    tab.click("Draft a complaint")
+    letter = tab.value("Letter")
+    expect letter.contains("- Oak: Dark for at least 13 h, and at most 19 h, in 2 cuts together.")
+    expect letter.contains("measured by all cuts together, so its cuts are added up.")
   })
 }

@@ -9,6 +9,8 @@ i { print-color-adjust: exact }
 .piece { height: 1.5rem }
 .solid { background: var(--certain) }
 .pale { background: var(--doubtful) }
+/* One report can end a cut's bar and begin the next, so this keeps the two apart. */
+.pale + .pale { border-left: 3px solid var(--card) }
 .unwatched { height: 0.25rem; background: var(--doubtful) }
 .open_start { background: linear-gradient(to right, transparent, var(--doubtful) min(3rem, 90%)) }
 .open_end { background: linear-gradient(to left, transparent, var(--doubtful) min(3rem, 90%)) }

@@ -65,11 +65,13 @@ fn rank(finding: Finding, measure: Measure) -> (Int, Duration, Bool) {
 
 view StreetLine(storm_id: Str, finding: Finding, measure: Measure, children: view()) {
   live length = finding.outage.length(measure)
+  live cut_count = finding.outage.cuts().size
 
   <li class="line" class.home={finding.is_home}>
     <div class="name">
       <strong><a href="/storms/{storm_id}/streets/{finding.street_id}">{finding.street}</a></strong>
       <small class="muted">
+        if @cut_count > 1 { "{@cut_count} cuts · " }
         {finding.sightings.size.with_noun("report", "reports")}
         if finding.is_home { " · your street" }
       </small>

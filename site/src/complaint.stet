@@ -45,10 +45,22 @@ fn letter(overview: Overview) -> Text {
       overview,
       :possibly,
     ),
-    "The figures come from residents' reports, and assume one cut on each street. Times are {locale.zone_name() else "local"} time.",
+    "{basis(overview)} Times are {locale.zone_name() else "local"} time.",
     "Please check them against your records, and tell us what caused the cuts and what compensation is due.",
   ]
   paragraphs.filter(it => not it.is_empty()).join("\n\n")
+}
+
+fn basis(overview: Overview) -> Text {
+  assumed = if overview.findings.any(it => it.outage.cuts().size > 1) {
+    "that the streets above had just the cuts that are listed"
+  } else {
+    "one cut on each street"
+  }
+
+  measure = overview.storm.measure
+  adding = if measure is :all_cuts { ", so its cuts are added up" } else { "" }
+  "The figures come from residents' reports, and assume {assumed}. Each street is measured by {words.measure(measure)}{adding}."
 }
 
 fn street_list(heading: Str, overview: Overview, verdict: Verdict) -> Text {
@@ -61,7 +73,13 @@ fn street_list(heading: Str, overview: Overview, verdict: Verdict) -> Text {
 // A street where nobody saw a cut has nothing to complain of.
 fn street_line(finding: Finding, measure: Measure) -> Text? {
   :seen(cuts) = finding.outage else return none
-  "- {finding.street}: {words.summary(finding.outage, measure)}. {cuts.map(when_seen).join(" ")}"
+  figures = "- {finding.street}: {words.summary(finding.outage, measure)}."
+  if cuts is [dark] { return "{figures} {when_seen(dark)}" }
+  cut_lines = List.filled_by(cuts.size, i => {
+    "  Cut {i + 1}: {words.dark_for(cuts[i].length())}. {when_seen(cuts[i])}"
+  })
+
+  "{figures}\n{cut_lines.join("\n")}"
 }
 
 fn when_seen(dark: Darkness) -> Text {

@@ -34,7 +34,7 @@ pub view ConfirmingDialog(report: Report, on.close) {
 pub view ConfirmedNote(report: Report, confirmation: Confirmation) {
   live decision = calls.deciding_on(confirmation.at)
 
-  <small class="confirmed success">"Confirmed by {confirmation.by}: {confirmation.reason}"</small>
+  <small class="confirmed">"Confirmed by {confirmation.by}: {confirmation.reason}"</small>
   if report.may_confirm_or_withdraw {
     <small>
       <button

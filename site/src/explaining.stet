@@ -1,20 +1,41 @@
 // Puts the reasoning behind a bar into sentences. They name the doubtful hours, but not what report
 // would change the verdict, since that might sway someone's memory.
-import ../../share/outage { Darkness, Gaps }
+import ../../share/outage { Darkness, Gaps, Sighting }
 import ../../share/span { Span }
+import ../../share/times { Times }
 import ../../src/findings { Finding }
 import ./words { when }
 
-pub fn reasons(finding: Finding, storm: Span) -> List<Text> {
-  match finding.outage {
+// Each of several cuts has one of these, with a heading.
+pub data Passage { heading: Text? = none, sentences: List<Text> }
+
+pub fn reasons(finding: Finding, storm: Span) -> List<Passage> {
+  sentences: List<Text> = match finding.outage {
     :unreported => ["With no reports to go on, a long cut can't be shown or ruled out."]
     :unseen(gaps) => unseen_cut(gaps, storm)
-    :seen(cuts) => cuts.flat_map(dark => seen_cut(dark, storm))
+    :seen([dark]) => seen_cut(dark, storm)
+    :seen(cuts) => return several_cuts(cuts, finding.sightings, storm)
     :conflicting(disputed) => disputed.map(conflict) + [
       "One cut can't explain that, so the verdict is withheld. There may have been two cuts, or a generator, or a mistake in a time.",
       "If a report is wrong, its author or a coordinator can set it aside. If the power really came back, a coordinator can confirm that.",
     ]
   }
+
+  [Passage { sentences }]
+}
+
+fn several_cuts(cuts: [Darkness], sightings: [Sighting], storm: Span) -> List<Passage> {
+  confirmed = Times.of(sightings.filter(it => it.is_confirmed).map(it => it.at))
+  List.filled_by(cuts.size, i => {
+    dark = cuts[i]
+    var sentences: List<Text> = ["{words.dark_for(dark.length())}."]
+    sentences.append(seen_cut(dark, storm))
+    if i + 1 < cuts.size and confirmed.earliest_from(dark.last) is some(at) {
+      sentences.push("A coordinator confirmed that the power was back on {when(at)}.")
+    }
+
+    Passage { heading: "Cut {i + 1} of {cuts.size}", sentences }
+  })
 }
 
 fn conflict(dark: Darkness) -> Text {

@@ -76,7 +76,7 @@ pub view SightingList(sightings: [Sighting]) {
         <div>
           <WhatWasSeen power={seen.power} at={seen.at}/>
           if seen.is_confirmed {
-            <small class="confirmed success">"Confirmed by a coordinator"</small>
+            <small class="confirmed">"Confirmed by a coordinator"</small>
           }
         </div>
       </li>

@@ -48,7 +48,10 @@ view StreetScreen(
   <div class="beside">
     <section class="stack reasoning">
       <h2>"How we know"</h2>
-      for sentence in explaining.reasons(@finding, @storm.span()) { <p>{sentence}</p> }
+      for i, passage in explaining.reasons(@finding, @storm.span()) key i {
+        if passage.heading is some(heading) { <h3>{heading}</h3> }
+        for sentence in passage.sentences { <p>{sentence}</p> }
+      }
     </section>
     <section class="stack">
       <h2>"Reports"</h2>

@@ -42,15 +42,26 @@ pub fn longest(figures: Length?) -> Text {
 
 pub fn summary(found: Outage, chosen: Measure) -> Text {
   figures = found.length(chosen)
-  has_limit = figures?.longest is not none
   match found {
     :unreported => "No reports yet"
     :conflicting(_) => "The reports conflict"
-    :unseen(_) if has_limit =>
+    :unseen(_) if figures?.longest is not none =>
       "No cut was seen, and none could have been longer than {longest(figures)}"
     :unseen(_) => "No cut has been seen, but a long one can't be ruled out"
-    :seen(_) if has_limit => "Dark for at least {shortest(figures)}, and at most {longest(figures)}"
-    :seen(_) if figures?.shortest == 0s => "Seen dark, but nobody knows for how long"
-    :seen(_) => "Dark for at least {shortest(figures)}"
+    :seen([_]) => dark_for(figures)
+    :seen(cuts) => match chosen {
+      :longest_cut => "{dark_for(figures)}, in the longest of {cuts.size} cuts"
+      :all_cuts => "{dark_for(figures)}, in {cuts.size} cuts together"
+    }
+  }
+}
+
+pub fn dark_for(figures: Length?) -> Text {
+  if figures?.longest is not none {
+    "Dark for at least {shortest(figures)}, and at most {longest(figures)}"
+  } else if figures?.shortest == 0s {
+    "Seen dark, but nobody knows for how long"
+  } else {
+    "Dark for at least {shortest(figures)}"
   }
 }
