@@ -6,6 +6,7 @@ import ../share/outage { Power }
 import ../share/span { Minute }
 import ../share/storm { Storm }
 import ./account { signed_in }
+import ./confirmations
 import ./findings
 import ./homes { street_named }
 import ./logbook
@@ -17,7 +18,7 @@ import ./storms
 
 type Who = ann | bo | cora  // Cora is the coordinator.
 type Road = elm | oak
-type Hour = Int where 0 <= it <= 5
+type Hour = Int where 0 <= it <= 8
 
 // `pick` chooses one of the reports so far.
 type Step =
@@ -25,18 +26,29 @@ type Step =
   | report_again(pick: u8)
   | set_aside(who: Who, pick: u8)
   | restore(who: Who, pick: u8)
+  | confirm(who: Who, pick: u8)
+  | withdraw(who: Who, pick: u8)
   | move(who: Who, to: Road)
 
 type Steps = List<Step> where it.size <= 16
 
-data Told { id: Text, author: Who, road: Road, hour: Hour, power: Power, aside_by: Who? = none }
+data Told {
+  id: Text,
+  author: Who,
+  road: Road,
+  hour: Hour,
+  power: Power,
+  aside_by: Who? = none,
+  is_confirmed: Bool = false,
+}
+
 data Model { homes: List<Road>, told: List<Told> = [] }
 data Town { clients: List<TestClient>, person_ids: List<Text>, street_ids: List<Text> }
 
-// Hours 0 and 5 are in no storm.
+// Hours 0 and 8 are in no storm.
 table storm_at(hour: Hour) -> Str {
   1..=2 => "First"
-  3..=4 => "Second"
+  3..=7 => "Second"
   else  => "No storm"
 }
 
@@ -52,7 +64,7 @@ fn set_up() -> Town {
   _ = admin.send(Server.storms.add(Storm {
     name: "Second",
     start: time_of(3),
-    end: time_of(4),
+    end: time_of(7),
     hours: 1,
   }))
 
@@ -83,6 +95,26 @@ fn Model.has_said(self, who: Who, road: Road, hour: Hour, power: Power) -> Bool 
   @told.any(it => {
     (it.author, it.road, it.hour, it.power) == (who, road, hour, power) and it.aside_by != who
   })
+}
+
+// Gives the first and last dark hours of each of a street's cuts in a storm.
+fn Model.cuts(self, road: Road, storm_name: Str) -> List<(Hour, Hour)> {
+  counted =
+    @told.filter(it => it.road == road and it.aside_by is none and storm_at(it.hour) == storm_name)
+  dark = counted.filter(it => it.power == :off).map(it => it.hour)
+  dividers = counted.filter(it => {
+    it.is_confirmed and dark.any(hour => hour < it.hour) and dark.any(hour => it.hour < hour)
+  })
+
+  in_order = dark.sorted()
+  groups = in_order.chunks_by(hour => dividers.count(it => it.hour < hour))
+  groups.map(hours => (hours[0], hours[hours.size - 1]))
+}
+
+fn Model.is_pointed_out(self, told: Told) -> Bool {
+  told.power == :on
+    and told.aside_by is none
+    and @cuts(told.road, storm_at(told.hour)).any(((first, last)) => first < told.hour < last)
 }
 
 fn Model.report(edit self, town: Town, who: Who, road: Road, hour: Hour, power: Power) {
@@ -120,6 +152,22 @@ fn Model.take_step(edit self, town: Town, step: Step) {
       expect town.accepts(who, client => client.send(restoring)) == is_allowed
       if is_allowed { @told[pick % @told.size].aside_by = none }
     }
+    :confirm(who, pick) => {
+      told = copy @told[pick % @told.size]
+      is_allowed = who == :cora and @is_pointed_out(told)
+      confirming = Server.confirmations.add(told.id, "I saw it")
+      expect town.accepts(who, client => client.send(confirming)) == is_allowed
+      if is_allowed { @told[pick % @told.size].is_confirmed = true }
+    }
+    :withdraw(who, pick) => {
+      edit told = @told[pick % @told.size]
+      is_allowed = who == :cora and told.is_confirmed
+      entry = cora.send(Server.logbook.list()).first_where(it => it.report.id == told.id)
+      seen = Seen.of(entry?.report.confirmation?.at else Moment.epoch())
+      withdrawing = Server.confirmations.withdraw(told.id, seen)
+      expect town.accepts(who, client => client.send(withdrawing)) == is_allowed
+      if is_allowed { told.is_confirmed = false }
+    }
     :move(who, to) => {
       (from_id, to_id) = (town.street_ids[Int(@homes[Int(who)])], town.street_ids[Int(to)])
       _ = cora.send(
@@ -156,6 +204,8 @@ fn Model.expect_screens(self, town: Town, who: Who) {
     expect (shown.set_aside?.by else "") == (told.aside_by?.name else "")
     expect shown.may_set_aside == told.may_set_aside(who)
     expect shown.may_restore == told.may_restore(who)
+    expect (shown.confirmation?.by else "") == if told.is_confirmed { "cora" } else { "" }
+    expect shown.may_confirm_or_withdraw == (who == :cora)
     expect entries[i].storm == storm_at(told.hour)
   }
 
@@ -166,8 +216,17 @@ fn Model.expect_screens(self, town: Town, who: Who) {
     found = client.send(Server.findings.overview(listed.id)).findings
     expect found.map(it => copy it.street) == ["elm", "oak"]
     for road in Road.all {
-      expect found[Int(road)].sightings.map(it => "{it.at} {it.power.name}")
-        == counted.filter(it => it.road == road).map(it => "{time_of(it.hour)} {it.power.name}")
+      expect found[Int(road)].sightings.map(it => "{it.at} {it.power.name} {it.is_confirmed}")
+        == counted
+          .filter(it => it.road == road)
+          .map(it => "{time_of(it.hour)} {it.power.name} {it.is_confirmed}")
+
+      (shown, lit) =
+        (found[Int(road)].outage, counted.filter(it => it.road == road and it.power == :on))
+      expect lit.all(it => shown.conflicts_with(time_of(it.hour)) == @is_pointed_out(it))
+      cuts = if lit.any(it => @is_pointed_out(it)) { [] } else { @cuts(road, listed.storm.name) }
+      expect shown.cuts().map(it => "{it.first} {it.last}")
+        == cuts.map(it => "{time_of(it.0)} {time_of(it.1)}")
 
       evidence = client.send(Server.findings.evidence(listed.id, town.street_ids[Int(road)]))
       behind_it = readable.filter(it => it.road == road and storm_at(it.hour) == listed.storm.name)
@@ -216,4 +275,29 @@ test "no three steps with two copies of a report make it stand twice" with scena
 
 test "the same report may be made on a new street, but not again on the old" with scenarios {
   play_steps([:move(:ann, :oak), :report(:ann, 2, :off), :report_again(2), :restore(:ann, 2)])
+}
+
+// These follow the opening's four reports, so the three of power are picked by 5, 6 and 8.
+const flickering: List<Step> = [
+  :report(:bo, 3, :off), :report(:ann, 4, :on), :report(:bo, 5, :on), :report(:ann, 5, :off),
+  :report(:bo, 6, :on), :report(:ann, 7, :off),
+]
+
+test "the server agrees with plain lists on a street with several cuts" (steps: Steps)
+    with scenarios {
+  set_time_limit(2m)
+  play_steps(flickering + [:confirm(:cora, 5), :confirm(:cora, 8)] + steps)
+}
+
+test "the server agrees with plain lists whatever order conflicts are settled in" with scenarios {
+  set_time_limit(2m)
+  first: u8 = each(5, 6, 8)
+  play_steps(
+    flickering + [
+      :confirm(:cora, first),
+      :confirm(:cora, each(5, 6, 7, 8)),
+      each(:withdraw(:cora, first), :set_aside(:cora, first), :set_aside(:cora, 7)),
+      :confirm(:cora, 6),
+    ]
+  )
 }
