@@ -1,6 +1,9 @@
 // What one street's reports say about its power cuts in a storm. It's taken to have had one, unless
 // a coordinator has confirmed that the power came back. outage_proofs.stet says what's proved about
 // the answers.
+import ./cut_rules {
+  are_apart, are_the_cuts, divides, is_a_cut, is_conflict, is_undivided, was_seen,
+}
 import ./span { Span }
 import ./times { Times }
 
@@ -62,15 +65,29 @@ pub type Verdict = definitely | possibly | definitely_not
 // The sightings are those during the storm, and those of power in the hours around it, in any
 // order.
 pub fn Outage.from_sightings(sightings: [Sighting], storm: Span) -> Outage {
-  dark = times_where(sightings, it => it.power is :off)
+  claim if result is :seen(cuts) { are_the_cuts(cuts, sightings) }
+  claim (result is :seen(_) | :conflicting(_)) == (any seen in sightings { seen.power == :off })
+  claim (result is :conflicting(_)) == (any at: Moment { is_conflict(at, sightings) })
+  claim every at: Moment {
+    if was_seen(:on, at, sightings) { result.conflicts_with(at) == is_conflict(at, sightings) }
+  }
+
   lit = times_where(sightings, it => it.power is :on)
-  (some(first), some(last)) =
-    (dark.all.first(), dark.all.last()) else return without_darkness(lit.all, storm)
-  dividers =
-    times_where(sightings, it => it.power is :on and it.is_confirmed and first < it.at < last)
-  cuts = divide(dark, lit, dividers)
+  cuts = divide(sightings, lit)
+  if cuts.is_empty() { return without_darkness(lit.all, storm) }
   disputed =
     cuts.filter(cut => lit.earliest_after(cut.first) is some(at) and cut.conflicts_with(at))
+  proof cut_rules.conflicts_are_inside_cuts(cuts, sightings)
+  prove every at: Moment {
+    is_conflict(at, sightings)
+      == (lit.all.has(at) and any cut in disputed { cut.conflicts_with(at) })
+  }
+
+  prove is_a_cut(cuts[0], sightings)
+  prove if disputed.first() is some(cut) {
+    lit.earliest_after(cut.first) is some(at) and is_conflict(at, sightings)
+  }
+
   if disputed.is_empty() { :seen(cuts) } else { :conflicting(disputed) }
 }
 
@@ -79,13 +96,34 @@ fn times_where(sightings: [Sighting], is_wanted: fn(Sighting) -> Bool) -> Times 
 }
 
 // Darkness at the very time of a divider goes with the earlier cut.
-fn divide(dark: Times, lit: Times, dividers: Times) -> List<Darkness> {
-  var cuts = List<Darkness>(), next = dark.all.first()
+fn divide(sightings: [Sighting], lit: Times) -> List<Darkness> {
+  proved require every at: Moment { lit.all.has(at) == was_seen(:on, at, sightings) }
+  claim are_the_cuts(result, sightings)
+
+  dark = times_where(sightings, it => it.power is :off)
+  prove every at: Moment { dark.all.has(at) == was_seen(:off, at, sightings) }
+  (some(earliest), some(latest)) = (dark.all.first(), dark.all.last()) else return []
+  prove every at in dark.all { earliest <= at <= latest }
+  dividers =
+    times_where(sightings, it => it.power is :on and it.is_confirmed and earliest < it.at < latest)
+  prove every at: Moment { dividers.all.has(at) == divides(at, sightings) }
+
+  var cuts = List<Darkness>(), next = some(earliest)
   while next is some(first) {
+    invariant are_apart(cuts, sightings) and every cut in cuts { is_a_cut(cut, sightings) }
+    invariant every at in dark.all {
+      (next is some(from) and from <= at) or any cut in cuts { cut.first <= at <= cut.last }
+    }
+
+    invariant if next is some(from) {
+      dark.all.has(from) and every cut in cuts { not is_undivided(cut.last, from, sightings) }
+    }
+
     divider = dividers.earliest_from(first)
-    last = (if divider is some(at) { dark.latest_through(at) } else { dark.all.last() })
-      else panic("`first` is one")
-    cuts.push(Darkness.between(first, last, lit, divider == last))
+    last = dark.latest_through(divider else latest) else panic("`first` is one")
+    cut = Darkness.between(first, last, lit, divider == last)
+    prove is_a_cut(cut, sightings)
+    cuts.push(cut)
     next = dark.earliest_after(last)
   }
 
