@@ -1,5 +1,5 @@
 // The rules for dividing darkness into cuts, in the words that the claims use. None of this runs.
-import ./outage { Darkness, Power, Sighting }
+import ./outage { Darkness, Measure, Power, Sighting }
 
 pub spec fn was_seen(power: Power, at: Moment, sightings: [Sighting]) -> Bool {
   any seen in sightings { seen.power == power and seen.at == at }
@@ -78,6 +78,13 @@ pub spec fn is_before(power_at: Moment, cut: Darkness) -> Bool {
 
 pub spec fn is_after(power_at: Moment, cut: Darkness) -> Bool {
   power_at > cut.last or (power_at == cut.last and not cut.is_one_sided)
+}
+
+// The greatest of these lengths, or their sum.
+pub spec fn figure(lengths: [Duration], measure: Measure) -> Duration {
+  last = lengths.last() else return 0s
+  rest = figure(lengths[..lengths.size - 1], measure)
+  if measure == :all_cuts { rest + last } else { max(rest, last) }
 }
 
 pub proof fn conflicts_are_inside_cuts(cuts: [Darkness], sightings: [Sighting]) {

@@ -1,8 +1,8 @@
 // What one street's reports say about its power cuts in a storm. It's taken to have had one, unless
-// a coordinator has confirmed that the power came back. outage_proofs.stet says what's proved about
-// the answers.
+// a coordinator has confirmed that the power came back. outage_proofs.stet and cut_proofs.stet say
+// what's proved about the answers.
 import ./cut_rules {
-  are_apart, are_the_cuts, divides, is_a_cut, is_conflict, is_undivided, was_seen,
+  are_apart, are_the_cuts, divides, figure, is_a_cut, is_conflict, is_undivided, was_seen,
 }
 import ./span { Span }
 import ./times { Times }
@@ -92,6 +92,14 @@ pub fn Outage.from_sightings(sightings: [Sighting], storm: Span) -> Outage {
 }
 
 fn times_where(sightings: [Sighting], is_wanted: fn(Sighting) -> Bool) -> Times {
+  claim every seen in sightings {
+    if is_wanted(seen) { result.all.has(seen.at) }
+  }
+
+  claim every at in result.all {
+    any seen in sightings { is_wanted(seen) and seen.at == at }
+  }
+
   Times.of(sightings.filter(is_wanted).map(it => it.at))
 }
 
@@ -223,8 +231,19 @@ pub fn Outage.length(self, measure: Measure) -> Length? {
 }
 
 fn combined_length(cuts: [Darkness], measure: Measure) -> Length {
+  spec all_shortest = cuts.map(cut => cut.last - cut.first)
+  spec all_longest = cuts.map(cut => cut.length().longest else 0s)
+  claim result.shortest == figure(all_shortest, measure)
+  claim if result.longest is some(known) { known == figure(all_longest, measure) }
+  claim (result.longest is none) == (any cut in cuts { cut.length().longest is none })
+
   var shortest = 0s, longest: Duration? = 0s
-  for cut in cuts {
+  for done, cut in cuts {
+    invariant shortest == figure(all_shortest[..done], measure)
+    invariant if longest is some(known) { known == figure(all_longest[..done], measure) }
+    invariant (longest is none)
+      == (any earlier in cuts[..done] { earlier.length().longest is none })
+
     length = cut.length()
     shortest = measure.combine(shortest, length.shortest)
     longest = match (longest, length.longest) {

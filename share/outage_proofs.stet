@@ -1,5 +1,8 @@
 // What's proved about outage.stet. These start from the cut that really happened, which nobody
-// knows, and not from how the answers are worked out.
+// knows, and not from how the answers are worked out. cut_proofs.stet does the same for a street
+// with several cuts.
+import ./cut_proofs
+import ./cut_rules { is_conflict, is_undivided, was_seen }
 import ./outage { Measure, Outage, Sighting }
 import ./span { Span }
 
@@ -35,6 +38,7 @@ pub proof fn real_cut_is_within_the_lengths(
   claim Outage.from_sightings(sightings, storm).length(measure) is some(length)
     and length.shortest <= ended - began <= (length.longest else (ended - began))
 
+  one_cut_alone(sightings, storm, measure)
   times_are_reported(sightings, storm)
   if Outage.from_sightings(sightings, storm) is :unseen(gaps)
       and not gaps.first.is_open
@@ -77,6 +81,9 @@ pub proof fn every_cut_in_the_bar_fits(
       and (if dark.is_one_sided { began == dark.first or ended == dark.last }) {
     fits(began, ended, sightings, storm)
   }
+
+  times_are_reported(sightings, storm)
+  cut_proofs.no_certain_darkness_runs_across_power(sightings, storm)
 }
 
 // The lengths and the verdict are those of the shortest and longest cuts in the bar.
@@ -117,6 +124,9 @@ pub proof fn lengths_and_doubt_are_the_bars(
 
   claim (found is :seen(_) | :conflicting(_)) == (any seen in sightings { seen.power == :off })
   claim (found is :unreported) == sightings.is_empty()
+
+  one_cut_alone(sightings, storm, measure)
+  times_are_reported(sightings, storm)
 }
 
 // The same goes for a street that was only seen with power. Its widest gap is a cut that fits, and
@@ -175,6 +185,7 @@ pub proof fn possibly_means_that_either_could_be_true(
   require limit > 0s and (if storm.end is some(end) { storm.start < end })
   require storm.start - long_ago > limit and far_off - storm.start > limit
   require every seen in sightings { seen.at - long_ago > limit and far_off - seen.at > limit }
+  require Outage.from_sightings(sightings, storm).cuts().size <= 1
 
   spec found = Outage.from_sightings(sightings, storm)
   claim if found.verdict(measure, limit) == some(:possibly) {
@@ -193,6 +204,7 @@ pub proof fn possibly_means_that_either_could_be_true(
     }
   }
 
+  one_cut_alone(sightings, storm, measure)
   times_are_reported(sightings, storm)
   match found {
     :seen([dark]) => {
@@ -229,8 +241,9 @@ pub spec fn reveal_a_cut_at_the_edge(earlier: [Sighting], later: [Sighting], sto
     })
 }
 
-// People act on a definite verdict, so only that or a conflict lets later reports take it back.
-// These claims don't use `fits`, so they would notice if that left out a cut that could happen.
+// People act on a definite verdict, so only that, a conflict or a further cut lets later reports
+// take it back. These claims don't use `fits`, so they would notice if that left out a cut that
+// could happen.
 pub proof fn more_reports_never_overturn_a_definite_verdict(
   earlier: [Sighting],
   later: [Sighting],
@@ -241,6 +254,8 @@ pub proof fn more_reports_never_overturn_a_definite_verdict(
   require limit >= 0s
   require every seen in earlier { later.has(seen) }
   require every seen in later { seen.power == :on or storm.has(seen.at) }
+  require Outage.from_sightings(later, storm).cuts().size
+    <= max(Outage.from_sightings(earlier, storm).cuts().size, 1)
 
   spec was = Outage.from_sightings(earlier, storm).verdict(measure, limit)
   spec now = Outage.from_sightings(later, storm).verdict(measure, limit)
@@ -251,7 +266,37 @@ pub proof fn more_reports_never_overturn_a_definite_verdict(
       or (now == some(:possibly) and reveal_a_cut_at_the_edge(earlier, later, storm))
   }
 
-  darkness_only_grows(earlier, later, storm)
+  if Outage.from_sightings(earlier, storm) is :unseen(_) {
+    an_unseen_cut_stays_short(earlier, later, storm, measure, limit)
+  } else if Outage.from_sightings(earlier, storm) is :seen(_)
+      and Outage.from_sightings(later, storm) is :seen(_) {
+    cut_proofs.more_reports_narrow_the_figures(earlier, later, storm, measure)
+    cut_proofs.shortest_is_never_over_longest(later, storm, measure)
+  }
+}
+
+proof fn an_unseen_cut_stays_short(
+  earlier: [Sighting],
+  later: [Sighting],
+  storm: Span,
+  measure: Measure,
+  limit: Duration,
+) {
+  require limit >= 0s
+  require every seen in earlier { later.has(seen) }
+  require every seen in later { seen.power == :on or storm.has(seen.at) }
+  require Outage.from_sightings(earlier, storm) is :unseen(_)
+    and Outage.from_sightings(later, storm).cuts().size <= 1
+
+  spec was = Outage.from_sightings(earlier, storm).verdict(measure, limit)
+  spec now = Outage.from_sightings(later, storm).verdict(measure, limit)
+  claim if was == some(:definitely_not) {
+    now is none
+      or now == was
+      or (now == some(:possibly) and reveal_a_cut_at_the_edge(earlier, later, storm))
+  }
+
+  one_cut_alone(later, storm, measure)
 
   // The longest cut that fits the later reports fits the earlier ones too.
   if was == some(:definitely_not) {
@@ -285,6 +330,7 @@ pub proof fn more_reports_never_overturn_a_definite_verdict(
       :unseen(gaps) => {
         times_are_reported(earlier, storm)
         times_are_reported(later, storm)
+        prove not gaps.first.is_open and not gaps.last.is_open
         if gaps.widest.from < gaps.widest.to {
           every_cut_in_the_gaps_fits(gaps.widest.from, gaps.widest.to, later, storm)
           definite_verdicts_are_true(
@@ -297,18 +343,6 @@ pub proof fn more_reports_never_overturn_a_definite_verdict(
   }
 }
 
-proof fn darkness_only_grows(earlier: [Sighting], later: [Sighting], storm: Span) {
-  require every seen in earlier { later.has(seen) }
-  claim if Outage.from_sightings(earlier, storm) is :seen([was]) {
-    Outage.from_sightings(later, storm) is :seen([now]) | :conflicting([now])
-      and now.first <= was.first
-      and was.last <= now.last
-  }
-
-  times_are_reported(earlier, storm)
-  times_are_reported(later, storm)
-}
-
 proof fn closed_ends_stay_closed(
   earlier: [Sighting],
   later: [Sighting],
@@ -317,32 +351,23 @@ proof fn closed_ends_stay_closed(
 ) {
   require every seen in earlier { later.has(seen) }
   require every seen in later { seen.power == :on or storm.has(seen.at) }
+  require Outage.from_sightings(earlier, storm) is :unseen(_)
   require Outage.from_sightings(earlier, storm).length(measure)?.longest is not none
   require not reveal_a_cut_at_the_edge(earlier, later, storm)
   claim if Outage.from_sightings(later, storm) is :seen([dark]) {
     dark.power_before is not none and dark.power_after is not none
   }
 
-  darkness_only_grows(earlier, later, storm)
   times_are_reported(earlier, storm)
   times_are_reported(later, storm)
-  if Outage.from_sightings(later, storm) is :seen(_) {
-    match Outage.from_sightings(earlier, storm) {
-      :seen([was]) => power_closes_the_ends(
-        later,
-        storm,
-        was.power_before else was.first,
-        was.power_after else was.last,
-      )
-      :unseen(gaps) => power_closes_the_ends(later, storm, gaps.first.at, gaps.last.at)
-      else => {}
-    }
+  if Outage.from_sightings(earlier, storm) is :unseen(gaps) {
+    power_closes_the_ends(later, storm, gaps.first.at, gaps.last.at)
   }
 }
 
 proof fn power_closes_the_ends(sightings: [Sighting], storm: Span, before: Moment, after: Moment) {
-  require sightings.has(Sighting { at: before, power: :on })
-  require sightings.has(Sighting { at: after, power: :on })
+  require was_seen(:on, before, sightings)
+  require was_seen(:on, after, sightings)
 
   spec found = Outage.from_sightings(sightings, storm)
   claim if found is :seen([dark]) and before <= dark.first and before < dark.last {
@@ -358,22 +383,22 @@ proof fn power_closes_the_ends(sightings: [Sighting], storm: Span, before: Momen
 proof fn times_are_reported(sightings: [Sighting], storm: Span) {
   spec found = Outage.from_sightings(sightings, storm)
   claim if found is :seen([dark]) {
-    sightings.has(Sighting { at: dark.first, power: :off })
-      and sightings.has(Sighting { at: dark.last, power: :off })
+    was_seen(:off, dark.first, sightings)
+      and was_seen(:off, dark.last, sightings)
       and (every seen in sightings { seen.power == :on or dark.first <= seen.at <= dark.last })
   }
 
   claim if found is :seen([dark]) and dark.power_before is some(at) {
-    sightings.has(Sighting { at, power: :on }) and at <= dark.first and at < dark.last
+    was_seen(:on, at, sightings) and at <= dark.first and at < dark.last
   }
 
   claim if found is :seen([dark]) and dark.power_after is some(at) {
-    sightings.has(Sighting { at, power: :on }) and at >= dark.last and at > dark.first
+    was_seen(:on, at, sightings) and at >= dark.last and at > dark.first
   }
 
   claim if found is :unseen(gaps) {
-    sightings.has(Sighting { at: gaps.first.at, power: :on })
-      and sightings.has(Sighting { at: gaps.last.at, power: :on })
+    was_seen(:on, gaps.first.at, sightings)
+      and was_seen(:on, gaps.last.at, sightings)
       and (every seen in sightings { seen.power == :on })
   }
 }
@@ -385,13 +410,54 @@ pub proof fn only_a_conflict_withholds_the_verdict(
   limit: Duration,
 ) {
   spec outage = Outage.from_sightings(sightings, storm)
+  spec has_a_conflict = any at: Moment { is_conflict(at, sightings) }
+
+  claim (outage is :conflicting(_)) == has_a_conflict
+  claim (outage.verdict(measure, limit) is none) == has_a_conflict
+  claim (outage.length(measure) is none) == has_a_conflict
+}
+
+// So the claims above about a single cut settle such a street's lengths and verdict.
+pub proof fn with_no_confirmation_there_is_one_cut_at_most(
+  sightings: [Sighting],
+  storm: Span,
+  limit: Duration,
+) {
+  require every seen in sightings { not seen.is_confirmed }
+
+  spec outage = Outage.from_sightings(sightings, storm)
   spec has_power_between_darkness = any lit in sightings {
     lit.power == :on
       and (any earlier in sightings { earlier.power == :off and earlier.at < lit.at })
       and (any later in sightings { later.power == :off and lit.at < later.at })
   }
 
+  claim Outage.from_sightings(sightings, storm).cuts().size <= 1
   claim (outage is :conflicting(_)) == has_power_between_darkness
-  claim (outage.verdict(measure, limit) is none) == has_power_between_darkness
-  claim (outage.length(measure) is none) == has_power_between_darkness
+  claim outage.length(:longest_cut) == outage.length(:all_cuts)
+  claim outage.verdict(:longest_cut, limit) == outage.verdict(:all_cuts, limit)
+
+  one_cut_alone(sightings, storm, :longest_cut)
+  one_cut_alone(sightings, storm, :all_cuts)
+  prove every lit in sightings {
+    every earlier in sightings {
+      every later in sightings {
+        if lit.power == :on
+            and earlier.power == :off
+            and later.power == :off
+            and earlier.at < lit.at < later.at {
+          is_undivided(earlier.at, later.at, sightings) and is_conflict(lit.at, sightings)
+        }
+      }
+    }
+  }
+}
+
+proof fn one_cut_alone(sightings: [Sighting], storm: Span, measure: Measure) {
+  spec found = Outage.from_sightings(sightings, storm)
+  claim if found is :seen(cuts) {
+    cuts.size == 1 or not is_undivided(cuts[0].last, cuts[1].first, sightings)
+  }
+
+  claim if found is :seen([dark]) { found.length(measure) == dark.length() }
 }
