@@ -5,10 +5,28 @@ import server/private_rows { Private }
 import ./access
 import ./findings
 import ./reports { Note }
+import ./roles { Role }
 import ./state { Confirmation, State }
 
 // The conflict is worked out afresh, since the coordinator's screen may be old.
 export mutation add(staff: Staff, edit db: State, edit tx: Tx, report_id: Text, reason: Note) {
+  claim if succeeds {
+    (old db).reports.row(report_id) is some(stored)
+      and (old db).report_row(report_id) is some(report)
+      and report.power == :on
+      and (old db).set_asides.row(report_id) is none
+      and findings.is_disputed(old db, stored.owner, report.at)
+      and (old db).confirmations.row(report_id) is none
+      and not reason.is_blank()
+  }
+
+  claim if succeeds {
+    db.confirmation_row(report_id)?.reason == reason
+      and db.confirmation_row(report_id)?.by_id == old tx.user_id
+      and db.confirmations.differs_only_at(old db.confirmations, report_id)
+      and identical(db.set_asides, old db.set_asides)
+  }
+
   opened = access.report_with_id(db, User.of_staff(staff), report_id)
   if opened.confirmation is not none {
     fail calls.invalid("That report has already been confirmed.")
@@ -30,6 +48,19 @@ export mutation add(staff: Staff, edit db: State, edit tx: Tx, report_id: Text, 
 
 // `seen` is when the report was confirmed, so that a late press can't undo a newer decision.
 export mutation withdraw(staff: Staff, edit db: State, report_id: Text, seen: Seen<Moment>) {
+  claim if staff.role >= Role.coordinator.rank()
+      and (old db).reports.row(report_id) is not none
+      and (old db).confirmation_row(report_id) is some(saved)
+      and seen.check_unchanged(saved.at) returns _ {
+    succeeds
+  }
+
+  claim if succeeds {
+    db.confirmations.row(report_id) is none
+      and db.confirmations.differs_only_at(old db.confirmations, report_id)
+      and identical(db.set_asides, old db.set_asides)
+  }
+
   opened = access.report_with_id(db, User.of_staff(staff), report_id)
   confirmation =
     opened.confirmation else fail calls.invalid("That confirmation has already been withdrawn.")

@@ -176,12 +176,31 @@ export query evidence(user: User, db: State, storm_id: Text, street_id: Text) ->
   }
 }
 
+// Whether the street's finding in some storm has a conflict with power at this time.
+pub spec fn is_disputed(db: State, street_id: Str, power_at: Moment) -> Bool {
+  any storm_id: Text {
+    db.storms.row(storm_id)?.details is some(details) and any sightings: List<Sighting> {
+      are_all_that_count(sightings, db, street_id, details)
+        and Outage.from_sightings(sightings, details.span()).conflicts_with(power_at)
+    }
+  }
+}
+
 // Whether a street's screen points out its reports of power for this time, if they count.
 pub fn is_conflict(db: State, street_id: Str, power_at: Moment) -> Bool {
-  storms = db.storms.all().map(row => row.value().details)
-  details = storms.first_where(it => it.span().has(power_at)) else return false
-  by_street = sightings_by_street(db, details)
-  Outage.from_sightings(by_street.get(street_id) else [], details.span()).conflicts_with(power_at)
+  claim if result { is_disputed(db, street_id, power_at) }
+
+  for row in db.storms.all() {
+    details = row.value().details
+    if not details.span().has(power_at) { continue }
+    by_street = sightings_by_street(db, details)
+    sightings = by_street.get(street_id) else []
+    prove db.storms.row(row.key())?.details == details
+    prove are_all_that_count(sightings, db, street_id, details)
+    return Outage.from_sightings(sightings, details.span()).conflicts_with(power_at)
+  }
+
+  false
 }
 
 // Leaves out the reports that are set aside.
