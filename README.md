@@ -2,6 +2,8 @@
 
 Neighbors report when they noticed the power on or off. A coordinator groups the reports under a storm, and says what duration is worth complaining about. The app draws each street's outage as a solid bar with pale ends, marks it as definitely, possibly or definitely not past that duration, and drafts the complaint. It's a web page and its server, written in Stet.
 
+A street is taken to have had one cut, so a report of power between two of darkness is a conflict. If the power really came back, a coordinator confirms that report on the street's screen, which divides the darkness into an earlier and a later cut. Darkness in that very minute goes with the earlier cut, which ended then. Each storm has a measure, which says whether its duration applies to the longest cut, or to all cuts together.
+
 ## Starting it
 This needs Node 22.15 or later, and the tests of the bars need Chromium.
 
@@ -13,30 +15,38 @@ Sign in at http://127.0.0.1:8081, and add your streets. Neighbors then join with
     stet test --thorough --scripts    # runs the tests
     stet accept                       # records the saved types, after they change
 
-NOTES.md has the rules and the open questions. In the code, start at share/outage.stet, which works out the lengths and verdicts, src/rules.stet, which every change has to pass, and src/access.stet, which says who may see what. The screens are in site/src/.
+NOTES.md has the rules and the open questions. In the code, start at share/outage.stet, which works out the cuts, lengths and verdicts, src/rules.stet, which every change has to pass, and src/access.stet, which says who may see what. The screens are in site/src/.
 
 ## What's proved
-For any reports of one street, assuming that they're true and that it had one cut (share/outage_proofs.stet):
-- Every cut that fits the reports is between the shortest and the longest, so "definitely" and "definitely not" are never wrong about it. That includes a cut that began before the storm, or outlasted it.
-- Once a street has a report, its lengths can't be narrowed.
-- A street is "possibly" only if one cut that fits its reports is past the duration, and another isn't.
-- More reports never overturn a definite verdict, though a conflict withholds it. There's one exception: "definitely not" can become "possibly" if the street's only darkness is then reported for the storm's first or last minute, and that minute has power too.
-- The verdict is withheld exactly when power was reported strictly between two reports of darkness, and never when one cut fits the reports.
+For any reports and confirmations of one street (share/outage.stet, share/outage_proofs.stet and share/cut_proofs.stet, whose words are defined in share/cut_rules.stet):
+- Unless there's a conflict, all the darkness that was seen is in a cut. Each cut has some, and two reports of it are in different cuts exactly when a confirmation divides them.
+- A report of power is a conflict exactly when it's strictly between two reports of one cut's darkness. The lengths and the verdict are withheld exactly when there's such a report.
+- No cut's certain darkness runs across a report of power, and no two cuts overlap, even in their doubtful hours.
+- A street with no confirmation has one cut at most, and the same lengths and verdict by either measure.
+- More reports never overturn a definite verdict, though a conflict withholds it. There are two exceptions. They may add a cut, because of a confirmation. And "definitely not" can become "possibly" if the street's only darkness is then reported for the storm's first or last minute, and that minute has power too.
+
+If they're also true, and the street had just the cuts that are shown, or one if none was seen:
+- Each real cut is within its own lengths, and the street's real figure, by either measure, is between its shortest and its longest. So "definitely" and "definitely not" are never wrong about it. That includes a cut that began before the storm, or outlasted it.
+- A street is "possibly" only if some cuts that fit its reports are past the duration, and some others aren't.
+- Once a street with one cut at most has a report, its lengths can't be narrowed. For several cuts, that's only tested.
+- Reports that one cut fits are never taken for a conflict.
 
 For any saved data (src/findings.stet):
-- A storm's findings have every street. Each street's lengths and verdict come from all of its reports in that storm's hours, and of power in the 24 hours on either side, apart from those that are set aside. No other report counts, and the duration is the one that's saved. The same goes for a street's own screen, and for the first screen's chart.
-- The first screen is sent the latest storm that has started, or if none has, the one that starts soonest.
+- A storm's findings have every street. Each street's lengths and verdict come from all of its reports in that storm's hours, and of power in the 24 hours on either side, apart from those that are set aside. No other report counts, and the confirmations, the duration and the measure are those that are saved. The same goes for a street's own screen, and for the first screen's chart.
+- The first screen is sent the latest storm that has started, or if none has, the one that starts soonest, and is told whether it has started.
 
 For every call that changes data (src/rules.stet). These are also checked at run time, on each change:
 - A report is saved under the account that sent it, for their own street, and not for the future. It's never reworded or deleted, and no account sends over 300 in a day.
 - Only its author or a coordinator sets a report aside. Only the author restores what they set aside, and only a coordinator the rest.
+- Only a coordinator confirms or withdraws. A confirmation is made in their own name, and of a report of power that isn't set aside.
 - Only a coordinator changes storms, streets, someone else's name, or where someone lives once they've chosen.
 - A storm has a duration, ends after it starts, and overlaps no other. A street with residents or reports isn't removed.
 
-For the calls about reports (src/reports.stet, src/set_asides.stet and src/access.stet):
+For the calls about reports (src/reports.stet, src/set_asides.stet, src/confirmations.stet and src/access.stet):
 - A report for your own street in the last 300 days is accepted, unless it's a repeat or you've reached the day's limit, when it's refused. It's saved as you sent it, and no other report is added, set aside or restored with it.
 - Someone who may set a report aside can, and so can someone who may restore it, if their screen is up to date. But its author can't restore one that would be a repeat. No other report is set aside or restored with it.
-- The three lists of reports only have your own and your street's, unless you're a coordinator. Each has the street, time, power, author and note that are saved. The Reports table is sent all of those.
+- A report is only confirmed if it's a conflict in the saved data, isn't confirmed already, and has a reason, which is saved as it was sent. Any coordinator whose screen is up to date can withdraw that. Neither call changes another confirmation, or what's set aside, and adding, setting aside or restoring a report changes no confirmation.
+- The three lists of reports only have your own and your street's, unless you're a coordinator. Each has the street, time, power, author and note that are saved, and who confirmed it and why. The Reports table is sent all of those.
 - Those lists tell coordinators and admins which account made each report, and give a resident no author's account id. The query that gives the accounts' addresses gives a resident none (src/account.stet).
 - The check before setting aside or restoring gives a stranger the same refusal as for a report that doesn't exist.
 
@@ -45,7 +55,9 @@ A new storm, and the street that someone chooses, are saved as they were sent. A
 The proofs stop at what a query or a mutation returns, and don't cover a call that panics. They trust Stet's store and its indexes, and its sign-in to say who is calling. Rows that another release saved are only checked at start-up, for overlapping storms and unlisted streets.
 
 ## What's only tested
-- That nothing else in any reply tells another street who made a report, its note, who set it aside or why, or tells a resident an email address (src/access.tests). How long a reply takes isn't tested.
+- That nothing else in any reply tells another street who made a report, its note, who set it aside or confirmed it, or why, or tells a resident an email address (src/access.tests). How long a reply takes isn't tested.
+- That a coordinator can confirm every report that's pointed out.
+- That working out the cuts always ends, without a panic. The proofs assume that.
 - That the address beside a name is that account's.
 - That visitors and disabled people are refused, and that residents can't use the coordinators' queries.
 - The counts and order of reports, which are listed on a street's screen, and which buttons are offered (src/model.tests).
@@ -70,6 +82,8 @@ Stet's pages are experimental, and `stet doc KNOWN.pages` lists their known bugs
 To make joining by invitation only, set `anyone_may_join` to `false` in share/joining.stet, and release the app again. Coordinators then invite each neighbor under People. Those who have already joined keep their accounts.
 
 The app is sized for a neighborhood. The Reports table loads every report that its reader may see, which is 3 MB for 10,000 with short notes. It's refused by the time there are 100,000 with the longest notes.
+
+A release from before storms had a measure won't open data that this one has saved, so take a backup before you upgrade from one.
 
 For a hosting service, run `stet release --verify --target x86_64-linux-gnu` and then `stet deploy docker`, which adds a Dockerfile and out/backup. Ship everything in out/, and give it these settings. `stet doc DEPLOY BACKUPS` has the rest.
 - HOST=0.0.0.0 serves other machines, and PORT is 8080 by default. HOSTS lists the names that people call it by, separated by commas, such as notes.example.com or a router's nas.lan or nas.fritz.box. The server refuses any other, apart from an address or a local name such as localhost.
