@@ -442,3 +442,15 @@ test "a complaint gives a street's figures and then each cut's, and names the me
     expect letter.contains("measured by all cuts together, so its cuts are added up.")
   })
 }
+
+test "several cuts with an open end are summed up without a longest" with scenarios, test_tabs {
+  play(() => {
+    ash = street_with("Ash", "cy", ["26 15:00"], ["26 14:00", "26 16:00"])
+    ash.confirm("26 15:00")
+    tab = ash.author.open_tab(ash.address())
+    expect tab.is_visible("Seen dark in 2 cuts, but nobody knows for how long")
+    report_all(ash.author, [], ["26 19:00"])
+    tab.reload()
+    expect tab.is_visible("Dark for at least 3 h, in the longest of 2 cuts")
+  })
+}

@@ -49,6 +49,8 @@ pub fn summary(found: Outage, chosen: Measure) -> Text {
       "No cut was seen, and none could have been longer than {longest(figures)}"
     :unseen(_) => "No cut has been seen, but a long one can't be ruled out"
     :seen([_]) => dark_for(figures)
+    :seen(cuts) if figures?.shortest == 0s and figures?.longest is none =>
+      "Seen dark in {cuts.size} cuts, but nobody knows for how long"
     :seen(cuts) => match chosen {
       :longest_cut => "{dark_for(figures)}, in the longest of {cuts.size} cuts"
       :all_cuts => "{dark_for(figures)}, in {cuts.size} cuts together"
