@@ -153,6 +153,11 @@ pub proof fn every_cut_in_the_gaps_fits(
       and gaps.first.is_open == (storm.start < gaps.first.at)
       and gaps.last.is_open == (if storm.end is some(end) { gaps.last.at < end })
   }
+
+  times_are_reported(sightings, storm)
+  if found is :unseen(gaps) {
+    prove every seen in sightings { seen.at <= gaps.widest.from or gaps.widest.to <= seen.at }
+  }
 }
 
 pub proof fn lengths_and_doubt_are_the_gaps(
