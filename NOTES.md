@@ -70,8 +70,8 @@ Accounts:
 - A storm takes every report from its start to its end, both included, even one that's sent in later.
 - A storm's duration applies to "The longest cut" or to "All cuts together". The first is the default, also for storms that were saved before there was a choice. A street's shortest and longest are the greatest of its cuts' figures, or their sums, and it has no longest if any cut has none.
 - A figure of exactly the duration isn't past it.
-- Darkness in the very minute of a confirmation that divides two cuts goes with the earlier one, which ended then, even if that's its only dark minute.
 - Power in a cut's first dark minute means that it began then, and in the last that it ended then.
+- Darkness in the very minute of a confirmation that divides two cuts goes with the earlier one, which ended then, even if that's its only dark minute.
 - If any other cut has only one dark minute, and that has power too, the cut either began or ended then. The shortest is zero, and the longest is the greater of the two readings, with no limit if either has none.
 - A report of power up to 24 hours before a storm's start, or after its end, limits the cut as one inside does. Exactly 24 hours counts. Darkness outside the storm counts for nothing.
 - Such a report is only listed and counted under its own storm, if it has one. But "How we know" gives its time wherever a length rests on it, and the bar runs to it, or to the chart's edge, without fading.

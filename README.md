@@ -45,7 +45,7 @@ For every call that changes data (src/rules.stet). These are also checked at run
 For the calls about reports (src/reports.stet, src/set_asides.stet, src/confirmations.stet and src/access.stet):
 - A report for your own street in the last 300 days is accepted, unless it's a repeat or you've reached the day's limit, when it's refused. It's saved as you sent it, and no other report is added, set aside or restored with it.
 - Someone who may set a report aside can, and so can someone who may restore it, if their screen is up to date. But its author can't restore one that would be a repeat. No other report is set aside or restored with it.
-- A report is only confirmed if it's a conflict in the saved data, isn't confirmed already, and has a reason, which is saved as it was sent. Any coordinator whose screen is up to date can withdraw that. Neither call changes another confirmation, or what's set aside, and adding, setting aside or restoring a report changes no confirmation.
+- A report is only confirmed if it's a conflict in the saved data, and isn't confirmed already. That takes a reason, which is saved as it was sent. Any coordinator whose screen is up to date can withdraw that. Neither call changes another confirmation, or what's set aside, and adding, setting aside or restoring a report changes no confirmation.
 - The three lists of reports only have your own and your street's, unless you're a coordinator. Each has the street, time, power, author and note that are saved, and who confirmed it and why. The Reports table is sent all of those.
 - Those lists tell coordinators and admins which account made each report, and give a resident no author's account id. The query that gives the accounts' addresses gives a resident none (src/account.stet).
 - The check before setting aside or restoring gives a stranger the same refusal as for a report that doesn't exist.
@@ -64,7 +64,7 @@ The proofs stop at what a query or a mutation returns, and don't cover a call th
 - That the form sends the time and street that were meant, after a failed try, a move or a change of the clocks.
 - That an edit saves what was typed, and that two streets' names differ.
 - Which reports count toward the day's limit.
-- That the other allowed calls succeed, and that refused ones say why, including with old screens, races, lost replies and restarts. Each race is tried in only 10 to 15 orders.
+- That the other allowed calls succeed, and that refused ones say why, including with old screens, races, lost replies and restarts. Each race is tried in only 10 to 20 orders.
 - That no request gets a 500 (src/routes.tests).
 - Accounts, and all that the page shows: the figures, the bars, the sentences, the dialogs and the letter.
 
