@@ -3,7 +3,7 @@
 ## Open questions
 Each has the answer that the app gives today.
 
-- **Should a coordinator be able to confirm power in a later cut's first dark minute?** They can't today, since it isn't a conflict, and so the order of two confirmations can matter. Take off at 1:00, on at 2:00, both off and on at 3:00, and off at 4:00. Confirming 2:00 ends the conflict with two cuts, of which the second began at 3:00. Confirming 3:00 and then 2:00 gives three, of which the second ended at 3:00. To get from two to three, they have to withdraw 2:00 first.
+- **Should a resident's complaint name other streets' witnesses?** It doesn't today. Anyone can draft a complaint, and rule 7 keeps who made a report from other streets, so a letter only names people for the reports that its drafter may read. A coordinator's names everyone. A resident's names their own street's witnesses, and on a street that they've left, only themselves. Naming everyone would tell anyone who joins who was at home on every street, and when.
 
 ## Rules that always hold
 Who may see and do what:
@@ -49,6 +49,10 @@ Accounts:
 
 20. A resident is never sent anyone else's email address.
 
+Complaints:
+
+21. Everyone who's named as a cut's witness made a report of darkness that counts toward that cut.
+
 ## Other rules
 - Anyone may join and choose a street, since neighbors need to do that in mid-storm, and nobody checks where they live. If they're moved or disabled, their reports count until each is set aside.
 - Names may repeat, and a new name shows on old reports too. Coordinators and admins see the author's email address beside the name, in the Reports table, whose search finds it, and on a street's screen.
@@ -70,7 +74,9 @@ Accounts:
 - A storm takes every report from its start to its end, both included, even one that's sent in later.
 - A storm's duration applies to "The longest cut" or to "All cuts together". The first is the default, also for storms that were saved before there was a choice. A street's shortest and longest are the greatest of its cuts' figures, or their sums, and it has no longest if any cut has none.
 - A figure of exactly the duration isn't past it.
+- If the shortest is zero and there's a longest, a sentence gives only the longest, as in "Dark for at most 4 h".
 - Power in a cut's first dark minute means that it began then, and in the last that it ended then.
+- Power in a later cut's first dark minute isn't a conflict, so it can't be confirmed, and the order of two confirmations can matter there.
 - Darkness in the very minute of a confirmation that divides two cuts goes with the earlier one, which ended then, even if that's its only dark minute.
 - If any other cut has only one dark minute, and that has power too, the cut either began or ended then. The shortest is zero, and the longest is the greater of the two readings, with no limit if either has none.
 - A report of power up to 24 hours before a storm's start, or after its end, limits the cut as one inside does. Exactly 24 hours counts. Darkness outside the storm counts for nothing.
@@ -83,3 +89,6 @@ Accounts:
 - The first screen shows the latest storm that has started when it's opened, by the server's clock. If none has, it shows the one that starts soonest, and calls it "Next storm".
 - A chart lists the definite streets first, then the conflicting, the possible and the rest, each by its shortest length, greatest first.
 - Anyone can draft a complaint once a street is definitely past the duration. It names those streets, and then the possible ones where darkness was seen. It names the measure, and lists each cut of a street that had several. The app doesn't send it.
+- After saying when a cut was seen off, the complaint names its witnesses on the same line, for the possible streets too. They're the people whose reports of darkness count toward it. Each appears once for a cut, under their present name, even if they've been moved or disabled, and two people with one name both appear. The letter gives no notes or email addresses.
+- Witnesses are in order of the earliest time that each saw that cut. Ties go alphabetically, whatever the capitals or accents. Line breaks and extra spaces in a name are left out, so that it can't add a line to the letter.
+- The report form says that a complaint may name you as a witness, and a resident's draft says that it may leave some witnesses out.
