@@ -4,6 +4,8 @@ Neighbors report when they noticed the power on or off. A coordinator groups the
 
 A street is taken to have had one cut, so a report of power between two of darkness is a conflict. If the power really came back, a coordinator confirms that report on the street's screen, which divides the darkness into an earlier and a later cut. Darkness in that very minute goes with the earlier cut, which ended then. Each storm has a measure, which says whether its duration applies to the longest cut, or to all cuts together.
 
+Power in a later cut's first dark minute isn't a conflict, so it can't be confirmed, and the order of two confirmations can matter there. Take off at 1:00, on at 2:00, both off and on at 3:00, and off at 4:00. Confirming 2:00 gives two cuts, and 3:00 is then refused. Confirming 3:00 and then 2:00 gives three. Withdrawing a confirmation lets a coordinator start again.
+
 ## Starting it
 This needs Node 22.15 or later, and the tests of the bars need Chromium.
 

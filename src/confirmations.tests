@@ -157,6 +157,18 @@ test "darkness in the confirmed minute goes with the earlier cut" with scenarios
 
 const no_conflict = "That report isn't a conflict now, so it can't be confirmed."
 
+test "the order of two confirmations can matter, and withdrawing one starts again" with scenarios {
+  play(() => {
+    ash = street_with("Ash", "cy", ["27 02:00", "27 03:00"], ["27 01:00", "27 03:00", "27 04:00"])
+    ash.confirm("27 02:00")
+    expect ash.found() == "0-?, 1-?: 1-? possibly"
+    expect ash.confirm("27 03:00") fails e and e.message == no_conflict
+    ash.withdraw("27 02:00")
+    for at in ["27 03:00", "27 02:00"] { ash.confirm(at) }
+    expect ash.found() == "0-?, 0-1, 0-?: 0-? possibly"
+  })
+}
+
 test "only a coordinator confirms, with a reason, and only what's pointed out" with scenarios {
   play(() => {
     elm = elm_with_two_cuts()
