@@ -408,7 +408,7 @@ test "each of a street's cuts is explained in order, with its lengths" with scen
       "It came back on Sat, Feb 27, 7:00 AM, when it was reported both off and on.",
       "A coordinator confirmed that the power was back on Sat, Feb 27, 7:00 AM.",
       "Cut 2 of 2",
-      "Dark for at least 0 min, and at most 4 h.",
+      "Dark for at most 4 h.",
       "The power went off between Sat, Feb 27, 7:00 AM and Sat, Feb 27, 9:00 AM.",
       "It was only seen off on Sat, Feb 27, 9:00 AM.",
       "It came back between Sat, Feb 27, 9:00 AM and Sat, Feb 27, 11:00 AM.",
@@ -452,5 +452,20 @@ test "several cuts with an open end are summed up without a longest" with scenar
     report_all(ash.author, [], ["26 19:00"])
     tab.reload()
     expect tab.is_visible("Dark for at least 3 h, in the longest of 2 cuts")
+  })
+}
+
+test "a shortest of zero is left out of the sentence" with scenarios, test_tabs {
+  play(() => {
+    ash = street_with("Ash", "cy", ["26 13:00", "26 17:00", "26 20:00"], ["26 14:00"])
+    tab = ash.author.open_tab(ash.address())
+    expect tab.is_visible("Dark for at most 4 h")
+    report_all(ash.author, [], ["26 18:00"])
+    ash.confirm("26 17:00")
+    tab.reload()
+    expect tab.is_visible("Dark for at most 4 h, in the longest of 2 cuts")
+    report_all(ash.author, [], ["26 18:01"])
+    tab.reload()
+    expect tab.is_visible("Dark for at least 1 min, and at most 4 h, in the longest of 2 cuts")
   })
 }

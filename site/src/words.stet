@@ -59,11 +59,10 @@ pub fn summary(found: Outage, chosen: Measure) -> Text {
 }
 
 pub fn dark_for(figures: Length?) -> Text {
-  if figures?.longest is not none {
-    "Dark for at least {shortest(figures)}, and at most {longest(figures)}"
-  } else if figures?.shortest == 0s {
-    "Seen dark, but nobody knows for how long"
-  } else {
-    "Dark for at least {shortest(figures)}"
+  match (figures?.shortest == 0s, figures?.longest) {
+    (true, some(_)) => "Dark for at most {longest(figures)}"
+    (true, none) => "Seen dark, but nobody knows for how long"
+    (false, some(_)) => "Dark for at least {shortest(figures)}, and at most {longest(figures)}"
+    (false, none) => "Dark for at least {shortest(figures)}"
   }
 }
