@@ -164,6 +164,24 @@ test "a street with two cuts has one row, and a bar for each" with scenarios, te
   })
 }
 
+test "the phrases under a street's name stay whole, and clear of the row's borders"
+    with scenarios, test_tabs {
+  play(() => {
+    elm = elm_with_two_cuts()
+    elm.confirm("27 04:00")
+    tab = elm.author.open_tab("/storms/{elm.storm_id}")
+    tab.resize(1280, 800)
+    phrases = css(".home small span")
+    expect tab.texts(phrases) == ["2 cuts", "8 reports", "your street"]
+    (row, name) = (tab.bounding_box(css(".home")), tab.bounding_box(css(".home strong")))
+    expect name.y - row.y >= 8.0
+    for phrase in tab.bounding_boxes(phrases) {
+      expect phrase.height <= name.height  // So it's on one line.
+      expect (row.y + row.height) - (phrase.y + phrase.height) >= 8.0
+    }
+  })
+}
+
 // Together, Oak's longest is the greatest length, so its 19 hours are at 90%.
 test "a street's place and its length's bar follow the storm's measure" with scenarios, test_tabs {
   play(() => {

@@ -1,4 +1,4 @@
-.track { position: relative; isolation: isolate; display: flex; align-items: center; height: 3.75rem }
+.track { position: relative; isolation: isolate; display: flex; align-items: center; min-height: 3.75rem }
 .track > i { position: absolute }
 .track > small { position: relative; z-index: 1; margin-inline: auto; background: var(--card) }
 i { print-color-adjust: exact }

@@ -20,7 +20,10 @@ li.line { border-top: 1px solid var(--border) }
 .home { box-shadow: inset 3px 0 var(--candle) }
 
 .name { grid-area: name; display: grid; overflow-wrap: anywhere }
+.name span { white-space: nowrap }
+li .name { padding-block: 0.5rem }
 .bar { grid-area: bar }
+li .bar { display: grid; align-self: stretch }
 .shortest { grid-area: shortest }
 .longest { grid-area: longest }
 .mark { grid-area: mark }
@@ -33,6 +36,7 @@ li .shortest { font-weight: 600 }
     grid-template-columns: auto 1fr auto;
     padding-block: 0.75rem;
   }
+  li .name { padding-block: 0 }
   .heading .shortest, .heading .longest { display: none }
   .shortest { text-align: start }
   [data-label]::before { content: attr(data-label) " "; color: var(--muted-foreground); font-weight: 400 }

@@ -71,9 +71,9 @@ view StreetLine(storm_id: Str, finding: Finding, measure: Measure, children: vie
     <div class="name">
       <strong><a href="/storms/{storm_id}/streets/{finding.street_id}">{finding.street}</a></strong>
       <small class="muted">
-        if @cut_count > 1 { "{@cut_count} cuts · " }
-        {finding.sightings.size.with_noun("report", "reports")}
-        if finding.is_home { " · your street" }
+        if @cut_count > 1 { <span>"{@cut_count} cuts"</span> " · " }
+        <span>{finding.sightings.size.with_noun("report", "reports")}</span>
+        if finding.is_home { " · " <span>"your street"</span> }
       </small>
     </div>
     <div class="bar">children()</div>
