@@ -15,6 +15,7 @@ import ./reports { feb, send_report }
 import ./set_asides { as_seen_by }
 import ./storms { ice_storm }
 import ./reset
+import ./witnesses
 
 // This fails if a user can see or change what's another's, or use what's only for coordinators. It
 // finds each export by itself, and what the app is meant to share is listed here.
@@ -26,6 +27,7 @@ test "each route keeps users apart" with scenarios {
     :shared("/_calls/reset/*"),
     :shared("/_calls/storms/list"),
     :shared("/_calls/streets/list"),
+    :shared("/_calls/witnesses/in_storm"),  // It has the chart. The tests below cover its names.
   ])
 }
 
@@ -184,6 +186,7 @@ fn pry(outsiders: [TestClient], insider: TestClient) {
   (storm_id, elm, oak) = (add_storm(), street_named("Elm"), street_named("Oak"))
   for outsider in outsiders {
     _ = outsider.post_call(Server.findings.evidence(storm_id, elm))
+    _ = outsider.post_call(Server.witnesses.in_storm(storm_id))
     _ = outsider.post_call(Server.set_asides.add(report.id, "I doubt it"))
     _ = outsider.post_call(Server.set_asides.undo(report.id, seen))
     for street_id in [copy elm, copy oak] {

@@ -15,6 +15,7 @@ import ./people { invited }
 import ./reports { feb }
 import ./set_asides
 import ./storms
+import ./witnesses
 
 type Who = ann | bo | cora  // Cora is the coordinator.
 type Road = elm | oak
@@ -190,6 +191,20 @@ fn Told.may_set_aside(self, who: Who) -> Bool {
 // With only one coordinator, rule 6 comes to this.
 fn Told.may_restore(self, who: Who) -> Bool { @aside_by == who }
 
+// Names whoever has one of these reports of darkness in a cut. `Who.all` is in alphabetical order.
+fn named_for(cut: (Hour, Hour), dark: [Told]) -> List<Text> {
+  var names = List<Text>()
+  for hour in cut.0..=cut.1 {
+    for who in Who.all {
+      if dark.any(it => it.author == who and it.hour == hour) and not names.has(who.name) {
+        names.push(who.name)
+      }
+    }
+  }
+
+  names
+}
+
 fn Model.expect_screens(self, town: Town, who: Who) {
   (client, in_order) = (town.clients[Int(who)], @told.sorted_by(it => it.hour))
   readable = in_order.filter(it => who == :cora or it.author == who or it.road == @homes[Int(who)])
@@ -215,6 +230,8 @@ fn Model.expect_screens(self, town: Town, who: Who) {
     expect listed.report_count == counted.size
     found = client.send(Server.findings.overview(listed.id)).findings
     expect found.map(it => copy it.street) == ["elm", "oak"]
+    witnessed = client.send(Server.witnesses.in_storm(listed.id))
+    expect witnessed.overview.findings == found
     for road in Road.all {
       expect found[Int(road)].sightings.map(it => "{it.at} {it.power.name} {it.is_confirmed}")
         == counted
@@ -227,6 +244,9 @@ fn Model.expect_screens(self, town: Town, who: Who) {
       cuts = if lit.any(it => @is_pointed_out(it)) { [] } else { @cuts(road, listed.storm.name) }
       expect shown.cuts().map(it => "{it.first} {it.last}")
         == cuts.map(it => "{time_of(it.0)} {time_of(it.1)}")
+
+      dark = readable.filter(it => it.road == road and it.power == :off and it.aside_by is none)
+      expect witnessed.witnesses[Int(road)].by_cut == cuts.map(cut => named_for(cut, dark))
 
       evidence = client.send(Server.findings.evidence(listed.id, town.street_ids[Int(road)]))
       behind_it = readable.filter(it => it.road == road and storm_at(it.hour) == listed.storm.name)

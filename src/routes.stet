@@ -14,6 +14,7 @@ import ./set_asides
 import ./state { database }
 import ./storms
 import ./streets
+import ./witnesses
 
 // To keep one user from filling the server, add `calls_per_tenant` (`stet doc OVERLOAD`).
 pub fn config() -> http.Config {
@@ -35,6 +36,7 @@ pub fn add(edit router: backend.Router) {
   set_asides.add_routes(edit router)
   storms.add_routes(edit router)
   streets.add_routes(edit router)
+  witnesses.add_routes(edit router)
   backend.add_sign_out(edit router, database)
   router.background(() => account_mail.send_codes(database))
   router.background(() => account_mail.send_links(database))
