@@ -154,7 +154,7 @@ test "a complaint leaves out the streets that conflict, were short or saw no cut
       "",
       "These streets lost power too, possibly for more than 12 h:",
       "- Ash Close: Dark for at least 3 h. Seen off from Sat, Feb 27, 3:00 AM to Sat, Feb 27, 6:00 AM.",
-      "- Birch Lane: Dark for at least 6 h 30 min, and at most 18 h. Seen off from Sat, Feb 27, 12:00 AM to Sat, Feb 27, 6:30 AM.",
+      "- Birch Lane: Dark for at least 6 h 30 min, and at most 18 h. Seen off from Sat, Feb 27, 12:00 AM to Sat, Feb 27, 6:30 AM. Witness: bo.",
     ]
     expect letter.lines().count(line => line.starts_with("-")) == 3
     expect letter.contains(

@@ -1,11 +1,14 @@
 import calls { Edit, Seen }
-import server/scenarios { TestClient }
-import ./account { UserName, signed_in }
+import test_tabs { BrowserTab, css }
+import server/scenarios { TestClient, becomes_true }
+import ./account { UserName, joined, signed_in }
+import ./confirmations
 import ./findings { report_all }
 import ./homes { resident, street_named }
 import ./logbook
 import ./main { play }
-import ./reports { send_report }
+import ./people { id_of }
+import ./reports { feb, send_report }
 import ./set_asides
 import ./storms { ice_storm }
 
@@ -47,5 +50,159 @@ test "ties go alphabetically, and a name stays on one line" with scenarios {
       rename(signed_in("Ann"), name)
       expect sent_to("admin", id) == expected
     }
+  })
+}
+
+fn drafting(drafter: Str, storm_id: Text) -> BrowserTab {
+  tab = signed_in(drafter).open_tab("/storms/{storm_id}")
+  tab.click("Draft a complaint")
+  tab
+}
+
+// Drafts a complaint, and gives its lines about streets and cuts.
+fn lines_by(drafter: Str, storm_id: Text) -> List<Text> {
+  tab = drafting(drafter, storm_id)
+  letter = tab.value("Letter")
+  tab.close()
+  letter.lines().filter(it => it.starts_with("- ") or it.starts_with("  Cut")).map(it => Text(it))
+}
+
+// Gives the id of the first report that someone of this name made for this time.
+fn report_id(author: Str, at: Str) -> Text {
+  entries = signed_in("admin").send(Server.logbook.list())
+  entries.first_where(it => it.report.author == author and it.report.at == feb(at))?.report.id
+    else panic("they didn't report that")
+}
+
+fn restore(by: TestClient, id: Text) {
+  entry = by.send(Server.logbook.list()).first_where(it => it.report.id == id)
+  by.send(Server.set_asides.undo(id, Seen.of(entry?.report.set_aside?.at)))
+}
+
+const elm = "- Elm: Dark for at least 13 h, and at most 15 h. Seen off from Fri, Feb 26, 2:00 PM to Sat, Feb 27, 3:00 AM."
+
+const oak = "- Oak: Dark for at most 16 h. Seen off on Fri, Feb 26, 3:00 PM."
+
+test "a complaint names a cut's witnesses, and is copied with them" with scenarios, test_tabs {
+  play(() => {
+    (id, drafter) = (four_neighbors(), each("admin", "Ann"))
+    _ = send_report(signed_in("Bo"), :off, "26 21:00", "Candles out")
+    tab = drafting(drafter, id)
+    letter = tab.value("Letter")
+    expect letter.lines()[3] == "{elm} Witnesses: Cy, Ann and Bo."
+    expect not letter.contains("Candles") and not letter.contains("@")
+    expect tab.has_text(css("dialog"), "only a coordinator's draft names every witness")
+      == (drafter == "Ann")
+    tab.click("Copy letter")
+    expect tab.copied() == letter
+  })
+}
+
+test "only darkness that counts makes someone a witness" with scenarios, test_tabs {
+  play(() => {
+    (id, admin, bo) = (four_neighbors(), signed_in("admin"), signed_in("Bo"))
+    _ = send_report(signed_in("Di"), :off, "26 11:00")
+    expect lines_by("admin", id) == ["{elm} Witnesses: Cy, Ann and Bo."]
+    (bos, anns) = (report_id("Bo", "26 20:00"), report_id("Ann", "26 20:00"))
+    bo.send(Server.set_asides.add(bos, ""))
+    expect lines_by("admin", id) == ["{elm} Witnesses: Cy and Ann."]
+    admin.send(Server.set_asides.add(anns, "Wrong day"))
+    expect lines_by("admin", id) == ["{elm} Witness: Cy."]
+    restore(bo, bos)
+    restore(admin, anns)
+    expect lines_by("admin", id) == ["{elm} Witnesses: Cy, Ann and Bo."]
+  })
+}
+
+test "each cut has its own witnesses, and the confirmed minute's go with the earlier"
+    with scenarios, test_tabs {
+  play(() => {
+    id = four_neighbors()
+    report_all(signed_in("Bo"), [], ["27 07:00"])
+    report_all(signed_in("Di"), ["27 10:00"], ["27 09:00"])
+    signed_in("admin").send(Server.confirmations.add(report_id("Di", "27 04:00"), "I saw it"))
+    second = "  Cut 2: Dark for at least 2 h, and at most 6 h. Seen off from Sat, Feb 27, 7:00 AM to Sat, Feb 27, 9:00 AM. Witnesses: Bo and Di."
+    expect lines_by("admin", id) == [
+      "- Elm: Dark for at least 13 h, and at most 15 h, in the longest of 2 cuts.",
+      "  Cut 1: Dark for at least 13 h, and at most 15 h. Seen off from Fri, Feb 26, 2:00 PM to Sat, Feb 27, 3:00 AM. Witnesses: Cy, Ann and Bo.",
+      second,
+    ]
+    report_all(signed_in("Di"), [], ["27 04:00"])
+    expect lines_by("admin", id) == [
+      "- Elm: Dark for at least 14 h, and at most 15 h, in the longest of 2 cuts.",
+      "  Cut 1: Dark for at least 14 h, and at most 15 h. Seen off from Fri, Feb 26, 2:00 PM to Sat, Feb 27, 4:00 AM. Witnesses: Cy, Ann, Bo and Di.",
+      second,
+    ]
+  })
+}
+
+test "witnesses go by their present names, and two with one name both appear"
+    with scenarios, test_tabs {
+  play(() => {
+    id = four_neighbors()
+    rename(signed_in("Ann"), "ann")
+    expect lines_by("admin", id) == ["{elm} Witnesses: Cy, ann and Bo."]
+    rename(signed_in("Ann"), "Zoe")
+    expect lines_by("admin", id) == ["{elm} Witnesses: Cy, Bo and Zoe."]
+    other_bo = resident("bo2", "Elm")
+    rename(other_bo, "Bo")
+    report_all(other_bo, [], ["26 22:00"])
+    expect lines_by("admin", id) == ["{elm} Witnesses: Cy, Bo, Zoe and Bo."]
+  })
+}
+
+fn move_bo_to_oak() {
+  admin = signed_in("admin")
+  moving = Edit.of(some(street_named("Elm")), some(street_named("Oak")))
+  _ = admin.send(Server.homes.move(id_of(admin, "Bo"), moving))
+  report_all(signed_in("Bo"), ["26 13:00", "27 05:00"], ["26 15:00"])
+}
+
+test "someone who was moved or disabled is still a witness, and a possible street has them too"
+    with scenarios, test_tabs {
+  play(() => {
+    (id, admin) = (four_neighbors(), signed_in("admin"))
+    admin.send(Server.people.set_disabled(id_of(admin, "Cy"), true))
+    move_bo_to_oak()
+    expect drafting("admin", id).value("Letter").lines()[3..7] == [
+      "{elm} Witnesses: Cy, Ann and Bo.",
+      "",
+      "These streets lost power too, possibly for more than 12 h:",
+      "{oak} Witness: Bo.",
+    ]
+    tab = admin.open_tab("/storms/{id}/streets/{street_named("Oak")}")
+    expect tab.is_visible("Dark for at most 16 h")
+  })
+}
+
+test "a resident's letter only names people for the reports that they may read"
+    with scenarios, test_tabs {
+  play(() => {
+    (id, _) = (four_neighbors(), joined("Ed"))
+    move_bo_to_oak()
+    expect lines_by("Ann", id) == ["{elm} Witnesses: Cy, Ann and Bo.", oak]
+    expect lines_by("Bo", id) == ["{elm} Witness: Bo.", "{oak} Witness: Bo."]
+    expect lines_by("Ed", id) == [elm, oak]
+  })
+}
+
+test "an open letter follows the reports, and one can be drafted offline"
+    with scenarios, test_tabs {
+  play(() => {
+    tab = drafting("admin", four_neighbors())
+    report_all(signed_in("Di"), [], ["26 15:00"])
+    line = "{elm} Witnesses: Cy, Di, Ann and Bo."
+    expect becomes_true(15s, () => tab.value("Letter").contains(line))
+    tab.click("Close")
+    tab.set_network(:offline, optional: true)
+    tab.click("Draft a complaint")
+    expect tab.value("Letter").contains(line)
+  })
+}
+
+test "the report form says that a complaint may name its sender" with scenarios, test_tabs {
+  play(() => {
+    tab = resident("ann", "Elm").open_tab("/")
+    expect tab.has_text(css("form.card"), "A complaint may name you as a witness.")
   })
 }

@@ -107,6 +107,8 @@ pub view ReportForm(street: Street) {
     }
     <Field label="Note (optional)" name="note" placeholder="How you noticed" autocomplete="off"/>
     <button class="primary">"Send report"</button>
-    <small class="muted">"Only your street and the coordinators see your name and note."</small>
+    <small class="muted">
+      "Only your street and the coordinators see your name and note. A complaint may name you as a witness."
+    </small>
   </form>
 }

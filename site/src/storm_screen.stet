@@ -3,6 +3,7 @@ import icons { Icon }
 import locale
 import ../../src/account
 import ../../src/findings { Overview }
+import ../../src/witnesses
 import ./chart { Chart }
 import ./complaint { ComplaintDialog }
 import ./layout { Shell }
@@ -10,8 +11,9 @@ import ./marks { Mark, mark_for }
 import ./words
 
 view StormScreen(id: Text) at "/storms/{id}" in Shell {
-  live overview = await Server.findings.overview(id)
+  live witnessed = await Server.witnesses.in_storm(id)
   live is_coordinator = await Server.account.is_coordinator()
+  live overview = @witnessed.overview
   live storm = @overview.storm
   var is_complaining = false
 
@@ -28,7 +30,11 @@ view StormScreen(id: Text) at "/storms/{id}" in Shell {
     }
   </header>
   if @is_complaining {
-    <ComplaintDialog overview={@overview} on.close={@is_complaining = false}/>
+    <ComplaintDialog
+      witnessed={@witnessed}
+      names_everyone={@is_coordinator}
+      on.close={@is_complaining = false}
+    />
   }
   <Tally overview={@overview}/>
   <Chart overview={@overview}/>
