@@ -24,7 +24,7 @@ pub data Finding {
 pub data Overview { storm_id: Text, storm: Storm, findings: List<Finding> }
 
 // What the report `id` says, if it counts toward this street's finding in this storm.
-spec fn counted(db: State, id: Str, street_id: Str, details: Storm) -> Sighting? {
+pub spec fn counted(db: State, id: Str, street_id: Str, details: Storm) -> Sighting? {
   report = try db.report_row(id)
   if db.reports.row(id)?.owner != street_id or db.set_asides.row(id) is not none { return none }
   reach = if report.power == :on { 24h } else { 0s }
@@ -53,7 +53,7 @@ spec fn are_all_that_count(
 }
 
 // Whether a finding is what the saved reports show. outage_proofs.stet goes on from here.
-spec fn is_founded(finding: Finding, db: State, details: Storm) -> Bool {
+pub spec fn is_founded(finding: Finding, db: State, details: Storm) -> Bool {
   db.streets.row(finding.street_id)?.name == finding.street
     and (any sightings: List<Sighting> {
       are_all_that_count(sightings, db, finding.street_id, details)
