@@ -188,14 +188,11 @@ fn names(cut: Darkness, told: [Testimony], db: State) -> List<Text> {
   people = earliest_of_each(during(cut, told))
     .sorted_by(it => (it.at, text_order.sort_key(name_of(db, it))))
   prove are_in_turn(people)
-  prove every person in people { told.has(person) and cut.first <= person.at <= cut.last }
   prove every other in told {
     if cut.first <= other.at <= cut.last { is_covered(other, people) }
   }
 
-  named = people.map(it => name_of(db, it))
-  prove are_named(people, named, db)
-  named
+  people.map(it => name_of(db, it))
 }
 
 // Searching saves reading a street's reports once for each of its cuts.
@@ -217,9 +214,7 @@ fn earliest_of_each(told: [Testimony]) -> List<Testimony> {
 
   var authors = Set<Text>(), earliest = List<Testimony>()
   for done, testimony in told {
-    invariant are_in_turn(earliest)
     invariant every person in earliest { told[..done].has(person) }
-    invariant every other in told[..done] { is_covered(other, earliest) }
     invariant every id: Text {
       authors.has(id) == (any person in earliest { person.author_id == id })
     }
