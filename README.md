@@ -6,8 +6,10 @@ A street is taken to have had one cut, so a report of power between two of darkn
 
 Power in a later cut's first dark minute isn't a conflict, so it can't be confirmed, and the order of two confirmations can matter there. Take off at 1:00, on at 2:00, both off and on at 3:00, and off at 4:00. Confirming 2:00 gives two cuts, and 3:00 is then refused. Confirming 3:00 and then 2:00 gives three. Withdrawing a confirmation lets a coordinator start again.
 
+The complaint names each cut's witnesses, who are the people whose reports of darkness count toward it. A coordinator's draft names them all. A resident can't see who reported for other streets, so theirs names only their own street's witnesses, and themselves on a street that they've left.
+
 ## Starting it
-This needs Node 22.15 or later, and the tests of the bars need Chromium.
+This needs Node 22.15 or later, and the tests of the chart need Chromium.
 
     ADMIN_EMAIL=you@example.com ADMIN_PASSWORD=a-long-password stet run --watch
 
@@ -34,8 +36,13 @@ If they're also true, and the street had just the cuts that are shown, or one if
 - Reports that one cut fits are never taken for a conflict.
 
 For any saved data (src/findings.stet):
-- A storm's findings have every street. Each street's lengths and verdict come from all of its reports in that storm's hours, and of power in the 24 hours on either side, apart from those that are set aside. No other report counts, and the confirmations, the duration and the measure are those that are saved. The same goes for a street's own screen, and for the first screen's chart.
+- A storm's findings have every street. Each street's lengths and verdict come from all of its reports in that storm's hours, and of power in the 24 hours on either side, apart from those that are set aside. No other report counts, and the confirmations, the duration and the measure are those that are saved. The same goes for a street's own screen, for the first screen's chart, and for the figures that come with the witnesses.
 - The first screen is sent the latest storm that has started, or if none has, the one that starts soonest, and is told whether it has started.
+
+For the names that a complaint is sent (src/witnesses.stet):
+- Everyone who's named as a cut's witness made a report of darkness that counts toward that cut, and that the drafter may read. Everyone who made such a report is named, once for that cut, in order of the earliest time that those reports show they saw it.
+- Each name is the one that's saved now, once its spacing is tidied. The tidying, and the alphabetical order of ties, are only tested.
+- For any street but their own, a resident is sent no name but their own.
 
 For every call that changes data (src/rules.stet). These are also checked at run time, on each change:
 - A report is saved under the account that sent it, for their own street, and not for the future. It's never reworded or deleted, and no account sends over 300 in a day.
@@ -59,7 +66,7 @@ The proofs stop at what a query or a mutation returns, and don't cover a call th
 ## What's only tested
 - That nothing else in any reply tells another street who made a report, its note, who set it aside or confirmed it, or why, or tells a resident an email address (src/access.tests). How long a reply takes isn't tested.
 - That a coordinator can confirm every report that's pointed out.
-- That working out the cuts always ends, without a panic. The proofs assume that.
+- That working out the cuts and tidying a name always end, without a panic. The proofs assume that.
 - That the address beside a name is that account's.
 - That visitors and disabled people are refused, and that residents can't use the coordinators' queries.
 - The counts and order of reports, which are listed on a street's screen, and which buttons are offered (src/model.tests).
@@ -68,7 +75,7 @@ The proofs stop at what a query or a mutation returns, and don't cover a call th
 - Which reports count toward the day's limit.
 - That the other allowed calls succeed, and that refused ones say why, including with old screens, races, lost replies and restarts. Each race is tried in only 10 to 20 orders.
 - That no request gets a 500 (src/routes.tests).
-- Accounts, and all that the page shows: the figures, the bars, the sentences, the dialogs and the letter.
+- Accounts, and all that the page shows: the figures, the bars, the sentences, the dialogs and the letter, including that it puts each cut's names on that cut's line.
 
 ## Stet's parts
 The page uses the starter's look, data_table, dialog, menus, tabs, toasts, tooltips and icons. It leaves these:
