@@ -22,27 +22,31 @@ Sign in at http://127.0.0.1:8081, and add your streets. Neighbors then join with
 NOTES.md has the rules and the open questions. In the code, start at share/outage.stet, which works out the cuts, lengths and verdicts, src/rules.stet, which every change has to pass, and src/access.stet, which says who may see what. The screens are in site/src/.
 
 ## What's proved
-For any reports and confirmations of one street (share/outage.stet, share/outage_proofs.stet and share/cut_proofs.stet, whose words are defined in share/cut_rules.stet):
+A report *counts* toward a storm if it's in the storm's hours, or is of power in the 24 hours on either side, and isn't set aside. The rules about cuts only look at those. So darkness that was reported just outside a storm's hours can't make a street "definitely".
+
+For one street in one storm, whatever its reports and confirmations (share/outage.stet, share/outage_proofs.stet and share/cut_proofs.stet, whose words are defined in share/cut_rules.stet):
 - Unless there's a conflict, all the darkness that was seen is in a cut. Each cut has some, and two reports of it are in different cuts exactly when a confirmation divides them.
 - A report of power is a conflict exactly when it's strictly between two reports of one cut's darkness. The lengths and the verdict are withheld exactly when there's such a report.
 - No cut's certain darkness runs across a report of power, and no two cuts overlap, even in their doubtful hours.
 - A street with no confirmation has one cut at most, and the same lengths and verdict by either measure.
-- More reports never overturn a definite verdict, though a conflict withholds it. There are two exceptions. They may add a cut, because of a confirmation. And "definitely not" can become "possibly" if the street's only darkness is then reported for the storm's first or last minute, and that minute has power too.
+- More reports never overturn a definite verdict, though a conflict withholds it. There are two exceptions. A new report may add a cut, because of an earlier confirmation. And "definitely not" can become "possibly" if the street's only darkness is then reported for the storm's first or last minute, and that minute has power too.
 
-If they're also true, and the street had just the cuts that are shown, or one if none was seen:
-- Each real cut is within its own lengths, and the street's real figure, by either measure, is between its shortest and its longest. So "definitely" and "definitely not" are never wrong about it. That includes a cut that began before the storm, or outlasted it.
+If the reports and confirmations are true, and the street had just the cuts that are shown, or at most one if none was seen:
+- Each cut really lasted between its shortest and its longest length. The same goes for the street's longest cut, and for all of its cuts together. So "definitely" and "definitely not" are never wrong. That includes a cut that began before the storm, or outlasted it.
 - A street is "possibly" only if some cuts that fit its reports are past the duration, and some others aren't.
-- Once a street with one cut at most has a report, its lengths can't be narrowed. For several cuts, that's only tested.
+- The shortest and the longest are as close together as the reports allow, once there's a report. For a street with several cuts, that's only tested.
 - Reports that one cut fits are never taken for a conflict.
 
 For any saved data (src/findings.stet):
-- A storm's findings have every street. Each street's lengths and verdict come from all of its reports in that storm's hours, and of power in the 24 hours on either side, apart from those that are set aside. No other report counts, and the confirmations, the duration and the measure are those that are saved. The same goes for a street's own screen, for the first screen's chart, and for the figures that come with the witnesses.
+- A storm's chart is sent every street.
+- A street's cuts and verdict come from all of its reports that count, and from no others, with the confirmations, the duration and the measure that are saved. That holds for the charts, a street's own screen and the complaint.
 - The first screen is sent the latest storm that has started, or if none has, the one that starts soonest, and is told whether it has started.
 
 For the names that a complaint is sent (src/witnesses.stet):
-- Everyone who's named as a cut's witness made a report of darkness that counts toward that cut, and that the drafter may read. Everyone who made such a report is named, once for that cut, in order of the earliest time that those reports show they saw it.
-- Each name is the one that's saved now, once its spacing is tidied. The tidying, and the alphabetical order of ties, are only tested.
-- For any street but their own, a resident is sent no name but their own.
+- Everyone who's named as a cut's witness made a report of darkness that counts toward that cut.
+- A coordinator is sent all of those people. A resident is sent all of their own street's, and for any other street, no name but their own.
+- Each is named once for a cut, in order of the earliest time that they saw it. The alphabetical order of ties is only tested.
+- Each name is the one that's saved now, with its spacing tidied. The tidying is only tested. People choose their own names, and nothing checks what a name says.
 
 For every call that changes data (src/rules.stet). These are also checked at run time, on each change:
 - A report is saved under the account that sent it, for their own street, and not for the future. It's never reworded or deleted, and no account sends over 300 in a day.
@@ -55,9 +59,10 @@ For the calls about reports (src/reports.stet, src/set_asides.stet, src/confirma
 - A report for your own street in the last 300 days is accepted, unless it's a repeat or you've reached the day's limit, when it's refused. It's saved as you sent it, and no other report is added, set aside or restored with it.
 - Someone who may set a report aside can, and so can someone who may restore it, if their screen is up to date. But its author can't restore one that would be a repeat. No other report is set aside or restored with it.
 - A report is only confirmed if it's a conflict in the saved data, and isn't confirmed already. That takes a reason, which is saved as it was sent. Any coordinator whose screen is up to date can withdraw that. Neither call changes another confirmation, or what's set aside, and adding, setting aside or restoring a report changes no confirmation.
-- The three lists of reports only have your own and your street's, unless you're a coordinator. Each has the street, time, power, author and note that are saved, and who confirmed it and why. The Reports table is sent all of those.
-- Those lists tell coordinators and admins which account made each report, and give a resident no author's account id. The query that gives the accounts' addresses gives a resident none (src/account.stet).
-- The check before setting aside or restoring gives a stranger the same refusal as for a report that doesn't exist.
+- The lists on the first screen, on a street's screen and in the Reports table only have your own reports and your street's, unless you're a coordinator. Each report has the street, time, power, author and note that are saved, and who confirmed it and why.
+- The Reports table is sent every report that you may read. For the other two lists, which reports they have is only tested.
+- All three lists tell coordinators and admins which account made each report, and don't tell a resident. A resident who asks for the accounts' email addresses gets none (src/account.stet).
+- If you try to set aside or restore a report that you may not read, the check gives the same refusal as for one that doesn't exist.
 
 A new storm, and the street that someone chooses, are saved as they were sent. Adding or editing a storm changes no other (src/storms.stet and src/homes.stet).
 
