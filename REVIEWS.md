@@ -1,5 +1,36 @@
 # Reviews
 
+## 2027-01-08, of 0e76d60
+A second look at the same code, where the review below didn't look. Two bugs, both in sending a report for "Right now" over a bad connection. I found no leak, and no wrong figure for the reports that were saved.
+
+### What I tried
+- In Chromium, on the built server, sending a report over a connection that stalls or drops everything, and from a page that's frozen for three minutes. Also leaving the form or reloading it after a failure.
+- Half-typed dates, five-digit years and hours such as "1,5". Making and editing a storm from a report in the hour that came twice.
+- The Reports table's search and ticks, printing in dark mode, a phone's width, and six languages and time zones.
+- A session that ends under an open letter, Back after signing out, and a reason that's typed before a reload.
+- Two admins demoting each other at once, a coordinator changing an admin's invitation, and a disabled person joining again.
+- Opening the first release's data with this one, and going back. Nothing was lost. The old release refuses to start once a confirmation is saved.
+- 600 residents, each asking for the first screen's chart every 2 seconds, while reports came in. The slowest reply took 37 ms, and the server never logged max_running.
+
+I couldn't try out/backup, since `stet deploy docker` needs a tool that wasn't installed.
+
+### Bugs
+1. **A report for "Right now" that's held up on its way is saved for the time that it arrives, and can make a street "definitely".**
+   - Input: a storm has 2 minutes as its duration. At 12:56, Bo reports off, and Ann sends "Power off" for "Right now". Her connection stalls, as when the Wi-Fi goes with the power, and delivers the request at 12:59. I used a proxy that holds the bytes of the open connections, and lets no new one through.
+   - Right answer: her report is saved for 12:56, or it fails and the form offers 12:56, as it does when the request is lost. She said nothing about 12:59, so the street is "possibly". NOTES.md has "Right now" go by the server's clock, but that shouldn't change which moment is reported.
+   - What happened: it was saved as off at 12:59, with no "from memory", and the page said "Thank you. Your report is in." The street became "Definitely", and "Dark for at least 3 min". When Bo also reported on at 12:57, it became "Conflicting", though both had told the truth.
+   - Stalls of 2, 3 and 4 minutes did this. One of 5 minutes was handled correctly.
+2. **A report that failed to send is forgotten, with its time, if the resident looks at another screen or the page reloads.**
+   - Input: Ann is offline, and sends "Power off" for "Right now" at 9:00. It fails, and the form offers 9:00. Once she's online again, she opens Storms and comes back, by "My street" or Back. Or she reloads the page, as a phone may do to a tab during a long cut.
+   - Right answer: the form still offers 9:00. NOTES.md says that it does "until it's sent or the power is changed".
+   - What happened: the form is blank and on "Right now", and nothing says that a report is unsent. If she had typed a note, a notice quotes that, but not the time or the power.
+
+### For the owner to decide
+1. **A storm with no end joins cuts that are weeks apart.** It starts on February 1, and nobody gives it an end. Ann reports off on the 1st at 14:00, doesn't report the power coming back, and reports off in another cut on the 26th at 20:00. The letter says "Dark for at least 606 h", with her as its witness, and nothing points that out.
+2. **A search in the Reports table drops the ticks.** A coordinator searches for a storm's first report and ticks it, and then does the same for the last. "Group under a new storm" offers a storm that starts at the last report and has no end. Ticks are kept from page to page.
+3. **"How we know" says that nobody reported what was set aside.** With off at 15:00 and 22:00, and on at 18:00 set aside by a coordinator, it says "nobody reported power in between". Other streets can't see that report, so they can't tell that the figures rest on a coordinator's decision.
+4. **A disabled admin's invitations still work.** An admin invites a second address of theirs as an admin, and is then disabled. The link still makes that address an admin. People lists the invitation, but not who sent it.
+
 ## 2027-01-08, of 4fb3105
 One small bug, in the letter. I found no wrong length, verdict or witness, no leak and no lost data.
 
