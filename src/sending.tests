@@ -1,6 +1,8 @@
 // Sending a report from the form, over a bad connection or from a device whose clock is wrong.
+import test_server { NetworkMode, every_time }
 import test_tabs { BrowserTab, css }
-import server/scenarios { wait }
+import time
+import server/scenarios { move_clock, wait }
 import ../share/span { Minute }
 import ../share/storm { Storm }
 import ./account { signed_in }
@@ -82,4 +84,110 @@ test "with no word from the server, the form offers the time by the device's clo
       expect tab.is_visible("That's when you first tried to send this, by this device's clock.")
     }
   })
+}
+
+type Second = Int where 0 <= it <= 59
+
+// A page tries again after 2 seconds, and gives up after 30.
+table Delay      | length: Duration {
+  minutes        | 3m
+  over_a_minute  | 70s
+  under_a_minute | 50s
+  short          | 20s
+  slight         | 1s
+}
+
+type Mishap = late_request | late_reply | lost_request | lost_reply | repeat | offline
+type Target = first_call | the_report
+type ClockError = none_at_all | slow | fast
+
+// During the delay, other calls get through, or don't, or the phone is asleep.
+type Meanwhile = cut_off | asleep | connected
+
+data Trouble {
+  mishap: Mishap,
+  target: Target,
+  meanwhile: Meanwhile,
+  delay: Delay,
+  clock_error: ClockError,
+}
+
+table ClockError.ahead_by(self) -> Duration {
+  :none_at_all => 0m
+  :slow        => -10m
+  :fast        => 10m
+}
+
+fn Trouble.befall(self, tab: BrowserTab, press: fn()) {
+  delay = @delay.length
+  mode: NetworkMode = match @mishap {
+    :late_request => :late_request(delay)
+    :late_reply => :late_reply(delay)
+    :lost_request => :lost_request(every_time)
+    :lost_reply => :lost_reply(every_time)
+    :repeat => :repeat(delay)
+    :offline => :offline
+  }
+
+  only = if @mishap is :offline {
+    ""
+  } else if @target is :the_report {
+    the_report
+  } else {
+    "/_calls/reports/"
+  }
+
+  tab.set_network(mode, only: only, optional: true)
+  press()
+  if @meanwhile is :cut_off { tab.set_network(:offline, optional: true) }
+
+  // A phone's timers stand still while it sleeps, and the date moves on.
+  if @meanwhile is :asleep { move_clock(delay) } else { wait(delay + 1s) }
+  tab.set_network(:ok)
+  wait(if @meanwhile is :asleep { delay + 1m } else { 1m })
+}
+
+fn expect_saved_on_time_or_offered(trouble: Trouble, second: Second) {
+  play(() => {
+    ann = resident("ann", "Elm")
+    wait(1s * second)
+    pressed = Clock.now()
+    ahead_by = trouble.clock_error.ahead_by()
+    var offered: Moment? = none
+    with Clock = WrongClock { ahead_by } {
+      tab = ann.open_tab("/")
+      trouble.befall(tab, () => send_power_off(tab))
+      if tab.is_visible(time_field) { offered = time.parse("{tab.value(time_field)}:00Z") }
+    }
+
+    saved = ann.send(Server.reports.latest())
+    expect saved.size == 1 or (saved.is_empty() and offered is not none)
+    expect saved.all(it => is_near(it.at, pressed))
+    if offered is some(at) {
+      expect is_near(at, pressed) or is_near(at - ahead_by, pressed)
+    }
+  })
+}
+
+fn is_near(at: Moment, pressed: Moment) -> Bool { -1m <= at - pressed <= 1m }
+
+test "a report for right now is saved within a minute of the press, or else offered for then" (
+  trouble: Trouble,
+  second: Second,
+) with scenarios, test_tabs {
+  set_time_limit(3m)
+  expect_saved_on_time_or_offered(trouble, second)
+}
+
+test "that holds for each long stall, which the drawn cases might miss" with scenarios, test_tabs {
+  set_time_limit(3m)
+  trouble = Trouble {
+    mishap: each(:late_request, :late_reply, :offline),
+    target: each(:first_call, :the_report),
+    meanwhile: each(:cut_off, :asleep),
+    delay: :over_a_minute,
+    clock_error: :none_at_all,
+  }
+
+  expect_saved_on_time_or_offered(trouble, 55)
 }
