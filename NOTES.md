@@ -53,11 +53,17 @@ Complaints:
 
 21. Everyone who's named as a cut's witness made a report of darkness that counts toward that cut.
 
+Sending a report:
+
+22. A report for "Right now" is never saved for a time over a minute from when its button was pressed, unless the resident sends that time from the form.
+
 ## Other rules
 - Anyone may join and choose a street, since neighbors need to do that in mid-storm, and nobody checks where they live. If they're moved or disabled, their reports count until each is set aside.
 - Names may repeat, and a new name shows on old reports too. Coordinators and admins see the author's email address beside the name, in the Reports table, whose search finds it, and on a street's screen.
 - A coordinator may move themselves, and no record of a move is kept.
-- Times are to the minute, and are typed and shown in the device's time zone. "Right now" goes by the server's clock. If such a report fails, the form offers the time of that try, by the device's clock, until it's sent or the power is changed.
+- Times are to the minute, and are typed and shown in the device's time zone.
+- "Right now" goes by the server's clock, which the page asks for when the button is pressed. The report then keeps that time, however late it arrives. If there's no answer within a minute, it isn't sent.
+- If such a report fails, the form offers the time of that try until it's sent or the power is changed. That's by the device's clock, unless the server had given its time.
 - If the clocks showed a report's time twice, the form asks which is meant, though lists then show both alike. A time that's typed for a storm is taken as the first.
 - A report's time can be at most 300 days ago, which catches a wrong year.
 - One account can send 300 reports in a day, from midnight UTC, including any that are then set aside.

@@ -2,7 +2,6 @@ import calls { Edit, Seen }
 import server/access_test { Customer }
 import server/scenarios { TestClient, anonymous, checkpoint }
 import server/two_worlds
-import ../share/span { Minute }
 import ../share/storm { Storm }
 import ./account { joined, mailed_code, signed_in }
 import ./confirmations { elm_with_two_cuts }
@@ -11,7 +10,7 @@ import ./homes { resident, street_named }
 import ./logbook { called_ann }
 import ./main { play }
 import ./people { invited }
-import ./reports { feb, send_report }
+import ./reports { feb, minute_of, send_report }
 import ./set_asides { as_seen_by }
 import ./storms { ice_storm }
 import ./reset
@@ -78,8 +77,8 @@ test "someone on another street can't tell what a report's note says" with scena
     _ = worlds.secretly_either(
       owner: ann,
       outsiders: outsiders,
-      () => ann.post_call(Server.reports.add(elm, :off, none, "Staying home")),
-      () => ann.post_call(Server.reports.add(elm, :off, none, "Leaving town")),
+      () => ann.post_call(Server.reports.add(elm, :off, feb(evening), "Staying home")),
+      () => ann.post_call(Server.reports.add(elm, :off, feb(evening), "Leaving town")),
     )
     pry(outsiders, ann)
   })
@@ -158,7 +157,6 @@ test "someone on another street can't tell who confirmed a report, or why" with 
 
 const evening = "26 19:00"
 
-// It has no end, so that a report for right now is in it too.
 fn going_on() -> Storm { Storm { ..ice_storm(), end: none } }
 fn add_storm() -> Text { signed_in("admin").send(Server.storms.add(going_on())) }
 
@@ -190,7 +188,7 @@ fn pry(outsiders: [TestClient], insider: TestClient) {
     _ = outsider.post_call(Server.set_asides.add(report.id, "I doubt it"))
     _ = outsider.post_call(Server.set_asides.undo(report.id, seen))
     for street_id in [copy elm, copy oak] {
-      _ = outsider.post_call(Server.reports.add(street_id, report.power, Minute.of(report.at), ""))
+      _ = outsider.post_call(Server.reports.add(street_id, report.power, minute_of(report.at), ""))
     }
   }
 

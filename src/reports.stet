@@ -1,6 +1,6 @@
 // Reports that the power was on or off.
 import calls
-import server/backend { Tx, User }
+import server/backend { Now, Tx, User }
 import server/private_rows { Private }
 import ../share/outage { Power }
 import ../share/span { Minute, Span }
@@ -135,25 +135,31 @@ pub spec fn has_said(db: State, author_id: Str, street_id: Str, at: Moment, powe
   }
 }
 
-// With no `at`, the report is for this minute by the server's clock, since a phone's may be wrong.
-// The page names the street, so that someone who has just been moved can't report for the new one
-// by mistake.
+// The page asks this for a report for right now, since a phone's clock may be wrong.
+export query this_minute(_user: User, now: Now) -> Minute {
+  claim succeeds and 0s <= now - result < 1m
+
+  Minute.of(now.round_down(1m)) else panic("it has just been rounded")
+}
+
+// A report always brings its time, since a request can be held up for minutes on its way. The page
+// names the street, so that someone who has just been moved can't report for the new one by
+// mistake.
 export mutation add(
   user: User,
   edit db: State,
   edit tx: Tx,
   street_id: Text,
   power: Power,
-  at: Minute?,
+  at: Minute,
   note: Note,
 ) -> Text {
   // The rules would let a server refuse every report, or save something other than what was sent.
-  spec seen_at = at else (old tx.now).round_down(1m)
   spec is_valid = (old db).streets.row(street_id) is not none
     and (old db).homes.row(old tx.user_id) == street_id
-    and 0s <= old tx.now - seen_at <= 24h * 300
+    and 0s <= old tx.now - at <= 24h * 300
     and (old db).reports_sent_today(old tx) < 300
-  spec is_new = not has_said(old db, old tx.user_id, street_id, seen_at, power)
+  spec is_new = not has_said(old db, old tx.user_id, street_id, at, power)
 
   claim if is_valid and is_new { succeeds }
   claim if succeeds and user.id == old tx.user_id { is_new }
@@ -161,7 +167,7 @@ export mutation add(
     is_valid
       and db.reports.row(result)?.owner == street_id
       and db.report_row(result) is some(saved)
-      and saved.at == seen_at
+      and saved.at == at
       and saved.power == power
       and saved.note == note
       and db.reports.differs_only_at(old db.reports, result)
@@ -171,9 +177,8 @@ export mutation add(
 
   _ = access.street(db, street_id)
   access.check_lives_on(db, tx.user_id, street_id)
-  time = at else minute_of(tx.now)
-  check_time(time, tx.now)
-  report = state.Report { author_id: tx.user_id, at: time, power, note, sent_at: tx.now }
+  check_time(at, tx.now)
+  report = state.Report { author_id: tx.user_id, at, power, note, sent_at: tx.now }
   if is_repeat(db, user, street_id, report) { fail calls.invalid("You've already reported that.") }
   if db.reports_sent_today(tx) >= max_daily_reports {
     fail calls.invalid(
@@ -186,10 +191,6 @@ export mutation add(
   prove db.reports.differs_only_at(old db.reports, id)
   prove db.report_row(id)?.author_id == tx.user_id
   id
-}
-
-fn minute_of(now: Moment) -> Minute {
-  Minute.of(now.round_down(1m)) else panic("it has just been rounded")
 }
 
 fn check_time(at: Moment, now: Moment) {

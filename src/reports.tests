@@ -14,9 +14,10 @@ import ./set_asides
 
 // Reads a time such as "27 18:00" as one in February 2027, just before every scene begins.
 pub fn feb(day_and_time: Str) -> Minute {
-  at = time.parse("2027-02-{day_and_time}:00Z") else panic("that isn't a time")
-  Minute.of(at) else panic("that isn't a whole minute")
+  minute_of(time.parse("2027-02-{day_and_time}:00Z") else panic("that isn't a time"))
 }
+
+pub fn minute_of(at: Moment) -> Minute { Minute.of(at.round_down(1m)) else panic("it's rounded") }
 
 // Sends a report for the person's own street, and returns its id.
 pub fn send_report(person: TestClient, power: Power, day_and_time: Str, note: Note = "") -> Text {
@@ -118,7 +119,7 @@ test "a time that can't be right is explained, and isn't saved" with scenarios, 
 
 test "nobody reports for another street, not even an admin" with scenarios {
   play(() => {
-    adding = Server.reports.add(street_named("Oak"), :off, none, "")
+    adding = Server.reports.add(street_named("Oak"), :off, feb("28 21:30"), "")
     for person in [resident("ann", "Elm"), joined("bo"), signed_in("admin")] {
       expect person.send(adding) fails e
         and e.message == "You can only report for the street that you live on."
@@ -247,7 +248,7 @@ test "a report is from memory once it's sent over an hour late" with scenarios {
   play(() => {
     (ann, elm) = (resident("ann", "Elm"), street_named("Elm"))
     for age in [59m, 61m] {
-      _ = ann.send(Server.reports.add(elm, :off, Minute.of(Clock.now().round_down(1m) - age), ""))
+      _ = ann.send(Server.reports.add(elm, :off, minute_of(Clock.now() - age), ""))
     }
 
     expect ann.send(Server.reports.latest()).map(it => it.is_from_memory) == [false, true]
@@ -260,7 +261,7 @@ test "one account can't flood the reports, or use up a neighbor's" with scenario
   play(() => {
     (ann, bo, elm) = (resident("ann", "Elm"), resident("bo", "Elm"), street_named("Elm"))
     for i in 1..300 {
-      _ = ann.send(Server.reports.add(elm, :off, Minute.of(feb("10 00:00") + 1h * i), ""))
+      _ = ann.send(Server.reports.add(elm, :off, minute_of(feb("10 00:00") + 1h * i), ""))
     }
 
     ann.send(Server.set_asides.add(send_report(ann, :on, "27 09:00"), ""))

@@ -3,29 +3,15 @@ import test_server { NetworkMode, every_time }
 import test_tabs { BrowserTab, css }
 import time
 import server/scenarios { move_clock, wait }
-import ../share/span { Minute }
 import ../share/storm { Storm }
 import ./account { signed_in }
 import ./homes { resident, street_named }
-import ./main { play }
-import ./reports
+import ./main { play, play_with_wrong_clocks }
+import ./reports { minute_of }
 import ./storms
 
 const time_field = "A time you're sure of"
 const the_report = "/_calls/reports/add"
-
-// A tab goes by the test's clock, so this makes it wrong, and leaves the server's alone.
-data WrongClock { ahead_by: Duration }
-
-WrongClock is Clock {
-  fn now(self) -> Moment { Clock.now() + @ahead_by }
-  fn monotonic(self) -> MonotonicTime { Clock.monotonic() }
-  fn monotonic_micros(self) -> Int { Clock.monotonic_micros() }
-}
-
-fn this_minute() -> Minute {
-  Minute.of(Clock.now().round_down(1m)) else panic("it's rounded")
-}
 
 fn send_power_off(tab: BrowserTab) {
   tab.click("Power off")
@@ -36,17 +22,17 @@ test "a report for right now that's held up isn't saved for when it arrives"
     with scenarios, test_tabs {
   play(() => {
     (ann, bo, elm) = (resident("ann", "Elm"), resident("bo", "Elm"), street_named("Elm"))
-    start = Minute.of(this_minute() - 1h) else panic("that's a whole minute")
+    start = minute_of(Clock.now() - 1h)
     gale = Storm { name: "Gale", start, end: none, hours: 0, minutes: 2 }
     _ = signed_in("admin").send(Server.storms.add(gale))
-    _ = bo.send(Server.reports.add(elm, :off, this_minute(), ""))
+    _ = bo.send(Server.reports.add(elm, :off, minute_of(Clock.now()), ""))
 
     tab = ann.open_tab("/")
     tab.set_network(:late_request(3m), only: the_report)
     send_power_off(tab)
     tab.set_network(:offline)
     wait(1m)
-    _ = bo.send(Server.reports.add(elm, :on, this_minute(), ""))
+    _ = bo.send(Server.reports.add(elm, :on, minute_of(Clock.now()), ""))
     wait(3m)
     tab.set_network(:ok)
     wait(1m)
@@ -61,28 +47,22 @@ test "a report for right now that's held up isn't saved for when it arrives"
 
 test "a device whose clock is wrong reports for the server's time, at the first try"
     with scenarios, test_tabs {
-  play(() => {
-    ann = resident("ann", "Elm")
-    with Clock = WrongClock { ahead_by: each(-10m, 10m, 2h) } {
-      tab = ann.open_tab("/")
-      send_power_off(tab)
-      expect tab.texts(css(".what, .who")) == ["Power off · Mon, Mar 1, 9:00 AM", "ann"]
-    }
+  play_with_wrong_clocks(each(-10m, 10m, 2h), () => {
+    tab = resident("ann", "Elm").open_tab("/")
+    send_power_off(tab)
+    expect tab.texts(css(".what, .who")) == ["Power off · Mon, Mar 1, 9:00 AM", "ann"]
   })
 }
 
 test "with no word from the server, the form offers the time by the device's clock"
     with scenarios, test_tabs {
-  play(() => {
-    ann = resident("ann", "Elm")
-    with Clock = WrongClock { ahead_by: -10m } {
-      tab = ann.open_tab("/")
-      tab.set_network(:offline)
-      send_power_off(tab)
-      wait(1m)
-      expect tab.value(time_field) == "2027-03-01T08:50"
-      expect tab.is_visible("That's when you first tried to send this, by this device's clock.")
-    }
+  play_with_wrong_clocks(-10m, () => {
+    tab = resident("ann", "Elm").open_tab("/")
+    tab.set_network(:offline)
+    send_power_off(tab)
+    wait(1m)
+    expect tab.value(time_field) == "2027-03-01T08:50"
+    expect tab.is_visible("That's when you first tried to send this, by this device's clock.")
   })
 }
 
@@ -148,23 +128,18 @@ fn Trouble.befall(self, tab: BrowserTab, press: fn()) {
 }
 
 fn expect_saved_on_time_or_offered(trouble: Trouble, second: Second) {
-  play(() => {
+  ahead_by = trouble.clock_error.ahead_by()
+  play_with_wrong_clocks(ahead_by, () => {
     ann = resident("ann", "Elm")
     wait(1s * second)
-    pressed = Clock.now()
-    ahead_by = trouble.clock_error.ahead_by()
-    var offered: Moment? = none
-    with Clock = WrongClock { ahead_by } {
-      tab = ann.open_tab("/")
-      trouble.befall(tab, () => send_power_off(tab))
-      if tab.is_visible(time_field) { offered = time.parse("{tab.value(time_field)}:00Z") }
-    }
+    (tab, pressed) = (ann.open_tab("/"), Clock.now() - ahead_by)
+    trouble.befall(tab, () => send_power_off(tab))
 
     saved = ann.send(Server.reports.latest())
-    expect saved.size == 1 or (saved.is_empty() and offered is not none)
-    expect saved.all(it => is_near(it.at, pressed))
-    if offered is some(at) {
-      expect is_near(at, pressed) or is_near(at - ahead_by, pressed)
+    expect saved.size <= 1 and saved.all(it => is_near(it.at, pressed))
+    if saved.is_empty() or tab.is_visible(time_field) {
+      offered = time.parse("{tab.value(time_field)}:00Z") else panic("that's a time")
+      expect is_near(offered, pressed) or is_near(offered - ahead_by, pressed)
     }
   })
 }
@@ -190,4 +165,43 @@ test "that holds for each long stall, which the drawn cases might miss" with sce
   }
 
   expect_saved_on_time_or_offered(trouble, 55)
+}
+
+test "once the server has given its time, the form offers that" with scenarios, test_tabs {
+  play_with_wrong_clocks(10m, () => {
+    tab = resident("ann", "Elm").open_tab("/")
+    tab.set_network(:lost_request(every_time), only: the_report)
+    send_power_off(tab)
+    wait(1m)
+    expect tab.value(time_field) == "2027-03-01T09:00"
+    expect tab.is_visible("That's when you first tried to send this.")
+  })
+}
+
+test "a report for right now outlasts a short outage" with scenarios, test_tabs {
+  play(() => {
+    tab = resident("ann", "Elm").open_tab("/")
+    tab.set_network(:offline)
+    send_power_off(tab)
+    wait(25s)
+    tab.set_network(:ok)
+    wait(10s)
+    expect tab.texts(css(".what")) == ["Power off · Mon, Mar 1, 9:00 AM"]
+  })
+}
+
+test "a phone that sleeps between tries doesn't report for when it wakes"
+    with scenarios, test_tabs {
+  play(() => {
+    tab = resident("ann", "Elm").open_tab("/")
+    tab.set_network(:offline)
+    send_power_off(tab)
+    wait(500ms * each(4..10))
+    tab.set_network(:ok)
+    move_clock(3m)
+    wait(1m)
+    saved = tab.texts(css(".what"))
+    expect saved == ["Power off · Mon, Mar 1, 9:00 AM"]
+      or (saved.is_empty() and tab.value(time_field) == "2027-03-01T09:00")
+  })
 }

@@ -7,10 +7,11 @@ import ../../src/reports { Note }
 import ../../src/streets { Street }
 import ./clock_change
 import ./layout { Field }
+import ./server_clock
 
 // A cut takes the Wi-Fi with it, so a report for right now may only get through once the power is
 // back. One that fails therefore keeps the time of its `first_try`.
-type Timing = right_now | typed(Moment?) | first_try(Moment)
+type Timing = right_now | typed(Moment?) | first_try(at: Moment, is_by_device: Bool)
 
 // Which is meant, of a time that the clocks showed twice.
 type Occurrence = first | second
@@ -24,17 +25,25 @@ fn time_meant(at: Minute, occurrence: Occurrence?) -> Minute {
 pub view ReportForm(street: Street) {
   var timing = Timing.right_now
   live is_earlier = @timing is not :right_now
-  live first_try: Moment? = if @timing is :first_try(at) { at } else { none }
+  live first_try: Moment? = if @timing is :first_try(at, _) { at } else { none }
   live came_twice = match @timing {
-    :typed(some(at)) | :first_try(at) => clock_change.both_moments(at) is not none
+    :typed(some(at)) | :first_try(at, _) => clock_change.both_moments(at) is not none
     else => false
   }
 
   fn send(power: Power, at: Minute?, occurrence: Occurrence?, note: Note) {
-    now = Clock.now().round_down(1m)
-    meant = at.map(it => time_meant(it, occurrence))
+    by_device = Clock.now().round_down(1m)
+    meant = if at is some(typed) {
+      time_meant(typed, occurrence)
+    } else {
+      await server_clock.this_minute() catch error {
+        @timing = :first_try(by_device, true)
+        fail error
+      }
+    }
+
     _ = await Server.reports.add(street.id, power, meant, note) catch error {
-      if at is none { @timing = :first_try(now) }
+      if at is none { @timing = :first_try(meant, meant == by_device) }
       fail error
     }
 
@@ -42,7 +51,7 @@ pub view ReportForm(street: Street) {
   }
 
   fn forget_first_try() {
-    if @timing is :first_try(_) { @timing = :right_now }
+    if @timing is :first_try(_, _) { @timing = :right_now }
   }
 
   // allow(unchecked-edit): this only adds a report, and the time that it suggests isn't saved yet.
@@ -90,9 +99,9 @@ pub view ReportForm(street: Street) {
         required
       />
     }
-    if @first_try is not none {
+    if @timing is :first_try(_, is_by_device) {
       <small role="status">
-        "That's when you first tried to send this, by this device's clock."
+        "That's when you first tried to send this{if is_by_device { ", by this device's clock" } else { "" }}."
       </small>
     }
     if @came_twice {
