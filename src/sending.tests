@@ -1,12 +1,15 @@
 // Sending a report from the form, over a bad connection or from a device whose clock is wrong.
+import calls { Edit }
 import test_server { NetworkMode, every_time }
 import test_tabs { BrowserTab, css }
 import time
-import server/scenarios { move_clock, wait }
+import server/scenarios { TestClient, move_clock, wait }
+import ../share/outage { Power }
 import ../share/storm { Storm }
-import ./account { signed_in }
+import ./account { sign_in_by_form, signed_in }
 import ./homes { resident, street_named }
 import ./main { play, play_with_wrong_clocks }
+import ./people { id_of }
 import ./reports { minute_of }
 import ./storms
 
@@ -203,5 +206,69 @@ test "a phone that sleeps between tries doesn't report for when it wakes"
     saved = tab.texts(css(".what"))
     expect saved == ["Power off · Mon, Mar 1, 9:00 AM"]
       or (saved.is_empty() and tab.value(time_field) == "2027-03-01T09:00")
+  })
+}
+
+// Reads the power, the time and the note from the form.
+fn form_in(tab: BrowserTab) -> (Power?, Text, Text) {
+  power = Power.all.first_where(it => tab.is_checked("Power {it.name}"))
+  is_for_now = tab.attribute("Right now", "aria-pressed") == "true"
+  (power, if is_for_now { "now" } else { tab.value(time_field) }, tab.value("Note (optional)"))
+}
+
+const first_tried = "That's when you first tried to send this"
+
+// Has Ann send "Power off" for right now, with a note, over a connection that's in this state.
+fn try_to_send(ann: TestClient, mode: NetworkMode) -> BrowserTab {
+  tab = ann.open_tab("/")
+  tab.type("Note (optional)", "Fridge stopped")
+  tab.set_network(mode)
+  send_power_off(tab)
+  tab
+}
+
+test "a report that failed is still offered after another screen and a reload"
+    with scenarios, test_tabs {
+  play(() => {
+    (ann, leaves_at_once) = (resident("ann", "Elm"), each(false, true))
+    tab = try_to_send(ann, if leaves_at_once { :lost_request(every_time) } else { :offline })
+    if leaves_at_once { tab.click("Storms") }
+    wait(20m)
+    tab.set_network(:ok)
+    tab.click("Storms")
+    tab.click("My street")
+    tab.reload()
+    expect form_in(tab) == (some(:off), "2027-03-01T09:00", "Fridge stopped")
+    expect tab.has_text(css("form"), first_tried) and tab.count(css(".what")) == 0
+
+    tab.click("Send report")
+    expect tab.texts(css(".what, .who"))
+      == ["Power off · Mon, Mar 1, 9:00 AM", "ann: “Fridge stopped”"]
+    expect form_in(tab) == (none, "now", "")
+    tab.reload()
+    expect form_in(tab) == (none, "now", "")
+  })
+}
+
+test "a report that failed isn't offered after Right now, on another street or to someone else"
+    with scenarios, test_tabs {
+  play(() => {
+    (ann, _, admin) = (resident("ann", "Elm"), resident("bo", "Elm"), signed_in("admin"))
+    tab = try_to_send(ann, :offline)
+    wait(1m)
+    tab.set_network(:ok)
+    moving = Edit.of(some(street_named("Elm")), some(street_named("Oak")))
+    each(
+      tab.click("Right now"),
+      {
+        _ = admin.send(Server.homes.move(id_of(admin, "ann"), moving))
+      },
+      {
+        tab.click("Sign out")
+        sign_in_by_form(tab, "bo", "a-password")
+      },
+    )
+    tab.reload()
+    expect form_in(tab) == (none, "now", "")
   })
 }
