@@ -272,3 +272,132 @@ test "a report that failed isn't offered after Right now, on another street or t
     expect form_in(tab) == (none, "now", "")
   })
 }
+
+// The first try is for right now or for 8:00. Ann waits for it to fail, or leaves before it has.
+type Leaving = stays | opens_storms | reloads
+type Loss = offline | every_call | report_only
+data FirstTry { is_typed: Bool, loss: Loss, leaving: Leaving }
+
+type Detour = reload | come_back | go_back | wait_an_hour | fail_again | edit_note | edit_time
+type Detours = List<Detour> where it.size <= 5
+type Ending = send | choose_right_now | change_power
+
+fn FirstTry.make(self, ann: TestClient) -> BrowserTab {
+  tab = ann.open_tab("/")
+  tab.type("Note (optional)", "Fridge stopped")
+  if @is_typed {
+    tab.click("Earlier")
+    tab.type(time_field, "2027-03-01T08:00")
+  }
+
+  match @loss {
+    :offline => tab.set_network(:offline)
+    :every_call => tab.set_network(:lost_request(every_time), only: "/_calls/reports/")
+    :report_only => tab.set_network(:lost_request(every_time))
+  }
+
+  send_power_off(tab)
+  if @leaving is :opens_storms { tab.click("Storms") }
+  if @leaving is :reloads { tab.reload() }
+  wait(1m)
+  tab.set_network(:ok)
+  wait(10s)
+  if @leaving is :opens_storms { tab.click("My street") }
+  tab
+}
+
+fn expect_kept_until_the_end(first: FirstTry, detours: [Detour], ending: Ending) {
+  play(() => {
+    ann = resident("ann", "Elm")
+    tab = first.make(ann)
+    var at = if first.is_typed { "2027-03-01T08:00" } else { "2027-03-01T09:00" }
+    var note = "Fridge stopped"
+    expect form_in(tab) == (some(:off), at, note)
+    for detour in detours {
+      match detour {
+        :reload => tab.reload()
+        :come_back => {
+          tab.click("Storms")
+          tab.click("My street")
+        }
+        :go_back => {
+          tab.click("Storms")
+          tab.back()
+        }
+        :wait_an_hour => wait(1h)
+        :fail_again => {
+          tab.set_network(:offline)
+          tab.click("Send report")
+          wait(1m)
+          tab.set_network(:ok)
+          wait(10s)
+        }
+        :edit_note => {
+          note.add("!")
+          tab.type("Note (optional)", note)
+        }
+        :edit_time => {
+          at = "2027-03-01T08:30"
+          tab.type(time_field, at)
+        }
+      }
+
+      expect form_in(tab) == (some(:off), at, note)
+      expect tab.has_text(css("form"), first_tried) == (at == "2027-03-01T09:00")
+    }
+
+    expect ann.send(Server.reports.latest()).is_empty()
+    match ending {
+      :send => tab.click("Send report")
+      :choose_right_now => tab.click("Right now")
+      :change_power => tab.click("Power on")
+    }
+
+    // What she has entered stays in the form until she sends it, but the first try's time doesn't.
+    left_at = if at == "2027-03-01T09:00" { "now" } else { at }
+    expect form_in(tab) == match ending {
+      :send => (none, if left_at == "now" { "now" } else { "" }, "")
+      :choose_right_now => (some(:off), "now", note)
+      :change_power => (some(:on), left_at, note)
+    }
+
+    tab.reload()
+    expect form_in(tab) == (none, "now", "")
+      or (ending is :change_power and form_in(tab).1 == "now")
+    saved = ann.send(Server.reports.latest()).map(it => "{it.at} {it.power.name} {it.note}")
+    expect saved == if ending is :send { ["{at}:00.000Z off {note}"] } else { [] }
+  })
+}
+
+test "a report that failed is kept until it's sent or given up, whatever happens between" (
+  first: FirstTry,
+  detours: Detours,
+  ending: Ending,
+) with scenarios, test_tabs {
+  set_time_limit(3m)
+  expect_kept_until_the_end(first, detours, ending)
+}
+
+test "that holds for each way to fail" with scenarios, test_tabs {
+  set_time_limit(3m)
+  first = FirstTry {
+    is_typed: each(false, true),
+    loss: each(:offline, :every_call, :report_only),
+    leaving: each(:stays, :opens_storms, :reloads),
+  }
+
+  expect_kept_until_the_end(first, [:come_back, :reload], :send)
+}
+
+test "that holds for each detour and each ending" with scenarios, test_tabs {
+  set_time_limit(3m)
+  first = FirstTry { is_typed: false, loss: :offline, leaving: :stays }
+  detours: List<Detour> = each(
+    [],
+    [:reload],
+    [:go_back],
+    [:edit_note, :come_back, :fail_again],
+    [:reload, :edit_time, :go_back, :edit_note, :reload],
+  )
+  expect_kept_until_the_end(first, detours, each(:send, :choose_right_now, :change_power))
+}
