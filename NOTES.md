@@ -63,7 +63,9 @@ Sending a report:
 - A coordinator may move themselves, and no record of a move is kept.
 - Times are to the minute, and are typed and shown in the device's time zone.
 - "Right now" goes by the server's clock, which the page asks for when the button is pressed. The report then keeps that time, however late it arrives. If there's no answer within a minute, it isn't sent.
-- If such a report fails, the form offers the time of that try until it's sent or the power is changed. That's by the device's clock, unless the server had given its time.
+- If such a report fails, the form offers the time of that try. That's by the device's clock, unless the server had given its time.
+- A report that fails, whether for right now or for a typed time, stays in that tab's form through other screens and reloads, with any edits to its time or note. So does one whose answer hadn't come when the screen was left. It's never sent by itself, and never offered to another account or for another street.
+- It's forgotten when it's saved or found to be saved already, when the power is changed or "Right now" is chosen, and when the tab is closed or its account signs out.
 - If the clocks showed a report's time twice, the form asks which is meant, though lists then show both alike. A time that's typed for a storm is taken as the first.
 - A report's time can be at most 300 days ago, which catches a wrong year.
 - One account can send 300 reports in a day, from midnight UTC, including any that are then set aside.

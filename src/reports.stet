@@ -179,7 +179,10 @@ export mutation add(
   access.check_lives_on(db, tx.user_id, street_id)
   check_time(at, tx.now)
   report = state.Report { author_id: tx.user_id, at, power, note, sent_at: tx.now }
-  if is_repeat(db, user, street_id, report) { fail calls.invalid("You've already reported that.") }
+  if is_repeat(db, user, street_id, report) {
+    fail calls.invalid("You've already reported that.").with_code("repeat")
+  }
+
   if db.reports_sent_today(tx) >= max_daily_reports {
     fail calls.invalid(
       "You can send up to {max_daily_reports} reports a day. Try again in 24 hours."

@@ -401,3 +401,63 @@ test "that holds for each detour and each ending" with scenarios, test_tabs {
   )
   expect_kept_until_the_end(first, detours, each(:send, :choose_right_now, :change_power))
 }
+
+test "a report that's saved after its sender has left the screen isn't offered"
+    with scenarios, test_tabs {
+  play(() => {
+    tab = resident("ann", "Elm").open_tab("/")
+    tab.set_network(
+      :lost_request(every_time),
+      only: each(the_report, "/_calls/reports/this_minute"),
+    )
+    send_power_off(tab)
+    tab.click("Storms")
+    is_back_first = each(false, true)
+    if is_back_first { tab.click("My street") }
+    tab.set_network(:ok)
+    wait(1m)
+    if not is_back_first { tab.click("My street") }
+    expect tab.texts(css(".what")) == ["Power off · Mon, Mar 1, 9:00 AM"]
+    expect form_in(tab) == (none, "now", "")
+  })
+}
+
+test "a report that turns out to be saved is no longer kept" with scenarios, test_tabs {
+  play(() => {
+    tab = try_to_send(resident("ann", "Elm"), :lost_reply(every_time))
+    tab.reload()
+    tab.set_network(:ok)
+    wait(5m)
+    tab.click("Send report")
+    expect tab.is_visible("You've already reported that.")
+    expect form_in(tab) == (some(:off), "2027-03-01T09:00", "Fridge stopped")
+    tab.reload()
+    expect form_in(tab) == (none, "now", "") and tab.count(css(".what")) == 1
+  })
+}
+
+test "a report that failed is offered even if the browser can't store it"
+    with scenarios, test_tabs {
+  play(() => {
+    tab = resident("ann", "Elm").open_tab("/")
+    tab.set_storage_full(true)
+    tab.set_network(:offline)
+    send_power_off(tab)
+    wait(5m)
+    tab.set_network(:ok)
+    expect form_in(tab) == (some(:off), "2027-03-01T09:00", "")
+    tab.click("Send report")
+    expect tab.texts(css(".what")) == ["Power off · Mon, Mar 1, 9:00 AM"]
+    expect form_in(tab) == (none, "now", "")
+  })
+}
+
+test "what's typed and hasn't been sent outlasts a reload too" with scenarios, test_tabs {
+  play(() => {
+    tab = resident("ann", "Elm").open_tab("/")
+    tab.click("Power off")
+    tab.type("Note (optional)", "Fridge stopped")
+    tab.reload()
+    expect form_in(tab) == (some(:off), "now", "Fridge stopped")
+  })
+}

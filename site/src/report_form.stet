@@ -7,11 +7,7 @@ import ../../src/reports { Note }
 import ../../src/streets { Street }
 import ./clock_change
 import ./layout { Field }
-import ./server_clock
-
-// A cut takes the Wi-Fi with it, so a report for right now may only get through once the power is
-// back. One that fails therefore keeps the time of its `first_try`.
-type Timing = right_now | typed(Moment?) | first_try(at: Moment, is_by_device: Bool)
+import ./unsent { Timing, Unsent }
 
 // Which is meant, of a time that the clocks showed twice.
 type Occurrence = first | second
@@ -23,40 +19,67 @@ fn time_meant(at: Minute, occurrence: Occurrence?) -> Minute {
 }
 
 pub view ReportForm(street: Street) {
-  var timing = Timing.right_now
+  var chosen = Timing.right_now
+  var is_on_first_try = false
+
+  // An unsent report fills in the form, except in the one that's still making its first try. Once
+  // it's given up, its power and note stay until this screen is left.
+  live offered: Unsent? = if @is_on_first_try { none } else { unsent.for_street(street.id) }
+  var given_up: Unsent? = none
+  live filled_in: Unsent? = @offered else @given_up
+
+  live timing = @offered?.timing else @chosen
   live is_earlier = @timing is not :right_now
-  live first_try: Moment? = if @timing is :first_try(at, _) { at } else { none }
-  live came_twice = match @timing {
-    :typed(some(at)) | :first_try(at, _) => clock_change.both_moments(at) is not none
-    else => false
+  live shown_time: Moment? = match @timing {
+    :typed(some(at)) | :first_try(at, _) => at
+    else => none
   }
 
-  fn send(power: Power, at: Minute?, occurrence: Occurrence?, note: Note) {
-    by_device = Clock.now().round_down(1m)
-    meant = if at is some(typed) {
-      time_meant(typed, occurrence)
-    } else {
-      await server_clock.this_minute() catch error {
-        @timing = :first_try(by_device, true)
-        fail error
-      }
-    }
+  live came_twice = @shown_time is some(at) and clock_change.both_moments(at) is not none
 
-    _ = await Server.reports.add(street.id, power, meant, note) catch error {
-      if at is none { @timing = :first_try(meant, meant == by_device) }
+  fn send(power: Power, at: Minute?, occurrence: Occurrence?, note: Note) {
+    tried: Timing = if at is none { :first_try(Clock.now().round_down(1m), true) } else { @timing }
+    report = Unsent { street_id: street.id, power, timing: tried, note }
+    @is_on_first_try = at is none
+    await unsent.send(report, at.map(it => time_meant(it, occurrence))) catch error {
+      @is_on_first_try = false
+
+      // One that's already saved needn't be kept.
+      if error.code == "repeat" { give_up(@timing) }
       fail error
     }
 
-    @timing = if @timing is :typed(_) { :typed(none) } else { :right_now }
+    @is_on_first_try = false
+    @given_up = none
+    @chosen = if tried is :typed(_) { :typed(none) } else { :right_now }
   }
 
-  fn forget_first_try() {
-    if @timing is :first_try(_, _) { @timing = :right_now }
+  fn give_up(next: Timing) {
+    @chosen = next
+    @given_up = @filled_in
+    if @offered is not none { unsent.forget() }
   }
 
+  // A first try's time says nothing about the other power, but one that was typed may.
+  fn change_power() {
+    give_up(if @timing is :typed(_) { @timing } else { :right_now })
+  }
+
+  fn type_time(at: Moment?) {
+    @chosen = :typed(at)
+    if @offered is some(report) { unsent.keep(Unsent { ..report, timing: :typed(at) }) }
+  }
+
+  fn type_note(note: Text) {
+    if @offered is some(report) { unsent.keep(Unsent { ..report, note }) }
+  }
+
+  // The page would put back its own copy of what was typed, which has no time, so that's turned off
+  // while the form holds a report that was tried.
   // allow(unchecked-edit): this only adds a report, and the time that it suggests isn't saved yet.
   <form
     class="card"
+    data-never-store={if @is_on_first_try or @filled_in is not none { "" }}
     aria-label="Report for {street.name}"
     on.submit={
       await send(form)
@@ -65,26 +88,26 @@ pub view ReportForm(street: Street) {
     }
   >
     <h2>"What did you notice?"</h2>
-    <fieldset name="power" aria-label="The power" on.change={forget_first_try()}>
+    <fieldset name="power" aria-label="The power" on.change={change_power()}>
       <label class="tile power-off">
-        <input type="radio" name="power" value="off" required/>
+        <input type="radio" name="power" value="off" checked={@filled_in?.power == :off} required/>
         <Icon name={icons.lightbulb_off}/>
         "Power off"
       </label>
       <label class="tile power-on">
-        <input type="radio" name="power" value="on" required/>
+        <input type="radio" name="power" value="on" checked={@filled_in?.power == :on} required/>
         <Icon name={icons.lightbulb}/>
         "Power on"
       </label>
     </fieldset>
     <div class="segmented" role="group" aria-label="When">
-      <button type="button" aria-pressed={not @is_earlier} on.click={@timing = :right_now}>
+      <button type="button" aria-pressed={not @is_earlier} on.click={give_up(:right_now)}>
         "Right now"
       </button>
       <button
         type="button"
         aria-pressed={@is_earlier}
-        on.click={if not @is_earlier { @timing = :typed(none) }}
+        on.click={if not @is_earlier { @chosen = :typed(none) }}
       >
         "Earlier"
       </button>
@@ -94,8 +117,8 @@ pub view ReportForm(street: Street) {
         label="A time you're sure of"
         name="at"
         type="datetime-local"
-        value={@first_try}
-        on.input={@timing = :typed(value)}
+        value={@shown_time}
+        on.input={type_time(value)}
         required
       />
     }
@@ -114,7 +137,14 @@ pub view ReportForm(street: Street) {
         </select>
       </label>
     }
-    <Field label="Note (optional)" name="note" placeholder="How you noticed" autocomplete="off"/>
+    <Field
+      label="Note (optional)"
+      name="note"
+      value={@filled_in?.note else ""}
+      on.input={type_note(value)}
+      placeholder="How you noticed"
+      autocomplete="off"
+    />
     <button class="primary">"Send report"</button>
     <small class="muted">
       "Only your street and the coordinators see your name and note. A complaint may name you as a witness."
