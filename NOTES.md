@@ -57,8 +57,13 @@ Sending a report:
 
 22. A report for "Right now" is never saved for a time over a minute from when its button was pressed, unless the resident sends that time from the form.
 
+Invitations:
+
+23. Nobody gets a role by an invitation that its sender could no longer send. Invitations from before senders were saved are the exception, as README.md says.
+
 ## Other rules
 - Anyone may join and choose a street, since neighbors need to do that in mid-storm, and nobody checks where they live. If they're moved or disabled, their reports count until each is set aside.
+- An invitation's sender is whoever last sent it or set its role. If they're disabled, or demoted to a role that couldn't send it, it's withdrawn at once, and leaves People. It stays withdrawn if they're reinstated, though that person can be invited afresh. Anyone who has accepted keeps their account.
 - Names may repeat, and a new name shows on old reports too. Coordinators and admins see the author's email address beside the name, in the Reports table, whose search finds it, and on a street's screen.
 - A coordinator may move themselves, and no record of a move is kept.
 - Times are to the minute, and are typed and shown in the device's time zone.

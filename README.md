@@ -13,7 +13,7 @@ This needs Node 22.15 or later, and the tests of the chart need Chromium.
 
     ADMIN_EMAIL=you@example.com ADMIN_PASSWORD=a-long-password stet run --watch
 
-Sign in at http://127.0.0.1:8081, and add your streets. Neighbors then join with a mailed code, which `stet run` prints. An admin can do all that a coordinator can, and appoints coordinators under People. Admins can demote or disable each other.
+Sign in at http://127.0.0.1:8081, and add your streets. Neighbors then join with a mailed code, which `stet run` prints. An admin can do all that a coordinator can, and appoints coordinators under People. Admins can demote or disable each other. That withdraws any unaccepted invitations that the person could no longer send.
 
     stet prove --thorough             # proves the claims
     stet test --thorough --scripts    # runs the tests
@@ -97,7 +97,9 @@ To make joining by invitation only, set `anyone_may_join` to `false` in share/jo
 
 The app is sized for a neighborhood. The Reports table loads every report that its reader may see, which is 3 MB for 10,000 with short notes. It's refused by the time there are 100,000 with the longest notes.
 
-A release from before storms had a measure won't open data that this one has saved, so take a backup before you upgrade from one.
+**Invitations from before the app saved their senders keep working,** even if whoever sent one is demoted or disabled. So after upgrading, look under People, and withdraw any that you don't trust. Sending one again, or setting its role, gives it a sender.
+
+An earlier release won't open the data once it has something that the release doesn't know, such as an invitation's sender or a confirmation. So take a backup before you upgrade.
 
 For a hosting service, run `stet release --verify --target x86_64-linux-gnu` and then `stet deploy docker`, which adds a Dockerfile and out/backup. Ship everything in out/, and give it these settings. `stet doc DEPLOY BACKUPS` has the rest.
 - HOST=0.0.0.0 serves other machines, and PORT is 8080 by default. HOSTS lists the names that people call it by, separated by commas, such as notes.example.com or a router's nas.lan or nas.fritz.box. The server refuses any other, apart from an address or a local name such as localhost.

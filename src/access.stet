@@ -2,6 +2,7 @@
 // test the user themselves. An export that takes `Staff` is only for coordinators.
 import calls
 import server/backend { Tx, User }
+import server/members { Member }
 import server/private_rows { Private }
 import ../share/outage { Sighting }
 import ../share/storm { Storm }
@@ -9,6 +10,12 @@ import ./roles { Role }
 import ./state { Confirmation, Report, SetAside, State, Street }
 
 pub fn is_coordinator(user: User) -> Bool { user.role >= Role.coordinator.rank() }
+
+// Whether this account could send an invitation for a role of this rank.
+pub fn may_invite(sender: Member, rank: Int) -> Bool {
+  least = if rank == Role.resident.rank() { Role.coordinator } else { Role.admin }
+  not sender.disabled and sender.role >= least.rank()
+}
 
 // Everyone who is signed in may see every street.
 pub fn street(db: State, id: Str) -> Street {

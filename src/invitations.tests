@@ -1,4 +1,5 @@
 // An invitation only lasts while its sender could still send it.
+import tasks
 import server/scenarios { TestClient, anonymous, checkpoint, kill, start }
 import ./account { mailed_code, signed_in }
 import ./main { play }
@@ -186,4 +187,22 @@ test "that holds for each way to take an invitation over, and to lose the right"
     each(:set_role(clerk, :coordinator), :set_role(clerk, :resident), :set_disabled(clerk, true)),
     :set_role(clerk, :admin),
   ])
+}
+
+test "an invitation that's sent or accepted as its sender is disabled doesn't outlast that"
+    with scenarios {
+  set_time_limit(2m)
+  play(() => {
+    (admin, (eve, eve_id)) = (signed_in("admin"), invited("eve", :admin))
+    fay = invite(eve, "fay", :admin)
+    requests = [
+      anonymous().new_call(Server.reset.set_password(fay, "a-password")),
+      eve.new_call(Server.people.invite("gus", "gus@example.com", :admin)),
+      admin.new_call(Server.people.set_disabled(eve_id, true)),
+    ]
+    statuses = simulate(only: [], () => tasks.map_index(3, i => requests[i].send().status()))
+    expect statuses[2] < 300 and statuses.all(it => it < 500)
+    expect listed(admin)
+      == if statuses[0] < 300 { ["eve admin", "fay admin"] } else { ["eve admin"] }
+  })
 }

@@ -8,6 +8,7 @@ import fields
 import server/backend { After, Staff, Tx }
 import server/members
 import server/password_reset
+import ./access
 import ./account
 import ./account { UserName }
 import ./account_mail
@@ -73,6 +74,7 @@ Invitation is backend.Change {
     member = password_reset.invite(edit tx, @email, members.as_staff(staff), database)
     members.set_role(edit tx, member.id, @role.rank(), members.as_staff(staff), database)
     db.names.put(member.id, @name)
+    db.inviters.put(member.id, tx.user_id)
   }
 }
 
@@ -81,23 +83,36 @@ export mutation withdraw(staff: Staff, edit db: State, edit tx: Tx, id: Text) {
   members.withdraw_invitation(edit tx, id, members.as_staff(staff), database)
   db.names.remove(id)
   db.homes.remove(id)
+  db.inviters.remove(id)
 }
 
-export mutation set_role(staff: Staff, edit _db: State, edit tx: Tx, id: Text, role: Role) {
+// Otherwise someone who has been demoted or disabled could get back in, by a second address.
+fn withdraw_lapsed_invitations(staff: Staff, edit db: State, edit tx: Tx) {
+  for (id, sender_id) in db.inviters.all().to_list() {
+    invitee = tx.members.get(id) else panic("withdrawing an invitation removes its row")
+    sender = tx.members.get(sender_id) else panic("an account that was accepted is never removed")
+    if not access.may_invite(sender, invitee.role) { withdraw(staff, edit db, edit tx, id) }
+  }
+}
+
+export mutation set_role(staff: Staff, edit db: State, edit tx: Tx, id: Text, role: Role) {
   roles.check_at_least(staff.role, :admin)
   members.set_role(edit tx, id, role.rank(), members.as_staff(staff), database)
+  if tx.members.get(id)?.invited == true { db.inviters.put(id, tx.user_id) }
+  withdraw_lapsed_invitations(staff, edit db, edit tx)
 }
 
 // For someone who has left. They're signed out and can't sign in, and their rows stay.
 export mutation set_disabled(
   staff: Staff,
-  edit _db: State,
+  edit db: State,
   edit tx: Tx,
   id: Text,
   is_disabled: Bool,
 ) {
   if is_disabled {
     members.disable(edit tx, id, members.as_staff(staff), database)
+    withdraw_lapsed_invitations(staff, edit db, edit tx)
   } else {
     members.enable(edit tx, id, members.as_staff(staff), database)
   }

@@ -9,7 +9,7 @@ pub State is saved_state.Stored {
   staff_role = Role.coordinator.rank()  // The lowest rank for an export that takes `Staff`.
 
   fn rules(before: State, after: State, edit tx: saved_state.Tx) {
-    State { names, streets, storms, homes, reports, set_asides, confirmations } = after
+    State { names, streets, storms, homes, reports, set_asides, confirmations, inviters } = after
     is_coordinator = tx.role >= Role.coordinator.rank()
 
     only_own_name = names.all_changes(before.names, (id, _, _) => id == tx.user_id)
@@ -115,6 +115,27 @@ pub State is saved_state.Stored {
       are_vouched_for,
     )
     proved require kept_vouched_for
+
+    // These two read the library's accounts. They're checked on each change, and aren't proved.
+    have_senders = inviters.all_changes(before.inviters, (id, _, sender_id) => {
+      if tx.members.get(id)?.invited == true { sender_id == tx.user_id } else { sender_id is none }
+    })
+      and tx.members.new_roles().all(it => {
+        tx.members.get(it.id)?.invited != true or inviters.get(it.id) == tx.user_id
+      })
+
+    tx.guard_rule("an invitation's sender is whoever last sent it or set its role", have_senders)
+
+    // This reads every invitation, so it's skipped for residents, who can't change an account's
+    // rights.
+    are_in_force = not is_coordinator or inviters.all().to_list().all(((id, sender_id)) => {
+      sender = tx.members.get(sender_id) else return false
+      not sender.disabled
+        and (sender.role >= Role.admin.rank()
+          or (sender.role >= Role.coordinator.rank() and tx.members.get(id)?.role == 0))
+    })
+
+    tx.guard_rule("no invitation outlasts its sender's right to send it", are_in_force)
   }
 
   // These are also tested on the rows that a new release starts with.

@@ -85,6 +85,10 @@ pub type State {
 
   // By their reports' ids, and owned in the same way. Everyone may know that a report has one.
   pub confirmations: store.Table<Text, Private<Confirmation>> = store.Table(),
+
+  // For each person who is invited and hasn't accepted, the id of whoever last sent the invitation
+  // or set its role. An invitation from before this was saved has no row.
+  pub inviters: store.Table<Text, Text> = store.Table(),
 }
 
 pub State is store.Tables

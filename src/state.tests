@@ -1,5 +1,6 @@
 // These tests break each rule in rules.stet on purpose. The mutations never do, so nothing else
 // would notice if a rule were weakened or removed.
+import system { FakeDisk }
 
 // Ann and Bo live on Elm Street, and Ann has made three reports, of which two are set aside.
 fn sample_state() -> State {
@@ -191,4 +192,59 @@ test "a time is a whole minute, and a duration is at most 999 hours and 59 minut
   expect (Minute.of(Moment.epoch() + 1m + 1s * extra) is none) == (extra == 1)
   expect (storm.Hours.of(999 + extra) is none) == (extra == 1)
   expect (storm.Minutes.of(59 + extra) is none) == (extra == 1)
+}
+
+// A change that Eve makes, in which Fay's invitation is given its role.
+data Inviting { tx: saved_state.Tx, eve: Text, fay: Text }
+
+fn inviting(eves_role: Role, fays_role: Role) -> Inviting {
+  var set_up = saved_state.fake_tx("", Moment.epoch())
+  password = with Fs, Disk = FakeDisk.new() {
+    with saved_state.Store = database.open(store_options) {
+      members.hash_password("a-password", database)
+    }
+  }
+
+  eve = members.add_account(edit set_up, "eve@example.com", password, database).id
+  fay = members.add_account(edit set_up, "fay@example.com", members.no_password(), database).id
+  var tx = saved_state.fake_tx(eve, Moment.epoch(), Role.admin.rank())
+  tx.members = set_up.members
+  members.set_role(edit tx, eve, eves_role.rank(), members.allowed_by_app(), database)
+  members.set_role(edit tx, fay, fays_role.rank(), members.allowed_by_app(), database)
+  Inviting { tx, eve, fay }
+}
+
+// Returns whether the rules let the change take Fay's sender from `before` to `after`.
+fn Inviting.is_allowed(edit self, before: Text?, after: Text?) -> Bool {
+  var earlier = State {}, later = State {}
+  if before is some(id) { earlier.inviters.put(@fay, id) }
+  if after is some(id) { later.inviters.put(@fay, id) }
+  saved_state.run_rules(earlier, later, edit @tx)
+  @tx.broken_rule is none
+}
+
+test "an invitation's sender is whoever last sent it or set its role" {
+  var change = inviting(:admin, :resident)
+  eve = copy change.eve
+  (before, after): (Text?, Text?) = (each(none, "cora", eve), each(none, "cora", eve))
+  expect change.is_allowed(before, after) == (after == eve)
+}
+
+test "no invitation outlasts its sender's right to send it" {
+  (eves_role, fays_role, is_disabled) = (each(Role.all), each(Role.all), each(false, true))
+  var change = inviting(eves_role, fays_role)
+  eve = copy change.eve
+  if is_disabled {
+    members.disable(edit change.tx, eve, members.allowed_by_app(), database)
+  }
+
+  has_the_role = eves_role is :admin or (eves_role is :coordinator and fays_role is :resident)
+  expect change.is_allowed(eve, eve) == (has_the_role and not is_disabled)
+}
+
+test "an invitation from before senders were saved breaks no rule" {
+  var tx = saved_state.fake_tx("cora", Moment.epoch(), Role.admin.rank())
+  _ = members.add_account(edit tx, "fay@example.com", members.no_password(), database)
+  saved_state.run_rules(State {}, State {}, edit tx)
+  expect tx.broken_rule is none
 }
