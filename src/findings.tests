@@ -469,3 +469,33 @@ test "a shortest of zero is left out of the sentence" with scenarios, test_tabs 
     expect tab.is_visible("Dark for at least 1 min, and at most 4 h, in the longest of 2 cuts")
   })
 }
+
+// Reads "How we know" on a street's screen.
+fn reasoning(reader: TestClient, storm_id: Text, street: Str) -> List<Text> {
+  reader.open_tab("/storms/{storm_id}/streets/{street_named(street)}").texts(css(".reasoning p"))
+}
+
+test "the explanation speaks of reports that count, whether or not any was set aside"
+    with scenarios, test_tabs {
+  play(() => {
+    (ann, bo, admin) = (resident("ann", "Elm"), resident("bo", "Oak"), signed_in("admin"))
+    id = admin.send(Server.storms.add(ice_storm()))
+    lit = ["26 13:00", "26 18:00", "26 23:00"].map(at => send_report(ann, :on, at))
+    for person in [copy ann, copy bo] { report_all(person, [], ["26 15:00", "26 22:00"]) }
+    admin.send(Server.set_asides.add(lit[1], "A generator"))
+    tab = ann.open_tab("/")
+    between = "It was first seen off on Fri, Feb 26, 3:00 PM and last on Fri, Feb 26, 10:00 PM, and no report that counts shows power in between."
+    expect figures(tab) == ["7 h", "10 h", "Definitely not"]
+    expect reasoning(ann, id, "Elm")[1] == between
+
+    for i in [0, 2] { admin.send(Server.set_asides.add(lit[i], "A generator")) }
+    expect figures(tab) == ["7 h", "Unknown", "Possibly"]
+    for (reader, street) in [(copy ann, "Elm"), (copy bo, "Elm"), (copy bo, "Oak")] {
+      expect reasoning(reader, id, street) == [
+        "No report that counts shows power before the cut, in this storm's hours or the 24 hours before the storm, so we can't say how early it began.",
+        between,
+        "No report that counts shows power after the cut, in this storm's hours or the 24 hours after the storm, so we can't say how late it ended.",
+      ]
+    }
+  })
+}
