@@ -123,7 +123,7 @@ test "a street's screen explains its bar, and only names people to their own str
       tab.click("Church Street")
       expect tab.texts(css(".reasoning p")) == [
         "The power went off between Fri, Feb 26, 4:30 PM and Fri, Feb 26, 5:15 PM.",
-        "It was first seen off on Fri, Feb 26, 5:15 PM and last on Fri, Feb 26, 9:00 PM, and nobody reported power in between.",
+        "It was first seen off on Fri, Feb 26, 5:15 PM and last on Fri, Feb 26, 9:00 PM, and no report that counts shows power in between.",
         "It came back between Fri, Feb 26, 9:00 PM and Fri, Feb 26, 10:30 PM.",
       ]
     }
@@ -170,8 +170,8 @@ test "a conflict, an open end and an unseen cut are each explained" with scenari
     id = stormy_night()
     sentences: [(Str, Str)] = [
       ("Dock Row", "seen off on Fri, Feb 26, 7:00 PM and again on Sat, Feb 27, 8:00 AM"),
-      ("Ash Close", "No report in this storm's hours shows power before the cut"),
-      ("Ash Close", "Nobody has reported it back on"),
+      ("Ash Close", "No report that counts shows power before the cut"),
+      ("Ash Close", "No report that counts shows power after the cut"),
       ("Fern Hill", "no report was from Fri, Feb 26, 6:00 PM to Sat, Feb 27, 3:00 AM"),
       ("Fern Hill", "The first was on Fri, Feb 26, 6:00 PM, so we can't rule out a long cut"),
       ("Fern Hill", "The last was on Sat, Feb 27, 11:00 AM, so we can't rule out a long cut"),
@@ -198,7 +198,7 @@ test "a street isn't told that true reports are impossible, or weren't made"
     (ann, id) = (resident("ann", "Elm"), signed_in("admin").send(Server.storms.add(ice_storm())))
     (lit, untrue) = each(
       ("27 06:00", "One cut can't explain"),
-      ("26 11:55", "Nobody reported power before the cut"),
+      ("26 11:55", "No report that counts shows power before the cut"),
     )
     report_all(ann, [lit], ["26 13:00", "27 06:00"])
     tab = ann.open_tab("/storms/{id}")
@@ -235,16 +235,10 @@ test "the explanation is true wherever a report of power falls" with scenarios, 
     truths: [(Str, Bool)] = [
       ("One cut can't explain", conflicts),
       ("either ended or began then", not lasted and lit == last_dark),
-      (
-        "No report in this storm's hours shows power before",
-        not (is_before or began_then or conflicts),
-      ),
+      ("No report that counts shows power before", not (is_before or began_then or conflicts)),
       ("The power went off between", is_before),
       ("The power went off on Fri, Feb 26, 3:00 PM", began_then),
-      (
-        "Nobody has reported it back on during this storm",
-        not (is_after or ended_then or conflicts),
-      ),
+      ("No report that counts shows power after", not (is_after or ended_then or conflicts)),
       ("It came back between", is_after),
       ("It came back on Fri, Feb 26, 5:00 PM", ended_then),
       ("(before the storm)", is_before and lit < "26 12:00"),
@@ -404,7 +398,7 @@ test "each of a street's cuts is explained in order, with its lengths" with scen
       "Cut 1 of 2",
       "Dark for at least 17 h, and at most 18 h.",
       "The power went off between Fri, Feb 26, 1:00 PM and Fri, Feb 26, 2:00 PM.",
-      "It was first seen off on Fri, Feb 26, 2:00 PM and last on Sat, Feb 27, 7:00 AM, and nobody reported power in between.",
+      "It was first seen off on Fri, Feb 26, 2:00 PM and last on Sat, Feb 27, 7:00 AM, and no report that counts shows power in between.",
       "It came back on Sat, Feb 27, 7:00 AM, when it was reported both off and on.",
       "A coordinator confirmed that the power was back on Sat, Feb 27, 7:00 AM.",
       "Cut 2 of 2",

@@ -1,5 +1,6 @@
 // Puts the reasoning behind a bar into sentences. They name the doubtful hours, but not what report
-// would change the verdict, since that might sway someone's memory.
+// would change the verdict, since that might sway someone's memory. Other streets mustn't learn
+// that a report was set aside, so they always speak of the reports that count.
 import ../../share/outage { Darkness, Gaps, Sighting }
 import ../../share/span { Span }
 import ../../share/times { Times }
@@ -11,7 +12,7 @@ pub data Passage { heading: Text? = none, sentences: List<Text> }
 
 pub fn reasons(finding: Finding, storm: Span) -> List<Passage> {
   sentences: List<Text> = match finding.outage {
-    :unreported => ["With no reports to go on, a long cut can't be shown or ruled out."]
+    :unreported => ["With no reports that count, a long cut can't be shown or ruled out."]
     :unseen(gaps) => unseen_cut(gaps, storm)
     :seen([dark]) => seen_cut(dark, storm)
     :seen(cuts) => return several_cuts(cuts, finding.sightings, storm)
@@ -49,7 +50,7 @@ fn seen_cut(dark: Darkness, storm: Span) -> List<Text> {
 
 fn beginning(dark: Darkness, storm: Span) -> Text {
   lit = dark.power_before
-    else return "No report in this storm's hours shows power before the cut, and nor does one in the 24 hours before the storm, so we can't say how early it began."
+    else return "No report that counts shows power before the cut, in this storm's hours or the 24 hours before the storm, so we can't say how early it began."
   if lit == dark.first {
     return "The power went off on {when(lit)}, when it was reported both on and off."
   }
@@ -59,12 +60,12 @@ fn beginning(dark: Darkness, storm: Span) -> Text {
 
 fn certainty(dark: Darkness) -> Text {
   if dark.first == dark.last { return "It was only seen off on {when(dark.first)}." }
-  "It was first seen off on {when(dark.first)} and last on {when(dark.last)}, and nobody reported power in between."
+  "It was first seen off on {when(dark.first)} and last on {when(dark.last)}, and no report that counts shows power in between."
 }
 
 fn ending(dark: Darkness, storm: Span) -> Text {
   lit = dark.power_after
-    else return "Nobody has reported it back on during this storm or in the 24 hours after it, so we can't say how late it ended."
+    else return "No report that counts shows power after the cut, in this storm's hours or the 24 hours after the storm, so we can't say how late it ended."
   if lit == dark.last {
     return "It came back on {when(lit)}, when it was reported both off and on."
   }
@@ -93,7 +94,7 @@ fn unseen_cut(gaps: Gaps, storm: Span) -> List<Text> {
 
   if gaps.widest.from < gaps.widest.to {
     sentences.push(
-      "A cut could have gone unnoticed between two reports. The longest such stretch with no report was from {when(gaps.widest.from)} to {when(gaps.widest.to)}."
+      "A cut could have gone unnoticed between two reports. Going by those that count, the longest stretch with no report was from {when(gaps.widest.from)} to {when(gaps.widest.to)}."
     )
   }
 
