@@ -1,6 +1,7 @@
 import calls { Edit, Seen }
 import test_tabs { BrowserTab, css }
 import server/scenarios { TestClient, becomes_true }
+import ../share/storm { StormName }
 import ./account { UserName, joined, signed_in }
 import ./confirmations
 import ./findings { report_all }
@@ -204,5 +205,39 @@ test "the report form says that a complaint may name its sender" with scenarios,
   play(() => {
     tab = resident("ann", "Elm").open_tab("/")
     expect tab.has_text(css("form.card"), "A complaint may name you as a witness.")
+  })
+}
+
+// Has Cy, Ann and Bo see a street dark for 13 hours, and returns the storm's id.
+fn three_witnesses(street: Str, storm_name: StormName) -> Text {
+  report_all(resident("Cy", street), [], ["26 14:00", "27 03:00"])
+  for name in ["Ann", "Bo"] { report_all(resident(name, street), [], ["26 20:00"]) }
+  signed_in("admin").send(Server.storms.add(Storm { ..ice_storm(), name: storm_name }))
+}
+
+const dark_for_13_hours =
+  "Dark for at least 13 h. Seen off from Fri, Feb 26, 2:00 PM to Sat, Feb 27, 3:00 AM."
+
+test "a witness's name can't turn the others' backward" with scenarios, test_tabs {
+  play(() => {
+    id = three_witnesses("Elm", "Ice storm")
+    rename(signed_in("Cy"), "Cy\u{202e}")
+    tab = drafting("admin", id)
+    expect tab.value("Letter").lines()[3] == "- Elm: {dark_for_13_hours} Witnesses: Cy, Ann and Bo."
+    tab.click("Copy letter")
+    expect tab.copied() == tab.value("Letter")
+
+    rename(signed_in("Ann"), "\u{200e}")
+    rename(signed_in("Bo"), "דן")
+    expect lines_by("admin", id) == ["- Elm: {dark_for_13_hours} Witnesses: Cy, a resident and דן."]
+  })
+}
+
+test "nor can a street's or a storm's garble its line, or add one" with scenarios, test_tabs {
+  play(() => {
+    id = three_witnesses("Elm\u{2067}\n- Oak", "Ice\u{202e}\nstorm")
+    lines = drafting("admin", id).value("Letter").lines().map(it => Text(it))
+    expect lines[0] == "Subject: Power cuts during Ice storm (Feb 26, 2027 to Feb 27, 2027)"
+    expect lines[3] == "- Elm - Oak: {dark_for_13_hours} Witnesses: Cy, Ann and Bo."
   })
 }
