@@ -241,3 +241,70 @@ test "nor can a street's or a storm's garble its line, or add one" with scenario
     expect lines[3] == "- Elm - Oak: {dark_for_13_hours} Witnesses: Cy, Ann and Bo."
   })
 }
+
+// Some of these need an invisible mark, or a space of their own, to be spelled correctly.
+const spellings: [Str] = ["Zoë", "דן", "علی\u{200c}رضا", "林\u{3000}明", "क्\u{200d}ष", "O'Neil-Day"]
+
+const direction_marks =
+  "\u{61c}\u{200e}\u{200f}\u{202a}\u{202b}\u{202c}\u{202d}\u{202e}\u{2066}\u{2067}\u{2068}\u{2069}"
+
+const gaps: [Str] = [
+  "\n",
+  "\r\n",
+  " \r ",
+  "\u{b}",
+  "\u{c}",
+  "\u{1c}",
+  "\u{1d}",
+  "\u{1e}",
+  "\u{85}",
+  "\u{2028}",
+  "\u{2029}\n",
+  "\t",
+  " ",
+]
+
+// Each number picks from one of those lists.
+data Word { spelling: u8, mark: u8, gap: u8 }
+type Words = List<Word> where 1 <= it.size <= 3
+
+// Gives a witness, their street and the storm one name, and reads the whole letter.
+fn expect_letter_to_call(saved: Str, shown: Str) {
+  play(() => {
+    id = three_witnesses(saved, StormName.of(saved) else panic("it's short enough"))
+    rename(signed_in("Cy"), saved)
+    lines = drafting("admin", id).value("Letter").lines().map(it => Text(it))
+    expect lines.size == 8
+      and lines[..4] == [
+        "Subject: Power cuts during {shown} (Feb 26, 2027 to Feb 27, 2027)",
+        "",
+        "These streets were without power for more than 12 h:",
+        "- {shown}: {dark_for_13_hours} Witnesses: {shown}, Ann and Bo.",
+      ]
+  })
+}
+
+test "the letter has each name's words on one line, and nothing else" (words: Words)
+    with scenarios, test_tabs {
+  set_time_limit(2m)
+  marks = direction_marks.chars.list()
+  var saved = ""
+  for word in words {
+    mark = marks[word.mark % marks.size]
+    saved.add("{mark}{spellings[word.spelling % spellings.size]}{mark}{gaps[word.gap % gaps.size]}")
+  }
+
+  expect_letter_to_call(
+    "{saved}{marks[0]}",
+    words.map(it => spellings[it.spelling % spellings.size]).join(" "),
+  )
+}
+
+test "that holds for every mark, every line break and every spelling" with scenarios, test_tabs {
+  (saved, shown): (Text, Text) = each(
+    ("E{direction_marks}lm", "Elm"),
+    ("x{gaps.join("x")}x", List.filled(gaps.size + 1, "x").join(" ")),
+    (spellings.join(" "), spellings.join(" ")),
+  )
+  expect_letter_to_call(saved, shown)
+}
