@@ -104,5 +104,6 @@ Invitations:
 - A chart lists the definite streets first, then the conflicting, the possible and the rest, each by its shortest length, greatest first.
 - Anyone can draft a complaint once a street is definitely past the duration. It names those streets, and then the possible ones where darkness was seen. It names the measure, and lists each cut of a street that had several. The app doesn't send it.
 - After saying when a cut was seen off, the complaint names its witnesses on the same line, for the possible streets too. They're the people whose reports of darkness count toward it. Each appears once for a cut, under their present name, even if they've been moved or disabled, and two people with one name both appear. The letter gives no notes or email addresses.
-- Witnesses are in order of the earliest time that each saw that cut. Ties go alphabetically, whatever the capitals or accents. Line breaks and extra spaces in a name are left out, so that it can't add a line to the letter.
+- Witnesses are in order of the earliest time that each saw that cut. Ties go alphabetically, whatever the capitals or accents.
+- In the letter, every name of a person, a street or the storm is on one line, with a space for a line break or a tab, and without the invisible marks that set the direction of text. A witness's also loses its extra spaces, and is "a resident" if nothing is left, which is then what it's sorted by. Names are saved, and shown elsewhere, as they were written.
 - The report form says that a complaint may name you as a witness, and a resident's draft says that it may leave some witnesses out.

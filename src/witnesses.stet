@@ -1,8 +1,8 @@
 // Who saw each cut, for the complaint. Anyone can draft one, and a name says who made a report, so
 // people are only named for the reports that the user may read.
-import unicode
 import extra/text_order
 import server/backend { User }
+import ../share/names { for_witness }
 import ../share/outage { Darkness }
 import ../share/storm { Storm }
 import ./access
@@ -74,7 +74,7 @@ spec fn are_in_turn(people: [Testimony]) -> Bool {
 
 spec fn are_named(people: [Testimony], named: [Text], db: State) -> Bool {
   named.size == people.size and every i, person in people {
-    named[i] == on_one_line(db.names.row(person.author_id) else "")
+    named[i] == for_witness(db.names.row(person.author_id) else "")
   }
 }
 
@@ -117,7 +117,7 @@ export query in_storm(user: User, db: State, storm_id: Text) -> Witnessed {
   claim if succeeds and user.role < Role.coordinator.rank() {
     every i, finding in result.overview.findings {
       db.homes.row(user.id) == finding.street_id or every named in result.witnesses[i].by_cut {
-        every name in named { name == on_one_line(db.names.row(user.id) else "") }
+        every name in named { name == for_witness(db.names.row(user.id) else "") }
       }
     }
   }
@@ -228,8 +228,5 @@ fn earliest_of_each(told: [Testimony]) -> List<Testimony> {
 }
 
 fn name_of(db: State, testimony: Testimony) -> Text {
-  on_one_line(account.name_of(db, testimony.author_id))
+  for_witness(account.name_of(db, testimony.author_id))
 }
-
-// A name can be any text, and a line break in it would let its owner add a line to the letter.
-fn on_one_line(name: Str) -> Text { unicode.words(name).join(" ") }

@@ -2,6 +2,7 @@
 import locale
 import widgets/dialog
 import widgets/toasts
+import ../../share/names { on_one_line }
 import ../../share/outage { Darkness, Measure, Verdict }
 import ../../src/findings { Finding, Overview }
 import ../../src/witnesses { Witnessed, Witnesses }
@@ -44,7 +45,7 @@ fn letter(witnessed: Witnessed) -> Text {
   storm = witnessed.overview.storm
   limit = words.length(storm.limit())
   paragraphs: List<Text> = [
-    "Subject: Power cuts during {storm.name} ({words.days_of(storm.span())})",
+    "Subject: Power cuts during {on_one_line(storm.name)} ({words.days_of(storm.span())})",
     street_list("These streets were without power for more than {limit}:", witnessed, :definitely),
     street_list(
       "These streets lost power too, possibly for more than {limit}:",
@@ -84,7 +85,7 @@ fn street_list(heading: Str, witnessed: Witnessed, verdict: Verdict) -> Text {
 // A street where nobody saw a cut has nothing to complain of.
 fn street_line(finding: Finding, seen_by: Witnesses, measure: Measure) -> Text? {
   :seen(cuts) = finding.outage else return none
-  figures = "- {finding.street}: {words.summary(finding.outage, measure)}."
+  figures = "- {on_one_line(finding.street)}: {words.summary(finding.outage, measure)}."
   if cuts is [dark] { return "{figures} {when_and_who(dark, seen_by.by_cut[0])}" }
   cut_lines = List.filled_by(cuts.size, i => {
     "  Cut {i + 1}: {words.dark_for(cuts[i].length())}. {when_and_who(cuts[i], seen_by.by_cut[i])}"
