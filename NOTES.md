@@ -1,9 +1,7 @@
 # Notes
 
 ## Open questions
-Each has the answer that the app gives today.
-
-- **Should a resident's complaint name other streets' witnesses?** It doesn't today. Anyone can draft a complaint, and rule 7 keeps who made a report from other streets, so a letter only names people for the reports that its drafter may read. A coordinator's names everyone. A resident's names their own street's witnesses, and on a street that they've left, only themselves. Naming everyone would tell anyone who joins who was at home on every street, and when.
+There are none.
 
 ## Rules that always hold
 Who may see and do what:
@@ -52,14 +50,15 @@ Accounts:
 Complaints:
 
 21. Everyone who's named as a cut's witness made a report of darkness that counts toward that cut.
+22. A resident's complaint doesn't name other streets' witnesses. It names their own street's, and on a street that they've left, only themselves. A coordinator's names everyone.
 
 Sending a report:
 
-22. A report for "Right now" is never saved for a time over a minute from when its button was pressed, unless the resident sends that time from the form.
+23. A report for "Right now" is never saved for a time over a minute from when its button was pressed, unless the resident sends that time from the form.
 
 Invitations:
 
-23. Nobody gets a role by an invitation that its sender could no longer send. Invitations from before senders were saved are the exception, as README.md says.
+24. Nobody gets a role by an invitation that its sender could no longer send. Invitations from before senders were saved are the exception, as README.md says.
 
 ## Other rules
 - Anyone may join and choose a street, since neighbors need to do that in mid-storm, and nobody checks where they live. If they're moved or disabled, their reports count until each is set aside.

@@ -8,6 +8,10 @@ Power in a later cut's first dark minute isn't a conflict, so it can't be confir
 
 The complaint names each cut's witnesses, who are the people whose reports of darkness count toward it. A coordinator's draft names them all. A resident can't see who reported for other streets, so theirs names only their own street's witnesses, and themselves on a street that they've left.
 
+**Take care over a storm's hours,** since the app doesn't point out either of these:
+- A storm with no end joins cuts that are weeks apart. If nobody reported power between them, the letter says that the street was dark all that time. So give a storm its end once it's over.
+- A storm that starts too late hides darkness, since darkness before its start counts for nothing. A street that was past the duration may then only be "possibly". So start it no later than the first report of darkness.
+
 ## Starting it
 This needs Node 22.15 or later, and the tests of the chart need Chromium.
 
@@ -19,7 +23,7 @@ Sign in at http://127.0.0.1:8081, and add your streets. Neighbors then join with
     stet test --thorough --scripts    # runs the tests
     stet accept                       # records the saved types, after they change
 
-NOTES.md has the rules and the open questions. In the code, start at share/outage.stet, which works out the cuts, lengths and verdicts, src/rules.stet, which every change has to pass, and src/access.stet, which says who may see what. The screens are in site/src/.
+NOTES.md has the rules. In the code, start at share/outage.stet, which works out the cuts, lengths and verdicts, src/rules.stet, which every change has to pass, and src/access.stet, which says who may see what. The screens are in site/src/.
 
 ## What's proved
 A report *counts* toward a storm if it's in the storm's hours, or is of power in the 24 hours on either side, and isn't set aside. The rules about cuts only look at those. So darkness that was reported just outside a storm's hours can't make a street "definitely".
@@ -46,7 +50,7 @@ For the names that a complaint is sent (src/witnesses.stet):
 - Everyone who's named as a cut's witness made a report of darkness that counts toward that cut.
 - A coordinator is sent all of those people. A resident is sent all of their own street's, and for any other street, no name but their own.
 - Each is named once for a cut, in order of the earliest time that they saw it. The alphabetical order of ties is only tested.
-- Each name is the one that's saved now, with its spacing tidied. The tidying is only tested. People choose their own names, and nothing checks what a name says.
+- Each name is the one that's saved now, tidied for the letter. The tidying, which includes "a resident" for an empty name, is only tested. People choose their own names, and nothing checks what a name says.
 
 For every call that changes data (src/rules.stet). These are also checked at run time, on each change:
 - A report is saved under the account that sent it, for their own street, and not for the future. It's never reworded or deleted, and no account sends over 300 in a day.
@@ -57,6 +61,7 @@ For every call that changes data (src/rules.stet). These are also checked at run
 
 For the calls about reports (src/reports.stet, src/set_asides.stet, src/confirmations.stet and src/access.stet):
 - A report for your own street in the last 300 days is accepted, unless it's a repeat or you've reached the day's limit, when it's refused. It's saved as you sent it, and no other report is added, set aside or restored with it.
+- The time that the page is given for "Right now" is the server's present minute. That the report is then saved within a minute of the press is only tested.
 - Someone who may set a report aside can, and so can someone who may restore it, if their screen is up to date. But its author can't restore one that would be a repeat. No other report is set aside or restored with it.
 - A report is only confirmed if it's a conflict in the saved data, and isn't confirmed already. That takes a reason, which is saved as it was sent. Any coordinator whose screen is up to date can withdraw that. Neither call changes another confirmation, or what's set aside, and adding, setting aside or restoring a report changes no confirmation.
 - The lists on the first screen, on a street's screen and in the Reports table only have your own reports and your street's, unless you're a coordinator. Each report has the street, time, power, author and note that are saved, and who confirmed it and why.
@@ -68,6 +73,8 @@ A new storm, and the street that someone chooses, are saved as they were sent. A
 
 The proofs stop at what a query or a mutation returns, and don't cover a call that panics. They trust Stet's store and its indexes, and its sign-in to say who is calling. Rows that another release saved are only checked at start-up, for overlapping storms and unlisted streets.
 
+Two rules about invitations aren't proved, but are checked on the changes that could break them (src/rules.stet). An invitation's sender is whoever last set its role, which sending one does, and no invitation outlasts its sender's right to send it.
+
 ## What's only tested
 - That nothing else in any reply tells another street who made a report, its note, who set it aside or confirmed it, or why, or tells a resident an email address (src/access.tests). How long a reply takes isn't tested.
 - That a coordinator can confirm every report that's pointed out.
@@ -76,17 +83,20 @@ The proofs stop at what a query or a mutation returns, and don't cover a call th
 - That visitors and disabled people are refused, and that residents can't use the coordinators' queries.
 - The counts and order of reports, which are listed on a street's screen, and which buttons are offered (src/model.tests).
 - That the form sends the time and street that were meant, after a failed try, a move or a change of the clocks.
+- That a report for "Right now" is saved within a minute of the press or else is offered again, over a bad connection, or from a phone that sleeps or has the wrong time. Also that a report that failed stays in its tab's form, for that account and street alone (src/sending.tests).
+- That just the right invitations are withdrawn, and that their links then fail (src/invitations.tests).
 - That an edit saves what was typed, and that two streets' names differ.
 - Which reports count toward the day's limit.
 - That the other allowed calls succeed, and that refused ones say why, including with old screens, races, lost replies and restarts. Each race is tried in only 10 to 20 orders.
 - That no request gets a 500 (src/routes.tests).
-- Accounts, and all that the page shows: the figures, the bars, the sentences, the dialogs and the letter, including that it puts each cut's names on that cut's line.
+- Accounts, and all that the page shows: the figures, the bars, the sentences, the dialogs and the letter, including that it puts each cut's names on that cut's line, and that no name garbles it.
 
 ## Stet's parts
 The page uses the starter's look, data_table, dialog, menus, tabs, toasts, tooltips and icons. It leaves these:
 - data_table for the chart, whose rows are one drawing on a shared axis, in a fixed order.
 - zoomable, which would enlarge the labels along with the bars. A street's own screen has a wider bar and the exact times.
 - combobox for choosing a street, since a neighborhood has few, and a phone's own picker does that well.
+- drafts.Autosave for a report that failed, which it would keep through a sign-out and list in other tabs, and without the time of the first try. site/src/unsent.stet keeps it in a storage slot.
 
 ## Putting it online
 Stet's pages are experimental, and `stet doc KNOWN.pages` lists their known bugs.
