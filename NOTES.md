@@ -96,7 +96,7 @@ Invitations:
 - If a street has no darkness in the storm, its longest is the widest stretch from one report of power to the next that takes some of the storm's time. One that only touches the storm's start or end takes none. There's no limit unless power was reported both at or before the start, and at or after the end.
 - If nobody saw power before the darkness, or after it, that end stays open, so the cut has no longest length and is never "definitely not". The storm's own start and end don't close it, since they aren't something that anyone saw.
 - A street that reported nothing is "possibly".
-- "How we know" never says that a report wasn't made, only that none counts. Its words are the same whether or not any was set aside.
+- "How we know" speaks of the reports that count, in the same words whether or not any was set aside.
 - A conflicting street's bar only covers the darkness that has a conflict, and its row gives no number of cuts.
 - Verdicts are never frozen. A late report, or a change to the storm, changes them at once.
 - The first screen shows the latest storm that has started when it's opened, by the server's clock. If none has, it shows the one that starts soonest, and calls it "Next storm".

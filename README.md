@@ -73,7 +73,7 @@ A new storm, and the street that someone chooses, are saved as they were sent. A
 
 The proofs stop at what a query or a mutation returns, and don't cover a call that panics. They trust Stet's store and its indexes, and its sign-in to say who is calling. Rows that another release saved are only checked at start-up, for overlapping storms and unlisted streets.
 
-Two rules about invitations aren't proved, but are checked on the changes that could break them (src/rules.stet). An invitation's sender is whoever last set its role, which sending one does, and no invitation outlasts its sender's right to send it.
+Two rules about invitations aren't proved, but are checked on the changes that could break them (src/rules.stet). An invitation's sender is whoever last sent it or set its role, and no invitation that has a sender outlasts their right to send it.
 
 ## What's only tested
 - That nothing else in any reply tells another street who made a report, its note, who set it aside or confirmed it, or why, or tells a resident an email address (src/access.tests). How long a reply takes isn't tested.
@@ -84,7 +84,7 @@ Two rules about invitations aren't proved, but are checked on the changes that c
 - The counts and order of reports, which are listed on a street's screen, and which buttons are offered (src/model.tests).
 - That the form sends the time and street that were meant, after a failed try, a move or a change of the clocks.
 - That a report for "Right now" is saved within a minute of the press or else is offered again, over a bad connection, or from a phone that sleeps or has the wrong time. Also that a report that failed stays in its tab's form, for that account and street alone (src/sending.tests).
-- That just the right invitations are withdrawn, and that their links then fail (src/invitations.tests).
+- That just the right invitations are withdrawn, and that their links then fail (src/invitations.tests). That an earlier release's invitation keeps working has only been tried by hand.
 - That an edit saves what was typed, and that two streets' names differ.
 - Which reports count toward the day's limit.
 - That the other allowed calls succeed, and that refused ones say why, including with old screens, races, lost replies and restarts. Each race is tried in only 10 to 20 orders.
