@@ -3,18 +3,22 @@ import server/access_test { Customer }
 import server/scenarios { TestClient, anonymous, checkpoint }
 import server/two_worlds
 import ../share/storm { Storm }
-import ./account { joined, mailed_code, signed_in }
-import ./confirmations { elm_with_two_cuts }
+import ./account
+import ./confirmations
 import ./findings
-import ./homes { resident, street_named }
-import ./logbook { called_ann }
+import ./homes
 import ./main { play }
-import ./people { invited }
-import ./reports { feb, minute_of, send_report }
-import ./set_asides { as_seen_by }
-import ./storms { ice_storm }
+import ./people
+import ./reports
+import ./set_asides
+import ./storms
 import ./reset
 import ./witnesses
+import ./helpers/neighbors {
+  called_ann, invited, joined, mailed_code, resident, signed_in, street_named,
+}
+import ./helpers/reporting { as_seen_by, feb, minute_of, send_report }
+import ./helpers/weather { elm_with_two_cuts, ice_storm }
 
 // This fails if a user can see or change what's another's, or use what's only for coordinators. It
 // finds each export by itself, and what the app is meant to share is listed here.

@@ -3,14 +3,14 @@
 import test_tabs { BrowserTab, css }
 import server/scenarios
 import ../share/storm { Storm }
-import ./account { signed_in }
-import ./confirmations { elm_with_two_cuts, oak_with_two_cuts, street_with }
-import ./findings { report_all, stormy_night }
-import ./homes { resident, street_named }
 import ./main { play }
-import ./reports { send_report, tab_in_zone }
-import ./storms { ice_storm }
+import ./storms
 import ./streets
+import ./helpers/neighbors { resident, signed_in, street_named, tab_in_zone }
+import ./helpers/reporting { report_all, send_report }
+import ./helpers/weather {
+  elm_with_two_cuts, ice_storm, oak_with_two_cuts, stormy_night, street_with,
+}
 
 // Describes what's drawn on the user's own street's bar, after its `rule_count` grid lines. Each
 // thing has its class, and then its left edge and any width, in percent.

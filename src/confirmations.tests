@@ -4,73 +4,14 @@ import test_tabs { BrowserTab, css }
 import server/scenarios { TestClient, kill, start, wait }
 import ../share/outage { Length }
 import ../share/storm { Storm }
-import ./account { signed_in }
-import ./findings { report_all }
-import ./homes { resident, street_named }
+import ./findings
 import ./logbook
 import ./main { play }
-import ./people { invited }
-import ./reports { Report, feb }
-import ./set_asides
-import ./storms { ice_storm }
-
-// A street in the ice storm, whose reports were all made by `author`.
-pub data StreetInStorm { id: Text, storm_id: Text, author: TestClient }
-
-pub fn street_with(name: Str, author_name: Str, lit: [Str], dark: [Str]) -> StreetInStorm {
-  (author, admin) = (resident(author_name, name), signed_in("admin"))
-  report_all(author, lit, dark)
-  storm_id =
-    admin.send(Server.storms.list()).first()?.id else admin.send(Server.storms.add(ice_storm()))
-  StreetInStorm { id: street_named(name), storm_id, author }
-}
-
-pub fn elm_with_two_cuts() -> StreetInStorm {
-  lit: [Str] = ["26 13:00", "27 04:00", "27 05:00", "27 10:00"]
-  street_with("Elm", "ann", lit, ["26 14:00", "27 03:00", "27 07:00", "27 09:00"])
-}
-
-pub fn oak_with_two_cuts() -> StreetInStorm {
-  lit: [Str] = ["26 13:00", "26 22:00", "27 08:00"]
-  street_with("Oak", "bo", lit, ["26 14:00", "26 21:00", "27 01:00", "27 07:00"])
-}
-
-// Of two reports for one minute, this is the one of power.
-pub fn StreetInStorm.report(self, at: Str) -> Report {
-  @author.send(Server.logbook.list()).first_where(it => it.report.at == feb(at))?.report
-    else panic("nobody reported that")
-}
-
-pub fn StreetInStorm.confirm(
-  self,
-  at: Str,
-  by: Str = "admin",
-  reason: Note = "The street lamps were lit",
-) {
-  signed_in(by).send(Server.confirmations.add(@report(at).id, reason))
-}
-
-pub fn StreetInStorm.as_seen(self, at: Str) -> Seen<Moment> {
-  Seen.of(@report(at).confirmation?.at else panic("it isn't confirmed"))
-}
-
-pub fn StreetInStorm.withdraw(self, at: Str, by: Str = "admin") {
-  signed_in(by).send(Server.confirmations.withdraw(@report(at).id, @as_seen(at)))
-}
-
-fn StreetInStorm.set_aside(self, at: Str) {
-  @author.send(Server.set_asides.add(@report(at).id, ""))
-}
-
-fn StreetInStorm.restore(self, at: Str) {
-  report = @report(at)
-  @author.send(Server.set_asides.undo(report.id, Seen.of(report.set_aside?.at)))
-}
-
-pub fn StreetInStorm.edit_storm(self, details: Storm) {
-  admin = signed_in("admin")
-  saved = admin.send(Server.storms.to_edit(@storm_id))
-  _ = admin.send(Server.storms.update(@storm_id, Edit.of(saved, details)))
+import ./storms
+import ./helpers/neighbors { invited, resident, signed_in }
+import ./helpers/reporting { feb, report_all }
+import ./helpers/weather {
+  StreetInStorm, elm_with_two_cuts, ice_storm, oak_with_two_cuts, street_with,
 }
 
 // Gives each cut's hours, and then the street's and its verdict.
@@ -234,8 +175,6 @@ test "of two coordinators who settle one conflict at once, only one does" with s
       == 1
   })
 }
-
-pub fn StreetInStorm.address(self) -> Text { "/storms/{@storm_id}/streets/{@id}" }
 
 fn pointed_out(tab: BrowserTab) -> List<Text> { tab.texts(css("li:has(.conflict) .what")) }
 

@@ -1,40 +1,13 @@
 // The figures that these tests expect were worked out by hand from the reports in `stormy_night`.
 import test_tabs { BrowserTab, css }
 import server/scenarios { TestClient, becomes_true, kill, start }
-import ./account { signed_in }
-import ./confirmations { elm_with_two_cuts, oak_with_two_cuts, street_with }
-import ./homes { resident, street_named }
 import ./main { play }
-import ./reports { feb, send_report }
-import ./storms { ice_storm }
+import ./storms
 import ./set_asides
-
-pub fn report_all(person: TestClient, lit: [Str], dark: [Str]) {
-  for at in lit { _ = send_report(person, :on, at) }
-  for at in dark { _ = send_report(person, :off, at) }
-}
-
-// Adds a street of every kind to the ice storm, and returns the storm's id. It lasts from noon on
-// the 26th to 18:00 on the 27th, and 12 hours are worth complaining about.
-pub fn stormy_night() -> Text {
-  report_all(
-    resident("ann", "Mill Road"),
-    ["26 15:00", "27 12:00"],
-    ["27 09:00", "26 18:00", "26 23:30"],
-  )
-  report_all(resident("bo", "Birch Lane"), ["26 21:00", "27 15:00"], ["27 00:00", "27 06:30"])
-  report_all(
-    resident("cy", "Church Street"),
-    ["26 16:30", "26 22:30"],
-    ["26 17:15", "26 21:00", "20 08:00"],
-  )
-  report_all(resident("di", "Dock Row"), ["26 15:00", "27 10:00"], ["26 19:00", "27 08:00"])
-  _ = send_report(resident("dev", "Dock Row"), :on, "26 23:00", "Lights on at number 4")
-  report_all(resident("ed", "Ash Close"), [], ["27 03:00", "27 06:00"])
-  report_all(resident("flo", "Fern Hill"), ["26 18:00", "27 03:00", "27 11:00"], [])
-  report_all(resident("gus", "Glebe Walk"), ["26 12:00", "26 22:00", "27 09:00", "27 18:00"], [])
-  _ = street_named("Abbey Way")
-  signed_in("admin").send(Server.storms.add(ice_storm()))
+import ./helpers/neighbors { resident, signed_in, street_named }
+import ./helpers/reporting { feb, report_all, send_report }
+import ./helpers/weather {
+  elm_with_two_cuts, ice_storm, oak_with_two_cuts, stormy_night, street_with,
 }
 
 test "each street has its shortest, its longest and its verdict, worst first"

@@ -1,24 +1,9 @@
 import calls { Seen }
 import test_tabs { css }
 import server/scenarios { TestClient }
-import ./account { joined, signed_in }
 import ./main { play }
-import ./people { invited }
 import ./streets
-
-// Returns the id of a street, which is added if it isn't listed yet.
-pub fn street_named(name: Str) -> Text {
-  admin = signed_in("admin")
-  listed = admin.send(Server.streets.list())
-  listed.first_where(it => it.name == name)?.id else admin.send(Server.streets.add(name))
-}
-
-// Has someone join and choose their street.
-pub fn resident(name: Str, street: Str) -> TestClient {
-  person = joined(name)
-  person.send(Server.homes.choose(street_named(street)))
-  person
-}
+import ./helpers/neighbors { invited, joined, resident, signed_in, street_named }
 
 test "a newcomer chooses their street, and a coordinator moves them" with scenarios, test_tabs {
   play(() => {

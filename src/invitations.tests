@@ -1,11 +1,12 @@
 // An invitation only lasts while its sender could still send it.
 import tasks
 import server/scenarios { TestClient, anonymous, checkpoint, kill, start }
-import ./account { mailed_code, signed_in }
+import ./account
 import ./main { play }
-import ./people { id_of, invited }
+import ./people
 import ./reset
 import ./roles { Role }
+import ./helpers/neighbors { id_of, invited, mailed_code, signed_in }
 
 // Returns the code in their link.
 fn invite(sender: TestClient, name: Str, role: Role) -> Text {

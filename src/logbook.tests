@@ -1,12 +1,14 @@
 import calls { Edit }
 import test_tabs { css }
 import server/scenarios { TestClient, wait }
-import ./account { UserName, signed_in }
-import ./homes { resident, street_named }
+import ./account { UserName }
+import ./homes
 import ./main { play }
-import ./people { invited }
-import ./reports { send_report }
-import ./storms { ice_storm }
+import ./people
+import ./storms
+import ./helpers/neighbors { called_ann, invited, resident, signed_in, street_named }
+import ./helpers/reporting { send_report }
+import ./helpers/weather { ice_storm }
 
 test "a coordinator ticks two reports, and a storm groups those from one to the other"
     with scenarios, test_tabs {
@@ -42,13 +44,6 @@ test "someone who is moved sees their new street's reports, and only their own f
     expect ann.send(Server.logbook.list()).map(it => "{it.report.author} on {it.report.street}")
       == ["ann on Elm", "cy on Oak"]
   })
-}
-
-// Has the owner of `mailbox`@example.com join Elm, under the name Ann.
-pub fn called_ann(mailbox: UserName) -> TestClient {
-  person = resident(mailbox, "Elm")
-  _ = person.send(Server.account.rename(Edit.of(mailbox, "Ann")))
-  person
 }
 
 test "coordinators and admins see which Ann made a report, and a neighbor doesn't"

@@ -1,6 +1,6 @@
 // Scenes run the real main on a simulated network, disk and clock.
 import server/scenarios
-import ./account { joined }  // so that stet eval has it
+import ./helpers/neighbors { joined }  // so that stet eval has it
 
 // Starts the server and runs a scene.
 pub fn play(scene: fn()) { scenarios.run(main, settings: settings(), scene) }
@@ -31,7 +31,7 @@ ShiftedClock is Clock {
   fn monotonic_micros(self) -> Int { Clock.monotonic_micros() }
 }
 
-// Put any settings that the server needs here, as in "LIMIT=5".
+// These add the admin, who is `signed_in("admin")`, and send the mail where `mailed_code` reads it.
 fn settings() -> List<Text> {
   [
     "ADMIN_EMAIL=admin@example.com",

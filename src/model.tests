@@ -5,17 +5,17 @@ import server/scenarios { TestClient, kill, start }
 import ../share/outage { Power }
 import ../share/span { Minute }
 import ../share/storm { Storm }
-import ./account { signed_in }
 import ./confirmations
 import ./findings
-import ./homes { street_named }
+import ./homes
 import ./logbook
 import ./main { play }
-import ./people { invited }
-import ./reports { feb }
+import ./reports
 import ./set_asides
 import ./storms
 import ./witnesses
+import ./helpers/neighbors { invited, signed_in, street_named }
+import ./helpers/reporting { feb }
 
 type Who = ann | bo | cora  // Cora is the coordinator.
 type Road = elm | oak

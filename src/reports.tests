@@ -5,33 +5,12 @@ import test_tabs { BrowserTab, css, open_blank_tab }
 import time
 import tzdata
 import server/scenarios { TestClient, kill, move_clock, start, wait }
-import ./account { joined, sign_in_by_form, signed_in }
-import ./homes { resident, street_named }
+import ./homes
 import ./logbook
 import ./main { play }
-import ./people { invited }
 import ./set_asides
-
-// Reads a time such as "27 18:00" as one in February 2027, just before every scene begins.
-pub fn feb(day_and_time: Str) -> Minute {
-  minute_of(time.parse("2027-02-{day_and_time}:00Z") else panic("that isn't a time"))
-}
-
-pub fn minute_of(at: Moment) -> Minute { Minute.of(at.round_down(1m)) else panic("it's rounded") }
-
-// Sends a report for the person's own street, and returns its id.
-pub fn send_report(person: TestClient, power: Power, day_and_time: Str, note: Note = "") -> Text {
-  home = person.send(Server.homes.mine()) else panic("they have no street")
-  person.send(Server.reports.add(home.id, power, feb(day_and_time), note))
-}
-
-pub fn tab_in_zone(name: Str, zone: Str) -> BrowserTab {
-  tab = open_blank_tab()
-  tab.set_time_zone(zone)
-  tab.visit("/")
-  sign_in_by_form(tab, name, "a-password")
-  tab
-}
+import ./helpers/neighbors { invited, joined, resident, signed_in, street_named, tab_in_zone }
+import ./helpers/reporting { feb, minute_of, send_report }
 
 test "a resident reports for now and for earlier, in their own time zone"
     with scenarios, test_tabs {

@@ -3,14 +3,16 @@ import server/access_test { Customer }
 import server/request_search
 import server/scenarios
 import ../share/storm { Storm }
-import ./account { signed_in }
+import ./account
 import ./confirmations
-import ./homes { street_named }
+import ./homes
 import ./main { play }
-import ./people { id_of, invited }
-import ./reports { feb, send_report }
-import ./set_asides { as_seen_by }
+import ./people
+import ./reports
+import ./set_asides
 import ./streets { Street }
+import ./helpers/neighbors { id_of, invited, signed_in, street_named }
+import ./helpers/reporting { as_seen_by, feb, send_report }
 
 // The claims say nothing about a call that panics, so this looks for one.
 test "no request gets a 500" (seed: request_search.Seed) with scenarios {

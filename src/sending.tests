@@ -6,12 +6,12 @@ import time
 import server/scenarios { TestClient, move_clock, wait }
 import ../share/outage { Power }
 import ../share/storm { Storm }
-import ./account { sign_in_by_form, signed_in }
-import ./homes { resident, street_named }
+import ./homes
 import ./main { play, play_with_wrong_clocks }
-import ./people { id_of }
-import ./reports { minute_of }
+import ./reports
 import ./storms
+import ./helpers/neighbors { id_of, resident, sign_in_by_form, signed_in, street_named }
+import ./helpers/reporting { minute_of }
 
 const time_field = "A time you're sure of"
 const the_report = "/_calls/reports/add"

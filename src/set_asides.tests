@@ -3,18 +3,13 @@ import tasks
 import test_tabs { css }
 import server/scenarios { TestClient, becomes_true, wait }
 import ../share/storm { Storm }
-import ./account { signed_in }
-import ./homes { resident, street_named }
+import ./homes
 import ./logbook
 import ./main { play }
-import ./people { invited }
-import ./reports { feb, send_report }
-import ./storms { ice_storm }
-
-// What a resident's page would pass to restore their street's latest report.
-pub fn as_seen_by(person: TestClient) -> Seen<Moment?> {
-  Seen.of(person.send(Server.reports.latest())[0].set_aside?.at)
-}
+import ./storms
+import ./helpers/neighbors { invited, resident, signed_in, street_named }
+import ./helpers/reporting { as_seen_by, feb, send_report }
+import ./helpers/weather { ice_storm }
 
 test "a resident sets their own report aside, and restores it" with scenarios, test_tabs {
   play(() => {

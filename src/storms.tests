@@ -3,15 +3,12 @@ import test_tabs { css }
 import server/scenarios { TestClient, move_clock, wait }
 import ../share/span { Minute }
 import ../share/storm { StormName }
-import ./account { signed_in }
-import ./homes { resident }
 import ./main { play }
-import ./reports { feb, send_report }
+import ./reports
 import ./set_asides
-
-pub fn ice_storm() -> Storm {
-  Storm { name: "Ice storm", start: feb("26 12:00"), end: feb("27 18:00"), hours: 12 }
-}
+import ./helpers/neighbors { resident, signed_in }
+import ./helpers/reporting { feb, send_report }
+import ./helpers/weather { ice_storm }
 
 test "a coordinator groups reports under a storm, edits it and removes it"
     with scenarios, test_tabs {

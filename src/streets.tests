@@ -1,7 +1,7 @@
 import test_tabs { css }
 import server/scenarios { anonymous }
-import ./account { joined, signed_in }
 import ./main { play }
+import ./helpers/neighbors { joined, signed_in }
 
 test "a coordinator adds, renames and removes streets" with scenarios, test_tabs {
   play(() => {

@@ -2,16 +2,17 @@ import calls { Edit, Seen }
 import test_tabs { BrowserTab, css }
 import server/scenarios { TestClient, becomes_true }
 import ../share/storm { StormName }
-import ./account { UserName, joined, signed_in }
+import ./account { UserName }
 import ./confirmations
-import ./findings { report_all }
-import ./homes { resident, street_named }
+import ./homes
 import ./logbook
 import ./main { play }
-import ./people { id_of }
-import ./reports { feb, send_report }
+import ./people
 import ./set_asides
-import ./storms { ice_storm }
+import ./storms
+import ./helpers/neighbors { id_of, joined, resident, signed_in, street_named }
+import ./helpers/reporting { feb, report_all, send_report }
+import ./helpers/weather { ice_storm }
 
 // Has four residents of Elm report on the ice storm, and returns the storm's id.
 fn four_neighbors() -> Text {
