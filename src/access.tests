@@ -15,9 +15,9 @@ import ./storms
 import ./reset
 import ./witnesses
 import ./helpers/neighbors {
-  called_ann, invited, joined, mailed_code, resident, signed_in, street_named,
+  called_ann, invite, invited, joined, move, resident, signed_in, street_named,
 }
-import ./helpers/reporting { as_seen_by, feb, minute_of, send_report }
+import ./helpers/reporting { feb, minute_of, report_by, restore, seen_aside, send_report }
 import ./helpers/weather { elm_with_two_cuts, ice_storm }
 
 // This fails if a user can see or change what's another's, or use what's only for coordinators. It
@@ -144,7 +144,8 @@ test "someone on another street can't tell who confirmed a report, or why" with 
     each(("admin", "I was home"), ("cora", "Ann was home"))
   two_worlds.run(play, worlds => {
     (elm, (cora, _)) = (elm_with_two_cuts(), invited("cora", :coordinator))
-    (other, outsiders, id) = (signed_in(other_name), strangers_to_elm(), elm.report("27 04:00").id)
+    (other, outsiders, id) =
+      (signed_in(other_name), strangers_to_elm(), report_by(elm.author, "27 04:00").id)
     _ = worlds.secretly_either(
       owner: elm.author,
       outsiders: outsiders,
@@ -154,7 +155,7 @@ test "someone on another street can't tell who confirmed a report, or why" with 
     for outsider in outsiders {
       _ = outsider.post_call(Server.findings.evidence(elm.storm_id, elm.id))
       _ = outsider.post_call(Server.confirmations.add(id, "I saw it too"))
-      _ = outsider.post_call(Server.confirmations.withdraw(id, elm.as_seen("27 04:00")))
+      _ = outsider.post_call(Server.confirmations.withdraw(id, elm.seen_confirmed("27 04:00")))
     }
   })
 }
@@ -174,17 +175,17 @@ fn try_the_storm_mutations(outsider: TestClient, id: Text) {
 // Returns someone who reported for Elm and was then moved to Oak, someone with no street, and a
 // visitor.
 fn strangers_to_elm() -> List<TestClient> {
-  ((bo, bo_id), elm, oak) = (invited("bo"), street_named("Elm"), street_named("Oak"))
-  bo.send(Server.homes.choose(elm))
+  bo = resident("bo", "Elm")
   _ = send_report(bo, :on, "26 13:00")
-  _ = signed_in("admin").send(Server.homes.move(bo_id, Edit.of(some(elm), some(oak))))
+  move("bo", from: "Elm", to: "Oak")
   [bo, joined("cy"), anonymous()]
 }
 
 // Has those strangers make the calls that come nearest to Elm's latest report, with arguments that
 // two_worlds might not put together by itself.
 fn pry(outsiders: [TestClient], insider: TestClient) {
-  (report, seen) = (insider.send(Server.reports.latest())[0], as_seen_by(insider))
+  report = copy insider.send(Server.reports.latest())[0]
+  seen = seen_aside(insider, report.id)
   (storm_id, elm, oak) = (add_storm(), street_named("Elm"), street_named("Oak"))
   for outsider in outsiders {
     _ = outsider.post_call(Server.findings.evidence(storm_id, elm))
@@ -198,9 +199,8 @@ fn pry(outsiders: [TestClient], insider: TestClient) {
 
   // A link works once, and signs its owner out, so each is for a spare account.
   for i, outsider in outsiders {
-    since = checkpoint()
-    signed_in("admin").send(Server.people.invite("Spare", "spare{i}@example.com", :resident))
-    outsider.send(Server.reset.set_password(mailed_code("spare{i}", since), "a-password"))
+    code = invite(signed_in("admin"), "spare{i}", :resident)
+    outsider.send(Server.reset.set_password(code, "a-password"))
   }
 }
 
@@ -221,10 +221,12 @@ fn set_up_users(name: Str) -> Customer {
   leaver.send(Server.homes.choose(street_named("{name} Road")))
   report_id = send_report(user, :off, "27 18:00")
   user.send(Server.set_asides.add(report_id, ""))
-  user.send(Server.set_asides.undo(report_id, as_seen_by(user)))
+  restore(user, report_id)
   own_id = send_report(leaver, :on, "27 19:00", "Back on at {name}'s")
   leaver.send(Server.set_asides.add(own_id, ""))
-  leaver.send(Server.set_asides.undo(own_id, as_seen_by(leaver)))
+
+  // The leaver isn't listed as staff, so mustn't be seen reading every report.
+  leaver.send(Server.set_asides.undo(own_id, seen_aside(admin, own_id)))
   Customer {
     people: [user],
     staff: [copy admin, copy clerk],  // They may see every user's data.

@@ -169,7 +169,7 @@ test "the phrases under a street's name stay whole, and clear of the row's borde
   play(() => {
     elm = elm_with_two_cuts()
     elm.confirm("27 04:00")
-    tab = elm.author.open_tab("/storms/{elm.storm_id}")
+    tab = elm.open_chart()
     tab.resize(1280, 800)
     phrases = css(".home small span")
     expect tab.texts(phrases) == ["2 cuts", "8 reports", "your street"]

@@ -9,7 +9,7 @@ import ./logbook
 import ./main { play }
 import ./storms
 import ./helpers/neighbors { invited, resident, signed_in }
-import ./helpers/reporting { feb, report_all }
+import ./helpers/reporting { feb, report_all, report_by, restore }
 import ./helpers/weather {
   StreetInStorm, elm_with_two_cuts, ice_storm, oak_with_two_cuts, street_with,
 }
@@ -48,7 +48,7 @@ test "a street has no longest while any of its cuts has none" with scenarios {
   play(() => {
     oak = oak_with_two_cuts()
     oak.confirm("26 22:00")
-    oak.set_aside("27 08:00")
+    _ = oak.set_aside("27 08:00")
     expect oak.found() == "7-9, 6-?: 7-? possibly"
     oak.edit_storm(Storm { ..ice_storm(), measure: :all_cuts })
     expect oak.found() == "7-9, 6-?: 13-? definitely"
@@ -66,7 +66,7 @@ test "a third cut needs its own confirmation, and a cut goes with its darkness" 
     expect elm.found() == "conflicting"
     elm.confirm("27 10:00")
     expect elm.found() == "13-15, 2-5, 0-3: 15-23 definitely"
-    for at in ["27 07:00", "27 09:00"] { elm.set_aside(at) }
+    for at in ["27 07:00", "27 09:00"] { _ = elm.set_aside(at) }
     expect elm.found() == "13-15, 0-3: 13-18 definitely"
   })
 }
@@ -76,9 +76,9 @@ test "a confirmation is kept while it's set aside, or has darkness on only one s
   play(() => {
     (oak, two_cuts) = (oak_with_two_cuts(), "7-9, 6-10: 7-10 definitely_not")
     oak.confirm("26 22:00")
-    oak.set_aside("26 22:00")
+    id = oak.set_aside("26 22:00")
     expect oak.found() == "17-19: 17-19 definitely"
-    oak.restore("26 22:00")
+    restore(oak.author, id)
     expect oak.found() == two_cuts
     oak.edit_storm(Storm { ..ice_storm(), end: feb("26 23:00") })
     expect oak.found() == "7-9: 7-9 definitely_not"
@@ -117,9 +117,9 @@ test "only a coordinator confirms, with a reason, and only what's pointed out" w
     expect elm.confirm("27 04:00", by: "ann") fails e and e.kind is :forbidden
     expect elm.confirm("27 04:00", reason: " ") fails e
       and e.message == "Say how you know that the power came back."
-    elm.set_aside("27 04:00")
+    id = elm.set_aside("27 04:00")
     expect elm.confirm("27 04:00") fails e and e.message == "That report has been set aside."
-    elm.restore("27 04:00")
+    restore(elm.author, id)
     for at in ["26 13:00", "27 03:00"] {
       expect elm.confirm(at) fails e and e.message == no_conflict
     }
@@ -152,7 +152,10 @@ test "a Withdraw from an old screen doesn't undo a newer confirmation" with scen
   play(() => {
     (elm, admin) = (elm_with_two_cuts(), signed_in("admin"))
     elm.confirm("27 04:00")
-    withdrawing = Server.confirmations.withdraw(elm.report("27 04:00").id, elm.as_seen("27 04:00"))
+    withdrawing = Server.confirmations.withdraw(
+      report_by(elm.author, "27 04:00").id,
+      elm.seen_confirmed("27 04:00"),
+    )
     admin.send(withdrawing)
     expect admin.send(withdrawing) fails e
       and e.message == "That confirmation has already been withdrawn."
@@ -166,7 +169,7 @@ test "of two coordinators who settle one conflict at once, only one does" with s
   times: [Str] = ["27 04:00", each("27 04:00", "27 05:00")]
   play(() => {
     (elm, both) = (elm_with_two_cuts(), [signed_in("admin"), invited("cora", :coordinator).0])
-    ids = times.map(at => elm.report(at).id)
+    ids = times.map(at => report_by(elm.author, at).id)
     _ = simulate(only: [], () => {
       tasks.map_index(2, i => both[i].post_call(Server.confirmations.add(ids[i], "I saw it")))
     })
@@ -254,7 +257,7 @@ test "a confirmation that does nothing can still be withdrawn, even with no stor
   play(() => {
     (elm, admin) = (elm_with_two_cuts(), signed_in("admin"))
     elm.confirm("27 04:00")
-    elm.set_aside("27 04:00")
+    _ = elm.set_aside("27 04:00")
     admin.send(Server.storms.remove(elm.storm_id, Seen.of(ice_storm())))
     tab = admin.open_tab("/reports")
     tab.click(withdraw_four)
@@ -277,7 +280,7 @@ test "an open dialog stays when its conflict goes, and is then refused" with sce
     wait(15s)
     expect pointed_out(tab).is_empty() and tab.value("Reason") == "I was there"
     tab.click("Confirm it")
-    expect tab.is_visible(no_conflict) and elm.report("27 05:00").confirmation is none
+    expect tab.is_visible(no_conflict) and report_by(elm.author, "27 05:00").confirmation is none
   })
 }
 

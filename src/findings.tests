@@ -168,13 +168,11 @@ test "a conflict, an open end and an unseen cut are each explained" with scenari
 test "a street isn't told that true reports are impossible, or weren't made"
     with scenarios, test_tabs {
   play(() => {
-    (ann, id) = (resident("ann", "Elm"), signed_in("admin").send(Server.storms.add(ice_storm())))
     (lit, untrue) = each(
       ("27 06:00", "One cut can't explain"),
       ("26 11:55", "No report that counts shows power before the cut"),
     )
-    report_all(ann, [lit], ["26 13:00", "27 06:00"])
-    tab = ann.open_tab("/storms/{id}")
+    tab = street_with("Elm", "ann", [lit], ["26 13:00", "27 06:00"]).open_chart()
     tab.click("Elm")
     expect tab.count(css(".reasoning p")) == 3 and not tab.has_text(css(".reasoning"), untrue)
   })
@@ -198,10 +196,9 @@ test "the explanation is true wherever a report of power falls" with scenarios, 
     "28 18:01",
   )
   play(() => {
-    (ann, id) = (resident("ann", "Elm"), signed_in("admin").send(Server.storms.add(ice_storm())))
-    report_all(ann, [lit], ["26 15:00"])
+    elm = street_with("Elm", "ann", [lit], ["26 15:00"])
     report_all(resident("bo", "Elm"), [], [last_dark])
-    tab = ann.open_tab("/storms/{id}/streets/{street_named("Elm")}")
+    tab = elm.author.open_tab(elm.address())
     (lasted, conflicts) = (last_dark != "26 15:00", "26 15:00" < lit < last_dark)
     (began_then, ended_then) = (lasted and lit == "26 15:00", lasted and lit == last_dark)
     (is_before, is_after) = ("25 12:00" <= lit < "26 15:00", last_dark < lit <= "28 18:00")
@@ -236,11 +233,10 @@ test "setting aside one of two conflicting reports leaves the other pointed out"
 test "no complaint is offered until a street is definitely past the duration"
     with scenarios, test_tabs {
   play(() => {
-    (ann, id) = (resident("ann", "Elm"), signed_in("admin").send(Server.storms.add(ice_storm())))
-    report_all(ann, [], ["26 18:00", "27 06:00"])
-    tab = ann.open_tab("/storms/{id}")
+    elm = street_with("Elm", "ann", [], ["26 18:00", "27 06:00"])
+    tab = elm.open_chart()
     expect tab.texts(css(".verdict")) == ["Possibly"] and not tab.is_visible("Draft a complaint")
-    _ = send_report(ann, :off, "27 06:01")
+    _ = send_report(elm.author, :off, "27 06:01")
     tab.reload()
     expect tab.texts(css(".verdict")) == ["Definitely"] and tab.is_visible("Draft a complaint")
   })
@@ -249,21 +245,12 @@ test "no complaint is offered until a street is definitely past the duration"
 test "a street that may have lost power after its last report isn't told that it didn't"
     with scenarios, test_tabs {
   play(() => {
-    (ann, id) = (resident("ann", "Elm"), signed_in("admin").send(Server.storms.add(ice_storm())))
-    report_all(ann, ["26 20:00", "27 04:00", "27 12:00"], [])
-    tab = ann.open_tab("/storms/{id}")
+    tab = street_with("Elm", "ann", ["26 20:00", "27 04:00", "27 12:00"], []).open_chart()
     expect tab.texts(css(".verdict")) == ["Possibly"]
       and tab.texts(css("li .longest")) == ["Unknown"]
     tab.click("How long")
     expect tab.count(css(".track .open_end")) == 1 and tab.count(css(".track .pale")) == 0
   })
-}
-
-// Has Ann report these for Elm, and returns her tab, which shows the ice storm.
-fn elm_in_the_storm(lit: [Str], dark: [Str]) -> BrowserTab {
-  (ann, id) = (resident("ann", "Elm"), signed_in("admin").send(Server.storms.add(ice_storm())))
-  report_all(ann, lit, dark)
-  ann.open_tab("/storms/{id}")
 }
 
 // Reloads a chart, and reads the shortest, the longest and the verdict of the user's own street.
@@ -274,7 +261,7 @@ fn figures(tab: BrowserTab) -> List<Text> {
 
 test "off and on in one minute mark when a cut began or ended" with scenarios, test_tabs {
   play(() => {
-    tab = elm_in_the_storm(["26 13:00", "27 07:00"], ["26 14:00", "27 07:00"])
+    tab = street_with("Elm", "ann", ["26 13:00", "27 07:00"], ["26 14:00", "27 07:00"]).open_chart()
     expect figures(tab) == ["17 h", "18 h", "Definitely"]
     tab.click("Draft a complaint")
     expect tab.value("Letter").contains("- Elm: Dark for at least 17 h, and at most 18 h.")
@@ -292,7 +279,7 @@ test "off and on in one minute mark when a cut began or ended" with scenarios, t
 test "if the only dark minute has power too, the cut either began or ended then"
     with scenarios, test_tabs {
   play(() => {
-    tab = elm_in_the_storm(["26 15:00", "26 20:00"], ["26 15:00"])
+    tab = street_with("Elm", "ann", ["26 15:00", "26 20:00"], ["26 15:00"]).open_chart()
     first = send_report(signed_in("ann"), :on, "26 13:00")
     expect figures(tab) == ["0 min", "5 h", "Definitely not"]
     signed_in("ann").send(Server.set_asides.add(first, ""))
@@ -313,7 +300,7 @@ test "power up to 24 hours before the storm limits the cut, unless it's set asid
       ("25 12:00", "26 h", "Possibly"),
       ("25 11:59", "Unknown", "Possibly"),
     )
-    tab = elm_in_the_storm(["26 14:00"], ["26 13:00"])
+    tab = street_with("Elm", "ann", ["26 14:00"], ["26 13:00"]).open_chart()
     id = send_report(signed_in("ann"), :on, at)
     expect figures(tab) == ["0 min", longest, verdict]
     tab.click("Elm")
@@ -329,7 +316,8 @@ test "power up to 24 hours before the storm limits the cut, unless it's set asid
 test "power after the storm limits the cut, even from the next storm, but darkness doesn't"
     with scenarios, test_tabs {
   play(() => {
-    tab = elm_in_the_storm(["27 09:00", "27 20:00"], ["27 10:00", "27 17:00", "27 19:00"])
+    tab = street_with("Elm", "ann", ["27 09:00", "27 20:00"], ["27 10:00", "27 17:00", "27 19:00"])
+      .open_chart()
     expect figures(tab) == ["7 h", "11 h", "Definitely not"]
     gale = Storm { name: "Gale", start: feb("27 18:30"), end: none, hours: 12 }
     _ = signed_in("admin").send(Server.storms.add(gale))
@@ -345,7 +333,8 @@ test "power after the storm limits the cut, even from the next storm, but darkne
 
 test "power on both sides of the storm limits a cut that nobody saw" with scenarios, test_tabs {
   play(() => {
-    tab = elm_in_the_storm(["25 13:00", "26 11:00", "26 22:00", "27 08:00"], [])
+    tab = street_with("Elm", "ann", ["25 13:00", "26 11:00", "26 22:00", "27 08:00"], [])
+      .open_chart()
     expect figures(tab) == ["0 min", "Unknown", "Possibly"]
     _ = send_report(signed_in("ann"), :on, "27 19:00")
     expect figures(tab) == ["0 min", "11 h", "Definitely not"]
@@ -389,7 +378,7 @@ test "a complaint gives a street's figures and then each cut's, and names the me
     (elm, oak) = (elm_with_two_cuts(), oak_with_two_cuts())
     elm.confirm("27 04:00")
     oak.confirm("26 22:00")
-    tab = oak.author.open_tab("/storms/{oak.storm_id}")
+    tab = oak.open_chart()
     tab.click("Draft a complaint")
     expect tab.value("Letter").lines()[2..7] == [
       "These streets were without power for more than 12 h:",

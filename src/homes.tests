@@ -3,7 +3,7 @@ import test_tabs { css }
 import server/scenarios { TestClient }
 import ./main { play }
 import ./streets
-import ./helpers/neighbors { invited, joined, resident, signed_in, street_named }
+import ./helpers/neighbors { joined, move, resident, signed_in, street_named }
 
 test "a newcomer chooses their street, and a coordinator moves them" with scenarios, test_tabs {
   play(() => {
@@ -30,13 +30,12 @@ test "a newcomer chooses their street, and a coordinator moves them" with scenar
 
 test "a resident can't choose twice, move themselves or make up a street" with scenarios {
   play(() => {
-    ((ann, ann_id), elm, oak) = (invited("ann"), street_named("Elm"), street_named("Oak"))
+    (ann, elm, oak) = (joined("ann"), street_named("Elm"), street_named("Oak"))
     expect ann.send(Server.homes.choose("nowhere")) fails e and e.kind is :not_found
     ann.send(Server.homes.choose(elm))
     expect ann.send(Server.homes.choose(oak)) fails e
       and e.message == "Your street is already Elm. Ask a coordinator to change it."
-    expect ann.send(Server.homes.move(ann_id, Edit.of(some(elm), some(oak)))) fails e
-      and e.kind is :forbidden
+    expect move("ann", from: "Elm", to: "Oak", by: "ann") fails e and e.kind is :forbidden
   })
 }
 

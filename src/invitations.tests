@@ -6,24 +6,7 @@ import ./main { play }
 import ./people
 import ./reset
 import ./roles { Role }
-import ./helpers/neighbors { id_of, invited, mailed_code, signed_in }
-
-// Returns the code in their link.
-fn invite(sender: TestClient, name: Str, role: Role) -> Text {
-  since = checkpoint()
-  sender.send(Server.people.invite(name, "{name}@example.com", role))
-  mailed_code(name, since)
-}
-
-// Returns whether the link worked.
-fn accept(code: Text) -> Bool {
-  anonymous().send(Server.reset.set_password(code, "a-password")) catch e {
-    expect e.kind is :forbidden | :invalid
-    return false
-  }
-
-  true
-}
+import ./helpers/neighbors { accept, id_of, invite, invited, signed_in }
 
 // Lists everyone in People but the first admin, as in "fay admin invited".
 fn listed(admin: TestClient) -> List<Text> {

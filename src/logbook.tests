@@ -6,7 +6,7 @@ import ./homes
 import ./main { play }
 import ./people
 import ./storms
-import ./helpers/neighbors { called_ann, invited, resident, signed_in, street_named }
+import ./helpers/neighbors { called_ann, invited, move, resident, signed_in, street_named }
 import ./helpers/reporting { send_report }
 import ./helpers/weather { ice_storm }
 
@@ -33,14 +33,13 @@ test "a coordinator ticks two reports, and a storm groups those from one to the 
 test "someone who is moved sees their new street's reports, and only their own from the old"
     with scenarios {
   play(() => {
-    ((ann, ann_id), elm, oak) = (invited("ann"), street_named("Elm"), street_named("Oak"))
-    ann.send(Server.homes.choose(elm))
+    ann = resident("ann", "Elm")
     for person in [copy ann, resident("bo", "Elm"), resident("cy", "Oak")] {
       _ = send_report(person, :off, "26 20:00")
     }
 
     expect ann.send(Server.logbook.list()).map(it => "{it.report.author}") == ["ann", "bo"]
-    _ = signed_in("admin").send(Server.homes.move(ann_id, Edit.of(some(elm), some(oak))))
+    move("ann", from: "Elm", to: "Oak")
     expect ann.send(Server.logbook.list()).map(it => "{it.report.author} on {it.report.street}")
       == ["ann on Elm", "cy on Oak"]
   })

@@ -14,8 +14,8 @@ import ./reports
 import ./set_asides
 import ./storms
 import ./witnesses
-import ./helpers/neighbors { invited, signed_in, street_named }
-import ./helpers/reporting { feb }
+import ./helpers/neighbors { invited, move, signed_in, street_named }
+import ./helpers/reporting { feb, restore, seen_aside }
 
 type Who = ann | bo | cora  // Cora is the coordinator.
 type Road = elm | oak
@@ -147,9 +147,7 @@ fn Model.take_step(edit self, town: Town, step: Step) {
       is_repeat =
         told.aside_by == told.author and @has_said(told.author, told.road, told.hour, told.power)
       is_allowed = told.may_restore(who) and not is_repeat
-      entry = cora.send(Server.logbook.list()).first_where(it => it.report.id == told.id)
-        else panic("a coordinator sees every report")
-      restoring = Server.set_asides.undo(told.id, Seen.of(entry.report.set_aside?.at))
+      restoring = Server.set_asides.undo(told.id, seen_aside(cora, told.id))
       expect town.accepts(who, client => client.send(restoring)) == is_allowed
       if is_allowed { @told[pick % @told.size].aside_by = none }
     }
@@ -170,10 +168,7 @@ fn Model.take_step(edit self, town: Town, step: Step) {
       if is_allowed { told.is_confirmed = false }
     }
     :move(who, to) => {
-      (from_id, to_id) = (town.street_ids[Int(@homes[Int(who)])], town.street_ids[Int(to)])
-      _ = cora.send(
-        Server.homes.move(town.person_ids[Int(who)], Edit.of(some(from_id), some(to_id)))
-      )
+      move(who.name, from: @homes[Int(who)].name, to: to.name, by: "cora")
       @homes[Int(who)] = to
     }
   }

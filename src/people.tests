@@ -1,9 +1,7 @@
 import test_tabs { open_tab }
 import server/scenarios { TestClient, anonymous, checkpoint }
 import ./main { play }
-import ./people
-import ./reset
-import ./helpers/neighbors { id_of, invited, mailed_code, signed_in }
+import ./helpers/neighbors { accept, id_of, invited, mailed_code, signed_in }
 
 test "an admin invites someone as a coordinator, demotes them, and disables them"
     with scenarios, test_tabs {
@@ -14,7 +12,7 @@ test "an admin invites someone as a coordinator, demotes them, and disables them
     office.type("Their email", "ann@example.com")
     office.type("Their role", "coordinator")
     office.click("Invite")
-    anonymous().send(Server.reset.set_password(mailed_code("ann", since), "a-password"))
+    expect accept(mailed_code("ann", since))
 
     ann = signed_in("ann")
     expect ann.send(Server.people.list()).size == 2

@@ -5,11 +5,10 @@ import test_tabs { BrowserTab, css, open_blank_tab }
 import time
 import tzdata
 import server/scenarios { TestClient, kill, move_clock, start, wait }
-import ./homes
 import ./logbook
 import ./main { play }
 import ./set_asides
-import ./helpers/neighbors { invited, joined, resident, signed_in, street_named, tab_in_zone }
+import ./helpers/neighbors { joined, move, resident, signed_in, street_named, tab_in_zone }
 import ./helpers/reporting { feb, minute_of, send_report }
 
 test "a resident reports for now and for earlier, in their own time zone"
@@ -108,13 +107,12 @@ test "nobody reports for another street, not even an admin" with scenarios {
 
 test "a report that's overtaken by a move isn't put on the new street" with scenarios, test_tabs {
   play(() => {
-    ((ann, ann_id), elm, oak) = (invited("ann"), street_named("Elm"), street_named("Oak"))
-    ann.send(Server.homes.choose(elm))
-    (tab, admin) = (ann.open_tab("/"), signed_in("admin"))
+    ann = resident("ann", "Elm")
+    tab = ann.open_tab("/")
     tab.click("Power off")
     tab.set_network(:late_request(5s))
     tab.click("Send report")
-    _ = admin.send(Server.homes.move(ann_id, Edit.of(some(elm), some(oak))))
+    move("ann", from: "Elm", to: "Oak")
     wait(8s)
     expect tab.has_text(css("body"), "You can only report for the street that you live on.")
     expect ann.send(Server.reports.latest()).is_empty()
@@ -124,12 +122,11 @@ test "a report that's overtaken by a move isn't put on the new street" with scen
 test "a report that's being typed during a move isn't put on the new street"
     with scenarios, test_tabs {
   play(() => {
-    ((ann, ann_id), elm, oak) = (invited("ann"), street_named("Elm"), street_named("Oak"))
-    ann.send(Server.homes.choose(elm))
+    ann = resident("ann", "Elm")
     tab = ann.open_tab("/")
     tab.click("Power off")
     tab.type("Note (optional)", "Away all week")
-    _ = signed_in("admin").send(Server.homes.move(ann_id, Edit.of(some(elm), some(oak))))
+    move("ann", from: "Elm", to: "Oak")
     wait(5s)
     expect tab.texts(css("h1")) == ["Oak"]
     tab.click("Send report")

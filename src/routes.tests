@@ -11,8 +11,8 @@ import ./people
 import ./reports
 import ./set_asides
 import ./streets { Street }
-import ./helpers/neighbors { id_of, invited, signed_in, street_named }
-import ./helpers/reporting { as_seen_by, feb, send_report }
+import ./helpers/neighbors { id_of, invited, move, signed_in, street_named }
+import ./helpers/reporting { feb, send_report }
 
 // The claims say nothing about a call that panics, so this looks for one.
 test "no request gets a 500" (seed: request_search.Seed) with scenarios {
@@ -31,16 +31,16 @@ test "no request gets a 500" (seed: request_search.Seed) with scenarios {
 // The search replays these calls as other people, in other orders and with other values. Most are
 // undone here, so that they still work then.
 fn use_every_mutation(name: Str) -> Customer {
-  ((user, user_id), (newcomer, newcomer_id)) = (invited(name), invited("new-{name}"))
-  (admin, home, spare) = (signed_in("admin"), street_named("{name} Road"), street_named("Spare"))
+  ((user, _), (newcomer, _), road) = (invited(name), invited("new-{name}"), "{name} Road")
+  (admin, home, spare) = (signed_in("admin"), street_named(road), street_named("Spare"))
   _ = admin.send(Server.streets.rename(spare, Edit.of("Spare", "Old Lane")))
   admin.send(Server.streets.remove(Seen.of(Street { id: spare, name: "Old Lane" })))
 
   newcomer.send(Server.homes.choose(home))
-  _ = admin.send(Server.homes.move(newcomer_id, Edit.of(some(home), none)))
+  move("new-{name}", from: road, to: none)
   user.send(Server.homes.choose(home))
-  _ = admin.send(Server.homes.move(user_id, Edit.of(some(home), none)))
-  _ = admin.send(Server.homes.move(user_id, Edit.of(none, some(home))))
+  move(name, from: road, to: none)
+  move(name, from: none, to: road)
 
   admin.send(Server.account.sign_in("admin@example.com", "a-password"))
   own_name = user.send(Server.account.my_name())
@@ -58,7 +58,10 @@ fn use_every_mutation(name: Str) -> Customer {
   user.send(Server.set_asides.add(send_report(user, :on, "{day} 15:00"), ""))
   report_id = send_report(user, :off, "{day} 18:00")
   user.send(Server.set_asides.add(report_id, ""))
-  user.send(Server.set_asides.undo(report_id, as_seen_by(user)))
+
+  // A replay follows this time and `confirmed_at` from `reports.latest`, but not through `restore`.
+  set_aside_at = user.send(Server.reports.latest())[0].set_aside?.at
+  user.send(Server.set_asides.undo(report_id, Seen.of(set_aside_at)))
   _ = send_report(user, :off, "{day} 13:00")
   conflict_id = send_report(user, :on, "{day} 16:00")
   admin.send(Server.confirmations.add(conflict_id, "I saw it"))

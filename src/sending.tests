@@ -6,11 +6,10 @@ import time
 import server/scenarios { TestClient, move_clock, wait }
 import ../share/outage { Power }
 import ../share/storm { Storm }
-import ./homes
 import ./main { play, play_with_wrong_clocks }
 import ./reports
 import ./storms
-import ./helpers/neighbors { id_of, resident, sign_in_by_form, signed_in, street_named }
+import ./helpers/neighbors { move, resident, sign_in_by_form, signed_in, street_named }
 import ./helpers/reporting { minute_of }
 
 const time_field = "A time you're sure of"
@@ -253,21 +252,15 @@ test "a report that failed is still offered after another screen and a reload"
 test "a report that failed isn't offered after Right now, on another street or to someone else"
     with scenarios, test_tabs {
   play(() => {
-    (ann, _, admin) = (resident("ann", "Elm"), resident("bo", "Elm"), signed_in("admin"))
+    (ann, _) = (resident("ann", "Elm"), resident("bo", "Elm"))
     tab = try_to_send(ann, :offline)
     wait(1m)
     tab.set_network(:ok)
-    moving = Edit.of(some(street_named("Elm")), some(street_named("Oak")))
-    each(
-      tab.click("Right now"),
-      {
-        _ = admin.send(Server.homes.move(id_of(admin, "ann"), moving))
-      },
-      {
-        tab.click("Sign out")
-        sign_in_by_form(tab, "bo", "a-password")
-      },
-    )
+    each(tab.click("Right now"), move("ann", from: "Elm", to: "Oak"), {
+      tab.click("Sign out")
+      sign_in_by_form(tab, "bo", "a-password")
+    })
+
     tab.reload()
     expect form_in(tab) == (none, "now", "")
   })

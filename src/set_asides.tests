@@ -3,12 +3,11 @@ import tasks
 import test_tabs { css }
 import server/scenarios { TestClient, becomes_true, wait }
 import ../share/storm { Storm }
-import ./homes
 import ./logbook
 import ./main { play }
 import ./storms
-import ./helpers/neighbors { invited, resident, signed_in, street_named }
-import ./helpers/reporting { as_seen_by, feb, send_report }
+import ./helpers/neighbors { invited, move, resident, signed_in, street_named }
+import ./helpers/reporting { feb, seen_aside, send_report }
 import ./helpers/weather { ice_storm }
 
 test "a resident sets their own report aside, and restores it" with scenarios, test_tabs {
@@ -36,7 +35,7 @@ test "a resident can't set aside or restore someone else's report" with scenario
     expect stranger.send(setting_aside) fails e and e.kind is :not_found
 
     ann.send(setting_aside)
-    restoring = Server.set_asides.undo(id, as_seen_by(ann))
+    restoring = Server.set_asides.undo(id, seen_aside(ann, id))
     expect neighbor.send(restoring) fails e and e.kind is :forbidden
     expect signed_in("admin").send(restoring) fails e
       and e.message == "Its author set it aside, so only they can restore it."
@@ -54,7 +53,7 @@ test "a coordinator gives a reason, and the author can't get round them" with sc
     expect becomes_true(15s, () => tab.is_visible("Set aside by cora: That was a generator"))
     expect tab.count(css(".reports button")) == 0
 
-    restoring = Server.set_asides.undo(id, as_seen_by(ann))
+    restoring = Server.set_asides.undo(id, seen_aside(ann, id))
     expect ann.send(restoring) fails e
       and e.message == "A coordinator set it aside, so only a coordinator can restore it."
     expect send_report(ann, :on, "27 18:00") fails e
@@ -76,7 +75,7 @@ test "an author can't get round a coordinator by restoring a spare copy" with sc
     ann = resident("ann", "Elm")
     spare = send_report(ann, :on, "27 18:00")
     ann.send(Server.set_asides.add(spare, ""))
-    restoring = Server.set_asides.undo(spare, as_seen_by(ann))
+    restoring = Server.set_asides.undo(spare, seen_aside(ann, spare))
     signed_in("admin").send(Server.set_asides.add(send_report(ann, :on, "27 18:00"), "A generator"))
     expect ann.send(restoring) fails e
       and e.message == "You've sent that report more than once, so this copy can't be restored."
@@ -99,7 +98,7 @@ test "a Restore from an old screen doesn't undo a newer decision" with scenarios
     (ann, admin) = (resident("ann", "Elm"), signed_in("admin"))
     id = send_report(ann, :on, "27 18:00")
     admin.send(Server.set_asides.add(id, "Wrong day"))
-    restoring = Server.set_asides.undo(id, as_seen_by(ann))
+    restoring = Server.set_asides.undo(id, seen_aside(ann, id))
     admin.send(restoring)
     wait(1m)
     admin.send(Server.set_asides.add(id, "A generator"))
@@ -141,8 +140,7 @@ type Upset = later_reports | moved | moved_to_no_street | storm_shortened
 test "on any screen, the dialog outlasts whatever happens to the list" with scenarios, test_tabs {
   set_time_limit(2m)
   play(() => {
-    ((ann, ann_id), admin, elm) = (invited("ann"), signed_in("admin"), street_named("Elm"))
-    ann.send(Server.homes.choose(elm))
+    (ann, admin, elm) = (resident("ann", "Elm"), signed_in("admin"), street_named("Elm"))
     storm_id = admin.send(Server.storms.add(ice_storm()))
     id = send_report(ann, :on, "27 18:00")
     tab = ann.open_tab(each("/", "/reports", "/storms/{storm_id}/streets/{elm}"))
@@ -150,9 +148,8 @@ test "on any screen, the dialog outlasts whatever happens to the list" with scen
     tab.type("Reason (optional)", "A generator")
     match each(Upset.later_reports, :moved, :moved_to_no_street, :storm_shortened) {
       :later_reports => send_later_reports(ann, 50)
-      :moved =>
-        _ = admin.send(Server.homes.move(ann_id, Edit.of(some(elm), some(street_named("Oak")))))
-      :moved_to_no_street => _ = admin.send(Server.homes.move(ann_id, Edit.of(some(elm), none)))
+      :moved => move("ann", from: "Elm", to: "Oak")
+      :moved_to_no_street => move("ann", from: "Elm", to: none)
       :storm_shortened => {
         shorter = Storm { ..ice_storm(), end: feb("27 17:00") }
         _ = admin.send(Server.storms.update(storm_id, Edit.of(ice_storm(), shorter)))

@@ -4,14 +4,12 @@ import server/scenarios { TestClient, becomes_true }
 import ../share/storm { StormName }
 import ./account { UserName }
 import ./confirmations
-import ./homes
-import ./logbook
 import ./main { play }
 import ./people
 import ./set_asides
 import ./storms
-import ./helpers/neighbors { id_of, joined, resident, signed_in, street_named }
-import ./helpers/reporting { feb, report_all, send_report }
+import ./helpers/neighbors { id_of, joined, move, rename, resident, signed_in, street_named }
+import ./helpers/reporting { report_all, report_by, restore, send_report }
 import ./helpers/weather { ice_storm }
 
 // Has four residents of Elm report on the ice storm, and returns the storm's id.
@@ -21,10 +19,6 @@ fn four_neighbors() -> Text {
   report_all(resident("Cy", "Elm"), [], ["27 03:00", "26 14:00"])
   report_all(resident("Di", "Elm"), ["26 13:00", "27 04:00"], [])
   signed_in("admin").send(Server.storms.add(ice_storm()))
-}
-
-fn rename(person: TestClient, name: UserName) {
-  _ = person.send(Server.account.rename(Edit.of(person.send(Server.account.my_name()), name)))
 }
 
 // Gives the names that `reader` is sent for the first street's first cut.
@@ -69,18 +63,6 @@ fn lines_by(drafter: Str, storm_id: Text) -> List<Text> {
   letter.lines().filter(it => it.starts_with("- ") or it.starts_with("  Cut")).map(it => Text(it))
 }
 
-// Gives the id of the first report that someone of this name made for this time.
-fn report_id(author: Str, at: Str) -> Text {
-  entries = signed_in("admin").send(Server.logbook.list())
-  entries.first_where(it => it.report.author == author and it.report.at == feb(at))?.report.id
-    else panic("they didn't report that")
-}
-
-fn restore(by: TestClient, id: Text) {
-  entry = by.send(Server.logbook.list()).first_where(it => it.report.id == id)
-  by.send(Server.set_asides.undo(id, Seen.of(entry?.report.set_aside?.at)))
-}
-
 const elm = "- Elm: Dark for at least 13 h, and at most 15 h. Seen off from Fri, Feb 26, 2:00 PM to Sat, Feb 27, 3:00 AM."
 
 const oak = "- Oak: Dark for at most 16 h. Seen off on Fri, Feb 26, 3:00 PM."
@@ -105,7 +87,7 @@ test "only darkness that counts makes someone a witness" with scenarios, test_ta
     (id, admin, bo) = (four_neighbors(), signed_in("admin"), signed_in("Bo"))
     _ = send_report(signed_in("Di"), :off, "26 11:00")
     expect lines_by("admin", id) == ["{elm} Witnesses: Cy, Ann and Bo."]
-    (bos, anns) = (report_id("Bo", "26 20:00"), report_id("Ann", "26 20:00"))
+    (bos, anns) = (report_by(bo, "26 20:00").id, report_by(signed_in("Ann"), "26 20:00").id)
     bo.send(Server.set_asides.add(bos, ""))
     expect lines_by("admin", id) == ["{elm} Witnesses: Cy and Ann."]
     admin.send(Server.set_asides.add(anns, "Wrong day"))
@@ -122,7 +104,8 @@ test "each cut has its own witnesses, and the confirmed minute's go with the ear
     id = four_neighbors()
     report_all(signed_in("Bo"), [], ["27 07:00"])
     report_all(signed_in("Di"), ["27 10:00"], ["27 09:00"])
-    signed_in("admin").send(Server.confirmations.add(report_id("Di", "27 04:00"), "I saw it"))
+    came_back = report_by(signed_in("Di"), "27 04:00")
+    signed_in("admin").send(Server.confirmations.add(came_back.id, "I saw it"))
     second = "  Cut 2: Dark for at least 2 h, and at most 6 h. Seen off from Sat, Feb 27, 7:00 AM to Sat, Feb 27, 9:00 AM. Witnesses: Bo and Di."
     expect lines_by("admin", id) == [
       "- Elm: Dark for at least 13 h, and at most 15 h, in the longest of 2 cuts.",
@@ -154,9 +137,7 @@ test "witnesses go by their present names, and two with one name both appear"
 }
 
 fn move_bo_to_oak() {
-  admin = signed_in("admin")
-  moving = Edit.of(some(street_named("Elm")), some(street_named("Oak")))
-  _ = admin.send(Server.homes.move(id_of(admin, "Bo"), moving))
+  move("Bo", from: "Elm", to: "Oak")
   report_all(signed_in("Bo"), ["26 13:00", "27 05:00"], ["26 15:00"])
 }
 

@@ -54,11 +54,27 @@ pub fn tab_in_zone(name: Str, zone: Str) -> BrowserTab {
   tab
 }
 
+// Returns the code in their link.
+pub fn invite(sender: TestClient, name: Str, role: Role) -> Text {
+  since = checkpoint()
+  sender.send(Server.people.invite(name, "{name}@example.com", role))
+  mailed_code(name, since)
+}
+
+// Returns whether the link worked.
+pub fn accept(code: Text) -> Bool {
+  anonymous().send(Server.reset.set_password(code, "a-password")) catch e {
+    expect e.kind is :forbidden | :invalid
+    return false
+  }
+
+  true
+}
+
 // Returns someone whom the admin has invited, and their account's id.
 pub fn invited(name: Str, role: Role = :resident) -> (TestClient, Text) {
-  (admin, since) = (signed_in("admin"), checkpoint())
-  admin.send(Server.people.invite(name, "{name}@example.com", role))
-  anonymous().send(Server.reset.set_password(mailed_code(name, since), "a-password"))
+  admin = signed_in("admin")
+  expect accept(invite(admin, name, role))
   (signed_in(name), id_of(admin, name))
 }
 
@@ -81,9 +97,19 @@ pub fn resident(name: Str, street: Str) -> TestClient {
   person
 }
 
+// Streets are given by their names, and none is no street.
+pub fn move(name: Str, from: Str? = none, to: Str? = none, by: Str = "admin") {
+  change = Edit.of(from.map(it => street_named(it)), to.map(it => street_named(it)))
+  _ = signed_in(by).send(Server.homes.move(id_of(signed_in("admin"), name), change))
+}
+
+pub fn rename(person: TestClient, name: UserName) {
+  _ = person.send(Server.account.rename(Edit.of(person.send(Server.account.my_name()), name)))
+}
+
 // Has the owner of `mailbox`@example.com join Elm, under the name Ann.
-pub fn called_ann(mailbox: UserName) -> TestClient {
+pub fn called_ann(mailbox: Str) -> TestClient {
   person = resident(mailbox, "Elm")
-  _ = person.send(Server.account.rename(Edit.of(mailbox, "Ann")))
+  rename(person, "Ann")
   person
 }

@@ -1,11 +1,13 @@
-// Sending reports in a scene, and finding them again.
+// Sending reports in a scene, finding them again and restoring them.
 import calls { Seen }
 import time
 import server/scenarios { TestClient }
 import ../../share/outage { Power }
 import ../../share/span { Minute }
 import ../homes
-import ../reports { Note }
+import ../logbook
+import ../reports { Note, Report }
+import ../set_asides
 
 // Reads a time such as "27 18:00" as one in February 2027, just before every scene begins.
 pub fn feb(day_and_time: Str) -> Minute {
@@ -25,7 +27,24 @@ pub fn report_all(person: TestClient, lit: [Str], dark: [Str]) {
   for at in dark { _ = send_report(person, :off, at) }
 }
 
-// What a resident's page would pass to restore their street's latest report.
-pub fn as_seen_by(person: TestClient) -> Seen<Moment?> {
-  Seen.of(person.send(Server.reports.latest())[0].set_aside?.at)
+// The searches in access.tests take their arguments from what each person is sent, so people look
+// up their own reports, and the admin doesn't do it for them.
+fn report_where(reader: TestClient, is_wanted: fn(Report) -> Bool) -> Report {
+  reader.send(Server.logbook.list()).first_where(it => is_wanted(it.report))?.report
+    else panic("they can see no such report")
+}
+
+// Gives the first report that this person made for this time. If `report_all` sent two, that's the
+// one of power.
+pub fn report_by(author: TestClient, at: Str) -> Report {
+  report_where(author, it => it.is_mine and it.at == feb(at))
+}
+
+// What this person's page would pass to restore the report.
+pub fn seen_aside(person: TestClient, id: Str) -> Seen<Moment?> {
+  Seen.of(report_where(person, it => it.id == id).set_aside?.at)
+}
+
+pub fn restore(person: TestClient, id: Text) {
+  person.send(Server.set_asides.undo(id, seen_aside(person, id)))
 }

@@ -1,14 +1,14 @@
 // The ice storm, in which most scenes take place, and some streets that went through it.
 import calls { Edit, Seen }
+import test_tabs { BrowserTab }
 import server/scenarios { TestClient }
 import ../../share/storm { Storm }
 import ../confirmations
-import ../logbook
-import ../reports { Note, Report }
+import ../reports { Note }
 import ../set_asides
 import ../storms
 import ./neighbors { resident, signed_in, street_named }
-import ./reporting { feb, report_all, send_report }
+import ./reporting { feb, report_all, report_by, send_report }
 
 pub fn ice_storm() -> Storm {
   Storm { name: "Ice storm", start: feb("26 12:00"), end: feb("27 18:00"), hours: 12 }
@@ -60,11 +60,8 @@ pub fn oak_with_two_cuts() -> StreetInStorm {
 
 pub fn StreetInStorm.address(self) -> Text { "/storms/{@storm_id}/streets/{@id}" }
 
-// Of two reports for one minute, this is the one of power.
-pub fn StreetInStorm.report(self, at: Str) -> Report {
-  @author.send(Server.logbook.list()).first_where(it => it.report.at == feb(at))?.report
-    else panic("nobody reported that")
-}
+// Opens the storm's chart as the author.
+pub fn StreetInStorm.open_chart(self) -> BrowserTab { @author.open_tab("/storms/{@storm_id}") }
 
 pub fn StreetInStorm.confirm(
   self,
@@ -72,24 +69,23 @@ pub fn StreetInStorm.confirm(
   by: Str = "admin",
   reason: Note = "The street lamps were lit",
 ) {
-  signed_in(by).send(Server.confirmations.add(@report(at).id, reason))
+  signed_in(by).send(Server.confirmations.add(report_by(@author, at).id, reason))
 }
 
-pub fn StreetInStorm.as_seen(self, at: Str) -> Seen<Moment> {
-  Seen.of(@report(at).confirmation?.at else panic("it isn't confirmed"))
+// What a screen that's up to date would pass to withdraw the confirmation.
+pub fn StreetInStorm.seen_confirmed(self, at: Str) -> Seen<Moment> {
+  Seen.of(report_by(@author, at).confirmation?.at else panic("it isn't confirmed"))
 }
 
 pub fn StreetInStorm.withdraw(self, at: Str, by: Str = "admin") {
-  signed_in(by).send(Server.confirmations.withdraw(@report(at).id, @as_seen(at)))
+  signed_in(by).send(Server.confirmations.withdraw(report_by(@author, at).id, @seen_confirmed(at)))
 }
 
-pub fn StreetInStorm.set_aside(self, at: Str) {
-  @author.send(Server.set_asides.add(@report(at).id, ""))
-}
-
-pub fn StreetInStorm.restore(self, at: Str) {
-  report = @report(at)
-  @author.send(Server.set_asides.undo(report.id, Seen.of(report.set_aside?.at)))
+// Returns the report's id.
+pub fn StreetInStorm.set_aside(self, at: Str) -> Text {
+  id = report_by(@author, at).id
+  @author.send(Server.set_asides.add(id, ""))
+  id
 }
 
 pub fn StreetInStorm.edit_storm(self, details: Storm) {
