@@ -1,7 +1,6 @@
-import calls { Edit }
 import tasks
 import test_tabs { BrowserTab, css }
-import server/scenarios { TestClient, kill, start, wait }
+import server/scenarios { kill, start, wait }
 import ../share/outage { Length }
 import ../share/storm { Storm }
 import ./findings

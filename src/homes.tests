@@ -1,6 +1,6 @@
 import calls { Seen }
 import test_tabs { css }
-import server/scenarios { TestClient }
+import server/scenarios
 import ./main { play }
 import ./streets
 import ./helpers/neighbors { joined, move, resident, signed_in, street_named }

@@ -1,6 +1,6 @@
 // An invitation only lasts while its sender could still send it.
 import tasks
-import server/scenarios { TestClient, anonymous, checkpoint, kill, start }
+import server/scenarios { TestClient, anonymous, kill, start }
 import ./account
 import ./main { play }
 import ./people
@@ -158,7 +158,8 @@ test "an invitation works exactly while its sender could send it" (steps: Steps)
   play_steps(steps)
 }
 
-test "that holds for each way to take an invitation over, and to lose the right" with scenarios {
+test "an invitation ends with its latest sender's right, however that's gained or lost"
+    with scenarios {
   set_time_limit(2m)
   clerk = each(Clerk.eve, Clerk.cora)
   play_steps([

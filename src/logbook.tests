@@ -1,7 +1,6 @@
-import calls { Edit }
 import test_tabs { css }
-import server/scenarios { TestClient, wait }
-import ./account { UserName }
+import server/scenarios { wait }
+import ./account
 import ./homes
 import ./main { play }
 import ./people

@@ -1,6 +1,6 @@
 // Plays generated steps on the server and on plain lists that follow NOTES.md, and compares what
 // each person is allowed and shown. The model calls none of the app's own code.
-import calls { Edit, Seen }
+import calls { Seen }
 import server/scenarios { TestClient, kill, start }
 import ../share/outage { Power }
 import ../share/span { Minute }

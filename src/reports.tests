@@ -1,10 +1,8 @@
-import calls { Edit }
 import tasks
-import test_server { every_time }
-import test_tabs { BrowserTab, css, open_blank_tab }
+import test_tabs { css }
 import time
 import tzdata
-import server/scenarios { TestClient, kill, move_clock, start, wait }
+import server/scenarios { kill, move_clock, start, wait }
 import ./logbook
 import ./main { play }
 import ./set_asides
@@ -132,71 +130,6 @@ test "a report that's being typed during a move isn't put on the new street"
     tab.click("Send report")
     expect ann.send(Server.reports.latest()).is_empty()
     expect tab.has_text(css("body"), "You had typed: “Away all week”")
-  })
-}
-
-test "a report is saved once, through a lost reply and a restart" with scenarios, test_tabs {
-  play(() => {
-    ann = resident("ann", "Elm")
-    tab = ann.open_tab("/")
-    tab.click("Power off")
-    tab.set_network(each(:lost_request(1), :lost_reply(1)))
-    tab.click("Send report")
-    wait(45s)
-    expect not tab.has_text(css("body"), "already reported")
-    kill()
-    start([])
-    expect ann.send(Server.reports.latest()).size == 1
-  })
-}
-
-test "a report that's sent again once the Wi-Fi is back keeps its time" with scenarios, test_tabs {
-  play(() => {
-    tab = resident("ann", "Elm").open_tab("/")
-    tab.click("Power off")
-    tab.set_network(:offline)
-    tab.click("Send report")
-    wait(20m)
-    tab.set_network(:ok)
-    wait(1m)
-    tab.click("Send report")
-    expect tab.texts(css(".what")) == ["Power off · Mon, Mar 1, 9:00 AM"]
-
-    wait(1m)
-    tab.click("Power off")
-    tab.click("Send report")
-    expect tab.texts(css(".what"))[0] == "Power off · Mon, Mar 1, 9:22 AM"
-  })
-}
-
-// The power is off until 9:10. Afterward, Ann either sends the same form, or says that it's on.
-test "every saved report is true, however its first try failed" with scenarios, test_tabs {
-  set_time_limit(2m)
-  play(() => {
-    (ann, back_on) = (resident("ann", "Elm"), Clock.now() + 10m)
-    tab = ann.open_tab("/")
-    tab.click("Power off")
-    (is_typed, last_said) = each((true, Power.off), (false, Power.off), (false, Power.on))
-    if is_typed {
-      tab.click("Earlier")
-      tab.type("A time you're sure of", "2027-03-01T08:00")
-    }
-
-    tab.set_network(each(:offline, :lost_request(every_time), :lost_reply(every_time)))
-    tab.click("Send report")
-    wait(11m)
-    tab.set_network(:ok)
-    wait(1m)
-    if last_said is :on { tab.click("Power on") }
-    tab.click("Send report")
-    if tab.has_text(css("form"), "Your earlier try was saved") {
-      wait(1s)
-      tab.click("Send report")
-    }
-
-    saved = ann.send(Server.reports.latest())
-    expect saved.count(it => it.power == last_said) == 1
-    expect saved.all(it => (it.power is :off) == (it.at < back_on))
   })
 }
 

@@ -1,9 +1,8 @@
 // Sending a report from the form, over a bad connection or from a device whose clock is wrong.
-import calls { Edit }
 import test_server { NetworkMode, every_time }
 import test_tabs { BrowserTab, css }
 import time
-import server/scenarios { TestClient, move_clock, wait }
+import server/scenarios { TestClient, kill, move_clock, start, wait }
 import ../share/outage { Power }
 import ../share/storm { Storm }
 import ./main { play, play_with_wrong_clocks }
@@ -24,8 +23,8 @@ test "a report for right now that's held up isn't saved for when it arrives"
     with scenarios, test_tabs {
   play(() => {
     (ann, bo, elm) = (resident("ann", "Elm"), resident("bo", "Elm"), street_named("Elm"))
-    start = minute_of(Clock.now() - 1h)
-    gale = Storm { name: "Gale", start, end: none, hours: 0, minutes: 2 }
+    an_hour_ago = minute_of(Clock.now() - 1h)
+    gale = Storm { name: "Gale", start: an_hour_ago, end: none, hours: 0, minutes: 2 }
     _ = signed_in("admin").send(Server.storms.add(gale))
     _ = bo.send(Server.reports.add(elm, :off, minute_of(Clock.now()), ""))
 
@@ -156,7 +155,8 @@ test "a report for right now is saved within a minute of the press, or else offe
   expect_saved_on_time_or_offered(trouble, second)
 }
 
-test "that holds for each long stall, which the drawn cases might miss" with scenarios, test_tabs {
+test "after each kind of long stall, a report for right now is saved on time or offered"
+    with scenarios, test_tabs {
   set_time_limit(3m)
   trouble = Trouble {
     mishap: each(:late_request, :late_reply, :offline),
@@ -205,6 +205,71 @@ test "a phone that sleeps between tries doesn't report for when it wakes"
     saved = tab.texts(css(".what"))
     expect saved == ["Power off · Mon, Mar 1, 9:00 AM"]
       or (saved.is_empty() and tab.value(time_field) == "2027-03-01T09:00")
+  })
+}
+
+test "a report is saved once, through a lost reply and a restart" with scenarios, test_tabs {
+  play(() => {
+    ann = resident("ann", "Elm")
+    tab = ann.open_tab("/")
+    tab.click("Power off")
+    tab.set_network(each(:lost_request(1), :lost_reply(1)))
+    tab.click("Send report")
+    wait(45s)
+    expect not tab.has_text(css("body"), "already reported")
+    kill()
+    start([])
+    expect ann.send(Server.reports.latest()).size == 1
+  })
+}
+
+test "a report that's sent again once the Wi-Fi is back keeps its time" with scenarios, test_tabs {
+  play(() => {
+    tab = resident("ann", "Elm").open_tab("/")
+    tab.click("Power off")
+    tab.set_network(:offline)
+    tab.click("Send report")
+    wait(20m)
+    tab.set_network(:ok)
+    wait(1m)
+    tab.click("Send report")
+    expect tab.texts(css(".what")) == ["Power off · Mon, Mar 1, 9:00 AM"]
+
+    wait(1m)
+    tab.click("Power off")
+    tab.click("Send report")
+    expect tab.texts(css(".what"))[0] == "Power off · Mon, Mar 1, 9:22 AM"
+  })
+}
+
+// The power is off until 9:10. Afterward, Ann either sends the same form, or says that it's on.
+test "every saved report is true, however its first try failed" with scenarios, test_tabs {
+  set_time_limit(2m)
+  play(() => {
+    (ann, back_on) = (resident("ann", "Elm"), Clock.now() + 10m)
+    tab = ann.open_tab("/")
+    tab.click("Power off")
+    (is_typed, last_said) = each((true, Power.off), (false, Power.off), (false, Power.on))
+    if is_typed {
+      tab.click("Earlier")
+      tab.type(time_field, "2027-03-01T08:00")
+    }
+
+    tab.set_network(each(:offline, :lost_request(every_time), :lost_reply(every_time)))
+    tab.click("Send report")
+    wait(11m)
+    tab.set_network(:ok)
+    wait(1m)
+    if last_said is :on { tab.click("Power on") }
+    tab.click("Send report")
+    if tab.has_text(css("form"), "Your earlier try was saved") {
+      wait(1s)
+      tab.click("Send report")
+    }
+
+    saved = ann.send(Server.reports.latest())
+    expect saved.count(it => it.power == last_said) == 1
+    expect saved.all(it => (it.power is :off) == (it.at < back_on))
   })
 }
 
@@ -371,7 +436,8 @@ test "a report that failed is kept until it's sent or given up, whatever happens
   expect_kept_until_the_end(first, detours, ending)
 }
 
-test "that holds for each way to fail" with scenarios, test_tabs {
+test "a report is kept until it's sent, whichever way its first try failed"
+    with scenarios, test_tabs {
   set_time_limit(3m)
   first = FirstTry {
     is_typed: each(false, true),
@@ -382,7 +448,8 @@ test "that holds for each way to fail" with scenarios, test_tabs {
   expect_kept_until_the_end(first, [:come_back, :reload], :send)
 }
 
-test "that holds for each detour and each ending" with scenarios, test_tabs {
+test "a report that failed is kept through each detour, and forgotten at each ending"
+    with scenarios, test_tabs {
   set_time_limit(3m)
   first = FirstTry { is_typed: false, loss: :offline, leaving: :stays }
   detours: List<Detour> = each(

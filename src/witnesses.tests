@@ -1,6 +1,6 @@
-import calls { Edit, Seen }
+import calls { Seen }
 import test_tabs { BrowserTab, css }
-import server/scenarios { TestClient, becomes_true }
+import server/scenarios { becomes_true }
 import ../share/storm { StormName }
 import ./account { UserName }
 import ./confirmations
@@ -215,7 +215,8 @@ test "a witness's name can't turn the others' backward" with scenarios, test_tab
   })
 }
 
-test "nor can a street's or a storm's garble its line, or add one" with scenarios, test_tabs {
+test "a street's or a storm's name can't garble its line of the letter, or add one"
+    with scenarios, test_tabs {
   play(() => {
     id = three_witnesses("Elm\u{2067}\n- Oak", "Ice\u{202e}\nstorm")
     lines = drafting("admin", id).value("Letter").lines().map(it => Text(it))
@@ -282,7 +283,8 @@ test "the letter has each name's words on one line, and nothing else" (words: Wo
   )
 }
 
-test "that holds for every mark, every line break and every spelling" with scenarios, test_tabs {
+test "the letter drops every direction mark and line break, and keeps every spelling"
+    with scenarios, test_tabs {
   (saved, shown): (Text, Text) = each(
     ("E{direction_marks}lm", "Elm"),
     ("x{gaps.join("x")}x", List.filled(gaps.size + 1, "x").join(" ")),
