@@ -1,14 +1,16 @@
 import tasks
 import test_tabs { BrowserTab, css }
-import server/scenarios { kill, start, wait }
+import server/scenarios { TestClient, kill, start, wait }
 import ../share/outage { Length }
 import ../share/storm { Storm }
 import ./findings
+import ./homes
 import ./logbook
 import ./main { play }
+import ./people
 import ./storms
-import ./helpers/neighbors { invited, resident, signed_in }
-import ./helpers/reporting { feb, report_all, report_by, restore }
+import ./helpers/neighbors { invited, rename, resident, signed_in }
+import ./helpers/reporting { feb, report_all, report_by, restore, send_report }
 import ./helpers/weather {
   StreetInStorm, elm_with_two_cuts, ice_storm, oak_with_two_cuts, street_with,
 }
@@ -297,5 +299,55 @@ test "a canceled reason isn't offered again, and a lost reply isn't taken for a 
     tab.click("Confirm it")
     wait(15s)
     expect tab.count(css(".confirmed")) == 1 and not tab.is_visible("Confirm it")
+  })
+}
+
+// Ann saw Elm dark on both sides of 22:00, when Cora, a coordinator who lives there, saw power.
+// Returns the street, Cora and her account's id.
+fn elm_with_coras_conflict() -> (StreetInStorm, TestClient, Text) {
+  dark: [Str] = ["26 14:00", "26 21:00", "27 01:00", "27 07:00"]
+  elm = street_with("Elm", "ann", ["26 13:00", "27 08:00"], dark)
+  (cora, cora_id) = invited("cora", :coordinator)
+  cora.send(Server.homes.choose(elm.id))
+  _ = send_report(cora, :on, "26 22:00")
+  (elm, cora, cora_id)
+}
+
+const coras_report = "cora's report for Fri, Feb 26, 10:00 PM"
+
+test "a coordinator needs a reason to confirm their own report, but not to set it aside"
+    with scenarios, test_tabs {
+  play(() => {
+    (elm, cora, _) = elm_with_coras_conflict()
+    (tab, heading) = (cora.open_tab(elm.address()), css("dialog h2 + p"))
+    tab.click("Confirm that it came back: {coras_report}")
+    expect tab.texts(heading) == ["Power on · Fri, Feb 26, 10:00 PM · cora"]
+    expect tab.texts(css("dialog label")) == ["Reason"]
+    tab.click("Confirm it")
+    expect tab.is_visible("Say how you know that the power came back.")
+    tab.click("Cancel")
+
+    tab.click("Set aside {coras_report}")
+    expect tab.texts(heading) == ["Power on · Fri, Feb 26, 10:00 PM · cora"]
+    expect tab.texts(css("dialog label")) == ["Reason (optional)"]
+    tab.click("Set it aside")
+    expect tab.texts(css(".verdict")) == ["Definitely"]
+    expect tab.is_visible("Dark for at least 17 h, and at most 19 h")
+  })
+}
+
+test "a confirmation outlasts its maker's demotion, under their new name"
+    with scenarios, test_tabs {
+  play(() => {
+    (elm, cora, cora_id) = elm_with_coras_conflict()
+    cora.send(Server.confirmations.add(report_by(cora, "26 22:00").id, "Lamps lit"))
+    rename(cora, "Corinne")
+    expect cora.open_tab(elm.address()).is_visible("Withdraw confirmation")
+    signed_in("admin").send(Server.people.set_role(cora_id, :resident))
+    tab = cora.open_tab(elm.address())
+    expect tab.texts(css(".verdict")) == ["Definitely not"]
+    expect tab.is_visible("Dark for at least 7 h, and at most 10 h, in the longest of 2 cuts")
+    expect tab.texts(css(".confirmed")) == ["Confirmed by Corinne: Lamps lit"]
+    expect not tab.is_visible("Withdraw confirmation")
   })
 }

@@ -1,4 +1,5 @@
 // An invitation only lasts while its sender could still send it.
+import calls { Seen }
 import tasks
 import server/scenarios { TestClient, anonymous, kill, start }
 import ./account
@@ -6,7 +7,8 @@ import ./main { play }
 import ./people
 import ./reset
 import ./roles { Role }
-import ./helpers/neighbors { accept, id_of, invite, invited, signed_in }
+import ./streets
+import ./helpers/neighbors { accept, id_of, invite, invited, move, signed_in }
 
 // Lists everyone in People but the first admin, as in "fay admin invited".
 fn listed(admin: TestClient) -> List<Text> {
@@ -43,6 +45,43 @@ test "an invitation stays withdrawn when its sender is enabled again" with scena
     expect not accept(fay) and accept(gus)
     expect listed(admin) == ["eve admin", "gus resident"]
     expect accept(invite(admin, "fay", :admin)) and not accept(fay)
+  })
+}
+
+test "a coordinator can withdraw a resident's invitation, and can't touch an admin's"
+    with scenarios {
+  play(() => {
+    ((eve, _), (cora, _)) = (invited("eve", :admin), invited("cora", :coordinator))
+    (fay, gus) = (invite(eve, "fay", :admin), invite(eve, "gus", :resident))
+    (fay_id, gus_id) = (id_of(eve, "fay"), id_of(eve, "gus"))
+    expect cora.send(Server.people.list()).filter(it => it.may_change).map(it => copy it.id)
+      == [gus_id]
+    expect invite(cora, "fay", :resident) fails e and e.kind is :forbidden
+    expect cora.send(Server.people.withdraw(fay_id)) fails e and e.kind is :forbidden
+    for role in Role.all {
+      expect cora.send(Server.people.set_role(gus_id, role)) fails e
+        and e.message == "You aren't allowed to do that."
+    }
+
+    cora.send(Server.people.withdraw(gus_id))
+    expect accept(fay) and signed_in("fay").send(Server.account.is_admin())
+    expect not accept(gus)
+  })
+}
+
+test "an invitation ends with its sender even if its guest was disabled or moved" with scenarios {
+  play(() => {
+    (admin, (eve, eve_id)) = (signed_in("admin"), invited("eve", :admin))
+    (gus, ida) = (invite(eve, "gus", :admin), invite(eve, "ida", :coordinator))
+    admin.send(Server.people.set_disabled(id_of(admin, "gus"), true))
+    move("ida", from: none, to: "Elm")
+    kill()
+    start([])
+    admin.send(Server.people.set_disabled(eve_id, true))
+    expect listed(admin) == ["eve admin"] and not accept(gus) and not accept(ida)
+    elm = copy admin.send(Server.streets.usage())[0]
+    expect elm.residents == 0 and elm.may_remove
+    admin.send(Server.streets.remove(Seen.of(elm.street)))
   })
 }
 

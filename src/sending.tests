@@ -314,6 +314,76 @@ test "a report that failed is still offered after another screen and a reload"
   })
 }
 
+test "a report that's sent again hours later is saved for its first try, from memory"
+    with scenarios, test_tabs {
+  play(() => {
+    tab = try_to_send(resident("ann", "Elm"), :offline)
+    wait(1m)
+    move_clock(5h - 1m)
+    tab.set_network(:ok)
+    tab.reload()
+    tab.click("Send report")
+    expect tab.texts(css(".what, .who"))
+      == ["Power off · Mon, Mar 1, 9:00 AM", "ann, from memory: “Fridge stopped”"]
+  })
+}
+
+test "a second report for right now in one minute is refused, and isn't kept"
+    with scenarios, test_tabs {
+  play(() => {
+    tab = resident("ann", "Elm").open_tab("/")
+    send_power_off(tab)
+    wait(10s)
+    send_power_off(tab)
+    expect tab.is_visible("You've already reported that.")
+    tab.reload()
+    expect form_in(tab) == (none, "now", "") and tab.count(css(".what")) == 1
+  })
+}
+
+test "a report for a time that hasn't come is kept, and is only saved when it's sent again"
+    with scenarios, test_tabs {
+  play(() => {
+    ann = resident("ann", "Elm")
+    tab = ann.open_tab("/")
+    tab.click("Earlier")
+    tab.type(time_field, "2027-03-01T09:30")
+    send_power_off(tab)
+    expect tab.is_visible("That time hasn't come yet.")
+    tab.reload()
+    expect form_in(tab) == (some(:off), "2027-03-01T09:30", "")
+    expect not tab.has_text(css("form"), first_tried)
+
+    wait(31m)
+    expect ann.send(Server.reports.latest()).is_empty()
+    tab.click("Send report")
+    expect tab.texts(css(".what")) == ["Power off · Mon, Mar 1, 9:30 AM"]
+    expect form_in(tab) == (none, "", "")
+  })
+}
+
+// These are written out, since a tab may still hold what an earlier release stored.
+test "each kind of report that a tab has kept is offered" with scenarios, test_tabs {
+  (timing, at, remark): (Str, Text, List<Text>) = each(
+    (
+      `{"first_try":["2027-03-01T08:00:00.000Z",true]}`,
+      "2027-03-01T08:00",
+      ["{first_tried}, by this device's clock."],
+    ),
+    (`{"first_try":["2027-03-01T08:00:00.000Z",false]}`, "2027-03-01T08:00", ["{first_tried}."]),
+    (`{"typed":"2027-03-01T08:00:00.000Z"}`, "2027-03-01T08:00", []),
+    (`{"typed":null}`, "", []),
+  )
+  play(() => {
+    (tab, elm) = (resident("ann", "Elm").open_tab("/"), street_named("Elm"))
+    kept = "\{\"street_id\":\"{elm}\",\"power\":\"on\",\"timing\":{timing},\"note\":\"Lamps\"}"
+    tab.store(:session, "unsent report", kept)
+    tab.reload()
+    expect form_in(tab) == (some(:on), at, "Lamps")
+    expect tab.texts(css("form small[role=status]")) == remark
+  })
+}
+
 test "a report that failed isn't offered after Right now, on another street or to someone else"
     with scenarios, test_tabs {
   play(() => {

@@ -10,7 +10,7 @@ import ./set_asides
 import ./storms
 import ./helpers/neighbors { id_of, joined, move, rename, resident, signed_in, street_named }
 import ./helpers/reporting { report_all, report_by, restore, send_report }
-import ./helpers/weather { ice_storm }
+import ./helpers/weather { ice_storm, street_with }
 
 // Has four residents of Elm report on the ice storm, and returns the storm's id.
 fn four_neighbors() -> Text {
@@ -212,6 +212,17 @@ test "a witness's name can't turn the others' backward" with scenarios, test_tab
     rename(signed_in("Ann"), "\u{200e}")
     rename(signed_in("Bo"), "דן")
     expect lines_by("admin", id) == ["- Elm: {dark_for_13_hours} Witnesses: Cy, a resident and דן."]
+  })
+}
+
+test "each witness with no name left is a resident, and is sorted as one"
+    with scenarios, test_tabs {
+  play(() => {
+    id = street_with("Elm", "Cy", [], ["26 14:00", "27 03:00"]).storm_id
+    for name in ["Bo", "Yan", "Zoe"] { report_all(resident(name, "Elm"), [], ["26 20:00"]) }
+    for name in ["Yan", "Zoe"] { rename(signed_in(name), "\u{200e}") }
+    expect lines_by("admin", id)
+      == ["- Elm: {dark_for_13_hours} Witnesses: Cy, a resident, a resident and Bo."]
   })
 }
 
