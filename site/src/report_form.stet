@@ -1,4 +1,5 @@
-// The form with which a resident says what they noticed.
+// The form with which a resident says what they noticed. report_form_state.stet decides what it
+// shows.
 import icons { Icon }
 import widgets/toasts
 import ../../share/outage { Power }
@@ -7,7 +8,7 @@ import ../../src/reports { Note }
 import ../../src/streets { Street }
 import ./clock_change
 import ./layout { Field }
-import ./unsent { Timing, Unsent }
+import ./report_form_state
 
 // Which is meant, of a time that the clocks showed twice.
 type Occurrence = first | second
@@ -19,59 +20,24 @@ fn time_meant(at: Minute, occurrence: Occurrence?) -> Minute {
 }
 
 pub view ReportForm(street: Street) {
-  var chosen = Timing.right_now
-  var is_on_first_try = false
-
-  // An unsent report fills in the form, except in the one that's still making its first try. Once
-  // it's given up, its power and note stay until this screen is left.
-  live offered: Unsent? = if @is_on_first_try { none } else { unsent.for_street(street.id) }
-  var given_up: Unsent? = none
-  live filled_in: Unsent? = @offered else @given_up
-
-  live timing = @offered?.timing else @chosen
-  live is_earlier = @timing is not :right_now
-  live shown_time: Moment? = match @timing {
-    :typed(some(at)) | :first_try(at, _) => at
+  live state = report_form_state.for_street(street.id)
+  live shown = @state.shown
+  live is_earlier = @shown.when is :earlier(_)
+  live shown_time: Moment? = match @shown.when {
+    :earlier(:typed(some(at))) | :earlier(:first_try(at, _)) => at
     else => none
   }
 
   live came_twice = @shown_time is some(at) and clock_change.both_moments(at) is not none
 
   fn send(power: Power, at: Minute?, occurrence: Occurrence?, note: Note) {
-    tried: Timing = if at is none { :first_try(Clock.now().round_down(1m), true) } else { @timing }
-    report = Unsent { street_id: street.id, power, timing: tried, note }
-    @is_on_first_try = at is none
-    await unsent.send(report, at.map(it => time_meant(it, occurrence))) catch error {
-      @is_on_first_try = false
-
-      // One that's already saved needn't be kept.
-      if error.code == "repeat" { give_up(@timing) }
-      fail error
+    match @shown.when {
+      :right_now => await @state.send_for_right_now(power, note)
+      :earlier(timing) => {
+        meant = time_meant(at else panic("the form requires a time"), occurrence)
+        await @state.send_for_earlier(power, timing, meant, note)
+      }
     }
-
-    @is_on_first_try = false
-    @given_up = none
-    @chosen = if tried is :typed(_) { :typed(none) } else { :right_now }
-  }
-
-  fn give_up(next: Timing) {
-    @chosen = next
-    @given_up = @filled_in
-    if @offered is not none { unsent.forget() }
-  }
-
-  // A first try's time says nothing about the other power, but one that was typed may.
-  fn change_power() {
-    give_up(if @timing is :typed(_) { @timing } else { :right_now })
-  }
-
-  fn type_time(at: Moment?) {
-    @chosen = :typed(at)
-    if @offered is some(report) { unsent.keep(Unsent { ..report, timing: :typed(at) }) }
-  }
-
-  fn type_note(note: Text) {
-    if @offered is some(report) { unsent.keep(Unsent { ..report, note }) }
   }
 
   // The page would put back its own copy of what was typed, which has no time, so that's turned off
@@ -79,7 +45,7 @@ pub view ReportForm(street: Street) {
   // allow(unchecked-edit): this only adds a report, and the time that it suggests isn't saved yet.
   <form
     class="card"
-    data-never-store={if @is_on_first_try or @filled_in is not none { "" }}
+    data-never-store={if @state.has_been_tried { "" }}
     aria-label="Report for {street.name}"
     on.submit={
       await send(form)
@@ -88,27 +54,23 @@ pub view ReportForm(street: Street) {
     }
   >
     <h2>"What did you notice?"</h2>
-    <fieldset name="power" aria-label="The power" on.change={change_power()}>
+    <fieldset name="power" aria-label="The power" on.change={@state.change_power()}>
       <label class="tile power-off">
-        <input type="radio" name="power" value="off" checked={@filled_in?.power == :off} required/>
+        <input type="radio" name="power" value="off" checked={@shown.power == :off} required/>
         <Icon name={icons.lightbulb_off}/>
         "Power off"
       </label>
       <label class="tile power-on">
-        <input type="radio" name="power" value="on" checked={@filled_in?.power == :on} required/>
+        <input type="radio" name="power" value="on" checked={@shown.power == :on} required/>
         <Icon name={icons.lightbulb}/>
         "Power on"
       </label>
     </fieldset>
     <div class="segmented" role="group" aria-label="When">
-      <button type="button" aria-pressed={not @is_earlier} on.click={give_up(:right_now)}>
+      <button type="button" aria-pressed={not @is_earlier} on.click={@state.choose_right_now()}>
         "Right now"
       </button>
-      <button
-        type="button"
-        aria-pressed={@is_earlier}
-        on.click={if not @is_earlier { @chosen = :typed(none) }}
-      >
+      <button type="button" aria-pressed={@is_earlier} on.click={@state.choose_earlier()}>
         "Earlier"
       </button>
     </div>
@@ -118,11 +80,11 @@ pub view ReportForm(street: Street) {
         name="at"
         type="datetime-local"
         value={@shown_time}
-        on.input={type_time(value)}
+        on.input={@state.type_time(value)}
         required
       />
     }
-    if @timing is :first_try(_, is_by_device) {
+    if @shown.when is :earlier(:first_try(_, is_by_device)) {
       <small role="status">
         "That's when you first tried to send this{if is_by_device { ", by this device's clock" } else { "" }}."
       </small>
@@ -140,8 +102,8 @@ pub view ReportForm(street: Street) {
     <Field
       label="Note (optional)"
       name="note"
-      value={@filled_in?.note else ""}
-      on.input={type_note(value)}
+      value={@shown.note}
+      on.input={@state.type_note(value)}
       placeholder="How you noticed"
       autocomplete="off"
     />
