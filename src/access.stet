@@ -1,7 +1,7 @@
 // Who may see and do what. Queries and mutations get their rows from these functions, and don't
 // test the user themselves. An export that takes `Staff` is only for coordinators.
 import calls
-import server/backend { Tx, User }
+import server/backend { Staff, Tx, User }
 import server/members { Member }
 import server/private_rows { Private }
 import ../share/outage { Sighting }
@@ -10,11 +10,32 @@ import ./roles { Role }
 import ./state { Confirmation, Report, SetAside, State, Street }
 
 pub fn is_coordinator(user: User) -> Bool { user.role >= Role.coordinator.rank() }
+pub fn is_admin(user: User) -> Bool { user.role >= Role.admin.rank() }
 
-// Whether this account could send an invitation for a role of this rank.
-pub fn may_invite(sender: Member, rank: Int) -> Bool {
-  least = if rank == Role.resident.rank() { Role.coordinator } else { Role.admin }
-  not sender.disabled and sender.role >= least.rank()
+// Whether People offers to change this account. The library's calls refuse the rest themselves.
+pub fn may_change_account(staff: Staff, member: Member) -> Bool {
+  is_fellow_admin = is_admin(User.of_staff(staff)) and member.role == staff.role
+  member.role < staff.role or (is_fellow_admin and member.id != staff.id)
+}
+
+const not_allowed = "You aren't allowed to do that."
+
+pub fn check_may_set_roles(staff: Staff) {
+  if not is_admin(User.of_staff(staff)) { fail calls.forbidden(not_allowed) }
+}
+
+fn may_invite(sender_rank: Int, invited_rank: Int) -> Bool {
+  least = if invited_rank == Role.resident.rank() { Role.coordinator } else { Role.admin }
+  sender_rank >= least.rank()
+}
+
+pub fn check_may_invite(staff: Staff, role: Role) {
+  if not may_invite(staff.role, role.rank()) { fail calls.forbidden(not_allowed) }
+}
+
+// Whether whoever sent an invitation could send it again now.
+pub fn may_still_invite(sender: Member, invitee: Member) -> Bool {
+  not sender.disabled and may_invite(sender.role, invitee.role)
 }
 
 // Everyone who is signed in may see every street.
@@ -25,6 +46,14 @@ pub fn street(db: State, id: Str) -> Street {
 // Everyone who is signed in may see every storm.
 pub fn storm_with_id(db: State, id: Str) -> Storm {
   db.storms.get(id)?.details else fail calls.not_found("That storm has been removed.")
+}
+
+// If people could choose again, they could report for any street that they liked.
+pub fn check_may_choose(db: State, user_id: Str, street_id: Str) {
+  if db.homes.get(user_id) is some(chosen) and chosen != street_id {
+    name = street(db, chosen).name
+    fail calls.forbidden("Your street is already {name}. Ask a coordinator to change it.")
+  }
 }
 
 pub fn check_lives_on(db: State, user_id: Str, street_id: Str) {
@@ -112,6 +141,9 @@ pub fn OpenedReport.refusal(self, action: Action, user_id: Str, role: Int) -> Te
   is_author = @report.author_id == user_id
   refusals(action, @standing(), is_author, role >= Role.coordinator.rank())
 }
+
+// Only its author may set a report aside without saying why.
+pub fn OpenedReport.needs_reason_from(self, user_id: Str) -> Bool { @report.author_id != user_id }
 
 // The first row that matches wins.
 table refusals(action: Action, standing: Standing, is_author: Bool, coordinates: Bool) -> Str? {

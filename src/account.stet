@@ -22,7 +22,7 @@ export mutation rename(user: User, edit db: State, change: Edit<UserName>) -> Us
 }
 
 export query is_coordinator(user: User) -> Bool { access.is_coordinator(user) }
-export query is_admin(user: User) -> Bool { user.role >= Role.admin.rank() }
+export query is_admin(user: User) -> Bool { access.is_admin(user) }
 
 // Gives the email addresses that the user may see, by account id. A query that takes `db` can't
 // read them, so the page matches these to the reports.

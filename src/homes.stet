@@ -12,15 +12,10 @@ pub fn street_of(db: State, user_id: Str) -> Street? {
 
 export query mine(user: User, db: State) -> Street? { street_of(db, user.id) }
 
-// If people could choose again, they could report for any street that they liked.
 export mutation choose(_user: User, edit db: State, edit tx: Tx, street_id: Text) {
   claim if succeeds { db.homes.row(old tx.user_id) == street_id }
 
-  if db.homes.get(tx.user_id) is some(chosen) and chosen != street_id {
-    name = access.street(db, chosen).name
-    fail calls.forbidden("Your street is already {name}. Ask a coordinator to change it.")
-  }
-
+  access.check_may_choose(db, tx.user_id, street_id)
   _ = access.street(db, street_id)
   db.homes.put(tx.user_id, street_id)
 }

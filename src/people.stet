@@ -53,8 +53,7 @@ export query list(staff: Staff) -> List<Person> {
     role: roles.with_rank(member.role),
     is_invited: member.invited,
     is_disabled: member.disabled,
-    may_change: member.role < staff.role
-      or (member.role == staff.role and staff.role >= Role.admin.rank() and member.id != staff.id),
+    may_change: access.may_change_account(staff, member),
   })
 }
 
@@ -70,7 +69,7 @@ data Invitation { name: UserName, email: Text, role: Role }
 
 Invitation is backend.Change {
   fn save(self, staff: Staff, edit db: State, edit tx: Tx) {
-    if @role is not :resident { roles.check_at_least(staff.role, :admin) }
+    access.check_may_invite(staff, @role)
     member = password_reset.invite(edit tx, @email, members.as_staff(staff), database)
     members.set_role(edit tx, member.id, @role.rank(), members.as_staff(staff), database)
     db.names.put(member.id, @name)
@@ -91,12 +90,12 @@ fn withdraw_lapsed_invitations(staff: Staff, edit db: State, edit tx: Tx) {
   for (id, sender_id) in db.inviters.all().to_list() {
     invitee = tx.members.get(id) else panic("withdrawing an invitation removes its row")
     sender = tx.members.get(sender_id) else panic("an account that was accepted is never removed")
-    if not access.may_invite(sender, invitee.role) { withdraw(staff, edit db, edit tx, id) }
+    if not access.may_still_invite(sender, invitee) { withdraw(staff, edit db, edit tx, id) }
   }
 }
 
 export mutation set_role(staff: Staff, edit db: State, edit tx: Tx, id: Text, role: Role) {
-  roles.check_at_least(staff.role, :admin)
+  access.check_may_set_roles(staff)
   members.set_role(edit tx, id, role.rank(), members.as_staff(staff), database)
   if tx.members.get(id)?.invited == true { db.inviters.put(id, tx.user_id) }
   withdraw_lapsed_invitations(staff, edit db, edit tx)

@@ -25,7 +25,7 @@ export mutation add(user: User, edit db: State, edit tx: Tx, report_id: Text, re
   }
 
   opened = access.report_to_change(db, user, tx, report_id, :set_aside)
-  if opened.report.author_id != tx.user_id and reason.is_blank() {
+  if opened.needs_reason_from(tx.user_id) and reason.is_blank() {
     fail calls.invalid("Tell them why it's being set aside.", field: "reason")
   }
 
