@@ -75,20 +75,20 @@ pub fn Outage.from_sightings(sightings: [Sighting], storm: Span) -> Outage {
   lit = times_where(sightings, it => it.power is :on)
   cuts = divide(sightings, lit)
   if cuts.is_empty() { return without_darkness(lit.all, storm) }
-  disputed =
+  in_conflict =
     cuts.filter(cut => lit.earliest_after(cut.first) is some(at) and cut.conflicts_with(at))
   proof cut_rules.conflicts_are_inside_cuts(cuts, sightings)
   prove every at: Moment {
     is_conflict(at, sightings)
-      == (lit.all.has(at) and any cut in disputed { cut.conflicts_with(at) })
+      == (lit.all.has(at) and any cut in in_conflict { cut.conflicts_with(at) })
   }
 
   prove is_a_cut(cuts[0], sightings)
-  prove if disputed.first() is some(cut) {
+  prove if in_conflict.first() is some(cut) {
     lit.earliest_after(cut.first) is some(at) and is_conflict(at, sightings)
   }
 
-  if disputed.is_empty() { :seen(cuts) } else { :conflicting(disputed) }
+  if in_conflict.is_empty() { :seen(cuts) } else { :conflicting(in_conflict) }
 }
 
 fn times_where(sightings: [Sighting], is_wanted: fn(Sighting) -> Bool) -> Times {
@@ -212,7 +212,7 @@ spec fn is_gap(began: Moment, ended: Moment, lit: [Moment]) -> Bool {
 
 // Whether a report of power that counts, and has this time, is pointed out as a conflict.
 pub fn Outage.conflicts_with(self, power_at: Moment) -> Bool {
-  self is :conflicting(disputed) and disputed.any(dark => dark.conflicts_with(power_at))
+  self is :conflicting(cuts) and cuts.any(dark => dark.conflicts_with(power_at))
 }
 
 // Returns them earliest first. A conflict has none, since nobody knows how many there were.

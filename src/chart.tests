@@ -32,7 +32,7 @@ test "each kind of outage is drawn where it happened" with scenarios, test_tabs 
     _ = stormy_night()
     bars: [(Str, Str)] = [
       ("bo", "pale 32+9, solid 41+19.5, pale 60.5+25.5, on 32, off 41, off 60.5, on 86"),
-      ("di", "disputed 26+39, on 14, off 26, on 38, off 65, on 71"),
+      ("di", "conflicting 26+39, on 14, off 26, on 38, off 65, on 71"),
       ("ed", "open_start 0+50, solid 50+9, open_end 59+41, off 50, off 59"),
       ("flo", "unwatched 5+90, pale 23+27, open_start 0+23, open_end 74+26, on 23, on 50, on 74"),
       ("gus", "unwatched 5+90, pale 35+33, on 5, on 35, on 68, on 95"),
@@ -160,7 +160,7 @@ test "a street with two cuts has one row, and a bar for each" with scenarios, te
     report_all(elm.author, [], ["27 12:00"])
     tab.reload()
     expect tab.texts(css(".chart li small")) == ["9 reports · your street"]
-    expect drawn(tab, 6)[..2] == ["disputed 62+15", "on 8"]
+    expect drawn(tab, 6)[..2] == ["conflicting 62+15", "on 8"]
   })
 }
 

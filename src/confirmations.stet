@@ -15,7 +15,7 @@ export mutation add(staff: Staff, edit db: State, edit tx: Tx, report_id: Text, 
       and (old db).report_row(report_id) is some(report)
       and report.power == :on
       and (old db).set_asides.row(report_id) is none
-      and findings.is_disputed(old db, stored.owner, report.at)
+      and findings.has_saved_conflict(old db, stored.owner, report.at)
       and (old db).confirmations.row(report_id) is none
       and not reason.is_blank()
   }
@@ -34,7 +34,7 @@ export mutation add(staff: Staff, edit db: State, edit tx: Tx, report_id: Text, 
 
   if opened.set_aside is not none { fail calls.invalid("That report has been set aside.") }
   if opened.report.power is :off
-      or not findings.is_conflict(db, opened.street_id, opened.report.at) {
+      or not findings.finds_saved_conflict(db, opened.street_id, opened.report.at) {
     fail calls.invalid("That report isn't a conflict now, so it can't be confirmed.")
   }
 

@@ -176,8 +176,8 @@ export query evidence(user: User, db: State, storm_id: Text, street_id: Text) ->
   }
 }
 
-// Whether the street's finding in some storm has a conflict with power at this time.
-pub spec fn is_disputed(db: State, street_id: Str, power_at: Moment) -> Bool {
+// Whether the saved reports make power at this time a conflict for this street, in some storm.
+pub spec fn has_saved_conflict(db: State, street_id: Str, power_at: Moment) -> Bool {
   any storm_id: Text {
     db.storms.row(storm_id)?.details is some(details) and any sightings: List<Sighting> {
       are_all_that_count(sightings, db, street_id, details)
@@ -187,8 +187,8 @@ pub spec fn is_disputed(db: State, street_id: Str, power_at: Moment) -> Bool {
 }
 
 // Whether a street's screen points out its reports of power for this time, if they count.
-pub fn is_conflict(db: State, street_id: Str, power_at: Moment) -> Bool {
-  claim if result { is_disputed(db, street_id, power_at) }
+pub fn finds_saved_conflict(db: State, street_id: Str, power_at: Moment) -> Bool {
+  claim if result { has_saved_conflict(db, street_id, power_at) }
 
   for row in db.storms.all() {
     details = row.value().details
@@ -203,7 +203,7 @@ pub fn is_conflict(db: State, street_id: Str, power_at: Moment) -> Bool {
   false
 }
 
-// Leaves out the reports that are set aside.
+// Leaves out the reports that are set aside, and those of darkness outside the storm's own hours.
 fn sightings_by_street(db: State, details: Storm) -> Map<Text, List<Sighting>> {
   claim every street_id: Text {
     are_all_that_count(result.get(street_id) else [], db, street_id, details)

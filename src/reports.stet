@@ -52,14 +52,14 @@ pub spec fn is_fit_to_show(report: Report, db: State, user: User) -> Bool {
     and report.note == saved.note
     and match (report.set_aside, db.set_aside_row(report.id)) {
       (none, none) => true
-      (some(told), some(decision)) =>
-        told.by == (db.names.row(decision.by_id) else "") and told.reason == decision.reason
+      (some(listed), some(decision)) =>
+        listed.by == (db.names.row(decision.by_id) else "") and listed.reason == decision.reason
       else => false
     }
     and match (report.confirmation, db.confirmation_row(report.id)) {
       (none, none) => true
-      (some(told), some(decision)) =>
-        told.by == (db.names.row(decision.by_id) else "") and told.reason == decision.reason
+      (some(listed), some(decision)) =>
+        listed.by == (db.names.row(decision.by_id) else "") and listed.reason == decision.reason
       else => false
     }
 }

@@ -2,7 +2,7 @@
 // people are only named for the reports that the user may read.
 import extra/text_order
 import server/backend { User }
-import ../share/names { for_witness }
+import ../share/letter_names { for_witness }
 import ../share/outage { Darkness }
 import ../share/storm { Storm }
 import ./access
@@ -28,38 +28,47 @@ spec fn testimony_in(db: State, user: User, id: Str, street_id: Str, details: St
   Testimony { author_id: (try db.report_row(id)).author_id, at: seen.at }
 }
 
-// Whether this is the testimony of all such reports, and of no others.
-spec fn is_all_told(
-  told: [Testimony],
+// Whether these are the testimonies of all such reports, and of no others.
+spec fn is_every_testimony(
+  testimonies: [Testimony],
   db: State,
   user: User,
   street_id: Str,
   details: Storm,
 ) -> Bool {
   (every id: Text {
-    if testimony_in(db, user, id, street_id, details) is some(testimony) { told.has(testimony) }
+    if testimony_in(db, user, id, street_id, details) is some(testimony) {
+      testimonies.has(testimony)
+    }
   })
-    and (every testimony in told {
+    and (every testimony in testimonies {
       any id: Text { testimony_in(db, user, id, street_id, details) == testimony }
     })
 }
 
-// Whether these are the present names of all who told of this cut and of nobody else, once each, in
-// order of the earliest time that each saw it.
-spec fn are_the_witnesses(named: [Text], cut: Darkness, told: [Testimony], db: State) -> Bool {
+// Whether these are the present names of all who testified to this cut and of nobody else, once
+// each, in order of the earliest time that each saw it.
+spec fn are_the_witnesses(
+  named: [Text],
+  cut: Darkness,
+  testimonies: [Testimony],
+  db: State,
+) -> Bool {
   any people: List<Testimony> {
     are_in_turn(people)
       and are_named(people, named, db)
-      and (every person in people { told.has(person) and cut.first <= person.at <= cut.last })
-      and (every other in told {
+      and (every person in people {
+        testimonies.has(person) and cut.first <= person.at <= cut.last
+      })
+      and (every other in testimonies {
         if cut.first <= other.at <= cut.last { is_covered(other, people) }
       })
   }
 }
 
-spec fn Witnesses.are_for(self, cuts: [Darkness], told: [Testimony], db: State) -> Bool {
+spec fn Witnesses.are_for(self, cuts: [Darkness], testimonies: [Testimony], db: State) -> Bool {
   @by_cut.size == cuts.size
-    and every i, cut in cuts { are_the_witnesses(@by_cut[i], cut, told, db) }
+    and every i, cut in cuts { are_the_witnesses(@by_cut[i], cut, testimonies, db) }
 }
 
 spec fn are_in_turn(people: [Testimony]) -> Bool {
@@ -106,9 +115,9 @@ export query in_storm(user: User, db: State, storm_id: Text) -> Witnessed {
   claim if succeeds {
     result.witnesses.size == result.overview.findings.size
       and every i, finding in result.overview.findings {
-        any told: List<Testimony> {
-          is_all_told(told, db, user, finding.street_id, result.overview.storm)
-            and result.witnesses[i].are_for(finding.outage.cuts(), told, db)
+        any testimonies: List<Testimony> {
+          is_every_testimony(testimonies, db, user, finding.street_id, result.overview.storm)
+            and result.witnesses[i].are_for(finding.outage.cuts(), testimonies, db)
         }
       }
   }
@@ -134,7 +143,7 @@ export query in_storm(user: User, db: State, storm_id: Text) -> Witnessed {
 // Has the reports of darkness that count, and that the user may read.
 fn testimony_by_street(db: State, user: User, details: Storm) -> Map<Text, List<Testimony>> {
   claim every street_id: Text {
-    is_all_told(result.get(street_id) else [], db, user, street_id, details)
+    is_every_testimony(result.get(street_id) else [], db, user, street_id, details)
   }
 
   var by_street = Map<Text, List<Testimony>>()
@@ -143,13 +152,13 @@ fn testimony_by_street(db: State, user: User, details: Storm) -> Map<Text, List<
     invariant every street_id: Text {
       every earlier in ids[..done] {
         if testimony_in(db, user, earlier, street_id, details) is some(testimony) {
-          by_street.get(street_id) is some(told) and told.has(testimony)
+          by_street.get(street_id) is some(testimonies) and testimonies.has(testimony)
         }
       }
     }
 
-    invariant every street_id, told in by_street {
-      every testimony in told {
+    invariant every street_id, testimonies in by_street {
+      every testimony in testimonies {
         any source: Text {
           testimony_in(db, user, source, street_id, details) == testimony
         }
@@ -166,55 +175,57 @@ fn testimony_by_street(db: State, user: User, details: Storm) -> Map<Text, List<
   by_street
 }
 
-spec fn is_in_order(told: [Testimony]) -> Bool {
-  every i, earlier in told {
-    every j, later in told {
+spec fn is_sorted_by_time(testimonies: [Testimony]) -> Bool {
+  every i, earlier in testimonies {
+    every j, later in testimonies {
       if i < j { earlier.at <= later.at }
     }
   }
 }
 
-fn witnesses_to(cuts: [Darkness], told: [Testimony], db: State) -> Witnesses {
-  claim result.are_for(cuts, told, db)
+fn witnesses_to(cuts: [Darkness], testimonies: [Testimony], db: State) -> Witnesses {
+  claim result.are_for(cuts, testimonies, db)
 
-  in_order = told.sorted_by(it => it.at)
-  Witnesses { by_cut: cuts.map(cut => names(cut, in_order, db)) }
+  by_time = testimonies.sorted_by(it => it.at)
+  Witnesses { by_cut: cuts.map(cut => witness_names(cut, by_time, db)) }
 }
 
-fn names(cut: Darkness, told: [Testimony], db: State) -> List<Text> {
-  proved require is_in_order(told)
-  claim are_the_witnesses(result, cut, told, db)
+fn witness_names(cut: Darkness, by_time: [Testimony], db: State) -> List<Text> {
+  proved require is_sorted_by_time(by_time)
+  claim are_the_witnesses(result, cut, by_time, db)
 
-  people = earliest_of_each(during(cut, told))
-    .sorted_by(it => (it.at, text_order.sort_key(name_of(db, it))))
+  people = earliest_of_each(during(cut, by_time))
+    .sorted_by(it => (it.at, text_order.sort_key(name_in_letter(db, it))))
   prove are_in_turn(people)
-  prove every other in told {
+  prove every other in by_time {
     if cut.first <= other.at <= cut.last { is_covered(other, people) }
   }
 
-  people.map(it => name_of(db, it))
+  people.map(it => name_in_letter(db, it))
 }
 
 // Searching saves reading a street's reports once for each of its cuts.
-fn during(cut: Darkness, told: [Testimony]) -> [Testimony] {
-  proved require is_in_order(told)
-  claim is_in_order(result)
+fn during(cut: Darkness, by_time: [Testimony]) -> [Testimony] {
+  proved require is_sorted_by_time(by_time)
+  claim is_sorted_by_time(result)
   claim every it: Testimony {
-    result.has(it) == (told.has(it) and cut.first <= it.at <= cut.last)
+    result.has(it) == (by_time.has(it) and cut.first <= it.at <= cut.last)
   }
 
-  told[told.partition_point(it => it.at < cut.first)..told.partition_point(it => it.at <= cut.last)]
+  from = by_time.partition_point(it => it.at < cut.first)
+  to = by_time.partition_point(it => it.at <= cut.last)
+  by_time[from..to]
 }
 
-fn earliest_of_each(told: [Testimony]) -> List<Testimony> {
-  proved require is_in_order(told)
+fn earliest_of_each(by_time: [Testimony]) -> List<Testimony> {
+  proved require is_sorted_by_time(by_time)
   claim are_in_turn(result)
-  claim every person in result { told.has(person) }
-  claim every other in told { is_covered(other, result) }
+  claim every person in result { by_time.has(person) }
+  claim every other in by_time { is_covered(other, result) }
 
   var authors = Set<Text>(), earliest = List<Testimony>()
-  for done, testimony in told {
-    invariant every person in earliest { told[..done].has(person) }
+  for done, testimony in by_time {
+    invariant every person in earliest { by_time[..done].has(person) }
     invariant every id: Text {
       authors.has(id) == (any person in earliest { person.author_id == id })
     }
@@ -227,6 +238,6 @@ fn earliest_of_each(told: [Testimony]) -> List<Testimony> {
   earliest
 }
 
-fn name_of(db: State, testimony: Testimony) -> Text {
+fn name_in_letter(db: State, testimony: Testimony) -> Text {
   for_witness(account.name_of(db, testimony.author_id))
 }

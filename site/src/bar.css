@@ -14,7 +14,7 @@ i { print-color-adjust: exact }
 .unwatched { height: 0.25rem; background: var(--doubtful) }
 .open_start { background: linear-gradient(to right, transparent, var(--doubtful) min(3rem, 90%)) }
 .open_end { background: linear-gradient(to left, transparent, var(--doubtful) min(3rem, 90%)) }
-.disputed {
+.conflicting {
   border: 1px solid var(--certain);
   background: repeating-linear-gradient(135deg, var(--certain) 0 1px, transparent 1.5px 6px);
 }

@@ -8,7 +8,7 @@ import ./words
 
 // An open end is pale too, and fades out at the edge. A cut that nobody saw could have been
 // between any two reports, so the whole storm is `unwatched`, and its widest gap is pale.
-type Shade = solid | pale | unwatched | open_start | open_end | disputed
+type Shade = solid | pale | unwatched | open_start | open_end | conflicting
 
 data Piece { shade: Shade, from: Duration, to: Duration }
 
@@ -47,8 +47,8 @@ fn pieces_in_time(found: Outage, storm: Storm, scale: Axis) -> List<Piece> {
   match found {
     :unreported => []
     :unseen(gaps) => unseen_pieces(gaps, storm, scale)
-    :conflicting(disputed) => disputed.map(dark => {
-      Piece { shade: :disputed, from: dark.first - start, to: dark.last - start }
+    :conflicting(cuts) => cuts.map(dark => {
+      Piece { shade: :conflicting, from: dark.first - start, to: dark.last - start }
     })
     :seen(cuts) => cuts.flat_map(dark => [
       pale_start(dark.power_before.map(at => at - start), dark.first - start, scale),
@@ -123,7 +123,7 @@ pub view Legend(limit: Duration? = none) {
       <span><i class="limit"></i>"Worth complaining past {words.length(duration)}"</span>
     } else {
       <span><i class="unwatched"></i>"Only seen on, but a cut could have been missed"</span>
-      <span><i class="disputed"></i>"Reports conflict"</span>
+      <span><i class="conflicting"></i>"Reports conflict"</span>
       <span><i class="dot on"></i>"Seen on"</span>
       <span><i class="dot off"></i>"Seen off"</span>
     }

@@ -2,7 +2,7 @@
 import locale
 import widgets/dialog
 import widgets/toasts
-import ../../share/names { on_one_line }
+import ../../share/letter_names { on_one_line }
 import ../../share/outage { Darkness, Measure, Verdict }
 import ../../src/findings { Finding, Overview }
 import ../../src/witnesses { Witnessed, Witnesses }

@@ -16,7 +16,7 @@ pub fn reasons(finding: Finding, storm: Span) -> List<Passage> {
     :unseen(gaps) => unseen_cut(gaps, storm)
     :seen([dark]) => seen_cut(dark, storm)
     :seen(cuts) => return several_cuts(cuts, finding.sightings, storm)
-    :conflicting(disputed) => disputed.map(conflict) + [
+    :conflicting(cuts) => cuts.map(conflict) + [
       "One cut can't explain that, so the verdict is withheld. There may have been two cuts, or a generator, or a mistake in a time.",
       "If a report is wrong, its author or a coordinator can set it aside. If the power really came back, a coordinator can confirm that.",
     ]
