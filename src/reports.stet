@@ -11,8 +11,8 @@ import ./state { State, max_daily_reports }
 
 pub type Note = state.Note
 
-pub data SetAside { by: Text, reason: Text, at: Moment }
-pub data Confirmation { by: Text, reason: Text, at: Moment }
+// Who set a report aside or confirmed it, as the page shows that. `by` is their present name.
+pub data Decision { by: Text, reason: Text, at: Moment }
 
 pub data Report {
   key id: Text,
@@ -24,8 +24,8 @@ pub data Report {
   note: Text,
   is_from_memory: Bool,
   is_mine: Bool,
-  set_aside: SetAside?,
-  confirmation: Confirmation?,
+  set_aside: Decision?,
+  confirmation: Decision?,
   may_set_aside: Bool,
   may_restore: Bool,
   may_confirm_or_withdraw: Bool,  // If it's a conflict, or is confirmed.
@@ -107,20 +107,16 @@ fn show(db: State, user: User, id: Str) -> Report? {
     note: saved.note,
     is_from_memory: saved.sent_at - saved.at > fresh_for,
     is_mine: saved.author_id == user.id,
-    set_aside: opened.set_aside.map(it => SetAside {
-      by: account.name_of(db, it.by_id),
-      reason: it.reason,
-      at: it.at,
-    }),
-    confirmation: opened.confirmation.map(it => Confirmation {
-      by: account.name_of(db, it.by_id),
-      reason: it.reason,
-      at: it.at,
-    }),
+    set_aside: opened.set_aside.map(it => decision_by(db, it.by_id, it.reason, it.at)),
+    confirmation: opened.confirmation.map(it => decision_by(db, it.by_id, it.reason, it.at)),
     may_set_aside: opened.refusal(:set_aside, user.id, user.role) is none,
     may_restore: opened.refusal(:restore, user.id, user.role) is none,
     may_confirm_or_withdraw: access.may_confirm_or_withdraw(user),
   }
+}
+
+fn decision_by(db: State, by_id: Str, reason: Str, at: Moment) -> Decision {
+  Decision { by: account.name_of(db, by_id), reason, at }
 }
 
 // Whether the author has a report that says this, apart from any that they've set aside themselves.

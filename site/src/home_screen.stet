@@ -5,10 +5,10 @@ import ../../src/homes
 import ../../src/reports { Report }
 import ../../src/streets { Street }
 import ./chart { Chart }
+import ./decision_dialog { DecisionDialog }
 import ./layout { Shell }
 import ./report_form { ReportForm }
 import ./report_list { ReportList }
-import ./set_aside { SetAsideDialog }
 
 view HomeScreen() at "/" in Shell {
   live home = await Server.homes.mine()
@@ -46,7 +46,7 @@ view HomeScreen() at "/" in Shell {
     <ChooseStreet choices={@listed}/>
   }
   if @setting_aside is some(report) {
-    <SetAsideDialog report={report} on.close={@setting_aside = none}/>
+    <DecisionDialog kind={:set_aside} report={report} on.close={@setting_aside = none}/>
   }
 }
 

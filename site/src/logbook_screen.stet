@@ -8,8 +8,9 @@ import ../../src/logbook
 import ../../src/reports { Report }
 import ./author { Author, email_for }
 import ./confirming { ConfirmedNote }
+import ./decision_dialog { DecisionDialog }
 import ./layout { Shell }
-import ./set_aside { SetAsideButton, SetAsideDialog, SetAsideNote }
+import ./set_aside { SetAsideButton, SetAsideNote }
 
 // The address is a field, so that the table's search finds it.
 data Row { report: Report, storm: Text, email: Text? }
@@ -84,7 +85,7 @@ view LogbookScreen() at "/reports" in Shell {
     }
   </DataTable>
   if @setting_aside is some(report) {
-    <SetAsideDialog report={report} on.close={@setting_aside = none}/>
+    <DecisionDialog kind={:set_aside} report={report} on.close={@setting_aside = none}/>
   }
 }
 

@@ -5,6 +5,7 @@ import ../../src/reports { Report }
 import ./author { Author, email_for }
 import ./confirming { ConfirmedNote }
 import ./set_aside { SetAsideButton, SetAsideNote }
+import ./what_was_seen { WhatWasSeen }
 import ./words
 
 // Reports of power that conflict with the darkness in `found` are pointed out, and only those can
@@ -38,7 +39,7 @@ view ReportRow(report: Report, email: Text?, found: Outage?, on.set_aside, on.co
   <li tabindex="-1" class.set-aside={report.set_aside is not none}>
     <Lamp power={report.power}/>
     <div>
-      <WhatWasSeen power={report.power} at={report.at}/>
+      <p class="what"><WhatWasSeen power={report.power} at={report.at}/></p>
       <small class="who">
         <Author name={report.author} email={email}/>
         if report.is_from_memory { ", from memory" }
@@ -51,7 +52,7 @@ view ReportRow(report: Report, email: Text?, found: Outage?, on.set_aside, on.co
         <small>
           <button
             class="link"
-            aria-label="Confirm that it came back: {report.author}'s report for {words.when(report.at)}"
+            aria-label="Confirm that it came back: {words.report_name(report)}"
             on.click={on.confirm()}
           >
             "Confirm that it came back"
@@ -74,7 +75,7 @@ pub view SightingList(sightings: [Sighting]) {
       <li>
         <Lamp power={seen.power}/>
         <div>
-          <WhatWasSeen power={seen.power} at={seen.at}/>
+          <p class="what"><WhatWasSeen power={seen.power} at={seen.at}/></p>
           if seen.is_confirmed {
             <small class="confirmed">"Confirmed by a coordinator"</small>
           }
@@ -88,8 +89,4 @@ view Lamp(power: Power) {
   <span class="lamp power-{power.name}">
     <Icon name={if power is :on { icons.lightbulb } else { icons.lightbulb_off }}/>
   </span>
-}
-
-view WhatWasSeen(power: Power, at: Moment) {
-  <p class="what"><strong>"Power {power.name}"</strong> " · {words.when(at)}"</p>
 }

@@ -4,12 +4,11 @@ import ../../src/findings
 import ../../src/reports { Report }
 import ./axis
 import ./bar { Legend, Ruler, TimeBar }
-import ./confirming { ConfirmingDialog }
+import ./decision_dialog { DecisionDialog }
 import ./explaining
 import ./layout { Shell }
 import ./marks { VerdictBadge }
 import ./report_list { ReportList, SightingList }
-import ./set_aside { SetAsideDialog }
 import ./words
 
 view StreetScreen(
@@ -75,9 +74,9 @@ view StreetScreen(
     </section>
   </div>
   if @setting_aside is some(report) {
-    <SetAsideDialog report={report} on.close={@setting_aside = none}/>
+    <DecisionDialog kind={:set_aside} report={report} on.close={@setting_aside = none}/>
   }
   if @to_confirm is some(report) {
-    <ConfirmingDialog report={report} on.close={@to_confirm = none}/>
+    <DecisionDialog kind={:confirm} report={report} on.close={@to_confirm = none}/>
   }
 }

@@ -1,7 +1,8 @@
-// How times and lengths are written. Times are in the reader's time zone.
+// How times, lengths and reports are written. Times are in the reader's time zone.
 import locale
 import ../../share/outage { Length, Measure, Outage }
 import ../../share/span { Span }
+import ../../src/reports { Report }
 
 // Writes a day as "Mon, Mar 1".
 pub fn day(at: Moment) -> Text {
@@ -10,6 +11,9 @@ pub fn day(at: Moment) -> Text {
 
 // Writes a time as "Mon, Mar 1, 9:00 AM".
 pub fn when(at: Moment) -> Text { "{day(at)}, {locale.moment_time(at)}" }
+
+// Tells one row's buttons from another's, as in "Ann's report for Mon, Mar 1, 9:00 AM".
+pub fn report_name(report: Report) -> Text { "{report.author}'s report for {when(report.at)}" }
 
 pub fn days_of(during: Span) -> Text {
   first = locale.moment_date(during.start)
