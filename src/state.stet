@@ -5,7 +5,7 @@ part rules
 import unicode
 import server/members
 import server/private_rows { Private }
-import server/saved_state
+import server/saved_state { Tx }
 import server/store
 import ../share/outage { Power }
 import ../share/span { Minute, Span }
@@ -98,7 +98,7 @@ pub fn State.is_street_used(self, id: Str) -> Bool {
 }
 
 // Counts the caller's reports since midnight UTC, including those that are set aside.
-pub fn State.reports_sent_today(self, tx: saved_state.Tx) -> Int {
+pub fn State.reports_sent_today(self, tx: Tx) -> Int {
   @reports.count_by(it => it.author_and_day, (tx.user_id, tx.now.round_down(24h)))
 }
 
