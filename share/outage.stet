@@ -1,6 +1,6 @@
 // What one street's reports say about its power cuts in a storm. It's taken to have had one, unless
-// a coordinator has confirmed that the power came back. outage_proofs.stet and cut_proofs.stet say
-// what's proved about the answers.
+// a coordinator has confirmed that the power came back. outage_proofs.stet says what's proved about
+// the answers.
 import ./cut_rules {
   are_apart, are_the_cuts, divides, figure, is_a_cut, is_conflict, is_undivided, was_seen,
 }

@@ -1,9 +1,8 @@
 // What the reports show about each street in a storm. None of this is saved, so it can't fall
 // behind the reports.
 import server/backend { Now, User }
-import ../share/cut_proofs
 import ../share/outage { Outage, Sighting, Verdict, hours_around }
-import ../share/outage_proofs
+import ../share/outage_proofs  // Nothing calls it, but a release only proves what it imports.
 import ../share/storm { Storm }
 import ./access
 import ./reports { Report }
