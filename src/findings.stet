@@ -62,6 +62,14 @@ pub spec fn is_founded(finding: Finding, db: State, details: Storm) -> Bool {
     and finding.verdict == finding.outage.verdict(details.measure, details.limit())
 }
 
+pub spec fn has_every_street(chart: Overview, db: State) -> Bool {
+  every id: Text {
+    if db.streets.row(id) is not none {
+      any finding in chart.findings { finding.street_id == id }
+    }
+  }
+}
+
 // Gives the streets in the order of their names.
 export query overview(user: User, db: State, storm_id: Text) -> Overview {
   claim succeeds == (db.storms.row(storm_id) is not none)
@@ -73,13 +81,7 @@ export query overview(user: User, db: State, storm_id: Text) -> Overview {
     every finding in result.findings { is_founded(finding, db, result.storm) }
   }
 
-  claim if succeeds {
-    every id: Text {
-      if db.streets.row(id) is not none {
-        any finding in result.findings { finding.street_id == id }
-      }
-    }
-  }
+  claim if succeeds { has_every_street(result, db) }
 
   details = access.storm_with_id(db, storm_id)
   by_street = sightings_by_street(db, details)
@@ -124,13 +126,7 @@ export query latest(user: User, now: Now, db: State) -> Featured? {
       and (every finding in shown.findings { is_founded(finding, db, shown.storm) })
   }
 
-  claim if succeeds and result?.overview is some(shown) {
-    every id: Text {
-      if db.streets.row(id) is not none {
-        any finding in shown.findings { finding.street_id == id }
-      }
-    }
-  }
+  claim if succeeds and result?.overview is some(shown) { has_every_street(shown, db) }
 
   starts = db.storms.all().map(row => (row.key(), row.value().details.start))
   prove every it in starts { db.storms.row(it.0)?.details.start == it.1 }

@@ -104,13 +104,7 @@ export query in_storm(user: User, db: State, storm_id: Text) -> Witnessed {
       })
   }
 
-  claim if succeeds {
-    every id: Text {
-      if db.streets.row(id) is not none {
-        any finding in result.overview.findings { finding.street_id == id }
-      }
-    }
-  }
+  claim if succeeds { findings.has_every_street(result.overview, db) }
 
   claim if succeeds {
     result.witnesses.size == result.overview.findings.size
