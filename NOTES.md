@@ -48,7 +48,7 @@ Complaints:
 Accounts:
 
 21. A resident is never sent anyone else's email address.
-22. Nobody gets a role by an invitation that its sender could no longer send. Its sender is whoever last sent it or set its role. If they're disabled, or demoted too far, it's withdrawn at once and leaves People. It stays withdrawn if they're reinstated, though that person can be invited afresh. README.md has the one exception, which is invitations from before senders were saved.
+22. Nobody gets a role by an invitation that its sender could no longer send. Its sender is whoever last sent it or set its role. If they're disabled or demoted too far before it's accepted, it's withdrawn at once and leaves People. It stays withdrawn if they're reinstated, though that person can be invited afresh. README.md has the one exception, which is invitations from before senders were saved.
 
 ## Other rules
 People and streets:

@@ -1,107 +1,84 @@
 # How Long We Were Dark
 
-Neighbors report when they noticed the power on or off. A coordinator groups the reports under a storm, and says what duration is worth complaining about. The app draws each street's outage as a solid bar with pale ends, marks it as definitely, possibly or definitely not past that duration, and drafts the complaint. It's a web page and its server, written in Stet.
+Few people know exactly when a power cut began or ended, which makes it hard to complain about one. With this web app, neighbors report any moment when they noticed the power on or off. A coordinator groups the reports under a storm, and says what duration is worth complaining about. The app shows the shortest and the longest that each street could have been dark, says whether that's definitely, possibly or definitely not past the duration, and drafts the complaint.
 
-A street is taken to have had one cut, so a report of power between two of darkness is a conflict. If the power really came back, a coordinator confirms that report on the street's screen, which divides the darkness into an earlier and a later cut. Darkness in that very minute goes with the earlier cut, which ended then. Each storm has a measure, which says whether its duration applies to the longest cut, or to all cuts together.
+## From no streets to a complaint
+You need Stet, and Node 22.15 or later. Start the app from this folder:
 
-Power in a later cut's first dark minute isn't a conflict, so it can't be confirmed, and the order of two confirmations can matter there. Take off at 1:00, on at 2:00, both off and on at 3:00, and off at 4:00. Confirming 2:00 gives two cuts, and 3:00 is then refused. Confirming 3:00 and then 2:00 gives three. Withdrawing a confirmation lets a coordinator start again.
+    ADMIN_EMAIL=you@example.com ADMIN_PASSWORD=a-long-password stet run --watch
 
-The complaint names each cut's witnesses, who are the people whose reports of darkness count toward it. A coordinator's draft names them all. A resident can't see who reported for other streets, so theirs names only their own street's witnesses, and themselves on a street that they've left.
+In this example you play every part, and the power went off yesterday. Use yesterday's date with each time.
+
+1. Open http://127.0.0.1:8081, and sign in with that email address and password.
+2. Open **Streets**, type `Elm Street`, and press **Add street**.
+3. Open **My street**, choose Elm Street, and press **This is my street**.
+4. Press **Earlier**, and send these four reports. For each, choose the power, enter the date and time, and press **Send report**.
+   - The power was on at 10:00 AM.
+   - It was off at 11:00 AM.
+   - It was off at 4:00 PM.
+   - It was on at 5:00 PM.
+5. Open **Storms**, and press **New storm**. Name it `Gale`, and have it run from 9:00 AM until 6:00 PM. Enter `4` under **Hours**, and press **Add storm**.
+6. The chart now shows Elm Street with a solid bar from 11:00 AM to 4:00 PM, and a pale hour at each end. Its shortest is **5 h** and its longest is **7 h**, so it's **Definitely** past 4 h.
+7. Press **Draft a complaint**. The app doesn't send the letter, so **Copy letter** lets you paste it into an email. It has these lines, with yesterday in place of DAY:
+
+       These streets were without power for more than 4 h:
+       - Elm Street: Dark for at least 5 h, and at most 7 h. Seen off from DAY, 11:00 AM to DAY, 4:00 PM. Witness: Admin.
+
+If you close the letter, press **Edit storm** and save 6 hours, the street is only **Possibly** past that. With 7 hours it's **Definitely not**.
+
+## With real neighbors
+Neighbors join with a mailed code, which `stet run` prints, and choose their street once. An admin can do all that a coordinator can, and appoints coordinators under **People**. Admins can demote or disable each other.
+
+A street is taken to have had one cut. So a report of power between two reports of darkness is a conflict, and the verdict is withheld. On the street's screen, its author or a coordinator can set a wrong report aside. If the power really came back, a coordinator confirms the report, which divides the darkness into two cuts. Each storm's measure says whether its duration applies to the longest cut, or to all cuts together.
 
 **Take care over a storm's hours,** since the app doesn't point out either of these:
 - A storm with no end joins cuts that are weeks apart. If nobody reported power between them, the letter says that the street was dark all that time. So give a storm its end once it's over.
 - A storm that starts too late hides darkness, since darkness before its start counts for nothing. A street that was past the duration may then only be "possibly". So start it no later than the first report of darkness.
 
-## Starting it
-This needs Node 22.15 or later, and the tests of the chart need Chromium.
+**The order of two confirmations can matter,** since power in a later cut's first dark minute isn't a conflict, and so can't be confirmed. Take off at 1:00, on at 2:00, both off and on at 3:00, and off at 4:00. Confirming 2:00 gives two cuts, and 3:00 is then refused, but confirming 3:00 and then 2:00 gives three. Withdraw a confirmation to start again.
 
-    ADMIN_EMAIL=you@example.com ADMIN_PASSWORD=a-long-password stet run --watch
-
-Sign in at http://127.0.0.1:8081, and add your streets. Neighbors then join with a mailed code, which `stet run` prints. An admin can do all that a coordinator can, and appoints coordinators under People. Admins can demote or disable each other. That withdraws any unaccepted invitations that the person could no longer send.
-
+## Working on it
     stet prove --thorough             # proves the claims
-    stet test --thorough --scripts    # runs the tests
+    stet test --thorough --scripts    # runs the tests, some of which need Chromium
     stet accept                       # records the saved types, after they change
 
-NOTES.md has the rules. In the code, start at share/outage.stet, which works out the cuts, lengths and verdicts, src/rules.stet, which every change has to pass, and src/access.stet, which says who may see what. The screens are in site/src/.
+NOTES.md has the rules. In the code, start at share/outage.stet, which works out the cuts, lengths and verdicts, src/rules.stet, which every change has to pass, and src/access.stet, which says who may see and do what. The screens are in site/src/.
 
 ## What's proved
-A report *counts* toward a storm if it's in the storm's hours, or is of power in the 24 hours on either side, and isn't set aside. The rules about cuts only look at those. So darkness that was reported just outside a storm's hours can't make a street "definitely".
+A report *counts* if it isn't set aside, and is in the storm's hours or is of power within 24 hours of them. These hold for the reports that count on one street in one storm. Each but the first names its file in share/outage_proofs/.
+- Unless there's a conflict, all the darkness that was seen is in a cut, and only a confirmation divides two cuts (share/outage.stet).
+- The verdict is withheld exactly when there's a conflict. No cut's certain darkness runs across a report of power, and no two cuts overlap (conflicts.stet).
+- More reports never overturn a definite verdict, apart from a conflict and the two exceptions in rule 15 of NOTES.md (more_reports.stet).
+- If the reports and confirmations are true, and the street had just the cuts that are shown, or at most one if none was seen, then its real figure is between the shortest and the longest. So a definite verdict is never wrong (truth.stet).
+- On the same assumptions, a street is only "possibly" past the duration if either answer fits its reports. With a report and at most one cut, its lengths are as close together as the reports allow (doubt.stet).
 
-For one street in one storm, whatever its reports and confirmations (share/outage.stet, share/outage_proofs.stet and share/cut_proofs.stet, whose words are defined in share/cut_rules.stet):
-- Unless there's a conflict, all the darkness that was seen is in a cut. Each cut has some, and two reports of it are in different cuts exactly when a confirmation divides them.
-- A report of power is a conflict exactly when it's strictly between two reports of one cut's darkness. The lengths and the verdict are withheld exactly when there's such a report.
-- No cut's certain darkness runs across a report of power, and no two cuts overlap, even in their doubtful hours.
-- A street with no confirmation has one cut at most, and the same lengths and verdict by either measure.
-- More reports never overturn a definite verdict, though a conflict withholds it. There are two exceptions. A new report may add a cut, because of an earlier confirmation. And "definitely not" can become "possibly" if the street's only darkness is then reported for the storm's first or last minute, and that minute has power too.
+These hold for the server, whose files are in src/.
+- A chart has every street, and each verdict comes from just the saved reports that count. The first screen gets the latest storm that has started, or else the next (findings.stet).
+- Everyone who's named as a cut's witness made a report of darkness that counts toward it. A coordinator is sent them all, and a resident is sent no name but their own for another street (witnesses.stet).
+- A report is saved in its sender's name, for their own street and a time that has come, and is never reworded or deleted. Only its author or a coordinator sets it aside, and only a coordinator confirms it, changes storms and streets, or moves someone. Storms never overlap (rules.stet).
+- A valid new report within the day's limit is accepted, and is saved as it was sent. Only a conflict can be confirmed. Setting aside, restoring, confirming or withdrawing touches no other report (reports.stet, set_asides.stet and confirmations.stet).
+- A resident's lists of reports have only their own and their street's, and the query for email addresses gives them none (reports.stet, logbook.stet, findings.stet and account.stet).
 
-If the reports and confirmations are true, and the street had just the cuts that are shown, or at most one if none was seen:
-- Each cut really lasted between its shortest and its longest length. The same goes for the street's longest cut, and for all of its cuts together. So "definitely" and "definitely not" are never wrong. That includes a cut that began before the storm, or outlasted it.
-- A street is "possibly" only if some cuts that fit its reports are past the duration, and some others aren't.
-- The shortest and the longest are as close together as the reports allow, once there's a report. For a street with several cuts, that's only tested.
-- Reports that one cut fits are never taken for a conflict.
-
-For any saved data (src/findings.stet):
-- A storm's chart is sent every street.
-- A street's cuts and verdict come from all of its reports that count, and from no others, with the confirmations, the duration and the measure that are saved. That holds for the charts, a street's own screen and the complaint.
-- The first screen is sent the latest storm that has started, or if none has, the one that starts soonest, and is told whether it has started.
-
-For the names that a complaint is sent (src/witnesses.stet):
-- Everyone who's named as a cut's witness made a report of darkness that counts toward that cut.
-- A coordinator is sent all of those people. A resident is sent all of their own street's, and for any other street, no name but their own.
-- Each is named once for a cut, in order of the earliest time that they saw it. The alphabetical order of ties is only tested.
-- Each name is the one that's saved now, tidied for the letter. The tidying, which includes "a resident" for an empty name, is only tested. People choose their own names, and nothing checks what a name says.
-
-For every call that changes data (src/rules.stet). These are also checked at run time, on each change:
-- A report is saved under the account that sent it, for their own street, and not for the future. It's never reworded or deleted, and no account sends over 300 in a day.
-- Only its author or a coordinator sets a report aside. Only the author restores what they set aside, and only a coordinator the rest.
-- Only a coordinator confirms or withdraws. A confirmation is made in their own name, and of a report of power that isn't set aside.
-- Only a coordinator changes storms, streets, someone else's name, or where someone lives once they've chosen.
-- A storm has a duration, ends after it starts, and overlaps no other. A street with residents or reports isn't removed.
-
-For the calls about reports (src/reports.stet, src/set_asides.stet, src/confirmations.stet and src/access.stet):
-- A report for your own street in the last 300 days is accepted, unless it's a repeat or you've reached the day's limit, when it's refused. It's saved as you sent it, and no other report is added, set aside or restored with it.
-- The time that the page is given for "Right now" is the server's present minute. That the report is then saved within a minute of the press is only tested.
-- Someone who may set a report aside can, and so can someone who may restore it, if their screen is up to date. But its author can't restore one that would be a repeat. No other report is set aside or restored with it.
-- A report is only confirmed if it's a conflict in the saved data, and isn't confirmed already. That takes a reason, which is saved as it was sent. Any coordinator whose screen is up to date can withdraw that. Neither call changes another confirmation, or what's set aside, and adding, setting aside or restoring a report changes no confirmation.
-- The lists on the first screen, on a street's screen and in the Reports table only have your own reports and your street's, unless you're a coordinator. Each report has the street, time, power, author and note that are saved, and who confirmed it and why.
-- The Reports table is sent every report that you may read. For the other two lists, which reports they have is only tested.
-- All three lists tell coordinators and admins which account made each report, and don't tell a resident. A resident who asks for the accounts' email addresses gets none (src/account.stet).
-- If you try to set aside or restore a report that you may not read, the check gives the same refusal as for one that doesn't exist.
-
-A new storm, and the street that someone chooses, are saved as they were sent. Adding or editing a storm changes no other (src/storms.stet and src/homes.stet).
-
-The proofs stop at what a query or a mutation returns, and don't cover a call that panics. They trust Stet's store and its indexes, and its sign-in to say who is calling. Rows that another release saved are only checked at start-up, for overlapping storms and unlisted streets.
-
-Two rules about invitations aren't proved, but are checked on the changes that could break them (src/rules.stet). An invitation's sender is whoever last sent it or set its role, and no invitation that has a sender outlasts their right to send it.
+The proofs stop at what a query or a mutation returns, and don't cover a call that panics. They trust Stet's store and its sign-in. Rows that another release saved are only checked at start-up, for overlapping storms and unlisted streets.
 
 ## What's only tested
-- That nothing else in any reply tells another street who made a report, its note, who set it aside or confirmed it, or why, or tells a resident an email address (src/access.tests). How long a reply takes isn't tested.
-- That a coordinator can confirm every report that's pointed out.
-- That working out the cuts and tidying a name always end, without a panic. The proofs assume that.
-- That the address beside a name is that account's.
-- That visitors and disabled people are refused, and that residents can't use the coordinators' queries.
-- The counts and order of reports, which are listed on a street's screen, and which buttons are offered (src/model.tests).
-- That the form sends the time and street that were meant, after a failed try, a move or a change of the clocks.
-- That a report for "Right now" is saved within a minute of the press or else is offered again, over a bad connection, or from a phone that sleeps or has the wrong time. Also that a report that failed stays in its tab's form, for that account and street alone (src/sending.tests).
-- That just the right invitations are withdrawn, and that their links then fail (src/invitations.tests). That an earlier release's invitation keeps working has only been tried by hand.
-- That an edit saves what was typed, and that two streets' names differ.
-- Which reports count toward the day's limit.
-- That the other allowed calls succeed, and that refused ones say why, including with old screens, races, lost replies and restarts. Each race is tried in only 10 to 20 orders.
-- That no request gets a 500 (src/routes.tests).
-- Accounts, and all that the page shows: the figures, the bars, the sentences, the dialogs and the letter, including that it puts each cut's names on that cut's line, and that no name garbles it.
+- All that the page shows is only tested, including the bars, the sentences, the letter and the example above. So are accounts, and the tidying and alphabetical order of names.
+- Tests check that nothing else in a reply gives away who made or decided on another street's report, what they wrote, or an email address. They also check that visitors and disabled people are refused, and that residents can't use the coordinators' queries. How long a reply takes isn't tested.
+- Tests check that "Right now" keeps the time of the press, and that a report that failed is offered again.
+- The two rules about invitations are tested, and checked on the changes that could break them. That an earlier release's invitation keeps working has only been tried by hand.
+- Tests check the counts and order of reports, which buttons are offered, that the other allowed calls succeed, and that no request gets a 500. The proofs assume that working out the cuts and tidying a name always end. Each race is tried in only 10 to 20 orders.
 
 ## Stet's parts
-The page uses the starter's look, data_table, dialog, menus, tabs, toasts, tooltips and icons. It leaves these:
-- data_table for the chart, whose rows are one drawing on a shared axis, in a fixed order.
-- zoomable, which would enlarge the labels along with the bars. A street's own screen has a wider bar and the exact times.
-- combobox for choosing a street, since a neighborhood has few, and a phone's own picker does that well.
-- drafts.Autosave for a report that failed, which it would keep through a sign-out and list in other tabs, and without the time of the first try. site/src/unsent.stet keeps it in a storage slot.
+The page uses the starter's look, data_table, dialog, menus, tabs, toasts, tooltips and icons. It leaves out four parts.
+- The chart isn't a data_table, since its rows are one drawing on a shared axis, in a fixed order.
+- It isn't zoomable, which would enlarge the labels too. A street's own screen has a wider bar and the exact times.
+- A street isn't chosen by combobox, since a neighborhood has few, and a phone's own picker does that well.
+- A report that failed isn't kept by drafts.Autosave, which would keep it through a sign-out, list it in other tabs and lose the time of its first try.
 
 ## Putting it online
 Stet's pages are experimental, and `stet doc KNOWN.pages` lists their known bugs.
 
-**Anyone who can reach the app can join and choose any street,** since neighbors need to do that in mid-storm. Nobody checks where they live. So a stranger can read one street's names and notes and change its verdict, and with more email addresses, every street's. A few hundred accounts could overload the Reports table for good. A coordinator can disable them, though their reports count until each is set aside.
+**Anyone who can reach the app can join and choose any street,** since neighbors need to do that in mid-storm. Nobody checks where they live. So a stranger can read one street's names and notes and change its verdict, and with more email addresses, every street's. A few hundred accounts could overload the Reports table for good. A coordinator can move or disable them, though their reports count until each is set aside.
 
 To make joining by invitation only, set `anyone_may_join` to `false` in share/joining.stet, and release the app again. Coordinators then invite each neighbor under People. Those who have already joined keep their accounts.
 
